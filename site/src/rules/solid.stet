@@ -1,0 +1,94 @@
+// A solid is a set of flat, convex faces that are joined along their sides. Each face has flat
+// coordinates of its own, and the ball only ever moves in those.
+import ./angle { Angle }
+import ./geometry { Point, Vector, middle_of, point }
+
+// A face as a shape describes it. Its corners go counterclockwise as seen from outside, starting
+// with the side that's at the bottom when its name is upright.
+pub data Outline { name: Text, corners: List<Vector> }
+
+// An edge of the solid, as one of its two faces sees it. The other is `neighbor`, where the same
+// edge is side number `twin` and runs the other way.
+pub data Side { from: Point, to: Point, bearing: Angle, neighbor: Size, twin: Size }
+
+// Where a face's coordinates lie in space. The origin is the middle of the face.
+pub data Frame { origin: Vector, right: Vector, up: Vector, normal: Vector }
+
+pub data Face { name: Text, frame: Frame, sides: List<Side> }
+
+pub data Solid { faces: List<Face> } where is_closed(faces)
+
+// Whether every side leads to a side of some other face.
+fn is_closed(faces: [Face]) -> Bool {
+  every number, face in faces {
+    face.sides.all(side => {
+      side.neighbor != number
+        and side.neighbor < faces.size
+        and side.twin < faces[side.neighbor].sides.size
+    })
+  }
+}
+
+// Joins the outlines wherever two of them share a pair of corners.
+pub fn Solid.new(outlines: [Outline]) -> Solid {
+  Solid { faces: outlines.map(outline => joined_face(outline, outlines)) }
+}
+
+fn joined_face(outline: Outline, outlines: [Outline]) -> Face {
+  frame = frame_of(outline.corners)
+  sides = List.filled_by(outline.corners.size, number => {
+    (start, end) = outline.ends(number)
+    (neighbor, twin) = find_side(outlines, end, start)
+    (from, to) = (frame.flatten(start), frame.flatten(end))
+    Side { from, to, bearing: angle.of(to - from), neighbor, twin }
+  })
+
+  Face { name: outline.name, frame, sides }
+}
+
+fn Outline.ends(self, side: Size) -> (Vector, Vector) {
+  (@corners[side], @corners[(side + 1) % @corners.size])
+}
+
+fn find_side(outlines: [Outline], from: Vector, to: Vector) -> (Size, Size) {
+  for face, outline in outlines {
+    for side in 0..outline.corners.size {
+      if outline.ends(side) == (from, to) { return (face, side) }
+    }
+  }
+
+  panic("the solid has a gap")
+}
+
+fn frame_of(corners: [Vector]) -> Frame {
+  right = (corners[1] - corners[0]).normalize_or_zero()
+  normal = right.cross(corners[2] - corners[1]).normalize_or_zero()
+  Frame { origin: middle_of(corners), right, up: normal.cross(right), normal }
+}
+
+pub fn Frame.in_space(self, at: Point) -> Vector { @origin + @right * at.x + @up * at.y }
+
+pub fn Frame.flatten(self, at: Vector) -> Point {
+  point((at - @origin).dot(@right), (at - @origin).dot(@up))
+}
+
+// The step of length 1 that runs along this side.
+pub fn Side.along(self) -> Point { (@to - @from).normalize_or_zero() }
+
+// How far inside its face a point is from this side. It's negative beyond the side.
+pub fn Side.depth_of(self, at: Point) -> F64 { @along().cross(at - @from) }
+
+// How far a point is from the nearest side. It's negative off the face.
+pub fn Face.depth_of(self, at: Point) -> F64 {
+  var least = F64.infinity()
+  for side in @sides { least = min(least, side.depth_of(at)) }
+  least
+}
+
+pub fn Face.corners(self) -> List<Point> { @sides.map(side => side.from) }
+
+pub fn Solid.twin_of(self, side: Side) -> Side { @faces[side.neighbor].sides[side.twin] }
+
+pub fn Solid.face_named(self, name: Str) -> Size {
+  @faces.find_where(face => face.name == name) else panic("no face is named {name}")
+}
