@@ -1,0 +1,66 @@
+// The ball: what lies ahead of it on its face, and how it gets onto the next one.
+import ./angle { Angle }
+import ./geometry { Point, hair }
+import ./solid { Side, Solid }
+
+pub const ball_radius = 0.06
+
+// A ball runs directly into a corner if its center would pass at most this far from it.
+pub const corner_margin = 0.025
+
+pub data Ball { face: Size, at: Point, heading: Angle, speed: F64 = 0.0 }
+
+pub fn Ball.direction(self) -> Point { angle.direction(@heading) }
+
+pub fn Ball.ahead(self, distance: F64) -> Point { @at + @direction() * distance }
+
+// Friction takes `drag` off the speed each second, so a ball slows evenly.
+pub fn Ball.speed_after(self, distance: F64, drag: F64) -> F64 {
+  max(@speed * @speed - 2.0 * drag * distance, 0.0).sqrt()
+}
+
+pub fn Ball.distance_to_rest(self, drag: F64) -> F64 { @speed * @speed / (2.0 * drag) }
+
+// This is none if the ball is running along the side, or away from it.
+pub fn Ball.distance_to_side(self, side: Side) -> F64? {
+  closing = @direction().cross(side.along())
+  if closing < hair { return none }
+  max(side.depth_of(@at) / closing, 0.0)
+}
+
+// How far the ball goes before its rim touches a corner that it's running directly into.
+pub fn Ball.distance_to_corner(self, corner: Point) -> F64? {
+  (ahead, wide) = (@direction().dot(corner - @at), @direction().cross(corner - @at))
+  if ahead <= 0.0 or wide.abs() > corner_margin { return none }
+  max(ahead - (ball_radius * ball_radius - wide * wide).sqrt(), 0.0)
+}
+
+// The rule of the edge: `after` is on the face beyond the side, with the same speed as `before` and
+// the same angle to that edge. The far face sees the edge running the opposite way.
+pub spec fn is_fair_crossing(solid: Solid, side: Side, before: Ball, after: Ball) -> Bool {
+  side.neighbor < solid.faces.size
+    and side.twin < solid.faces[side.neighbor].sides.size
+    and after.face == side.neighbor
+    and identical(after.speed, before.speed)
+    and angle.between(angle.opposite(solid.twin_of(side).bearing), after.heading)
+      == angle.between(side.bearing, before.heading)
+}
+
+// Takes a ball that has reached this side of its face onto the next face.
+pub fn Ball.over(self, side: Side, solid: Solid) -> Ball {
+  claim is_fair_crossing(solid, side, self, result)
+
+  twin = solid.twin_of(side)
+  from_start = (@at - side.from).dot(side.along())
+  Ball {
+    face: side.neighbor,
+    at: twin.to - twin.along() * from_start,
+    heading: angle.wrapped(@heading + turn_over(side, twin)),
+    speed: @speed,
+  }
+}
+
+// How much the coordinates of the face beyond an edge are turned from those of the face before it.
+pub fn turn_over(side: Side, twin: Side) -> Angle {
+  angle.between(side.bearing, angle.opposite(twin.bearing))
+}
