@@ -1,0 +1,137 @@
+// A shot is worked out whole when it's struck, as a list of straight legs. The page only plays it
+// back, so the frame rate can't change where it goes.
+import ./ball { Ball, is_fair_crossing }
+import ./course { Band, Course }
+import ./geometry { Point }
+import ./solid { Side, Solid }
+
+// A ball hops a string if it's moving across it at least this fast, and otherwise it bounces.
+const hopping_speed = 1.7
+
+// These are the shares of its speed that the ball keeps.
+const kept_in_hop = 0.8
+const kept_in_bounce = 0.75
+
+// What ends a leg. At a seam, the surface may change.
+pub type Event = edge(side: Size) | seam | hop | bounce(string: Band) | corner | rest
+
+// A straight run over one surface of one face.
+pub data Leg { start: Ball, length: F64, drag: F64, event: Event }
+
+pub type Shot { pub readonly legs: List<Leg> }
+  claim @legs.size > 0
+
+// The ball at the end of the leg, just before its event.
+pub fn Leg.end(self) -> Ball {
+  Ball { ..@start, at: @start.ahead(@length), speed: @start.speed_after(@length, @drag) }
+}
+
+// The ball changes face only at an edge, and then it keeps its speed and its angle to that edge.
+// Nothing follows a corner.
+pub spec fn leads_to(solid: Solid, leg: Leg, next: Ball) -> Bool {
+  match leg.event {
+    :edge(number) => leg.start.face < solid.faces.size
+      and number < solid.faces[leg.start.face].sides.size
+      and is_fair_crossing(solid, solid.faces[leg.start.face].sides[number], leg.end(), next)
+    :seam | :hop | :bounce(_) => next.face == leg.start.face and identical(next.at, leg.end().at)
+    :corner | :rest => false
+  }
+}
+
+// If the leg gets as far as touching this corner head on, then it ends there.
+pub spec fn stops_for(corner: Point, leg: Leg) -> Bool {
+  distance = leg.start.distance_to_corner(corner) else return true
+  if distance <= leg.length { leg.event == :corner and distance == leg.length }
+}
+
+pub spec fn stops_for_corners(solid: Solid, leg: Leg) -> Bool {
+  leg.start.face < solid.faces.size
+    and solid.faces[leg.start.face].sides.all(side => stops_for(side.from, leg))
+}
+
+pub fn Shot.new(course: Course, struck: Ball) -> Shot {
+  spec legs = result.legs
+  claim identical(legs[0].start, struck)
+  claim every i in 1..legs.size { leads_to(course.solid, legs[i - 1], legs[i].start) }
+  claim every leg in legs { stops_for_corners(course.solid, leg) }
+  claim legs[legs.size - 1].event is :corner | :rest
+
+  var legs_so_far: List<Leg> = [next_leg(course, struck)]
+  while after(course.solid, legs_so_far[legs_so_far.size - 1]) is some(ball) {
+    invariant every leg in legs_so_far { stops_for_corners(course.solid, leg) }
+
+    legs_so_far.push(next_leg(course, ball))
+  }
+
+  Shot { legs: legs_so_far }
+}
+
+// The ball just after a leg's event, or none if that stopped it.
+fn after(solid: Solid, leg: Leg) -> Ball? {
+  ball = leg.end()
+  match leg.event {
+    :edge(side) => ball.over(solid.faces[ball.face].sides[side], solid)
+    :seam => ball
+    :hop => Ball { ..ball, speed: ball.speed * kept_in_hop }
+    :bounce(string) => Ball {
+      ..ball,
+      heading: string.mirrored(ball.heading),
+      speed: ball.speed * kept_in_bounce,
+    }
+    :corner | :rest => none
+  }
+}
+
+// A leg starts out endless, and each thing that's ahead of the ball may cut it shorter.
+fn next_leg(course: Course, ball: Ball) -> Leg {
+  claim identical(result.start, ball) and stops_for_corners(course.solid, result)
+
+  sides = course.solid.faces[ball.face].sides
+  var leg = Leg { start: ball, length: F64.infinity(), drag: 0.0, event: :rest }
+  for number, side in sides { leg.cut(ball.distance_to_side(side), :edge(number)) }
+
+  for band in course.surface_bands(ball.face) {
+    leg.cut(band.distance_to_gap(ball, band.reach), :seam)
+    leg.cut(band.distance_to_gap(ball, -band.reach), :seam)
+  }
+
+  // The leg is now all on one surface. Its middle is safely clear of that surface's borders.
+  leg.drag = course.surface_at(ball.face, ball.ahead(leg.length / 2.0)).drag
+  for string in course.wrappings[ball.face].strings { leg.cut_at_string(string) }
+  leg.cut(ball.distance_to_rest(leg.drag), :rest)
+  leg.cut_at_corners(sides)
+  leg
+}
+
+// In a tie, the later cut wins.
+fn Leg.cut(edit self, distance: F64?, event: Event) {
+  if distance is some(length) and length <= @length {
+    @length = length
+    @event = event
+  }
+}
+
+fn Leg.cut_at_corners(edit self, sides: [Side]) {
+  claim every side in sides { stops_for(side.from, self) }
+
+  for number, side in sides {
+    invariant every earlier in sides[..number] { stops_for(earlier.from, self) }
+
+    @cut(@start.distance_to_corner(side.from), :corner)
+  }
+}
+
+// A slow ball bounces as it touches the string. A fast one rides up it, and hops at the top.
+fn Leg.cut_at_string(edit self, string: Band) {
+  @cut(string.distance_to_gap(@start, 0.0), :hop)
+  distance = string.distance_to_entry(@start) else return
+  squareness = string.across.dot(@start.direction()).abs()
+  if @start.speed_after(distance, @drag) * squareness < hopping_speed {
+    @cut(distance, :bounce(string))
+  }
+}
+
+pub fn Shot.last_leg(self) -> Leg { @legs[@legs.size - 1] }
+
+// Where the ball lies when the shot is over.
+pub fn Shot.finish(self) -> Ball { Ball { ..@last_leg().end(), speed: 0.0 } }
