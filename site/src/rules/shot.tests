@@ -10,7 +10,7 @@ const upright = Loop { axis: vector(1.0, 0.0, 0.0), offset: 0.5 }
 const level = Loop { axis: vector(0.0, 1.0, 0.0) }
 
 pub const bare_cube = Course(cube, stamp)
-pub const tied_cube = Course(cube, stamp, strings: [upright])
+const tied_cube = Course(cube, stamp, strings: [upright])
 
 // Every shape, with slanting tape and two strings that cross.
 pub const busy_courses = shapes.samples.map(solid => {

@@ -1,0 +1,55 @@
+// Ways to lay a face down on a flat table.
+import ./angle { Angle }
+import ./geometry { Point, point }
+
+// A turn about the origin, and then a shift.
+pub data Placement { turn: Angle = 0, shift: Point = point(0.0, 0.0) }
+
+pub fn Placement.apply(self, at: Point) -> Point { at.rotate(angle.direction(@turn)) + @shift }
+
+pub fn Placement.followed_by(self, next: Placement) -> Placement {
+  Placement { turn: angle.wrapped(@turn + next.turn), shift: next.apply(@shift) }
+}
+
+// The placement that turns by `turn`, and puts `from` at `to`.
+pub fn Placement.pinning(from: Point, to: Point, turn: Angle) -> Placement {
+  Placement { turn, shift: to - Placement { turn }.apply(from) }
+}
+
+// An upright rectangle.
+pub data Bounds { low: Point, high: Point }
+
+pub fn Bounds.around(points: [Point]) -> Bounds {
+  var low = points[0], high = points[0]
+  for at in points {
+    low = low.min(at)
+    high = high.max(at)
+  }
+
+  Bounds { low, high }
+}
+
+pub fn Bounds.extent(self) -> Point { @high - @low }
+
+pub fn Bounds.middle(self) -> Point { (@low + @high) / 2.0 }
+
+// Whether two convex outlines, which go counterclockwise, do more than touch.
+pub fn overlap(first: [Point], second: [Point]) -> Bool {
+  not has_side_clear_of(first, second) and not has_side_clear_of(second, first)
+}
+
+fn has_side_clear_of(outline: [Point], other: [Point]) -> Bool {
+  for i, from in outline {
+    side = outline[(i + 1) % outline.size] - from
+    if other.all(at => side.cross(at - from) < 1e-6) { return true }
+  }
+
+  false
+}
+
+test "triangles that share a side don't overlap, but a triangle overlaps itself" {
+  lower = [point(0.0, 0.0), point(1.0, 0.0), point(0.0, 1.0)]
+  upper = [point(1.0, 0.0), point(1.0, 1.0), point(0.0, 1.0)]
+  expect not overlap(lower, upper) and overlap(lower, lower)
+  expect overlap(lower, upper.map(at => at - 0.1))
+}

@@ -1,0 +1,72 @@
+import ./angle { Angle }
+import ./course { Course, Loop }
+import ./geometry { vector }
+import ./shot { any_putt, bare_cube, busy_courses, putt }
+
+fn names(course: Course, shot: Shot) -> List<Text> {
+  unfold(course.solid, shot).map(panel => course.solid.faces[panel.visit.face].name)
+}
+
+test "a shot that stays on one face unfolds to that face alone" {
+  expect names(bare_cube, putt(bare_cube, 0, 0.5)) == ["Front"]
+  expect names(bare_cube, putt(bare_cube, 45, 9.0)) == ["Front"]
+}
+
+test "a shot that laps the cube lists the faces that it crosses twice" {
+  shot = putt(bare_cube, 0, 10.0)
+  expect names(bare_cube, shot) == ["Front", "Right", "Back", "Left", "Front", "Right"]
+  expect (
+    bounds_of(unfold(bare_cube.solid, shot), bare_cube.solid).extent() - point(12.0, 2.0)
+  ).length() < 1e-6
+}
+
+test "where string sends the ball back, the face is listed again on a new piece" {
+  // The string is just round the corner, at the front of the right face.
+  string = Loop { axis: vector(0.0, 0.0, 1.0), offset: 0.7 }
+  course = Course(bare_cube.solid, bare_cube.stamp, strings: [string])
+  shot = putt(course, 0, 2.5)
+  expect names(course, shot) == ["Front", "Right", "Front"]
+  expect unfold(course.solid, shot).map(panel => panel.hinge is none) == [true, false, true]
+}
+
+test "there's a panel for the first face, and one for each edge" (heading: Angle, force: u8) {
+  for course in busy_courses {
+    shot = any_putt(course, heading, force)
+    var faces: List<Size> = [0]
+    for leg in shot.legs {
+      if leg.event is :edge(side) {
+        faces.push(course.solid.faces[leg.start.face].sides[side].neighbor)
+      }
+    }
+
+    expect unfold(course.solid, shot).map(panel => panel.visit.face) == faces
+  }
+}
+
+test "the path runs on straight over every hinge" (heading: Angle, force: u8) {
+  for course in busy_courses {
+    shot = any_putt(course, heading, force)
+    panels = unfold(course.solid, shot)
+    for i in 1..panels.size {
+      (before, after) = (panels[i - 1], panels[i])
+      if after.hinge is none { continue }
+      (leaving, entering) =
+        (shot.legs[before.visit.end - 1].end(), shot.legs[after.visit.first].start)
+      for step in [0.0, 1.0] {
+        seen_before = before.placement.apply(leaving.ahead(step))
+        expect (seen_before - after.placement.apply(entering.ahead(step))).length() < 1e-6
+      }
+    }
+  }
+}
+
+test "no panel hides another" (heading: Angle, force: u8) {
+  for course in busy_courses {
+    outlines = unfold(course.solid, any_putt(course, heading, force))
+      .map(panel => { panel.outline(course.solid) })
+
+    for i, outline in outlines {
+      expect not outlines[..i].any(other => overlap(outline, other))
+    }
+  }
+}
