@@ -115,8 +115,8 @@ fn tea() -> Parcel {
     note: "Every face touches every other, so a long putt comes back from anywhere.",
     paper: :mint,
     par: 3,
-    course: Course(solid, spot(solid, "Base", 0.45, -0.3), strings: strings),
-    tee: spot(solid, "Side A", 0.0, 0.3),
+    course: Course(solid, spot(solid, "Side A", 0.0, 0.35), strings: strings),
+    tee: spot(solid, "Base", 0.3, 0.1),
   }
 }
 

@@ -8,7 +8,7 @@ pub const aces: List<Aim> = [
   Aim { degrees: 180, power: 50 },
   Aim { degrees: 45, power: 70 },
   Aim { degrees: 90, power: 60 },
-  Aim { degrees: 165, power: 50 },
+  Aim { degrees: 60, power: 60 },
   Aim { degrees: 63, power: 45 },
   Aim { degrees: 222, power: 35 },
 ]

@@ -1,0 +1,50 @@
+import ../rules/geometry { point }
+import ../rules/parcels { parcels }
+import ../rules/round { Aim, Round }
+import ./sight { is_hidden }
+
+fn is_seen(solid: Solid, spot: Spot, turn: Turn) -> Bool {
+  at = solid.faces[spot.face].frame.in_space(spot.at)
+  not is_hidden(solid, spot.face, at, eye_of(turn))
+}
+
+fn settled(solid: Solid, spot: Spot, start: Turn) -> Turn {
+  var turn = start
+  for _ in 0..60 { turn = showing(solid, spot, turn).approach(turn, 0.05) }
+  expect showing(solid, spot, turn).is_reached(turn)
+  turn
+}
+
+test "each parcel opens with its ball in sight and its stamp hidden, until that's looked for" {
+  parcel = parcels[each(0..parcels.size)]
+  (solid, stamp) = (parcel.course.solid, parcel.course.stamp)
+  turn = opening(solid, parcel.tee)
+  expect is_seen(solid, parcel.tee, turn) and not is_seen(solid, stamp, turn)
+  expect is_seen(solid, stamp, settled(solid, stamp, turn))
+}
+
+test "wherever the ball stops, the parcel settles with it in sight" (aim: Aim) {
+  for parcel in parcels {
+    var round = Round(parcel.course, parcel.tee)
+    _ = round.putt(aim)
+    solid = parcel.course.solid
+    expect is_seen(solid, round.lie, settled(solid, round.lie, opening(solid, parcel.tee)))
+  }
+}
+
+test "the ball stays in sight as it rolls round a box" (aim: Aim) {
+  parcel = parcels[0]
+  (solid, shot) = (parcel.course.solid, Round(parcel.course, parcel.tee).preview(aim))
+  var turn = opening(solid, parcel.tee)
+  for frame in 0..150 {
+    time = F64(frame) / 30.0
+    turn = following(solid, shot, time, turn).approach(turn, 1.0 / 30.0)
+    ball = playback.ball_at(shot, time)
+    expect is_seen(solid, Spot { face: ball.face, at: ball.at }, turn)
+  }
+}
+
+test "a push to the right or down brings the near side with it" {
+  expect pushed(Turn.identity(), point(0.5, 0.0)).rotate(toward_viewer).x > 0.4
+  expect pushed(Turn.identity(), point(0.0, 0.5)).rotate(toward_viewer).y < -0.4
+}

@@ -1,0 +1,42 @@
+// Where the ball is at each moment of a shot.
+import ../rules/ball { Ball }
+import ../rules/shot { Leg, Shot }
+
+fn seconds_of(leg: Leg) -> F64 { max(leg.start.speed - leg.end().speed, 0.0) / leg.drag }
+
+pub fn duration(shot: Shot) -> F64 {
+  var total = 0.0
+  for leg in shot.legs { total += seconds_of(leg) }
+  total
+}
+
+// The legs that the ball has begun by this time, with the last one cut short where it's got to.
+pub fn legs_until(shot: Shot, time: F64) -> List<Leg> {
+  var left = max(time, 0.0)
+  for i, leg in shot.legs {
+    if left < seconds_of(leg) {
+      length = (leg.start.speed - leg.drag * left / 2.0) * left
+      return shot.legs[..i] + [Leg { ..leg, length }]
+    }
+
+    left -= seconds_of(leg)
+  }
+
+  shot.legs
+}
+
+pub fn ball_at(shot: Shot, time: F64) -> Ball {
+  legs = legs_until(shot, time)
+  legs[legs.size - 1].end()
+}
+
+// The start of a shot, up to this distance along it.
+pub fn legs_within(shot: Shot, distance: F64) -> List<Leg> {
+  var left = distance
+  for i, leg in shot.legs {
+    if left < leg.length { return shot.legs[..i] + [Leg { ..leg, length: left }] }
+    left -= leg.length
+  }
+
+  shot.legs
+}
