@@ -10,7 +10,7 @@ import ./sight { eye_of, is_in_hole }
 
 // A resting ball is seen from a little way off, like a putting green, so that the parcel looks
 // solid.
-const resting_lean = vector(0.0, 0.52, 0.85)
+const resting_lean = vector(0.0, 0.57, 0.82)
 
 // The parcel should turn until its direction `focus` points along the screen's direction `lean`.
 // A greater `haste` gets it there sooner.

@@ -1,0 +1,87 @@
+// The parcel as it hangs over the table, and the ball on it.
+import browser
+import ../rules/ball { ball_radius }
+import ../rules/course { Spot }
+import ../rules/geometry { Point, point }
+import ../rules/parcels { Parcel }
+import ../rules/solid { Solid }
+import ../scene/lens { Lens }
+import ../scene/sight { eye_of, is_hidden, painting_order, radius_of }
+import ./face { draw_face }
+import ./paper { look_of }
+import ./strokes { Pen, fill, move_onto, stroke, trace_circle, trace_outline }
+import ./stamp { stamp_corners }
+
+// `markings` is given the number of each face in turn, to draw on it.
+pub fn draw_parcel(pen: Pen, parcel: Parcel, lens: Lens, markings: fn(Size)) {
+  solid = parcel.course.solid
+  for number in painting_order(solid, lens) {
+    draw_face(pen, parcel, number, lens.project(solid.faces[number].frame), () => markings(number))
+  }
+}
+
+pub fn draw_shadow(pen: Pen, solid: Solid, lens: Lens) {
+  radius = radius_of(solid) * lens.scale
+  pen.save()
+  pen.translate(lens.center.x, lens.center.y + radius * 0.92)
+  pen.scale(radius, radius * 0.16)
+  dusk = pen.create_radial_gradient(0, 0, 0, 0, 0, 1)
+  dusk.add_color_stop(0, "rgb(0 8 14 / 0.5)")
+  dusk.add_color_stop(1, "rgb(0 8 14 / 0)")
+  pen.fill_style = dusk
+  pen.fill_rect(-1, -1, 2, 2)
+  pen.restore()
+}
+
+fn is_out_of_sight(solid: Solid, spot: Spot, lens: Lens) -> Bool {
+  is_hidden(solid, spot.face, solid.faces[spot.face].frame.in_space(spot.at), eye_of(lens.turn))
+}
+
+// A stamp that's out of sight shows through the parcel. The outline of its face goes with it, or it
+// would seem to lie on the near side.
+pub fn draw_hidden_stamp(pen: Pen, parcel: Parcel, lens: Lens) {
+  (solid, stamp) = (parcel.course.solid, parcel.course.stamp)
+  if not is_out_of_sight(solid, stamp, lens) { return }
+  face = solid.faces[stamp.face]
+  (seen, ink) = (lens.project(face.frame), look_of(parcel.paper).ink)
+  pen.save()
+  pen.global_alpha = 0.3
+  trace_outline(pen, face.corners().map(corner => seen.pixel_of(corner)))
+  stroke(pen, ink, 1.0, dashes: [3.0, 6.0])
+  pen.global_alpha = 0.55
+  trace_outline(pen, stamp_corners(stamp.at).map(corner => seen.pixel_of(corner)))
+  fill(pen, "rgb(217 47 54 / 0.25)")
+  stroke(pen, ink, 1.2, dashes: [3.0, 4.0])
+  pen.restore()
+}
+
+// `height` is how far the ball is off the paper, as it hops.
+pub fn draw_ball(pen: Pen, solid: Solid, spot: Spot, height: F64, lens: Lens) {
+  frame = solid.faces[spot.face].frame
+  center = lens.pixel_of(frame.in_space(spot.at) + frame.normal * (ball_radius + height))
+  radius = ball_radius * lens.scale * 1.1
+  if is_out_of_sight(solid, spot, lens) {
+    trace_circle(pen, center, radius)
+    fill(pen, "rgb(255 255 255 / 0.3)")
+    stroke(pen, "#fff", 1.5, dashes: [2.0, 4.0])
+    return
+  }
+
+  pen.save()
+  move_onto(pen, lens.project(frame))
+  trace_circle(pen, spot.at, ball_radius * 1.15)
+  fill(pen, "rgb(20 10 0 / 0.35)")
+  pen.restore()
+  draw_sphere(pen, center, radius)
+}
+
+pub fn draw_sphere(pen: Pen, center: Point, radius: F64) {
+  glint = center - point(0.3, 0.4) * radius
+  gloss = pen.create_radial_gradient(glint.x, glint.y, radius * 0.3, center.x, center.y, radius)
+  gloss.add_color_stop(0, "#fff")
+  gloss.add_color_stop(1, "#c5cfdc")
+  trace_circle(pen, center, radius)
+  pen.fill_style = gloss
+  pen.fill()
+  stroke(pen, "rgb(20 25 45 / 0.7)", 1.0)
+}

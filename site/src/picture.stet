@@ -1,0 +1,47 @@
+// The canvas, which is painted again whenever what it shows has changed.
+import browser
+import ./game
+import ./layout { Layout }
+import ./paint/parcel { draw_ball, draw_hidden_stamp, draw_parcel, draw_shadow }
+import ./paint/strokes { Pen }
+import ./scene/lens { Lens }
+import ./viewpoint
+
+pub view Picture() {
+  task repaint {
+    restart on game.round, viewpoint.stage_lens, viewpoint.measured
+
+    (some(page), some(lens)) = (viewpoint.measured, viewpoint.stage_lens) else return
+    pen = blank_canvas(page) else return
+    draw_stage(pen, lens)
+  }
+
+  <canvas id="picture" aria-hidden="true" on.mount={watch_size(element)}></canvas>
+}
+
+fn watch_size(canvas: HTMLCanvasElement) {
+  ResizeObserver(_ => viewpoint.remeasure()).observe(canvas)
+}
+
+// Returns a pen that draws in CSS pixels, as sharply as the screen allows.
+fn blank_canvas(page: Layout) -> Pen? {
+  canvas = try (try document.query_selector("#picture")).as<HTMLCanvasElement>()
+  pixels = (page.extent * page.pixel_ratio).map(size => size.round())
+  (width, height) = (pixels.x.to_int_clamped(1), pixels.y.to_int_clamped(1))
+  if canvas.width != width { canvas.width = width }
+  if canvas.height != height { canvas.height = height }
+  pen = try canvas.get_context("2d")
+  pen.set_transform(page.pixel_ratio, 0, 0, page.pixel_ratio, 0, 0)
+  pen.clear_rect(0, 0, page.extent.x + 1.0, page.extent.y + 1.0)
+  pen.line_cap = :round
+  pen.line_join = :round
+  pen
+}
+
+fn draw_stage(pen: Pen, lens: Lens) {
+  solid = game.parcel.course.solid
+  draw_shadow(pen, solid, lens)
+  draw_parcel(pen, game.parcel, lens, _ => {})
+  draw_hidden_stamp(pen, game.parcel, lens)
+  draw_ball(pen, solid, game.round.lie, 0.0, lens)
+}
