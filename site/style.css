@@ -50,7 +50,10 @@ main {
 .table {
   position: relative;
   display: grid;
-  grid-template: "stage" minmax(20rem, 1fr) / 1fr;
+  grid-template:
+    "label stage controls" minmax(22rem, 1fr)
+    "mat mat mat" auto
+    / 16.5rem minmax(0, 1fr) 16.5rem;
   gap: 0.75rem;
   box-sizing: border-box;
   width: 100%;
@@ -69,4 +72,27 @@ main {
 
 #stage {
   grid-area: stage;
+}
+
+/* The two cards beside the parcel. */
+.label,
+.controls {
+  z-index: 1;
+  align-self: center;
+  display: grid;
+  gap: 0.7rem;
+  padding: 1.1rem 1.2rem;
+  border-radius: 6px;
+  background: var(--cream);
+  color: var(--ink);
+  box-shadow: 0 10px 28px rgb(0 8 14 / 0.4);
+}
+
+.eyebrow,
+.score dt,
+.dial label {
+  font: 700 0.78rem var(--typewriter);
+  letter-spacing: 0.08em;
+  text-transform: uppercase;
+  color: var(--faded-ink);
 }

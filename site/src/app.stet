@@ -1,10 +1,16 @@
+import ./controls { Controls }
+import ./label { Label }
+import ./mat { Mat }
 import ./picture { Picture }
 
 view Page() {
-  <main>
+  <main class="light">
     <header class="masthead"><h1>"Putting Around the Parcel"</h1></header>
     <div class="table">
+      <Label/>
       <div id="stage"></div>
+      <Controls/>
+      <Mat/>
       <Picture/>
     </div>
   </main>

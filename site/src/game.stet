@@ -1,8 +1,71 @@
 // The state of play.
+import ./rules/ball { Spot }
 import ./rules/parcels { parcels }
-import ./rules/round { Round }
+import ./rules/round { Aim, Round, degrees_of }
+import ./rules/shot { Shot }
+import ./scene/playback
+
+// After the ball stops there's a pause, so that a late press of Skip doesn't putt again. There's
+// one after the strike too, so that a double click on Putt doesn't skip.
+const pause = 0.4
+
+pub type Phase = aiming | rolling | stopping | delivered
+
+// The latest putt, and how many seconds its ball rolls for.
+pub data Putt { shot: Shot, seconds: F64 }
 
 pub var number: Size = 0
 pub var round = Round(parcels[0].course, parcels[0].tee)
+pub var aim = Aim {}
+pub var latest: Putt? = none
+
+// The seconds since the latest putt was struck. All that moves is worked out from this.
+pub var clock = 0.0
 
 pub live parcel = parcels[@number]
+pub live seconds_at_rest = @latest.map(putt => @clock - putt.seconds)
+
+pub live phase: Phase = match @seconds_at_rest {
+  some(seconds) if seconds < 0.0 => :rolling
+  some(seconds) if seconds < pause => :stopping
+  else => if @round.is_delivered() { :delivered } else { :aiming }
+}
+
+// The round knows at once where a putt ends. This is where the player sees the ball.
+pub live ball_spot: Spot = match @latest {
+  some(putt) if @phase == :rolling => playback.ball_at(putt.shot, @clock).spot()
+  else => @round.lie
+}
+
+pub fn set_aim(new_aim: Aim) {
+  if @phase == :aiming { @aim = new_aim }
+}
+
+pub fn putt() {
+  if @phase != :aiming { return }
+  shot = @round.putt(@aim) else return
+  @clock = 0.0
+  @latest = Putt { seconds: playback.duration(shot), shot }
+}
+
+pub fn skip() {
+  putt = @latest else return
+  if @phase == :rolling and @clock >= pause { move_clock_to(putt.seconds) }
+}
+
+task keep_time {
+  run while @phase is :rolling | :stopping
+
+  var last_frame = await Window.next_frame()
+  loop {
+    now = await Window.next_frame()
+    move_clock_to(@clock + playback.seconds_between(last_frame, now))
+    last_frame = now
+  }
+}
+
+fn move_clock_to(time: F64) {
+  putt = @latest else return
+  if @clock < putt.seconds <= time { @aim.degrees = degrees_of(putt.shot.finish().heading) }
+  @clock = time
+}

@@ -2,14 +2,30 @@
 import browser
 import ./game
 import ./layout { Layout }
+import ./paint/marks { draw_guide, draw_trail }
 import ./paint/parcel { draw_ball, draw_hidden_stamp, draw_parcel, draw_shadow }
+import ./paint/stamp { draw_postmark }
 import ./paint/strokes { Pen }
+import ./rules/shot { Leg }
 import ./scene/lens { Lens }
+import ./scene/playback
 import ./viewpoint
+
+live trail: List<Leg> = match game.latest {
+  some(putt) => playback.legs_until(putt.shot, game.clock)
+  none => []
+}
+
+// The guide grows with the power, but it never gives away the end of a long putt.
+live guide: List<Leg> = if game.phase == :aiming {
+  playback.legs_within(game.round.preview(game.aim), 1.2 + F64(game.aim.power) * 0.016)
+} else {
+  []
+}
 
 pub view Picture() {
   task repaint {
-    restart on game.round, viewpoint.stage_lens, viewpoint.measured
+    restart on game.round, game.clock, @guide, viewpoint.stage_lens, viewpoint.measured
 
     (some(page), some(lens)) = (viewpoint.measured, viewpoint.stage_lens) else return
     pen = blank_canvas(page) else return
@@ -39,9 +55,16 @@ fn blank_canvas(page: Layout) -> Pen? {
 }
 
 fn draw_stage(pen: Pen, lens: Lens) {
-  solid = game.parcel.course.solid
-  draw_shadow(pen, solid, lens)
-  draw_parcel(pen, game.parcel, lens, _ => {})
+  course = game.parcel.course
+  draw_shadow(pen, course.solid, lens)
+  draw_parcel(pen, game.parcel, lens, face => {
+    draw_trail(pen, @trail.filter(leg => leg.start.face == face), 0.016)
+    draw_guide(pen, @guide, face)
+    if game.phase == :delivered and face == course.stamp.face {
+      draw_postmark(pen, course.stamp.at)
+    }
+  })
+
   draw_hidden_stamp(pen, game.parcel, lens)
-  draw_ball(pen, solid, game.round.lie, 0.0, lens)
+  draw_ball(pen, course.solid, game.ball_spot, playback.height_at(course, game.ball_spot), lens)
 }

@@ -1,7 +1,6 @@
 // The parcel as it hangs over the table, and the ball on it.
 import browser
-import ../rules/ball { ball_radius }
-import ../rules/course { Spot }
+import ../rules/ball { Spot, ball_radius }
 import ../rules/geometry { Point, point }
 import ../rules/parcels { Parcel }
 import ../rules/solid { Solid }

@@ -10,6 +10,11 @@ pub const corner_margin = 0.025
 
 pub data Ball { face: Size, at: Point, heading: Angle, speed: F64 = 0.0 }
 
+// A place on the parcel.
+pub data Spot { face: Size, at: Point }
+
+pub fn Ball.spot(self) -> Spot { Spot { face: @face, at: @at } }
+
 pub fn Ball.direction(self) -> Point { angle.direction(@heading) }
 
 pub fn Ball.ahead(self, distance: F64) -> Point { @at + @direction() * distance }

@@ -1,6 +1,6 @@
 // A course is a solid with its tape, its string and its stamp.
 import ./angle { Angle }
-import ./ball { Ball, ball_radius }
+import ./ball { Ball, Spot, ball_radius }
 import ./geometry { Point, Vector, hair, point }
 import ./solid { Face, Solid }
 
@@ -25,8 +25,6 @@ pub data Band { across: Point, offset: F64, reach: F64 }
 
 // What lies on one face. A string's band is where the ball would touch it.
 pub data Wrapping { tapes: List<Band>, strings: List<Band> }
-
-pub data Spot { face: Size, at: Point }
 
 pub data Course { solid: Solid, wrappings: List<Wrapping>, stamp: Spot }
   where wrappings.size == solid.faces.size

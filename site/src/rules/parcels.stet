@@ -1,5 +1,6 @@
 // The nine parcels, in the order that they're played.
-import ./course { Course, Loop, Spot }
+import ./ball { Spot }
+import ./course { Course, Loop }
 import ./geometry { point, vector }
 import ./shapes
 import ./solid { Solid }

@@ -1,7 +1,7 @@
 // One attempt at one parcel.
 import ./angle { Angle, degree }
-import ./ball { Ball }
-import ./course { Course, Spot, Surface }
+import ./ball { Ball, Spot }
+import ./course { Course, Surface }
 import ./shot { Shot }
 
 // How far the hardest putt goes on bare paper.
@@ -48,12 +48,12 @@ pub fn Round.putt(edit self, aim: Aim) -> Shot? {
     @strokes == old @strokes + 1
       and identical(shot.legs[0].start.at, old @lie.at)
       and shot.legs[0].start.face == old @lie.face
-      and identical(@lie, Spot { face: shot.finish().face, at: shot.finish().at })
+      and identical(@lie, shot.finish().spot())
   }
 
   if @is_delivered() { return none }
   shot = @preview(aim)
-  @lie = Spot { face: shot.finish().face, at: shot.finish().at }
+  @lie = shot.finish().spot()
   @strokes += 1
   shot
 }

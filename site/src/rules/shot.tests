@@ -1,6 +1,6 @@
 import ./angle { Angle, degree }
-import ./ball { ball_radius, corner_margin }
-import ./course { Loop, Spot }
+import ./ball { Spot, ball_radius, corner_margin }
+import ./course { Loop }
 import ./geometry { hair, point, vector }
 import ./shapes
 

@@ -1,6 +1,6 @@
 // How the parcel turns: by itself to follow the ball, or under the player's hand.
 import extra/space { Quat, angle_between }
-import ../rules/course { Spot }
+import ../rules/ball { Spot }
 import ../rules/geometry { Point, Vector, vector }
 import ../rules/shot { Shot }
 import ../rules/solid { Solid }
@@ -27,7 +27,7 @@ pub fn following(solid: Solid, shot: Shot, time: F64, turn: Turn) -> Goal {
   for step in -5..=10 {
     ball = playback.ball_at(shot, time + F64(step) * 0.035)
     weight = 1.0 / F64(2 + (step - 2).abs())
-    focus += best_view(solid, Spot { face: ball.face, at: ball.at }, turn) * weight
+    focus += best_view(solid, ball.spot(), turn) * weight
   }
 
   Goal { focus, lean: toward_viewer, haste: 10.0 }

@@ -40,7 +40,7 @@ test "the ball stays in sight as it rolls round a box" (aim: Aim) {
     time = F64(frame) / 30.0
     turn = following(solid, shot, time, turn).approach(turn, 1.0 / 30.0)
     ball = playback.ball_at(shot, time)
-    expect is_seen(solid, Spot { face: ball.face, at: ball.at }, turn)
+    expect is_seen(solid, ball.spot(), turn)
   }
 }
 

@@ -1,5 +1,6 @@
 // Where the ball is at each moment of a shot.
-import ../rules/ball { Ball }
+import ../rules/ball { Ball, Spot }
+import ../rules/course { Course }
 import ../rules/shot { Leg, Shot }
 
 fn seconds_of(leg: Leg) -> F64 { max(leg.start.speed - leg.end().speed, 0.0) / leg.drag }
@@ -39,4 +40,19 @@ pub fn legs_within(shot: Shot, distance: F64) -> List<Leg> {
   }
 
   shot.legs
+}
+
+// The time from one frame to the next. A hidden tab gets no frames, so a long gap counts as short.
+pub fn seconds_between(last_frame: F64, frame: F64) -> F64 {
+  min(frame - last_frame, 100.0) / 1000.0
+}
+
+// How far off the paper the ball is, as it rides over string.
+pub fn height_at(course: Course, spot: Spot) -> F64 {
+  var height = 0.0
+  for string in course.wrappings[spot.face].strings {
+    height = max(height, (1.0 - (string.gap_to(spot.at) / string.reach).powi(2)) * 0.09)
+  }
+
+  height
 }

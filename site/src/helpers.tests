@@ -1,0 +1,26 @@
+// Steps that the page tests share.
+import test_tabs { BrowserTab, becomes_true, css, open_tab, wait }
+
+pub fn open_game() -> BrowserTab {
+  tab = open_tab("/")
+  tab.set_frame_rate(10)
+  wait(200ms)
+  tab
+}
+
+pub fn text_of(tab: BrowserTab, selector: Str) -> Text { tab.texts(css(selector)).join("|") }
+
+pub fn strike(tab: BrowserTab, degrees: Int, power: Int) {
+  tab.type("Aim", "{degrees}")
+  tab.type("Power", "{power}")
+  tab.click("Putt")
+}
+
+pub fn let_ball_stop(tab: BrowserTab) {
+  expect becomes_true(20s, () => not tab.is_visible("Skip ahead"))
+}
+
+pub fn play(tab: BrowserTab, degrees: Int, power: Int) {
+  strike(tab, degrees, power)
+  let_ball_stop(tab)
+}

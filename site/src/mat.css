@@ -1,0 +1,3 @@
+.mat {
+  grid-area: mat;
+}

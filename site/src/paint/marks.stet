@@ -1,0 +1,43 @@
+// The lines that show where the ball has been, and where it's aimed.
+import browser
+import ../rules/geometry { Point }
+import ../rules/shot { Leg }
+import ./strokes { Pen, fill, stroke, trace_circle }
+
+fn trace_legs(pen: Pen, legs: [Leg]) {
+  pen.begin_path()
+  for leg in legs {
+    end = leg.end().at
+    pen.move_to(leg.start.at.x, leg.start.at.y)
+    pen.line_to(end.x, end.y)
+  }
+}
+
+pub fn draw_trail(pen: Pen, legs: [Leg], width: F64) {
+  trace_legs(pen, legs)
+  stroke(pen, "rgb(255 255 255 / 0.7)", width * 1.9)
+  stroke(pen, "#1d2b6b", width)
+}
+
+// The part of the guide that lies on one face. Its dots are evenly spaced along the whole guide,
+// and they shrink toward its end.
+pub fn draw_guide(pen: Pen, guide: [Leg], face: Size) {
+  var total = 0.0
+  for leg in guide { total += leg.length }
+  var travelled = 0.0, next_dot = 0.15
+  for leg in guide {
+    while next_dot <= travelled + leg.length {
+      radius = 0.032 - 0.014 * next_dot / total
+      if leg.start.face == face { draw_dot(pen, leg.start.ahead(next_dot - travelled), radius) }
+      next_dot += 0.11
+    }
+
+    travelled += leg.length
+  }
+}
+
+fn draw_dot(pen: Pen, at: Point, radius: F64) {
+  trace_circle(pen, at, radius)
+  fill(pen, "#fff")
+  stroke(pen, "rgb(20 25 45 / 0.7)", 0.009)
+}
