@@ -70,10 +70,6 @@ main {
   pointer-events: none;
 }
 
-#stage {
-  grid-area: stage;
-}
-
 /* The two cards beside the parcel. */
 .label,
 .controls {

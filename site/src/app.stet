@@ -2,13 +2,14 @@ import ./controls { Controls }
 import ./label { Label }
 import ./mat { Mat }
 import ./picture { Picture }
+import ./stage { Stage }
 
 view Page() {
   <main class="light">
     <header class="masthead"><h1>"Putting Around the Parcel"</h1></header>
     <div class="table">
       <Label/>
-      <div id="stage"></div>
+      <Stage/>
       <Controls/>
       <Mat/>
       <Picture/>

@@ -1,8 +1,9 @@
 // The canvas, which is painted again whenever what it shows has changed.
 import browser
 import ./game
+import ./hand
 import ./layout { Layout }
-import ./paint/marks { draw_guide, draw_trail }
+import ./paint/marks { draw_guide, draw_pull, draw_trail }
 import ./paint/parcel { draw_ball, draw_hidden_stamp, draw_parcel, draw_shadow }
 import ./paint/stamp { draw_postmark }
 import ./paint/strokes { Pen }
@@ -25,7 +26,7 @@ live guide: List<Leg> = if game.phase == :aiming {
 
 pub view Picture() {
   task repaint {
-    restart on game.round, game.clock, @guide, viewpoint.stage_lens, viewpoint.measured
+    restart on game.round, game.clock, @guide, hand.hold, viewpoint.stage_lens, viewpoint.measured
 
     (some(page), some(lens)) = (viewpoint.measured, viewpoint.stage_lens) else return
     pen = blank_canvas(page) else return
@@ -66,5 +67,9 @@ fn draw_stage(pen: Pen, lens: Lens) {
   })
 
   draw_hidden_stamp(pen, game.parcel, lens)
+  if (hand.hold, hand.grip) is (some(held), some(ball)) and held.is_taut {
+    draw_pull(pen, ball, held.at, game.aim.power)
+  }
+
   draw_ball(pen, course.solid, game.ball_spot, playback.height_at(course, game.ball_spot), lens)
 }

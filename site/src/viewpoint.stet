@@ -1,24 +1,39 @@
 // Which way the parcel is turned, and where it appears.
 import ./game
 import ./layout { Layout, measure }
+import ./rules/ball { Spot }
+import ./rules/geometry { Point }
 import ./scene/camera { Goal }
 import ./scene/lens { Lens }
 import ./scene/playback
 import ./scene/sight { radius_of }
 
+pub type Subject = ball | stamp | nothing
+
 // This is none until the page has been laid out.
 pub var measured: Layout? = none
 
+pub var subject = Subject.ball
 var turn = camera.opening(game.parcel.course.solid, game.parcel.tee)
 
 live radius = radius_of(game.parcel.course.solid)
 pub live stage_lens = @measured.map(it => lens_for(it))
 
-live goal: Goal = match game.latest {
+// A rolling ball is always followed. Otherwise the parcel turns to show the subject, if there is
+// one.
+live goal: Goal? = match game.latest {
   some(putt) if game.phase == :rolling =>
     camera.following(game.parcel.course.solid, putt.shot, game.clock, @turn)
-  else => camera.showing(game.parcel.course.solid, game.round.lie, @turn)
+  else => @subject_spot.map(spot => camera.showing(game.parcel.course.solid, spot, @turn))
 }
+
+live subject_spot: Spot? = match @subject {
+  :ball => game.round.lie
+  :stamp => game.parcel.course.stamp
+  :nothing => none
+}
+
+live is_turning = game.phase == :rolling or (@goal is some(it) and not it.is_reached(@turn))
 
 fn lens_for(page: Layout) -> Lens {
   room = page.stage.extent()
@@ -27,13 +42,32 @@ fn lens_for(page: Layout) -> Lens {
 
 pub fn remeasure() { @measured = measure() }
 
+pub fn look_at(new_subject: Subject) { @subject = new_subject }
+
+// Turns the parcel as if its near side were dragged by this many pixels.
+pub fn push(pixels: Point) {
+  lens = @stage_lens else return
+  if game.phase == :rolling { return }
+  @subject = :nothing
+  @turn = camera.pushed(@turn, pixels / (lens.scale * @radius * 0.7))
+}
+
 task follow {
-  run while game.phase == :rolling or not @goal.is_reached(@turn)
+  run while @is_turning
 
   var last_frame = await Window.next_frame()
   loop {
     now = await Window.next_frame()
-    @turn = @goal.approach(@turn, playback.seconds_between(last_frame, now))
+    if @goal is some(it) {
+      @turn = it.approach(@turn, playback.seconds_between(last_frame, now))
+    }
+
     last_frame = now
   }
+}
+
+task return_to_ball {
+  run while game.phase == :rolling
+
+  @subject = :ball
 }

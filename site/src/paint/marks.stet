@@ -2,7 +2,7 @@
 import browser
 import ../rules/geometry { Point }
 import ../rules/shot { Leg }
-import ./strokes { Pen, fill, stroke, trace_circle }
+import ./strokes { Pen, fill, stroke, trace_circle, trace_line }
 
 fn trace_legs(pen: Pen, legs: [Leg]) {
   pen.begin_path()
@@ -40,4 +40,15 @@ fn draw_dot(pen: Pen, at: Point, radius: F64) {
   trace_circle(pen, at, radius)
   fill(pen, "#fff")
   stroke(pen, "rgb(20 25 45 / 0.7)", 0.009)
+}
+
+// A rubber band from the ball to the pointer, in pixels. It thins and reddens as it's stretched.
+pub fn draw_pull(pen: Pen, ball: Point, pointer: Point, power: Int) {
+  (color, width) = ("hsl({50 - power / 2} 95% 60%)", 7.0 - F64(power) * 0.035)
+  trace_line(pen, [ball, pointer])
+  stroke(pen, "rgb(20 25 45 / 0.6)", width + 2.0)
+  stroke(pen, color, width)
+  trace_circle(pen, pointer, 8.0)
+  fill(pen, color)
+  stroke(pen, "rgb(20 25 45 / 0.6)", 1.0)
 }

@@ -5,7 +5,7 @@ import ../rules/geometry { Point, point }
 import ../rules/parcels { Parcel }
 import ../rules/solid { Solid }
 import ../scene/lens { Lens }
-import ../scene/sight { eye_of, is_hidden, painting_order, radius_of }
+import ../scene/sight { is_out_of_sight, painting_order, radius_of }
 import ./face { draw_face }
 import ./paper { look_of }
 import ./strokes { Pen, fill, move_onto, stroke, trace_circle, trace_outline }
@@ -30,10 +30,6 @@ pub fn draw_shadow(pen: Pen, solid: Solid, lens: Lens) {
   pen.fill_style = dusk
   pen.fill_rect(-1, -1, 2, 2)
   pen.restore()
-}
-
-fn is_out_of_sight(solid: Solid, spot: Spot, lens: Lens) -> Bool {
-  is_hidden(solid, spot.face, solid.faces[spot.face].frame.in_space(spot.at), eye_of(lens.turn))
 }
 
 // A stamp that's out of sight shows through the parcel. The outline of its face goes with it, or it

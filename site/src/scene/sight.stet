@@ -1,4 +1,5 @@
 // What can be seen of a solid, and in what order to paint it.
+import ../rules/ball { Spot }
 import ../rules/geometry { Vector, vector }
 import ../rules/solid { Face, Solid }
 import ./lens { Lens, Turn, toward_viewer }
@@ -9,6 +10,10 @@ pub fn eye_of(turn: Turn) -> Vector { turn.inverse().rotate(toward_viewer) }
 // Whether a point on a face is turned away from the eye, or has another face in front of it.
 pub fn is_hidden(solid: Solid, face: Size, at: Vector, eye: Vector) -> Bool {
   solid.faces[face].frame.normal.dot(eye) <= 0.0 or solid.faces.any(other => blocks(other, at, eye))
+}
+
+pub fn is_out_of_sight(solid: Solid, spot: Spot, lens: Lens) -> Bool {
+  is_hidden(solid, spot.face, solid.faces[spot.face].frame.in_space(spot.at), eye_of(lens.turn))
 }
 
 fn blocks(face: Face, from: Vector, eye: Vector) -> Bool {

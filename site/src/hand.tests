@@ -1,0 +1,93 @@
+import test_tabs { BrowserTab, css, open_blank_tab, wait }
+import ./helpers { let_ball_stop, open_game, strike, text_of }
+
+with test_tabs
+
+const stage = "#stage"
+
+// Where the ball is, from the stage's top left corner.
+fn ball_pixel(tab: BrowserTab) -> Point {
+  (ring, area) = (tab.bounding_box(css(".grip")), tab.bounding_box(css(stage)))
+  point(ring.x + ring.width / 2.0 - area.x, ring.y + ring.height / 2.0 - area.y)
+}
+
+fn move_to(tab: BrowserTab, at: Point) { tab.point_at(css(stage), at.x, at.y) }
+
+// Presses on the ball and pulls back, without letting go.
+fn pull_back(tab: BrowserTab, by: Point) {
+  ball = ball_pixel(tab)
+  move_to(tab, ball)
+  tab.pointer_down()
+  move_to(tab, ball + by)
+}
+
+fn drag_background(tab: BrowserTab, by: Point) {
+  move_to(tab, point(20.0, 20.0))
+  tab.pointer_down()
+  move_to(tab, point(20.0, 20.0) + by)
+  tab.pointer_up()
+}
+
+// Whether any of the guide's white dots lie on the level line from `start`, within 80 pixels.
+fn has_dots(tab: BrowserTab, start: Point) -> Bool {
+  (area, canvas) = (tab.bounding_box(css(stage)), tab.bounding_box(css("#picture")))
+  from = start + point(area.x - canvas.x, area.y - canvas.y)
+  any step in 0..20 {
+    tab.color_at(css("#picture"), from.x + F64(step) * 4.0, from.y).b > 240
+  }
+}
+
+test "a pull to the left sends the ball to the right, once it's let go" {
+  tab = open_game()
+  ball = ball_pixel(tab)
+  pull_back(tab, point(-80.0, 0.0))
+  expect has_dots(tab, ball + point(30.0, 0.0)) and not has_dots(tab, ball - point(110.0, 0.0))
+  expect text_of(tab, "#putts") == "0"
+
+  // The parcel is about 30° askew, so the ball clips the right face and goes on to the back.
+  expect tab.value("Aim") == "60"
+  tab.pointer_up()
+  let_ball_stop(tab)
+  expect text_of(tab, "#putts") == "1" and text_of(tab, "#outcome") == "The ball stopped on Back."
+}
+
+test "a click on the ball, or a pull that's brought back to it, costs nothing" {
+  tab = open_game()
+  pull_back(tab, point(5.0, 5.0))
+  tab.pointer_up()
+  pull_back(tab, point(150.0, 0.0))
+  move_to(tab, ball_pixel(tab))
+  tab.pointer_up()
+  expect text_of(tab, "#putts") == "0"
+  expect (tab.value("Aim"), tab.value("Power")) == ("0", "25")
+}
+
+test "a touch that's interrupted, or joined by a second finger, doesn't putt" {
+  tab = open_blank_tab()
+  tab.add_touch_screen()
+  tab.visit("/")
+  wait(200ms)
+  ball = ball_pixel(tab)
+  tab.finger_down(css(stage), ball.x, ball.y)
+  tab.finger_move(css(stage), ball.x + 120.0, ball.y)
+  expect tab.value("Aim") != "0"
+  if each(true, false) {
+    tab.cancel_touch()
+  } else {
+    tab.finger_down(css(stage), 20.0, 20.0, finger: 2)
+    tab.finger_up()
+    tab.finger_up(finger: 2)
+  }
+
+  expect text_of(tab, "#putts") == "0" and tab.value("Aim") == "0"
+}
+
+test "dragging elsewhere turns the parcel, and the next putt brings the ball back into view" {
+  tab = open_game()
+  drag_background(tab, point(500.0, 0.0))
+  wait(2s)
+  expect tab.count(css(".grip")) == 0 and text_of(tab, "#putts") == "0"
+  strike(tab, 0, 1)
+  let_ball_stop(tab)
+  expect tab.count(css(".grip")) == 1
+}

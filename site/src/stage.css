@@ -1,0 +1,47 @@
+#stage {
+  grid-area: stage;
+  position: relative;
+  z-index: 1;
+  border-radius: 12px;
+  cursor: grab;
+  touch-action: none;
+  user-select: none;
+}
+
+#stage:focus-visible {
+  outline: 1px dashed rgb(255 255 255 / 0.25);
+}
+
+#stage.holding {
+  cursor: crosshair;
+}
+
+/* Its size matches grip_radius in scene/pull.stet. */
+.grip {
+  position: absolute;
+  box-sizing: border-box;
+  width: 68px;
+  height: 68px;
+  border: 2px solid rgb(255 255 255 / 0.75);
+  border-radius: 50%;
+  box-shadow: 0 0 0 1px rgb(0 0 0 / 0.15);
+  translate: -50% -50%;
+  cursor: crosshair;
+}
+
+.grip:hover {
+  background: rgb(255 255 255 / 0.15);
+}
+
+.grip span {
+  position: absolute;
+  top: calc(100% + 0.4rem);
+  left: 50%;
+  padding: 0.2rem 0.65rem;
+  border-radius: 1rem;
+  background: var(--night);
+  font-size: 0.85rem;
+  white-space: nowrap;
+  translate: -50%;
+  pointer-events: none;
+}
