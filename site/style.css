@@ -21,13 +21,18 @@
 }
 
 body {
-  background: radial-gradient(ellipse at 50% 36%, #245261, var(--night) 70%) var(--night);
+  background: var(--night);
+}
+
+h2 {
+  font-family: var(--font-heading);
 }
 
 main {
   display: grid;
   grid-template-rows: auto 1fr;
   min-height: 100dvh;
+  background: radial-gradient(ellipse at 50% 36%, #245261, var(--night) 70%);
   color: var(--cream);
 }
 

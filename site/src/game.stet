@@ -3,16 +3,18 @@ import ./rules/ball { Spot }
 import ./rules/parcels { parcels }
 import ./rules/round { Aim, Round, degrees_of }
 import ./rules/shot { Shot }
+import ./rules/strip { Panel, unfold }
 import ./scene/playback
 
 // After the ball stops there's a pause, so that a late press of Skip doesn't putt again. There's
 // one after the strike too, so that a double click on Putt doesn't skip.
 const pause = 0.4
+const unfolding_seconds = 2.0
 
 pub type Phase = aiming | rolling | stopping | delivered
 
-// The latest putt, and how many seconds its ball rolls for.
-pub data Putt { shot: Shot, seconds: F64 }
+// A putt, with its strip and how many seconds its ball rolls for.
+pub data Putt { shot: Shot, panels: List<Panel>, seconds: F64 }
 
 pub var number: Size = 0
 pub var round = Round(parcels[0].course, parcels[0].tee)
@@ -31,6 +33,10 @@ pub live phase: Phase = match @seconds_at_rest {
   else => if @round.is_delivered() { :delivered } else { :aiming }
 }
 
+// How far the strip has unfolded, from 0 to 1. It starts after the pause.
+pub live unfolded =
+  @seconds_at_rest.map(seconds => { ((seconds - pause) / unfolding_seconds).clamp(0.0, 1.0) })
+
 // The round knows at once where a putt ends. This is where the player sees the ball.
 pub live ball_spot: Spot = match @latest {
   some(putt) if @phase == :rolling => playback.ball_at(putt.shot, @clock).spot()
@@ -45,7 +51,11 @@ pub fn putt() {
   if @phase != :aiming { return }
   shot = @round.putt(@aim) else return
   @clock = 0.0
-  @latest = Putt { seconds: playback.duration(shot), shot }
+  @latest = Putt {
+    panels: unfold(@round.course.solid, shot),
+    seconds: playback.duration(shot),
+    shot,
+  }
 }
 
 pub fn skip() {
@@ -54,7 +64,7 @@ pub fn skip() {
 }
 
 task keep_time {
-  run while @phase is :rolling | :stopping
+  run while @unfolded is some(share) and share < 1.0
 
   var last_frame = await Window.next_frame()
   loop {

@@ -3,20 +3,20 @@ import browser
 import ./rules/geometry { Point, point }
 import ./rules/placement { Bounds }
 
-// All of these are in CSS pixels, from the canvas's top left corner. The parcel hangs on the stage.
-pub data Layout { extent: Point, pixel_ratio: F64, stage: Bounds }
+// All of these are in CSS pixels, from the canvas's top left corner.
+pub data Layout { extent: Point, pixel_ratio: F64, stage: Bounds, strip: Bounds }
 
 pub fn measure() -> Layout? {
-  canvas = area_of(try document.query_selector("#picture"))
-  stage = area_of(try document.query_selector("#stage"))
+  canvas = try area_of("#picture", point(0.0, 0.0))
   Layout {
     extent: canvas.extent(),
     pixel_ratio: window.device_pixel_ratio,
-    stage: Bounds { low: stage.low - canvas.low, high: stage.high - canvas.low },
+    stage: try area_of("#stage", canvas.low),
+    strip: try area_of("#strip", canvas.low),
   }
 }
 
-fn area_of(element: Element) -> Bounds {
-  box = element.get_bounding_client_rect()
-  Bounds { low: point(box.left, box.top), high: point(box.right, box.bottom) }
+fn area_of(selector: Str, origin: Point) -> Bounds? {
+  box = (try document.query_selector(selector)).get_bounding_client_rect()
+  Bounds { low: point(box.left, box.top) - origin, high: point(box.right, box.bottom) - origin }
 }

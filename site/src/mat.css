@@ -1,3 +1,74 @@
 .mat {
+  --rule: rgb(255 255 255 / 0.07);
   grid-area: mat;
+  display: grid;
+  grid-template-columns: minmax(0, 1fr);
+  border-radius: 12px;
+  background:
+    linear-gradient(var(--rule) 1px, transparent 0) center / 24px 24px,
+    linear-gradient(90deg, var(--rule) 1px, transparent 0) center / 24px 24px,
+    #17513f;
+  box-shadow:
+    inset 0 0 0 1px rgb(255 255 255 / 0.12),
+    0 6px 20px rgb(0 8 14 / 0.4);
+}
+
+#strip {
+  display: grid;
+  place-items: center;
+  height: clamp(9rem, 24dvh, 17rem);
+  margin: 0.75rem 1rem;
+}
+
+p {
+  margin: 0;
+}
+
+#strip p {
+  color: #b9d9c9;
+  font: italic 1.1rem var(--font-heading);
+  text-align: center;
+}
+
+footer {
+  display: flex;
+  align-items: center;
+  gap: 0 1.5rem;
+  height: 2.5rem;
+  padding: 0 1rem;
+  border-radius: 0 0 12px 12px;
+  background: rgb(0 20 12 / 0.4);
+  font-size: 0.92rem;
+}
+
+/* A long list scrolls, so that the mat keeps its height and the parcel above it stays still. */
+ol {
+  flex: 1;
+  display: flex;
+  gap: 0.8rem;
+  min-width: 0;
+  margin: 0;
+  padding: 0;
+  list-style: none;
+  overflow-x: auto;
+  scrollbar-width: thin;
+  scrollbar-color: #b9d9c9 transparent;
+  white-space: nowrap;
+}
+
+li::before {
+  content: counter(list-item);
+  display: inline-block;
+  width: 1.1rem;
+  margin-right: 0.3rem;
+  border-radius: 50%;
+  background: var(--cream);
+  color: var(--ink);
+  font: 700 0.7rem/1.1rem system-ui, sans-serif;
+  text-align: center;
+  vertical-align: 0.08em;
+}
+
+#outcome {
+  color: var(--gold);
 }

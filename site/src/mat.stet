@@ -1,14 +1,29 @@
-// The cutting mat under the parcel, which tells the story of the latest putt.
+// The cutting mat under the parcel, where the latest putt is unfolded. The canvas draws the strip
+// over `#strip`.
 import ./game
 import ./words
 
-live outcome = match game.latest {
-  some(putt) if game.phase != :rolling => words.outcome(game.parcel.course, putt.shot)
-  else => ""
-}
+// The mat shows nothing of a putt until its ball has stopped.
+live finished = if game.phase == :rolling { none } else { game.latest }
 
 pub view Mat() {
   <section class="mat" aria-label="The latest putt">
-    <p id="outcome" role="status">{@outcome}</p>
+    <div id="strip">
+      if game.latest is none {
+        <p>"After each putt, the faces that it crossed unfold here."</p>
+      }
+    </div>
+    <footer>
+      <ol aria-label="Faces crossed">
+        if @finished is some(putt) {
+          for i, panel in putt.panels key i {
+            <li>{game.parcel.course.solid.faces[panel.visit.face].name}</li>
+          }
+        }
+      </ol>
+      <p id="outcome" role="status">
+        if @finished is some(putt) { {words.outcome(game.parcel.course, putt.shot)} }
+      </p>
+    </footer>
   </section>
 }

@@ -6,10 +6,12 @@ import ./layout { Layout }
 import ./paint/marks { draw_guide, draw_pull, draw_trail }
 import ./paint/parcel { draw_ball, draw_hidden_stamp, draw_parcel, draw_shadow }
 import ./paint/stamp { draw_postmark }
+import ./paint/strip { Spread }
 import ./paint/strokes { Pen }
 import ./rules/shot { Leg }
 import ./scene/lens { Lens }
 import ./scene/playback
+import ./scene/unfolding { Fit, projections }
 import ./viewpoint
 
 live trail: List<Leg> = match game.latest {
@@ -31,6 +33,7 @@ pub view Picture() {
     (some(page), some(lens)) = (viewpoint.measured, viewpoint.stage_lens) else return
     pen = blank_canvas(page) else return
     draw_stage(pen, lens)
+    draw_strip(pen, lens, page)
   }
 
   <canvas id="picture" aria-hidden="true" on.mount={watch_size(element)}></canvas>
@@ -72,4 +75,19 @@ fn draw_stage(pen: Pen, lens: Lens) {
   }
 
   draw_ball(pen, course.solid, game.ball_spot, playback.height_at(course, game.ball_spot), lens)
+}
+
+fn draw_strip(pen: Pen, lens: Lens, page: Layout) {
+  (some(putt), some(progress)) = (game.latest, game.unfolded) else return
+  if progress == 0.0 { return }
+  solid = game.parcel.course.solid
+  seen = projections(putt.panels, solid, lens, Fit(putt.panels, solid, page.strip), progress)
+  spread = Spread { parcel: game.parcel, shot: putt.shot, panels: putt.panels, seen }
+
+  // The panels fade in, since some of them start out behind the parcel.
+  pen.global_alpha = min(progress * 8.0, 1.0)
+  spread.draw_panels(pen)
+  pen.global_alpha = max(progress * 10.0 - 9.0, 0.0)
+  spread.draw_notes(pen)
+  pen.global_alpha = 1.0
 }

@@ -26,7 +26,12 @@
   border-radius: 50%;
   box-shadow: 0 0 0 1px rgb(0 0 0 / 0.15);
   translate: -50% -50%;
+  transition: opacity 0.3s;
   cursor: crosshair;
+}
+
+.grip.covered {
+  opacity: 0;
 }
 
 .grip:hover {

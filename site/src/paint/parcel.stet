@@ -8,7 +8,7 @@ import ../scene/lens { Lens }
 import ../scene/sight { is_out_of_sight, painting_order, radius_of }
 import ./face { draw_face }
 import ./paper { look_of }
-import ./strokes { Pen, fill, move_onto, stroke, trace_circle, trace_outline }
+import ./strokes { Pen, caption, fill, move_onto, stroke, trace_circle, trace_outline }
 import ./stamp { stamp_corners }
 
 // `markings` is given the number of each face in turn, to draw on it.
@@ -45,8 +45,11 @@ pub fn draw_hidden_stamp(pen: Pen, parcel: Parcel, lens: Lens) {
   stroke(pen, ink, 1.0, dashes: [3.0, 6.0])
   pen.global_alpha = 0.55
   trace_outline(pen, stamp_corners(stamp.at).map(corner => seen.pixel_of(corner)))
-  fill(pen, "rgb(217 47 54 / 0.25)")
+  fill(pen, "rgb(217 47 54 / 0.14)")
   stroke(pen, ink, 1.2, dashes: [3.0, 4.0])
+  pen.global_alpha = 0.8
+  caption(pen, "stamp,", seen.pixel_of(stamp.at) - point(0.0, 6.0), ink)
+  caption(pen, "behind", seen.pixel_of(stamp.at) + point(0.0, 6.0), ink)
   pen.restore()
 }
 

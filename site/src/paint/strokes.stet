@@ -55,3 +55,13 @@ pub fn print(pen: Pen, words: Str, at: Point, height: F64, color: Str) {
   pen.fill_text(words, 0, 0)
   pen.restore()
 }
+
+// Writes a few small words, centered on a pixel.
+pub fn caption(pen: Pen, words: Str, at: Point, color: Str) {
+  pen.save()
+  pen.font = "bold 11px system-ui, sans-serif"
+  pen.text_align = :center
+  pen.fill_style = color
+  pen.fill_text(words, at.x, at.y + 4.0)
+  pen.restore()
+}

@@ -1,0 +1,52 @@
+import test_tabs { BrowserTab, css, wait }
+import ./helpers { let_ball_stop, open_game, play, strike, text_of }
+
+with test_tabs
+
+// Looks along the mat from left to right, a little off its middle line, and names each stretch of
+// color that it meets. Anything that isn't paper, stamp or bare mat is passed over.
+fn colors_along(tab: BrowserTab, rise: F64) -> List<Text> {
+  (area, canvas) = (tab.bounding_box(css("#strip")), tab.bounding_box(css("#picture")))
+  var colors = List<Text>()
+  for step in 0..100 {
+    x = area.x - canvas.x + area.width * (F64(step) + 0.5) / 100.0
+    color = tab.color_at(css("#picture"), x, area.y - canvas.y + area.height * (0.5 - rise))
+    name = match (color.r, color.g) {
+      (0, 0) => "mat"
+      (195..=225, 35..=60) => "stamp"
+      (195..=225, 150..=175) => "paper"
+      else => continue
+    }
+
+    if colors.last() != name { colors.push(name) }
+  }
+
+  colors
+}
+
+test "the list has each face crossed, in order and with repeats, once the ball has stopped" {
+  tab = open_game()
+  expect text_of(tab, "li") == ""
+
+  // A lap is 6.4, and this passes beside the stamp.
+  play(tab, 270, 4)
+  expect text_of(tab, "li") == "Top"
+  strike(tab, 0, 100)
+  wait(1s)
+  expect text_of(tab, "li") == ""
+  let_ball_stop(tab)
+  expect text_of(tab, "li") == "Top|Back|Bottom|Front|Top|Back|Bottom"
+}
+
+test "the strip is drawn on the mat, with the stamp only if its face was crossed" {
+  tab = open_game()
+  expect colors_along(tab, 0.05) == ["mat"]
+  play(tab, 90, 20)
+  wait(3s)
+  expect text_of(tab, "li") == "Top|Right"
+  expect colors_along(tab, 0.05) == ["mat", "paper", "mat"]
+  play(tab, 180, 50)
+  wait(3s)
+  expect text_of(tab, "li") == "Right|Bottom|Left"
+  expect colors_along(tab, -0.07) == ["mat", "paper", "stamp", "paper", "mat"]
+}

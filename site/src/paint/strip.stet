@@ -1,0 +1,88 @@
+// The strip, as it unfolds and once it's lying on the mat.
+import browser
+import ../rules/geometry { Point, point }
+import ../rules/parcels { Parcel }
+import ../rules/shot { Shot }
+import ../rules/solid { Face }
+import ../rules/strip { Panel }
+import ../scene/lens { Projection }
+import ./face { draw_face }
+import ./marks { draw_trail }
+import ./parcel { draw_sphere }
+import ./strokes { Pen, caption, fill, stroke, trace_circle, trace_line, trace_outline }
+
+// A shot's strip, with how each of its panels is seen just now.
+pub data Spread { parcel: read Parcel, shot: read Shot, panels: [Panel], seen: [Projection] }
+
+pub fn Spread.draw_panels(self, pen: Pen) {
+  for i in List.filled_by(@panels.size, i => i).sorted_by(i => @seen[i].nearness) {
+    (visit, seen) = (@panels[i].visit, @seen[i])
+    if seen.faces_viewer() {
+      width = 2.6 / max(seen.right.length(), seen.up.length())
+      draw_face(pen, @parcel, visit.face, seen, () => {
+        draw_trail(pen, @shot.legs[visit.first..visit.end], width)
+      })
+
+      trace_outline(pen, @outline(i))
+      stroke(pen, "rgb(20 12 4 / 0.6)", 1.0)
+    } else {
+      // This is the inside of the paper.
+      trace_outline(pen, @outline(i))
+      fill(pen, "hsl(38 32% {58.0 - seen.normal.z * 22.0}%)")
+      stroke(pen, "#8d7a5c", 1.0)
+    }
+  }
+}
+
+// What's written on the strip once it's flat: its cuts, its numbers, and where the ball began and
+// ended.
+pub fn Spread.draw_notes(self, pen: Pen) {
+  for i in 1..@panels.size {
+    if @panels[i].hinge is none { draw_link(pen, @exit(i - 1), @entry(i)) }
+  }
+
+  for i in 0..@panels.size { draw_number(pen, i + 1, @number_place(i)) }
+  trace_circle(pen, @entry(0), 4.5)
+  fill(pen, "#1d2b6b")
+  stroke(pen, "#fff", 1.5)
+  draw_sphere(pen, @exit(@panels.size - 1), 6.0)
+}
+
+fn Spread.face(self, i: Int) -> read Face { @parcel.course.solid.faces[@panels[i].visit.face] }
+
+fn Spread.outline(self, i: Int) -> List<Point> {
+  @face(i).corners().map(corner => @seen[i].pixel_of(corner))
+}
+
+fn Spread.entry(self, i: Int) -> Point {
+  @seen[i].pixel_of(@shot.legs[@panels[i].visit.first].start.at)
+}
+
+fn Spread.exit(self, i: Int) -> Point {
+  @seen[i].pixel_of(@shot.legs[@panels[i].visit.end - 1].end().at)
+}
+
+// A panel's number goes toward whichever corner is clearest of the path, the name and the stamp.
+fn Spread.number_place(self, i: Int) -> Point {
+  var taken = List.filled_by(5, step => @entry(i).mix(@exit(i), F64(step) / 4.0))
+  taken.push(@seen[i].pixel_of(@face(i).sides[0].from * 0.7))
+  stamp = @parcel.course.stamp
+  if stamp.face == @panels[i].visit.face { taken.push(@seen[i].pixel_of(stamp.at)) }
+  places = @outline(i).map(corner => corner.mix(@seen[i].origin, 0.42))
+  places.max_by(place => taken.map(other => (other - place).length()).min() else 0.0)
+    else @seen[i].origin
+}
+
+fn draw_number(pen: Pen, number: Int, at: Point) {
+  trace_circle(pen, at, 8.5)
+  fill(pen, "#fbf3e0")
+  caption(pen, "{number}", at, "#2b2118")
+}
+
+// A dotted arc carries the path over a cut in the strip.
+fn draw_link(pen: Pen, from: Point, to: Point) {
+  peak = from.mix(to, 0.5) - point(0.0, 36.0)
+  trace_line(pen, [from])
+  pen.quadratic_curve_to(peak.x, peak.y, to.x, to.y)
+  stroke(pen, "#ffd66b", 2.5, dashes: [0.0, 6.0])
+}
