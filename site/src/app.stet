@@ -1,3 +1,4 @@
+import ./commands
 import ./controls { Controls }
 import ./label { Label }
 import ./mat { Mat }
@@ -5,7 +6,7 @@ import ./picture { Picture }
 import ./stage { Stage }
 
 view Page() {
-  <main class="light">
+  <main class="light" on.keydown={commands.press_key(event)}>
     <header class="masthead"><h1>"Putting Around the Parcel"</h1></header>
     <div class="table">
       <Label/>

@@ -23,6 +23,12 @@
   font-size: 1.05rem;
 }
 
+.extras {
+  display: grid;
+  grid-template-columns: 3fr 2fr;
+  gap: 0.5rem;
+}
+
 .receipt {
   display: grid;
   justify-items: center;

@@ -1,15 +1,36 @@
 // The sliders and buttons beside the parcel.
+import ./commands { run }
 import ./game
 import ./rules/round { Aim }
+import ./viewpoint
 import ./words
 
 pub view Controls() {
   <section class="controls" aria-label="Controls">
-    if game.phase == :delivered { <Receipt/> } else { <Putter/> }
+    if game.phase == :delivered { <Receipt/> } else { <Dials/> }
+
+    // One button does every job, so that it keeps the focus from one putt to the next.
+    <button class.primary={game.phase is :aiming | :delivered} on.click={press_main_button()}>
+      match game.phase {
+        :aiming => "Putt"
+        :rolling | :stopping => "Skip ahead"
+        :delivered => "Next parcel"
+      }
+    </button>
+    <div class="extras">
+      <button class="small" disabled={game.phase == :rolling} on.click={run(:find)}>
+        "Find the {viewpoint.sought.name}"
+      </button>
+      <button class="small" on.click={run(:start_over)}>"Start over"</button>
+    </div>
   </section>
 }
 
-view Putter() {
+fn press_main_button() {
+  run(if game.phase == :delivered { :next_parcel } else { :putt_or_skip })
+}
+
+view Dials() {
   live is_locked = game.phase != :aiming
 
   <div class="dial">
@@ -38,14 +59,6 @@ view Putter() {
     />
     <span aria-hidden="true">"{game.aim.power}%"</span>
   </div>
-
-  // One button does both jobs, so that it keeps the focus from one putt to the next.
-  <button
-    class.primary={not @is_locked}
-    on.click={if @is_locked { game.skip() } else { game.putt() }}
-  >
-    if @is_locked { "Skip ahead" } else { "Putt" }
-  </button>
 }
 
 view Receipt() {

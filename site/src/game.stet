@@ -21,6 +21,9 @@ pub var round = Round(parcels[0].course, parcels[0].tee)
 pub var aim = Aim {}
 pub var latest: Putt? = none
 
+// Starting over brings back the aim of the first putt, so that a near miss can be adjusted.
+var opening_aim = Aim {}
+
 // The seconds since the latest putt was struck. All that moves is worked out from this.
 pub var clock = 0.0
 
@@ -43,6 +46,18 @@ pub live ball_spot: Spot = match @latest {
   else => @round.lie
 }
 
+pub fn open(new_number: Size) {
+  @number = new_number
+  @opening_aim = Aim {}
+  start_over()
+}
+
+pub fn start_over() {
+  @round = Round(@parcel.course, @parcel.tee)
+  @aim = @opening_aim
+  @latest = none
+}
+
 pub fn set_aim(new_aim: Aim) {
   if @phase == :aiming { @aim = new_aim }
 }
@@ -50,6 +65,7 @@ pub fn set_aim(new_aim: Aim) {
 pub fn putt() {
   if @phase != :aiming { return }
   shot = @round.putt(@aim) else return
+  if @round.strokes == 1 { @opening_aim = @aim }
   @clock = 0.0
   @latest = Putt {
     panels: unfold(@round.course.solid, shot),

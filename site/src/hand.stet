@@ -38,7 +38,7 @@ pub fn press(event: PointerEvent) {
   at = pixel_of(event) else return
   if @turning.count() == 0 and @grip is some(ball) and (at - ball).length() <= grip_radius {
     @hold = Hold { pointer: event.id, at, earlier_aim: game.aim }
-    viewpoint.look_at(:nothing)
+    viewpoint.hold_still()
   } else {
     @turning.press(event)
   }

@@ -62,6 +62,15 @@ test "a click on the ball, or a pull that's brought back to it, costs nothing" {
   expect (tab.value("Aim"), tab.value("Power")) == ("0", "25")
 }
 
+test "a key that's pressed during a pull calls it off, and does nothing else" {
+  tab = open_game()
+  pull_back(tab, point(150.0, 0.0))
+  tab.press(each("escape", "space", "n"))
+  tab.pointer_up()
+  expect text_of(tab, "#putts") == "0" and tab.is_visible("The Small Box")
+  expect (tab.value("Aim"), tab.value("Power")) == ("0", "25")
+}
+
 test "a touch that's interrupted, or joined by a second finger, doesn't putt" {
   tab = open_blank_tab()
   tab.add_touch_screen()

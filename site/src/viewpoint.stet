@@ -6,14 +6,14 @@ import ./rules/geometry { Point }
 import ./scene/camera { Goal }
 import ./scene/lens { Lens }
 import ./scene/playback
-import ./scene/sight { radius_of }
+import ./scene/sight { is_out_of_sight, radius_of }
 
 pub type Subject = ball | stamp | nothing
 
 // This is none until the page has been laid out.
 pub var measured: Layout? = none
 
-pub var subject = Subject.ball
+var subject = Subject.ball
 var turn = camera.opening(game.parcel.course.solid, game.parcel.tee)
 
 live radius = radius_of(game.parcel.course.solid)
@@ -33,6 +33,13 @@ live subject_spot: Spot? = match @subject {
   :nothing => none
 }
 
+// What the player may want to find: the ball if they've turned away from it, and else the stamp.
+pub live sought: Subject = match (@subject, @stage_lens) {
+  (:stamp, _) => :ball
+  (:nothing, some(lens)) if is_out_of_sight(game.parcel.course.solid, game.round.lie, lens) => :ball
+  else => :stamp
+}
+
 live is_turning = game.phase == :rolling or (@goal is some(it) and not it.is_reached(@turn))
 
 fn lens_for(page: Layout) -> Lens {
@@ -42,7 +49,17 @@ fn lens_for(page: Layout) -> Lens {
 
 pub fn remeasure() { @measured = measure() }
 
-pub fn look_at(new_subject: Subject) { @subject = new_subject }
+pub fn reset() {
+  @subject = :ball
+  @turn = camera.opening(game.parcel.course.solid, game.parcel.tee)
+}
+
+pub fn hold_still() { @subject = :nothing }
+
+// Turns to whichever of the ball and the stamp is `sought`.
+pub fn find_other() {
+  if game.phase != :rolling { @subject = @sought }
+}
 
 // Turns the parcel as if its near side were dragged by this many pixels.
 pub fn push(pixels: Point) {

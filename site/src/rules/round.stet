@@ -21,6 +21,14 @@ pub fn Aim.speed(self) -> F64 {
   (2.0 * Surface.paper.drag * range).sqrt()
 }
 
+pub fn Aim.swung(self, degrees: Int) -> Aim {
+  Aim { ..self, degrees: (@degrees + degrees).floor_mod(360) }
+}
+
+pub fn Aim.strengthened(self, amount: Int) -> Aim {
+  Aim { ..self, power: (@power + amount).clamp(1, 100) }
+}
+
 // The nearest aim to a heading.
 pub fn degrees_of(heading: Angle) -> Degrees {
   (90 - (heading + degree / 2) / degree).floor_mod(360)

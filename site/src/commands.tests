@@ -1,0 +1,64 @@
+import test_tabs { css, wait }
+import ./helpers { let_ball_stop, open_game, play, strike, text_of }
+
+with test_tabs
+
+test "a parcel can be delivered with the keyboard alone" {
+  tab = open_game()
+  tab.press("left")
+  expect tab.value("Aim") == "359"
+  tab.press("right")
+  for _ in 0..6 { tab.press("shift+right") }
+  for _ in 0..11 { tab.press("up") }
+  tab.press("down")
+  expect (tab.value("Aim"), tab.value("Power")) == ("90", "35")
+  tab.press("space")
+  let_ball_stop(tab)
+  expect tab.is_visible("Hole in one!")
+  tab.press("n")
+  expect tab.is_visible("The Shoebox") and text_of(tab, "#putts") == "0"
+}
+
+test "holding Space down putts only once, and the arrows stop at the ends of the power" {
+  tab = open_game()
+  for _ in 0..26 { tab.press("down") }
+  expect tab.value("Power") == "1"
+  tab.key_down("space")
+  let_ball_stop(tab)
+  tab.key_repeat("space")
+  expect text_of(tab, "#putts") == "1"
+}
+
+test "a control that has the focus keeps its own keys" {
+  tab = open_game()
+  tab.press_in("Power", "right")
+  expect (tab.value("Aim"), tab.value("Power")) == ("0", "26")
+  tab.press_in("Find the stamp", "space")
+  expect text_of(tab, "#putts") == "0" and tab.is_visible("Find the ball")
+}
+
+test "finding the stamp turns the ball out of sight, and finding the ball brings it back" {
+  tab = open_game()
+  tab.click("Find the stamp")
+  wait(2s)
+  expect tab.count(css(".grip")) == 0
+  tab.click("Find the ball")
+  wait(2s)
+  expect tab.count(css(".grip")) == 1
+  for _ in 0..20 { tab.press("d") }
+  expect tab.count(css(".grip")) == 0 and tab.is_visible("Find the ball")
+}
+
+test "starting over, even while the ball rolls, brings back the tee and the first aim" {
+  tab = open_game()
+  play(tab, 90, 20)
+  strike(tab, 180, 30)
+  wait(500ms)
+  tab.click("Start over")
+  wait(5s)
+  expect text_of(tab, "#putts") == "0" and text_of(tab, "li") == ""
+  expect (tab.value("Aim"), tab.value("Power")) == ("90", "20")
+  tab.click("Putt")
+  let_ball_stop(tab)
+  expect text_of(tab, "li") == "Top|Right"
+}
