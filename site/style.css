@@ -51,6 +51,37 @@ main {
   font-weight: 400;
 }
 
+.masthead button {
+  border-color: rgb(255 255 255 / 0.25);
+  background: none;
+  color: inherit;
+}
+
+.masthead button:hover {
+  background: rgb(255 255 255 / 0.12);
+}
+
+dialog {
+  background: var(--cream);
+  color: var(--ink);
+}
+
+dialog header {
+  display: flex;
+  align-items: start;
+  justify-content: space-between;
+  gap: 1rem;
+}
+
+dialog header h2 {
+  margin: 0;
+  font-size: 1.5rem;
+}
+
+dialog header p {
+  margin: 0.2rem 0 0;
+}
+
 /* One canvas covers the whole table. Everything else there is laid out under it or over it. */
 .table {
   position: relative;

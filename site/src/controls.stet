@@ -1,11 +1,20 @@
 // The sliders and buttons beside the parcel.
 import ./commands { run }
 import ./game
+import ./rules/parcels { parcels }
 import ./rules/round { Aim }
 import ./viewpoint
 import ./words
 
-pub view Controls() {
+live is_last_parcel = game.number == parcels.size - 1
+
+// `on.finish` asks for the scores, after the last parcel.
+pub view Controls(on.finish) {
+  fn press_main_button() {
+    if game.phase != :delivered { return run(:putt_or_skip) }
+    if @is_last_parcel { on.finish() } else { run(:next_parcel) }
+  }
+
   <section class="controls" aria-label="Controls">
     if game.phase == :delivered { <Receipt/> } else { <Dials/> }
 
@@ -14,7 +23,7 @@ pub view Controls() {
       match game.phase {
         :aiming => "Putt"
         :rolling | :stopping => "Skip ahead"
-        :delivered => "Next parcel"
+        :delivered => if @is_last_parcel { "See your scores" } else { "Next parcel" }
       }
     </button>
     <div class="extras">
@@ -24,10 +33,6 @@ pub view Controls() {
       <button class="small" on.click={run(:start_over)}>"Start over"</button>
     </div>
   </section>
-}
-
-fn press_main_button() {
-  run(if game.phase == :delivered { :next_parcel } else { :putt_or_skip })
 }
 
 view Dials() {

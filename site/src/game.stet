@@ -2,8 +2,10 @@
 import ./rules/ball { Spot }
 import ./rules/parcels { parcels }
 import ./rules/round { Aim, Round, degrees_of }
+import ./rules/scores { Putts }
 import ./rules/shot { Shot }
 import ./rules/strip { Panel, unfold }
+import ./saved
 import ./scene/playback
 
 // After the ball stops there's a pause, so that a late press of Skip doesn't putt again. There's
@@ -16,8 +18,8 @@ pub type Phase = aiming | rolling | stopping | delivered
 // A putt, with its strip and how many seconds its ball rolls for.
 pub data Putt { shot: Shot, panels: List<Panel>, seconds: F64 }
 
-pub var number: Size = 0
-pub var round = Round(parcels[0].course, parcels[0].tee)
+pub var number = saved.parcel_number
+pub var round = Round(parcels[@number].course, parcels[@number].tee)
 pub var aim = Aim {}
 pub var latest: Putt? = none
 
@@ -49,6 +51,7 @@ pub live ball_spot: Spot = match @latest {
 pub fn open(new_number: Size) {
   @number = new_number
   @opening_aim = Aim {}
+  saved.remember_parcel(@parcel.name)
   start_over()
 }
 
@@ -92,6 +95,13 @@ task keep_time {
 
 fn move_clock_to(time: F64) {
   putt = @latest else return
-  if @clock < putt.seconds <= time { @aim.degrees = degrees_of(putt.shot.finish().heading) }
+  if @clock < putt.seconds <= time { come_to_rest(putt.shot) }
   @clock = time
+}
+
+fn come_to_rest(shot: Shot) {
+  @aim.degrees = degrees_of(shot.finish().heading)
+  if @round.is_delivered() and Putts.of(@round.strokes) is some(putts) {
+    saved.record_delivery(@parcel.name, putts)
+  }
 }

@@ -44,8 +44,9 @@ test "a pull to the left sends the ball to the right, once it's let go" {
   expect has_dots(tab, ball + point(30.0, 0.0)) and not has_dots(tab, ball - point(110.0, 0.0))
   expect text_of(tab, "#putts") == "0"
 
-  // The parcel is about 30° askew, so the ball clips the right face and goes on to the back.
-  expect tab.value("Aim") == "60"
+  // The parcel is about 30° askew, so the ball clips the right face and goes on to the back. Where
+  // the pointer falls within a pixel is worth up to a degree.
+  expect tab.value("Aim") is "60" | "61"
   tab.pointer_up()
   let_ball_stop(tab)
   expect text_of(tab, "#putts") == "1" and text_of(tab, "#outcome") == "The ball stopped on Back."

@@ -1,6 +1,9 @@
 // The shipping label, which names the parcel and keeps the score.
 import ./game
 import ./rules/parcels { parcels }
+import ./saved
+
+live best = saved.scores.best.get(game.parcel.name).map(putts => "{putts}") else "–"
 
 pub view Label() {
   <section class="label" aria-label="This parcel">
@@ -10,6 +13,7 @@ pub view Label() {
     <dl class="score">
       <div><dt>"Putts"</dt><dd id="putts">"{game.round.strokes}"</dd></div>
       <div><dt>"Par"</dt><dd id="par">"{game.parcel.par}"</dd></div>
+      <div><dt>"Best"</dt><dd id="best">{@best}</dd></div>
     </dl>
   </section>
 }

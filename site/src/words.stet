@@ -1,5 +1,6 @@
-// What the page says about a putt.
+// What the page says about a putt or a score.
 import ./rules/course { Course }
+import ./rules/scores { Tally }
 import ./rules/shot { Shot }
 
 pub fn outcome(course: Course, shot: Shot) -> Text {
@@ -17,13 +18,25 @@ pub fn outcome(course: Course, shot: Shot) -> Text {
   "The ball stopped on {face}."
 }
 
-pub fn verdict(strokes: Int, par: Int) -> Text {
-  if strokes == 1 { return "Hole in one!" }
-  match strokes - par {
-    0 => "{strokes} putts, right on par."
-    over if over > 0 => "{strokes} putts, {over} over par."
-    over => "{strokes} putts, {-over} under par."
+pub fn verdict(putts: Int, par: Int) -> Text {
+  if putts == 1 { "Hole in one!" } else { "{against_par(putts, par)}." }
+}
+
+pub fn progress(tally: Tally, parcel_count: Int) -> Text {
+  score = against_par(tally.putts, tally.par)
+  if tally.delivered == 0 { return "None delivered yet. Play them in any order." }
+  if tally.delivered == parcel_count { return "Every parcel delivered, in {score}!" }
+  "{tally.delivered} of {parcel_count} delivered, in {score}."
+}
+
+fn against_par(putts: Int, par: Int) -> Text {
+  margin = match putts - par {
+    0 => "right on par"
+    over if over > 0 => "{over} over par"
+    over => "{-over} under par"
   }
+
+  "{putts.with_noun("putt", "putts")}, {margin}"
 }
 
 expect verdict(1, 3) == "Hole in one!"

@@ -1,0 +1,76 @@
+import test_tabs { css, open_blank_tab, wait }
+import ./helpers { let_ball_stop, open_game, play, strike, text_of }
+import ./rules/parcels { aces }
+
+with test_tabs
+
+test "the best score is kept through a worse round and a reload" {
+  tab = open_game()
+  expect text_of(tab, "#best") == "–"
+  play(tab, 90, 20)
+  play(tab, 180, 20)
+  expect text_of(tab, "#best") == "2"
+  tab.click("Start over")
+  for (degrees, power) in [(90, 5), (90, 15), (180, 20)] { play(tab, degrees, power) }
+  expect tab.is_visible("3 putts, 1 over par.") and text_of(tab, "#best") == "2"
+  tab.reload()
+  tab.click("All parcels")
+  expect text_of(tab, "#tally") == "1 of 9 delivered, in 2 putts, right on par."
+  expect text_of(tab, ".done") == "Best 2, par 2"
+}
+
+test "a parcel that's left while its ball is rolling scores nothing, there or on the next" {
+  tab = open_game()
+  strike(tab, 90, 40)
+  tab.click("All parcels")
+  tab.click(css("strong", text: "The Hatbox"))
+  wait(6s)
+  expect text_of(tab, ".eyebrow") == "Parcel 6 of 9" and text_of(tab, "#par") == "3"
+  tab.reload()
+  expect tab.is_visible("The Hatbox")
+  tab.click("All parcels")
+  expect text_of(tab, "#tally") == "None delivered yet. Play them in any order."
+}
+
+test "choosing the parcel that's being played doesn't start it over" {
+  tab = open_game()
+  play(tab, 90, 5)
+  tab.click("All parcels")
+  tab.click(css("strong", text: "The Small Box"))
+  expect text_of(tab, "#putts") == "1" and tab.count(css("dialog")) == 0
+}
+
+test "two tabs that play at once both keep their scores" {
+  (first, second) = (open_game(), open_game())
+  second.press("n")
+  strike(first, aces[0].degrees, aces[0].power)
+  strike(second, aces[1].degrees, aces[1].power)
+  let_ball_stop(first)
+  let_ball_stop(second)
+  first.click("All parcels")
+  expect text_of(first, "#tally") == "2 of 9 delivered, in 2 putts, 2 under par."
+}
+
+test "saved text that makes no sense is ignored" {
+  tab = open_blank_tab()
+  tab.store(:local, "scores", `{"best":{"The Small Box":-4}}`)
+  tab.store(:local, "parcel", `"The Piano"`)
+  tab.visit("/")
+  expect tab.is_visible("The Small Box") and text_of(tab, "#best") == "–"
+}
+
+test "all nine parcels can be played through to the scores" {
+  set_time_limit(120s)
+  tab = open_game()
+  tab.set_frame_rate(2)
+  for number, ace in aces {
+    strike(tab, ace.degrees, ace.power)
+    wait(3s)
+    tab.click("Skip ahead")
+    let_ball_stop(tab)
+    expect tab.is_visible("Hole in one!")
+    tab.click(if number < 8 { "Next parcel" } else { "See your scores" })
+  }
+
+  expect text_of(tab, "#tally") == "Every parcel delivered, in 9 putts, 16 under par!"
+}
