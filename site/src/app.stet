@@ -4,6 +4,7 @@ import ./controls { Controls }
 import ./label { Label }
 import ./mat { Mat }
 import ./picture { Picture }
+import ./saved
 import ./shelf { Shelf }
 import ./stage { Stage }
 
@@ -16,6 +17,14 @@ view Page() {
       <button aria-label="All parcels" on.click={@is_shelf_open = true}>
         <Icon name={icons.boxes}/>
         <span class="wide-only">"All parcels"</span>
+      </button>
+      <button
+        class="icon"
+        aria-label="Sound"
+        aria-pressed={saved.has_sound}
+        on.click={saved.set_sound(not saved.has_sound)}
+      >
+        <Icon name={if saved.has_sound { icons.volume_2 } else { icons.volume_x }}/>
       </button>
     </header>
     <div class="table">

@@ -63,3 +63,11 @@ test "a double click neither putts twice nor skips, and a second skip doesn't pu
   expect text_of(tab, "#outcome") == "The ball stopped on Bottom."
   expect text_of(tab, "#putts") == "1"
 }
+
+test "sound stays off once it's turned off" {
+  tab = open_game()
+  expect tab.attribute("Sound", "aria-pressed") == "true"
+  tab.click("Sound")
+  tab.reload()
+  expect tab.attribute("Sound", "aria-pressed") == "false"
+}

@@ -6,7 +6,9 @@ import ./rules/scores { Putts }
 import ./rules/shot { Shot }
 import ./rules/strip { Panel, unfold }
 import ./saved
+import ./scene/noises { noises_between }
 import ./scene/playback
+import ./sound
 
 // After the ball stops there's a pause, so that a late press of Skip doesn't putt again. There's
 // one after the strike too, so that a double click on Putt doesn't skip.
@@ -69,6 +71,7 @@ pub fn putt() {
   if @phase != :aiming { return }
   shot = @round.putt(@aim) else return
   if @round.strokes == 1 { @opening_aim = @aim }
+  sound.play(:strike)
   @clock = 0.0
   @latest = Putt {
     panels: unfold(@round.course.solid, shot),
@@ -88,9 +91,15 @@ task keep_time {
   var last_frame = await Window.next_frame()
   loop {
     now = await Window.next_frame()
-    move_clock_to(@clock + playback.seconds_between(last_frame, now))
+    advance(playback.seconds_between(last_frame, now))
     last_frame = now
   }
+}
+
+fn advance(seconds: F64) {
+  putt = @latest else return
+  for noise in noises_between(putt.shot, @clock, @clock + seconds) { sound.play(noise) }
+  move_clock_to(@clock + seconds)
 }
 
 fn move_clock_to(time: F64) {
@@ -102,6 +111,7 @@ fn move_clock_to(time: F64) {
 fn come_to_rest(shot: Shot) {
   @aim.degrees = degrees_of(shot.finish().heading)
   if @round.is_delivered() and Putts.of(@round.strokes) is some(putts) {
+    sound.play(:delivery)
     saved.record_delivery(@parcel.name, putts)
   }
 }

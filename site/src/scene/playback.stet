@@ -3,7 +3,7 @@ import ../rules/ball { Ball, Spot }
 import ../rules/course { Course }
 import ../rules/shot { Leg, Shot }
 
-fn seconds_of(leg: Leg) -> F64 { max(leg.start.speed - leg.end().speed, 0.0) / leg.drag }
+pub fn seconds_of(leg: Leg) -> F64 { max(leg.start.speed - leg.end().speed, 0.0) / leg.drag }
 
 pub fn duration(shot: Shot) -> F64 {
   var total = 0.0

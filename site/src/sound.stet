@@ -1,0 +1,44 @@
+// Each noise is a few short, falling or rising notes.
+import browser
+import ./saved
+import ./scene/noises { Noise }
+
+// A browser allows sound only after a click or a key press, so this is made for the first noise.
+var audio: AudioContext? = none
+
+// A note slides from one pitch to another, in hertz, as it dies away.
+data Note { from: F64, to: F64, seconds: F64, volume: F64 }
+
+table notes_of(noise: Noise) -> List<Note> {
+  :strike   => [Note { from: 900.0, to: 240.0, seconds: 0.07, volume: 0.3 }]
+  :edge     => [Note { from: 210.0, to: 130.0, seconds: 0.08, volume: 0.22 }]
+  :hop      => [Note { from: 300.0, to: 620.0, seconds: 0.12, volume: 0.14 }]
+  :bounce   => [Note { from: 165.0, to: 147.0, seconds: 0.35, volume: 0.3 }]
+  :corner   => [Note { from: 1760.0, to: 1700.0, seconds: 0.25, volume: 0.12 }]
+  :delivery => [chime(523.25), chime(659.25), chime(783.99), chime(1046.5)]
+}
+
+fn chime(pitch: F64) -> Note { Note { from: pitch, to: pitch, seconds: 0.7, volume: 0.14 } }
+
+pub fn play(noise: Noise) {
+  if not saved.has_sound { return }
+  if @audio is none and window.supports("AudioContext") { @audio = AudioContext() }
+  context = @audio else return
+  for i, note in notes_of(noise) {
+    schedule(context, note, context.current_time + F64(i) * 0.09)
+  }
+}
+
+fn schedule(context: AudioContext, note: Note, start: F64) {
+  end = start + note.seconds
+  tone = OscillatorNode(context, type: :triangle)
+  tone.frequency.set_value_at_time(note.from, start)
+  tone.frequency.exponential_ramp_to_value_at_time(note.to, end)
+  volume = GainNode(context)
+  volume.gain.set_value_at_time(note.volume, start)
+  volume.gain.exponential_ramp_to_value_at_time(0.001, end)
+  tone.connect(volume)
+  volume.connect(context.destination)
+  tone.start(start)
+  tone.stop(end)
+}
