@@ -1,6 +1,7 @@
 import icons { Icon }
 import ./commands
 import ./controls { Controls }
+import ./help { Help }
 import ./label { Label }
 import ./mat { Mat }
 import ./picture { Picture }
@@ -9,6 +10,7 @@ import ./shelf { Shelf }
 import ./stage { Stage }
 
 var is_shelf_open = false
+var is_help_open = false
 
 view Page() {
   <main class="light" on.keydown={commands.press_key(event)}>
@@ -26,6 +28,9 @@ view Page() {
       >
         <Icon name={if saved.has_sound { icons.volume_2 } else { icons.volume_x }}/>
       </button>
+      <button class="icon" aria-label="How to play" on.click={@is_help_open = true}>
+        <Icon name={icons.circle_question_mark}/>
+      </button>
     </header>
     <div class="table">
       <Label/>
@@ -35,5 +40,6 @@ view Page() {
       <Picture/>
     </div>
     if @is_shelf_open { <Shelf on.close={@is_shelf_open = false}/> }
+    if @is_help_open { <Help on.close={@is_help_open = false}/> }
   </main>
 }

@@ -62,3 +62,12 @@ test "starting over, even while the ball rolls, brings back the tee and the firs
   let_ball_stop(tab)
   expect text_of(tab, "li") == "Top|Right"
 }
+
+test "the help lists the keys, and they do nothing while it's open" {
+  tab = open_game()
+  tab.click("How to play")
+  expect tab.is_visible("Next parcel")
+  tab.press("n")
+  tab.press("escape")
+  expect tab.count(css("dialog")) == 0 and tab.is_visible("The Small Box")
+}

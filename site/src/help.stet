@@ -1,0 +1,36 @@
+// How to play.
+import widgets/dialog { Dialog }
+import widgets/shortcuts
+import ./commands
+
+pub view Help(on.close) {
+  <Dialog class="help" aria-label="How to play" on.close={on.close()}>
+    <header>
+      <h2>"How to play"</h2>
+      <button on.click={on.close()}>"Close"</button>
+    </header>
+    <p>
+      "Stop the ball on the stamp in as few putts as you can. Pull back from the ball and let go, "
+      "or use the sliders. Drag anywhere else to turn the parcel and look around."
+    </p>
+    <dl class="things">
+      <dt>"Edges"</dt>
+      <dd>
+        "change neither the ball's speed nor its angle to them. Unfolded, its path is straight."
+      </dd>
+      <dt>"Corners"</dt>
+      <dd>"stop a ball that runs directly into them."</dd>
+      <dt>"Tape"</dt>
+      <dd>"is slick, and the ball rolls much further on it."</dd>
+      <dt>"String"</dt>
+      <dd>"bounces a slow or glancing ball. A fast one hops over, and loses a little speed."</dd>
+      <dt>"The stamp"</dt>
+      <dd>"is sticky, but a fast ball will skid across it."</dd>
+      <dt>"The strip"</dt>
+      <dd>
+        "has every face that the ball crossed. Where two would overlap, it's cut and goes on."
+      </dd>
+    </dl>
+    <shortcuts.Sheet class="keys" commands={commands.keys}/>
+  </Dialog>
+}
