@@ -128,3 +128,25 @@ dialog header p {
   text-transform: uppercase;
   color: var(--faded-ink);
 }
+
+@media (width < 56rem) {
+  .masthead {
+    padding-inline: 0.75rem;
+  }
+
+  .table {
+    grid-template:
+      "label" auto
+      "stage" minmax(17rem, 1fr)
+      "mat" auto
+      "controls" auto
+      / minmax(0, 1fr);
+    gap: 0.5rem;
+    padding: 0.25rem 0.75rem 0.75rem;
+  }
+
+  .controls {
+    gap: 0.4rem 1rem;
+    padding: 0.6rem 0.8rem;
+  }
+}

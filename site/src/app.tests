@@ -71,3 +71,11 @@ test "sound stays off once it's turned off" {
   tab.reload()
   expect tab.attribute("Sound", "aria-pressed") == "false"
 }
+
+test "the whole game fits on a phone's screen" {
+  tab = open_game()
+  tab.resize(390, 760)
+  play(tab, 90, 100)
+  controls = tab.bounding_box(css(".controls"))
+  expect controls.y + controls.height <= 760.0 and not tab.overflows_horizontally(css("html"))
+}

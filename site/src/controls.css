@@ -52,6 +52,49 @@
   font: italic 1.2rem var(--font-heading);
 }
 
+@media (width < 56rem) {
+  .controls {
+    grid-template: 2.9rem auto / repeat(6, minmax(0, 1fr));
+    column-gap: 0.5rem;
+  }
+
+  .dial {
+    grid-column: span 3;
+    padding-inline: 0.25rem;
+  }
+
+  .controls > button {
+    grid-column: span 2;
+    padding-inline: 0;
+    font-size: 0.95rem;
+    white-space: normal;
+  }
+
+  .extras {
+    grid-column: span 4;
+  }
+
+  .extras button {
+    height: auto;
+  }
+
+  .receipt {
+    grid-column: span 6;
+    display: flex;
+    align-items: center;
+    justify-content: space-around;
+    padding: 0;
+  }
+
+  .receipt strong {
+    font-size: 1.1rem;
+  }
+
+  .receipt p {
+    font-size: 1rem;
+  }
+}
+
 @media (prefers-reduced-motion: no-preference) {
   .receipt strong {
     animation: thump 0.25s ease-in;

@@ -34,3 +34,38 @@ p {
   margin: 0;
   font: 700 1.7rem/1.1 var(--typewriter);
 }
+
+@media (width < 56rem) {
+  .label {
+    grid-template: "number score" "name score" "note note" / 1fr auto;
+    gap: 0 0.5rem;
+    padding: 0.55rem 0.8rem;
+    background: var(--cream);
+    rotate: none;
+  }
+
+  h2 {
+    grid-area: name;
+    margin: 0;
+    font-size: 1.15rem;
+  }
+
+  .note {
+    grid-area: note;
+    margin-top: 0.2rem;
+    font-size: 0.85rem;
+    line-height: 1.3;
+  }
+
+  .score {
+    grid-area: score;
+    gap: 0.7rem;
+    padding: 0;
+    border: 0;
+    text-align: center;
+  }
+
+  .score dd {
+    font-size: 1.25rem;
+  }
+}

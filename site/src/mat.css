@@ -72,3 +72,23 @@ li::before {
 #outcome {
   color: var(--gold);
 }
+
+@media (width < 56rem) {
+  #strip {
+    height: clamp(6rem, 15dvh, 12rem);
+    margin: 0.5rem;
+  }
+
+  footer {
+    flex-direction: column;
+    align-items: stretch;
+    justify-content: center;
+    height: 3.1rem;
+    padding-inline: 0.6rem;
+    font-size: 0.8rem;
+  }
+
+  ol {
+    flex: none;
+  }
+}

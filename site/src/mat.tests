@@ -50,3 +50,11 @@ test "the strip is drawn on the mat, with the stamp only if its face was crossed
   expect text_of(tab, "li") == "Right|Bottom|Left"
   expect colors_along(tab, -0.07) == ["mat", "paper", "stamp", "paper", "mat"]
 }
+
+test "with reduced motion, the strip is laid out without flying there" {
+  tab = open_game()
+  tab.set_reduced_motion(true)
+  play(tab, 90, 20)
+  wait(200ms)
+  expect colors_along(tab, 0.05) == ["mat", "paper", "mat"]
+}

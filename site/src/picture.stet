@@ -39,8 +39,11 @@ pub view Picture() {
   <canvas id="picture" aria-hidden="true" on.mount={watch_size(element)}></canvas>
 }
 
+// On a phone, a longer label can shrink the stage while the canvas stays as it is.
 fn watch_size(canvas: HTMLCanvasElement) {
-  ResizeObserver(_ => viewpoint.remeasure()).observe(canvas)
+  observer = ResizeObserver(_ => viewpoint.remeasure())
+  observer.observe(canvas)
+  if document.query_selector("#stage") is some(stage) { observer.observe(stage) }
 }
 
 // Returns a pen that draws in CSS pixels, as sharply as the screen allows.
@@ -78,8 +81,9 @@ fn draw_stage(pen: Pen, lens: Lens) {
 }
 
 fn draw_strip(pen: Pen, lens: Lens, page: Layout) {
-  (some(putt), some(progress)) = (game.latest, game.unfolded) else return
-  if progress == 0.0 { return }
+  (some(putt), some(unfolded)) = (game.latest, game.unfolded) else return
+  if unfolded == 0.0 { return }
+  progress = if Window.matches_media("(prefers-reduced-motion: reduce)") { 1.0 } else { unfolded }
   solid = game.parcel.course.solid
   seen = projections(putt.panels, solid, lens, Fit(putt.panels, solid, page.strip), progress)
   spread = Spread { parcel: game.parcel, shot: putt.shot, panels: putt.panels, seen }
