@@ -61,6 +61,16 @@ main {
   background: rgb(255 255 255 / 0.12);
 }
 
+.controls button:not(.primary),
+dialog header button {
+  background: #ecdfc1;
+}
+
+.controls button:not(.primary):hover,
+dialog header button:hover {
+  background: #e2d1aa;
+}
+
 dialog {
   background: var(--cream);
   color: var(--ink);
@@ -84,12 +94,13 @@ dialog header p {
 
 /* One canvas covers the whole table. Everything else there is laid out under it or over it. */
 .table {
+  --card-width: clamp(14.5rem, 21vw, 17rem);
   position: relative;
   display: grid;
   grid-template:
-    "label stage controls" minmax(22rem, 1fr)
+    "label stage controls" minmax(19rem, 1fr)
     "mat mat mat" auto
-    / 16.5rem minmax(0, 1fr) 16.5rem;
+    / var(--card-width) minmax(0, 1fr) var(--card-width);
   gap: 0.75rem;
   box-sizing: border-box;
   width: 100%;
@@ -129,7 +140,7 @@ dialog header p {
   color: var(--faded-ink);
 }
 
-@media (width < 56rem) {
+@media (width < 44rem), (aspect-ratio < 1) {
   .masthead {
     padding-inline: 0.75rem;
   }

@@ -29,6 +29,10 @@
   gap: 0.5rem;
 }
 
+.extras button {
+  padding-inline: 0.3rem;
+}
+
 .receipt {
   display: grid;
   justify-items: center;
@@ -52,7 +56,7 @@
   font: italic 1.2rem var(--font-heading);
 }
 
-@media (width < 56rem) {
+@media (width < 44rem), (aspect-ratio < 1) {
   .controls {
     grid-template: 2.9rem auto / repeat(6, minmax(0, 1fr));
     column-gap: 0.5rem;

@@ -6,6 +6,7 @@
 .things {
   display: grid;
   grid-template-columns: auto 1fr;
+  align-items: baseline;
   gap: 0.35rem 1rem;
 }
 

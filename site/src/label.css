@@ -35,7 +35,7 @@ p {
   font: 700 1.7rem/1.1 var(--typewriter);
 }
 
-@media (width < 56rem) {
+@media (width < 44rem), (aspect-ratio < 1) {
   .label {
     grid-template: "number score" "name score" "note note" / 1fr auto;
     gap: 0 0.5rem;

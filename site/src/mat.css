@@ -73,7 +73,7 @@ li::before {
   color: var(--gold);
 }
 
-@media (width < 56rem) {
+@media (width < 44rem), (aspect-ratio < 1) {
   #strip {
     height: clamp(6rem, 15dvh, 12rem);
     margin: 0.5rem;

@@ -29,10 +29,12 @@ pub fn draw_face(pen: Pen, parcel: Parcel, number: Size, seen: Projection, marki
   for tape in wrapping.tapes { draw_tape(pen, tape) }
   print(pen, face.name.upper_ascii(), name_place(face), name_height, look.ink)
   if number == parcel.tee.face { draw_tee(pen, parcel.tee.at, look.ink) }
-  if number == parcel.course.stamp.face { draw_stamp(pen, parcel.course.stamp.at) }
   draw_edges(pen, face)
   for string in wrapping.strings { draw_string(pen, string) }
   shade(pen, face, seen.normal)
+
+  // The stamp is left out of the shade, so that it catches the eye wherever it is.
+  if number == parcel.course.stamp.face { draw_stamp(pen, parcel.course.stamp.at) }
   markings()
   pen.restore()
 }

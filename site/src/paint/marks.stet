@@ -15,7 +15,7 @@ fn trace_legs(pen: Pen, legs: [Leg]) {
 
 pub fn draw_trail(pen: Pen, legs: [Leg], width: F64) {
   trace_legs(pen, legs)
-  stroke(pen, "rgb(255 255 255 / 0.7)", width * 1.9)
+  stroke(pen, "rgb(255 255 255 / 0.85)", width * 2.1)
   stroke(pen, "#1d2b6b", width)
 }
 

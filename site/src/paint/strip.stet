@@ -41,7 +41,11 @@ pub fn Spread.draw_notes(self, pen: Pen) {
     if @panels[i].hinge is none { draw_link(pen, @exit(i - 1), @entry(i)) }
   }
 
-  for i in 0..@panels.size { draw_number(pen, i + 1, @number_place(i)) }
+  // On a very long strip, the numbers would hide the faces.
+  if @seen[0].right.length() > 20.0 {
+    for i in 0..@panels.size { draw_number(pen, i + 1, @number_place(i)) }
+  }
+
   trace_circle(pen, @entry(0), 4.5)
   fill(pen, "#1d2b6b")
   stroke(pen, "#fff", 1.5)

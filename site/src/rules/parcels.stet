@@ -143,7 +143,7 @@ fn wreath() -> Parcel {
     note: "Somebody has stuck the stamp inside the hole.",
     paper: :midnight,
     par: 4,
-    course: Course(solid, spot(solid, "Inner left", 0.36, 0.0), tapes: tapes, strings: strings),
+    course: Course(solid, spot(solid, "Inner left", 0.36, 0.09), tapes: tapes, strings: strings),
     tee: spot(solid, "Front", 0.7, 0.0),
   }
 }
