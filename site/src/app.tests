@@ -79,3 +79,10 @@ test "the whole game fits on a phone's screen" {
   controls = tab.bounding_box(css(".controls"))
   expect controls.y + controls.height <= 760.0 and not tab.overflows_horizontally(css("html"))
 }
+
+test "a double click on Next parcel doesn't putt on the new one" {
+  tab = open_game()
+  play(tab, 90, 40)
+  tab.double_click("Next parcel")
+  expect tab.is_visible("The Shoebox") and text_of(tab, "#putts") == "0"
+}

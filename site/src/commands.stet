@@ -13,6 +13,7 @@ pub type Request =
   | add_power(Int)
   | push(right: F64, down: F64)
   | find
+  | replay
   | start_over
   | next_parcel
   | open(Size)
@@ -51,6 +52,7 @@ pub fn run(request: Request) {
     :add_power(amount) => game.set_aim(game.aim.strengthened(amount))
     :push(right, down) => viewpoint.push(point(right, down))
     :find => viewpoint.find_other()
+    :replay => game.replay()
     :start_over => {
       game.start_over()
       viewpoint.reset()

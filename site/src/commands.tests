@@ -29,6 +29,19 @@ test "holding Space down putts only once, and the arrows stop at the ends of the
   expect text_of(tab, "#putts") == "1"
 }
 
+test "a hasty second Space neither skips a putt nor starts another" {
+  tab = open_game()
+  tab.type("Aim", "90")
+  tab.type("Power", "20")
+  tab.press("space")
+  tab.press("space")
+  wait(1s)
+  expect text_of(tab, "#outcome") == ""
+  tab.press("space")
+  tab.press("space")
+  expect text_of(tab, "#outcome") == "The ball stopped on Right." and text_of(tab, "#putts") == "1"
+}
+
 test "a control that has the focus keeps its own keys" {
   tab = open_game()
   tab.press_in("Power", "right")

@@ -10,7 +10,9 @@ live is_last_parcel = game.number == parcels.size - 1
 
 // `on.finish` asks for the scores, after the last parcel.
 pub view Controls(on.finish) {
-  fn press_main_button() {
+  fn press_main_button(event: PointerEvent) {
+    // By the second half of a double click, the button has a different job.
+    if event.click_count > 1 { return }
     if game.phase != :delivered { return run(:putt_or_skip) }
     if @is_last_parcel { on.finish() } else { run(:next_parcel) }
   }
@@ -19,7 +21,7 @@ pub view Controls(on.finish) {
     if game.phase == :delivered { <Receipt/> } else { <Dials/> }
 
     // One button does every job, so that it keeps the focus from one putt to the next.
-    <button class.primary={game.phase is :aiming | :delivered} on.click={press_main_button()}>
+    <button class.primary={game.phase is :aiming | :delivered} on.click={press_main_button(event)}>
       match game.phase {
         :aiming => "Putt"
         :rolling | :stopping => "Skip ahead"

@@ -11,14 +11,14 @@ import ./scene/playback
 import ./sound
 
 // After the ball stops there's a pause, so that a late press of Skip doesn't putt again. There's
-// one after the strike too, so that a double click on Putt doesn't skip.
+// one after the strike too, so that a second press of Putt doesn't skip.
 const pause = 0.4
 const unfolding_seconds = 2.0
 
 pub type Phase = aiming | rolling | stopping | delivered
 
 // A putt, with its strip and how many seconds its ball rolls for.
-pub data Putt { shot: Shot, panels: List<Panel>, seconds: F64 }
+pub data Putt { shot: Shot, panels: List<Panel>, seconds: F64, is_replay: Bool = false }
 
 pub var number = saved.parcel_number
 pub var round = Round(parcels[@number].course, parcels[@number].tee)
@@ -80,6 +80,13 @@ pub fn putt() {
   }
 }
 
+// Shows the latest putt again. That changes nothing in the round, or in the aim.
+pub fn replay() {
+  if @phase == :rolling { return }
+  if edit @latest is some(putt) { putt.is_replay = true }
+  @clock = 0.0
+}
+
 pub fn skip() {
   putt = @latest else return
   if @phase == :rolling and @clock >= pause { move_clock_to(putt.seconds) }
@@ -104,7 +111,7 @@ fn advance(seconds: F64) {
 
 fn move_clock_to(time: F64) {
   putt = @latest else return
-  if @clock < putt.seconds <= time { come_to_rest(putt.shot) }
+  if @clock < putt.seconds <= time and not putt.is_replay { come_to_rest(putt.shot) }
   @clock = time
 }
 

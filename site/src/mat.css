@@ -1,6 +1,7 @@
 .mat {
   --rule: rgb(255 255 255 / 0.07);
   grid-area: mat;
+  position: relative;
   display: grid;
   grid-template-columns: minmax(0, 1fr);
   border-radius: 12px;
@@ -30,12 +31,24 @@ p {
   text-align: center;
 }
 
+button {
+  position: absolute;
+  right: 0.6rem;
+  bottom: 0.4rem;
+  background: rgb(255 255 255 / 0.12);
+  color: inherit;
+}
+
+button:hover {
+  background: rgb(255 255 255 / 0.22);
+}
+
 footer {
   display: flex;
   align-items: center;
   gap: 0 1.5rem;
   height: 2.5rem;
-  padding: 0 1rem;
+  padding: 0 7rem 0 1rem;
   border-radius: 0 0 12px 12px;
   background: rgb(0 20 12 / 0.4);
   font-size: 0.92rem;
@@ -84,11 +97,15 @@ li::before {
     align-items: stretch;
     justify-content: center;
     height: 3.1rem;
-    padding-inline: 0.6rem;
+    padding-inline: 0.6rem 3.2rem;
     font-size: 0.8rem;
   }
 
   ol {
     flex: none;
+  }
+
+  button span {
+    display: none;
   }
 }

@@ -1,5 +1,7 @@
 // The cutting mat under the parcel, where the latest putt is unfolded. The canvas draws the strip
 // over `#strip`.
+import icons { Icon }
+import ./commands
 import ./game
 import ./words
 
@@ -13,6 +15,12 @@ pub view Mat() {
         <p>"After each putt, the faces that it crossed unfold here."</p>
       }
     </div>
+    if @finished is not none {
+      <button class="small" aria-label="Replay" on.click={commands.run(:replay)}>
+        <Icon name={icons.rotate_ccw}/>
+        <span>"Replay"</span>
+      </button>
+    }
     <footer>
       <ol aria-label="Faces crossed">
         if @finished is some(putt) {

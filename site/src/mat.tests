@@ -58,3 +58,14 @@ test "with reduced motion, the strip is laid out without flying there" {
   wait(200ms)
   expect colors_along(tab, 0.05) == ["mat", "paper", "mat"]
 }
+
+test "a replay shows the putt again, and changes neither the score nor the aim" {
+  tab = open_game()
+  play(tab, 90, 20)
+  tab.type("Aim", "200")
+  tab.click("Replay")
+  expect text_of(tab, "li") == "" and tab.is_visible("Skip ahead")
+  let_ball_stop(tab)
+  expect text_of(tab, "li") == "Top|Right" and text_of(tab, "#putts") == "1"
+  expect tab.value("Aim") == "200"
+}
