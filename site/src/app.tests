@@ -55,6 +55,7 @@ test "a putt at a corner stops there, however hard it is" {
 
 test "a double click neither putts twice nor skips, and a second skip doesn't putt" {
   tab = open_game()
+  tab.type("Aim", "0")
   tab.type("Power", "100")
   tab.double_click("Putt")
   wait(1s)

@@ -5,6 +5,7 @@ with test_tabs
 
 test "a parcel can be delivered with the keyboard alone" {
   tab = open_game()
+  for _ in 0..7 { tab.press("shift+left") }
   tab.press("left")
   expect tab.value("Aim") == "359"
   tab.press("right")
@@ -45,7 +46,7 @@ test "a hasty second Space neither skips a putt nor starts another" {
 test "a control that has the focus keeps its own keys" {
   tab = open_game()
   tab.press_in("Power", "right")
-  expect (tab.value("Aim"), tab.value("Power")) == ("0", "26")
+  expect (tab.value("Aim"), tab.value("Power")) == ("105", "26")
   tab.press_in("Find the stamp", "space")
   expect text_of(tab, "#putts") == "0" and tab.is_visible("Find the ball")
 }

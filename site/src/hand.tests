@@ -60,7 +60,7 @@ test "a click on the ball, or a pull that's brought back to it, costs nothing" {
   move_to(tab, ball_pixel(tab))
   tab.pointer_up()
   expect text_of(tab, "#putts") == "0"
-  expect (tab.value("Aim"), tab.value("Power")) == ("0", "25")
+  expect (tab.value("Aim"), tab.value("Power")) == ("105", "25")
 }
 
 test "a key that's pressed during a pull calls it off, and does nothing else" {
@@ -69,7 +69,7 @@ test "a key that's pressed during a pull calls it off, and does nothing else" {
   tab.press(each("escape", "space", "n"))
   tab.pointer_up()
   expect text_of(tab, "#putts") == "0" and tab.is_visible("The Small Box")
-  expect (tab.value("Aim"), tab.value("Power")) == ("0", "25")
+  expect (tab.value("Aim"), tab.value("Power")) == ("105", "25")
 }
 
 test "a touch that's interrupted, or joined by a second finger, doesn't putt" {
@@ -80,7 +80,7 @@ test "a touch that's interrupted, or joined by a second finger, doesn't putt" {
   ball = ball_pixel(tab)
   tab.finger_down(css(stage), ball.x, ball.y)
   tab.finger_move(css(stage), ball.x + 120.0, ball.y)
-  expect tab.value("Aim") != "0"
+  expect tab.value("Aim") != "105"
   if each(true, false) {
     tab.cancel_touch()
   } else {
@@ -89,7 +89,7 @@ test "a touch that's interrupted, or joined by a second finger, doesn't putt" {
     tab.finger_up(finger: 2)
   }
 
-  expect text_of(tab, "#putts") == "0" and tab.value("Aim") == "0"
+  expect text_of(tab, "#putts") == "0" and tab.value("Aim") == "105"
 }
 
 test "dragging elsewhere turns the parcel, and the next putt brings the ball back into view" {

@@ -15,8 +15,10 @@
 }
 
 #strip {
-  display: grid;
-  place-items: center;
+  display: flex;
+  align-items: center;
+  justify-content: center;
+  gap: 5%;
   height: clamp(9rem, 24dvh, 17rem);
   margin: 0.75rem 1rem;
 }
@@ -28,7 +30,15 @@ p {
 #strip p {
   color: #b9d9c9;
   font: italic 1.1rem var(--font-heading);
-  text-align: center;
+  max-width: 14rem;
+}
+
+#strip svg {
+  flex: none;
+  max-width: 45%;
+  height: 75%;
+  fill: none;
+  stroke: #8fbfa8;
 }
 
 button {

@@ -11,9 +11,7 @@ live finished = if game.phase == :rolling { none } else { game.latest }
 pub view Mat() {
   <section class="mat" aria-label="The latest putt">
     <div id="strip">
-      if game.latest is none {
-        <p>"After each putt, the faces that it crossed unfold here."</p>
-      }
+      if game.latest is none { <Sketch/> }
     </div>
     if @finished is not none {
       <button class="small" aria-label="Replay" on.click={commands.run(:replay)}>
@@ -34,4 +32,18 @@ pub view Mat() {
       </p>
     </footer>
   </section>
+}
+
+// A chalk drawing of a strip, for the empty mat.
+view Sketch() {
+  <svg viewBox="-4 -4 308 128" aria-hidden="true">
+    <path
+      stroke-dasharray="4 5"
+      d="M0 60h180v60H0zM60 60v60M120 60v60M120 60V0h180v60H180V0M240 0v60"
+    />
+    <path stroke-width="2" d="M24 98 262 30"/>
+    <circle cx="24" cy="98" r="3"/>
+    <rect x="258" y="15" width="20" height="25"/>
+  </svg>
+  <p>"After each putt, the faces that it crossed unfold here."</p>
 }

@@ -49,3 +49,11 @@ test "whatever is played, the ball stays on the parcel" (aims: List<Aim>) {
     }
   }
 }
+
+test "no parcel is delivered by putting without aiming" {
+  for parcel in parcels {
+    var round = Round(parcel.course, parcel.tee)
+    _ = round.putt(Aim {})
+    expect not round.is_delivered()
+  }
+}

@@ -12,7 +12,7 @@ pub type Power = Int where 1 <= it <= 100
 
 // Like a compass, `degrees` goes clockwise, from the top of the face that the ball is on. `power`
 // is a percentage of the longest putt.
-pub data Aim { degrees: Degrees = 0, power: Power = 25 }
+pub data Aim { degrees: Degrees = 105, power: Power = 25 }
 
 pub fn Aim.heading(self) -> Angle { angle.wrapped((90 - @degrees) * degree) }
 
