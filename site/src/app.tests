@@ -87,3 +87,9 @@ test "a double click on Next parcel doesn't putt on the new one" {
   tab.double_click("Next parcel")
   expect tab.is_visible("The Shoebox") and text_of(tab, "#putts") == "0"
 }
+
+test "random clicks and keys never break the page" {
+  set_time_limit(120s)
+  tab = open_game()
+  tab.run_random_steps(60)
+}

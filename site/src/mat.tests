@@ -14,7 +14,7 @@ fn colors_along(tab: BrowserTab, rise: F64) -> List<Text> {
     name = match (color.r, color.g) {
       (0, 0) => "mat"
       (195..=225, 35..=60) => "stamp"
-      (195..=225, 150..=175) => "paper"
+      (195..=225, 150..=175) | (130..=175, 195..=225) => "paper"
       else => continue
     }
 
@@ -68,4 +68,16 @@ test "a replay shows the putt again, and changes neither the score nor the aim" 
   let_ball_stop(tab)
   expect text_of(tab, "li") == "Top|Right" and text_of(tab, "#putts") == "1"
   expect tab.value("Aim") == "200"
+}
+
+test "when string sends the ball back, the strip is cut and the face is drawn again" {
+  tab = open_game()
+  for _ in 0..6 { tab.press("n") }
+
+  // The tea packet's string is a little way up each side, and this is too soft to hop it.
+  play(tab, 180, 30)
+  wait(3s)
+  expect text_of(tab, "li") == "Base|Side B|Base"
+  expect text_of(tab, "#outcome") == "The ball bounced off string, and stopped on Base."
+  expect colors_along(tab, 0.2) == ["mat", "paper", "mat", "paper", "mat"]
 }

@@ -40,7 +40,7 @@
 
 .grip span {
   position: absolute;
-  top: calc(100% + 0.4rem);
+  bottom: calc(100% + 0.4rem);
   left: 50%;
   padding: 0.2rem 0.65rem;
   border-radius: 1rem;

@@ -15,6 +15,10 @@ pub fn outcome(course: Course, shot: Shot) -> Text {
     return "The ball slid off the stamp, and stopped on {face}."
   }
 
+  if shot.legs.any(leg => leg.event is :bounce(_)) {
+    return "The ball bounced off string, and stopped on {face}."
+  }
+
   "The ball stopped on {face}."
 }
 

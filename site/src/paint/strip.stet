@@ -42,10 +42,7 @@ pub fn Spread.draw_notes(self, pen: Pen) {
   }
 
   // On a very long strip, the numbers would hide the faces.
-  if @seen[0].right.length() > 20.0 {
-    for i in 0..@panels.size { draw_number(pen, i + 1, @number_place(i)) }
-  }
-
+  if @seen[0].right.length() > 20.0 { @draw_numbers(pen) }
   trace_circle(pen, @entry(0), 4.5)
   fill(pen, "#1d2b6b")
   stroke(pen, "#fff", 1.5)
@@ -66,15 +63,27 @@ fn Spread.exit(self, i: Int) -> Point {
   @seen[i].pixel_of(@shot.legs[@panels[i].visit.end - 1].end().at)
 }
 
-// A panel's number goes toward whichever corner is clearest of the path, the name and the stamp.
-fn Spread.number_place(self, i: Int) -> Point {
-  var taken = List.filled_by(5, step => @entry(i).mix(@exit(i), F64(step) / 4.0))
-  taken.push(@seen[i].pixel_of(@face(i).sides[0].from * 0.7))
+// A panel's number goes toward whichever corner is clearest of everything else.
+fn Spread.draw_numbers(self, pen: Pen) {
+  var numbered = List<Point>()
+  for i in 0..@panels.size {
+    var taken = @busy_places(i)
+    taken.extend(numbered)
+    places = @outline(i).map(corner => corner.mix(@seen[i].origin, 0.42))
+    place =
+      places.max_by(at => taken.map(other => (other - at).length()).min() else 0.0) else continue
+    draw_number(pen, i + 1, place)
+    numbered.push(place)
+  }
+}
+
+// Roughly where a panel has its path, its name and the stamp.
+fn Spread.busy_places(self, i: Int) -> List<Point> {
+  var places = List.filled_by(5, step => @entry(i).mix(@exit(i), F64(step) / 4.0))
+  places.push(@seen[i].pixel_of(@face(i).sides[0].from * 0.7))
   stamp = @parcel.course.stamp
-  if stamp.face == @panels[i].visit.face { taken.push(@seen[i].pixel_of(stamp.at)) }
-  places = @outline(i).map(corner => corner.mix(@seen[i].origin, 0.42))
-  places.max_by(place => taken.map(other => (other - place).length()).min() else 0.0)
-    else @seen[i].origin
+  if stamp.face == @panels[i].visit.face { places.push(@seen[i].pixel_of(stamp.at)) }
+  places
 }
 
 fn draw_number(pen: Pen, number: Int, at: Point) {
