@@ -82,6 +82,7 @@ pub fn call_off() {
 task let_go_on_blur {
   loop {
     await Window.wait_for(["blur"])
+    @turning = gestures.Pointers.new()
     call_off()
   }
 }

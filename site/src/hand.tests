@@ -72,6 +72,15 @@ test "a key that's pressed during a pull calls it off, and does nothing else" {
   expect (tab.value("Aim"), tab.value("Power")) == ("105", "25")
 }
 
+test "leaving the window during a pull calls it off" {
+  tab = open_game()
+  pull_back(tab, point(150.0, 0.0))
+  tab.hide()
+  tab.show()
+  tab.pointer_up()
+  expect text_of(tab, "#putts") == "0" and tab.value("Aim") == "105"
+}
+
 test "a touch that's interrupted, or joined by a second finger, doesn't putt" {
   tab = open_blank_tab()
   tab.add_touch_screen()
