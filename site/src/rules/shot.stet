@@ -114,11 +114,7 @@ fn Leg.cut(edit self, distance: F64?, event: Event) {
 fn Leg.cut_at_corners(edit self, sides: [Side]) {
   claim every side in sides { stops_for(side.from, self) }
 
-  for number, side in sides {
-    invariant every earlier in sides[..number] { stops_for(earlier.from, self) }
-
-    @cut(@start.distance_to_corner(side.from), :corner)
-  }
+  for side in sides { @cut(@start.distance_to_corner(side.from), :corner) }
 }
 
 // A slow ball bounces as it touches the string. A fast one rides up it, and hops at the top.

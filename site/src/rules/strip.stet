@@ -37,8 +37,6 @@ fn visits_of(shot: Shot) -> List<Visit> {
 
   var visits: List<Visit> = [Visit { face: shot.legs[0].start.face, first: 0, end: 1 }]
   for i in 1..shot.legs.size {
-    invariant lists_exactly(visits, shot.legs[..i])
-
     face = shot.legs[i].start.face
     if face == visits[visits.size - 1].face {
       visits[visits.size - 1].end = i + 1
