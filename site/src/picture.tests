@@ -1,0 +1,79 @@
+import test_tabs { BrowserTab, TestColor, css, wait }
+import ./helpers { open_game, play, strike }
+import ./rules/geometry { Point, point }
+
+with test_tabs
+
+// The middle of an element, in the canvas's pixels.
+fn middle_of(tab: BrowserTab, selector: Str) -> Point {
+  (box, canvas) = (tab.bounding_box(css(selector)), tab.bounding_box(css("#picture")))
+  point(box.x + box.width / 2.0 - canvas.x, box.y + box.height / 2.0 - canvas.y)
+}
+
+fn color_at(tab: BrowserTab, at: Point) -> TestColor { tab.color_at(css("#picture"), at.x, at.y) }
+
+// The color at a place on a strip that's `extent` in size, and as tall as the mat allows. `x` goes
+// from the strip's left end, and `y` up from its middle.
+fn strip_color(tab: BrowserTab, extent: Point, x: F64, y: F64) -> TestColor {
+  scale = tab.bounding_box(css("#strip")).height / extent.y
+  color_at(tab, middle_of(tab, "#strip") + point(x - extent.x / 2.0, -y) * scale)
+}
+
+fn is_ink(color: TestColor) -> Bool { color.a == 255 and color.r < 130 and color.b > color.r + 30 }
+
+fn is_stamp(color: TestColor) -> Bool { color.r > 200 and color.g < 70 }
+
+// The trail's white border takes a warm tint from the paper, and the ball doesn't.
+fn is_ball(color: TestColor) -> Bool { color.r > 200 and color.b > color.r }
+
+test "the strip shows a straight line from the tee to the stamp" {
+  tab = open_game()
+  play(tab, 90, 40)
+  wait(3s)
+
+  // The three faces are 1.7, 1.5 and 1.7 long. The tee is 0.65 along, and the stamp 3.85.
+  extent = point(4.9, 1.7)
+  inked = [0.3, 1.0, 2.4, 3.4, 4.6].map(x => is_ink(strip_color(tab, extent, x, 0.2)))
+  expect inked == [false, true, true, true, false]
+  expect not is_ink(strip_color(tab, extent, 2.4, -0.2))
+  stamped = [3.55, 3.73, 3.97, 4.15].map(x => is_stamp(strip_color(tab, extent, x, 0.0)))
+  expect stamped == [false, true, true, false]
+}
+
+test "tape and string are drawn where the ball meets them" {
+  tab = open_game()
+  for _ in 0..4 { tab.press("n") }
+  play(tab, 0, 2)
+  wait(3s)
+
+  // The chocolate is 3 long and dark brown. Its tape is from 1.29 to 1.71, and its string at 2.05.
+  extent = point(3.0, 1.05 * 3.0.sqrt())
+  pale =
+    [0.95, 1.22, 1.36, 1.66, 1.8, 2.05, 2.2].map(x => strip_color(tab, extent, x, -0.1).r > 170)
+  expect pale == [false, false, true, true, false, true, false]
+}
+
+test "the parcel turns to keep the rolling ball near the middle of the stage" {
+  tab = open_game()
+  strike(tab, 0, 100)
+
+  // By now the ball is about halfway across the bottom, which started out hidden.
+  wait(900ms)
+  expect tab.attribute(css("#stage"), "aria-label")
+    == "The Small Box. The ball is on Bottom, and the stamp on Bottom."
+  middle = middle_of(tab, "#stage")
+  expect any step in 0..17 * 17 {
+    is_ball(color_at(tab, middle + point(F64(step % 17 - 8), F64(step / 17 - 8)) * 10.0))
+  }
+}
+
+test "the trail on the parcel leads back from the ball to the tee" {
+  tab = open_game()
+  play(tab, 0, 6)
+  wait(3s)
+
+  // That aim goes up the screen and a little to the right.
+  ball = middle_of(tab, ".grip")
+  expect any x in -40..0 { is_ink(color_at(tab, ball + point(F64(x), 30.0))) }
+  expect not (any x in -40..40 { is_ink(color_at(tab, ball + point(F64(x), -30.0))) })
+}
