@@ -55,10 +55,10 @@ test "tape and string are drawn where the ball meets them" {
 
 test "the parcel turns to keep the rolling ball near the middle of the stage" {
   tab = open_game()
-  strike(tab, 0, 100)
+  strike(tab, 0, 70)
 
-  // By now the ball is about halfway across the bottom, which started out hidden.
-  wait(900ms)
+  // This starts and ends on the top. By now the ball is about halfway across the bottom.
+  wait(1100ms)
   expect tab.attribute(css("#stage"), "aria-label")
     == "The Small Box. The ball is on Bottom, and the stamp on Bottom."
   middle = middle_of(tab, "#stage")
