@@ -12,10 +12,18 @@ pub type Angle = Int where 0 <= it < full_turn
 
 pub fn wrapped(units: Int) -> Angle { units.floor_mod(full_turn) }
 
-pub fn opposite(angle: Angle) -> Angle { wrapped(angle + half_turn) }
+pub fn opposite(angle: Angle) -> Angle {
+  claim result == angle + half_turn or result == angle - half_turn
+
+  wrapped(angle + half_turn)
+}
 
 // How far `to` is counterclockwise of `from`.
-pub fn between(from: Angle, to: Angle) -> Angle { wrapped(to - from) }
+pub fn between(from: Angle, to: Angle) -> Angle {
+  claim from + result == to or from + result == to + full_turn
+
+  wrapped(to - from)
+}
 
 pub fn radians(angle: Angle) -> F64 { F64(angle) / F64(full_turn) * tau }
 
