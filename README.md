@@ -64,7 +64,6 @@ listens to the sound.
 | game, viewpoint, hand, commands, saved | The page's state, and what changes it. |
 | The rest | Views, each beside its styles, and their helpers. |
 
-It uses Stet's look, icons, dialog, shortcuts, gestures and space. It leaves out extra/zoomable, since
-the parcel is turned and not panned, and the strip shares its canvas so that it can peel off it. It
-leaves out tooltips, since the only buttons without words are the usual signs for sound and help,
-except on a phone, where there's no pointer to hover.
+It uses Stet's look, icons, dialog, shortcuts, tooltips, gestures and space. It leaves out
+extra/zoomable, since the parcel is turned and not panned, and the strip shares its canvas so that it
+can peel off it.

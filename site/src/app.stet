@@ -1,4 +1,5 @@
 import icons { Icon }
+import widgets/tooltips { Tooltips }
 import ./commands
 import ./controls { Controls }
 import ./help { Help }
@@ -23,12 +24,18 @@ view Page() {
       <button
         class="icon"
         aria-label="Sound"
+        data-tip={if saved.has_sound { "Turn sound off" } else { "Turn sound on" }}
         aria-pressed={saved.has_sound}
         on.click={saved.set_sound(not saved.has_sound)}
       >
         <Icon name={if saved.has_sound { icons.volume_2 } else { icons.volume_x }}/>
       </button>
-      <button class="icon" aria-label="How to play" on.click={@is_help_open = true}>
+      <button
+        class="icon"
+        aria-label="How to play"
+        data-tip="How to play"
+        on.click={@is_help_open = true}
+      >
         <Icon name={icons.circle_question_mark}/>
       </button>
     </header>
@@ -41,5 +48,6 @@ view Page() {
     </div>
     if @is_shelf_open { <Shelf on.close={@is_shelf_open = false}/> }
     if @is_help_open { <Help on.close={@is_help_open = false}/> }
+    <Tooltips/>
   </main>
 }
