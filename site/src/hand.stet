@@ -5,7 +5,7 @@ import ./game
 import ./rules/geometry { Point, point }
 import ./rules/round { Aim }
 import ./scene/lens { Projection }
-import ./scene/pull { aim_of, grip_radius }
+import ./scene/pull { aim_of, grip_radius, stretch_within }
 import ./scene/sight { is_out_of_sight }
 import ./viewpoint
 
@@ -54,9 +54,15 @@ pub fn move(event: PointerEvent) {
 
 fn pull_to(held: Hold, event: PointerEvent) {
   (some(at), some(face), some(ball)) = (pixel_of(event), @green, @grip) else return
-  aim = aim_of(at - ball, face, min(event.width, event.height) * 0.4)
+  aim = aim_of(at - ball, face, stretch_for(at - ball, event))
   @hold = Hold { ..held, at, is_taut: aim is not none }
   game.set_aim(aim else held.earlier_aim)
+}
+
+fn stretch_for(pull: Point, event: PointerEvent) -> F64 {
+  (width, height) = Window.size()
+  usual = min(event.width, event.height) * 0.4
+  stretch_within(point(F64(width), F64(height)), point(event.client_x, event.client_y), pull, usual)
 }
 
 pub fn lift(event: PointerEvent) {

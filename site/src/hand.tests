@@ -52,6 +52,13 @@ test "a pull to the left sends the ball to the right, once it's let go" {
   expect text_of(tab, "#putts") == "1" and text_of(tab, "#outcome") == "The ball stopped on Back."
 }
 
+test "full power is within reach even when the ball is near the top of the window" {
+  tab = open_game()
+  ring = tab.bounding_box(css(".grip"))
+  pull_back(tab, point(0.0, 5.0 - ring.y - ring.height / 2.0))
+  expect tab.value("Power") == "100"
+}
+
 test "a click on the ball, or a pull that's brought back to it, costs nothing" {
   tab = open_game()
   pull_back(tab, point(5.0, 5.0))

@@ -13,7 +13,7 @@ pub type Subject = ball | stamp | nothing
 // This is none until the page has been laid out.
 pub var measured: Layout? = none
 
-var subject = Subject.ball
+var subject = Subject.nothing
 var turn = camera.opening(game.parcel.course.solid, game.parcel.tee)
 
 live radius = radius_of(game.parcel.course.solid)
@@ -50,7 +50,7 @@ fn lens_for(page: Layout) -> Lens {
 pub fn remeasure() { @measured = measure() }
 
 pub fn reset() {
-  @subject = :ball
+  @subject = :nothing
   @turn = camera.opening(game.parcel.course.solid, game.parcel.tee)
 }
 
