@@ -8,15 +8,15 @@ import ./lens { Turn, spin, square_on, swing, toward_viewer }
 import ./playback
 import ./sight { eye_of, is_in_hole }
 
-// The parcel should turn until its direction `focus` points along the screen's direction `lean`.
-// A greater `haste` gets it there sooner.
-pub data Goal { focus: Vector, lean: Vector, haste: F64 }
+// The parcel should turn until its direction `focus` points at the viewer. A greater `haste` gets
+// it there sooner.
+pub data Goal { focus: Vector, haste: F64 }
 
 // This tips the spot's end of its face well toward the viewer. That brings it near the middle of
 // the stage, where there's room to pull back from the ball in any direction.
 pub fn showing(solid: Solid, spot: Spot, turn: Turn) -> Goal {
   tip = spot.at.normalize_or_zero() * 0.6
-  Goal { focus: view_of(solid, spot.face, tip, turn), lean: vector(0.0, 0.1, 1.0), haste: 4.0 }
+  Goal { focus: view_of(solid, spot.face, tip, turn), haste: 4.0 }
 }
 
 // This looks a moment ahead, so that the parcel is already turning when the ball gets to an edge.
@@ -28,17 +28,17 @@ pub fn following(solid: Solid, shot: Shot, time: F64, turn: Turn) -> Goal {
     focus += view_of(solid, ball.face, ball.at * 0.2, turn) * weight
   }
 
-  Goal { focus, lean: toward_viewer, haste: 10.0 }
+  Goal { focus, haste: 10.0 }
 }
 
 // The direction to see a face from, moved off square by `tip` to show what's beyond its edges. The
-// wall of a hole is seen through whichever end is nearer the eye.
+// wall of a hole is seen through whichever end is nearer the eye, and it's tipped the other way, to
+// see past the walls beside it.
 fn view_of(solid: Solid, face: Size, tip: Point, turn: Turn) -> Vector {
   frame = solid.faces[face].frame
-  aside = if is_in_hole(solid, face) {
-    vector(0.0, 1.0.copysign(eye_of(turn).y), 0.0)
-  } else {
-    frame.in_space(tip) - frame.origin
+  var aside = frame.in_space(tip) - frame.origin
+  if is_in_hole(solid, face) {
+    aside = vector(0.0, 1.0.copysign(eye_of(turn).y), 0.0) - aside * 0.3
   }
 
   (frame.normal + aside).normalize_or_zero()
@@ -47,11 +47,11 @@ fn view_of(solid: Solid, face: Size, tip: Point, turn: Turn) -> Vector {
 // The turn after this much time. It's the shortest way, so the parcel never spins needlessly.
 pub fn Goal.approach(self, turn: Turn, seconds: F64) -> Turn {
   share = 1.0 - (-@haste * seconds).exp()
-  turned(turn, swing(turn.rotate(@focus), @lean, share))
+  turned(turn, swing(turn.rotate(@focus), toward_viewer, share))
 }
 
 pub fn Goal.is_reached(self, turn: Turn) -> Bool {
-  angle_between(turn.rotate(@focus), @lean) < 0.004
+  angle_between(turn.rotate(@focus), toward_viewer) < 0.004
 }
 
 // How a parcel is first seen: with the tee uppermost, and a little askew to show two more faces.

@@ -48,3 +48,16 @@ test "a push to the right or down brings the near side with it" {
   expect pushed(Turn.identity(), point(0.5, 0.0)).rotate(toward_viewer).x > 0.4
   expect pushed(Turn.identity(), point(0.0, 0.5)).rotate(toward_viewer).y < -0.4
 }
+
+test "a ball is in sight even in the very corner of a face, or of a hole" {
+  parcel = parcels[each(0..parcels.size)]
+  solid = parcel.course.solid
+  for number, face in solid.faces {
+    for side in face.sides {
+      for along in [0.02, 0.25, 0.5, 0.98] {
+        spot = Spot { face: number, at: side.from.mix(side.to, along) * 0.999 }
+        expect is_seen(solid, spot, settled(solid, spot, opening(solid, parcel.tee)))
+      }
+    }
+  }
+}
