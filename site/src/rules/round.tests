@@ -1,0 +1,94 @@
+// Whole rounds on the nine parcels, with every putt judged by the referee.
+import ./ball { ball_radius }
+import ./geometry { Point }
+import ./parcels { parcels }
+import ./referee { judge }
+
+type Eighth = Int where 0 <= it < 8
+type Pick = Int where 0 <= it < 12
+
+// Aims that are drawn freely seldom leave an awkward lie, so most of these seek one out. Round
+// numbers stop the ball exactly on an edge, and have it meet two things at once.
+type Stroke = free(Aim) | square(Eighth, Power) | at_corner(Pick) | up_to_side(Pick) | up_to_string
+
+fn aim_at(round: Round, target: Point) -> Aim {
+  step = target - round.lie.at
+  power = (step.length() * 10.0).round().to_int_clamped(1, 100)
+  Aim { degrees: degrees_of(angle.of(step)), power }
+}
+
+fn aim_for(round: Round, stroke: Stroke) -> Aim {
+  (sides, at) = (round.course.solid.faces[round.lie.face].sides, round.lie.at)
+  match stroke {
+    :free(aim) => aim
+    :square(eighth, power) => Aim { degrees: eighth * 45, power }
+    :at_corner(pick) => aim_at(round, sides[pick % sides.size].from).strengthened(5)
+    :up_to_side(pick) => {
+      side = sides[pick % sides.size]
+      aim_at(round, at - side.along().perpendicular() * side.depth_of(at))
+    }
+    :up_to_string => {
+      string = round.course.wrappings[round.lie.face].strings.first() else return Aim {}
+      gap = string.gap_to(at)
+      aim_at(round, at - string.across * (gap - gap.sign() * string.reach))
+    }
+  }
+}
+
+fn judged_putt(number: Size, edit round: Round, aim: Aim) {
+  before = copy round
+  shot = round.putt(aim) else return
+  expect shot.legs[0].start.spot() == before.lie
+  judge(parcels[number].course, shot)
+}
+
+fn tee_off(number: Size) -> Round { Round(parcels[number].course, parcels[number].tee) }
+
+test "every putt of a round keeps the rules" (strokes: List<Stroke>) {
+  for number in 0..parcels.size {
+    var round = tee_off(number)
+    for stroke in strokes { judged_putt(number, edit round, aim_for(round, stroke)) }
+  }
+}
+
+// Plays a soft, a middling and the hardest putt in 24 directions, each from this lie.
+fn judge_putts_from(number: Size, lie: Spot) {
+  for degrees in 0..360 by 15 {
+    for power in [1, 25, 100] {
+      var round = Round(parcels[number].course, lie)
+      judged_putt(number, edit round, Aim { degrees, power })
+    }
+  }
+}
+
+test "putts from a lie on any edge keep the rules" {
+  number = each(0..parcels.size)
+  for face_number, face in parcels[number].course.solid.faces {
+    for side in face.sides {
+      judge_putts_from(number, Spot { face: face_number, at: side.from.mix(side.to, 0.3) })
+    }
+  }
+}
+
+test "putts from a lie in any corner keep the rules" {
+  number = each(0..parcels.size)
+  for face_number, face in parcels[number].course.solid.faces {
+    for corner in face.corners() {
+      at = corner - corner.normalize_or_zero() * ball_radius
+      judge_putts_from(number, Spot { face: face_number, at })
+    }
+  }
+}
+
+test "putts from a lie against any string keep the rules" {
+  number = each(0..parcels.size)
+  for face, wrapping in parcels[number].course.wrappings {
+    for string in wrapping.strings {
+      for gap in [-string.reach, string.reach] {
+        at = string.across * (string.offset + gap) + string.across.perpendicular() * 0.25
+        expect parcels[number].course.solid.faces[face].depth_of(at) > 0.0
+        judge_putts_from(number, Spot { face, at })
+      }
+    }
+  }
+}
