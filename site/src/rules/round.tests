@@ -3,6 +3,7 @@ import ./ball { ball_radius }
 import ./geometry { Point }
 import ./parcels { parcels }
 import ./referee { judge }
+import ./wrapping { judge_wrapping, loops }
 
 type Eighth = Int where 0 <= it < 8
 type Pick = Int where 0 <= it < 12
@@ -40,6 +41,7 @@ fn judged_putt(number: Size, edit round: Round, aim: Aim) {
   shot = round.putt(aim) else return
   expect shot.legs[0].start.spot() == before.lie
   judge(parcels[number].course, shot)
+  judge_wrapping(parcels[number].course, loops[number], shot)
 }
 
 fn tee_off(number: Size) -> Round { Round(parcels[number].course, parcels[number].tee) }
@@ -91,4 +93,17 @@ test "putts from a lie against any string keep the rules" {
       }
     }
   }
+}
+
+// Each of these meets a string exactly at an edge. Rounding used to put the edge first, and then
+// the ball crossed the string at full speed.
+test "a ball that meets string just at an edge still hops it" {
+  (number, aims) = each(
+    (2, [(0, 1), (270, 2), (315, 60)]),
+    (4, [(180, 3), (180, 29), (30, 60)]),
+    (5, [(0, 1), (270, 5), (315, 60)]),
+  )
+
+  var round = tee_off(number)
+  for (degrees, power) in aims { judged_putt(number, edit round, Aim { degrees, power }) }
 }

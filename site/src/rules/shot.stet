@@ -2,7 +2,7 @@
 // back, so the frame rate can't change where it goes.
 import ./ball { Ball, is_fair_crossing }
 import ./course { Band, Course }
-import ./geometry { Point }
+import ./geometry { Point, hair }
 import ./solid { Side, Solid }
 
 // A ball hops a string if it's moving across it at least this fast, and otherwise it bounces.
@@ -97,7 +97,9 @@ fn next_leg(course: Course, ball: Ball) -> Leg {
 
   // The leg is now all on one surface. Its middle is safely clear of that surface's borders.
   leg.drag = course.surface_at(ball.face, ball.ahead(leg.length / 2.0)).drag
-  for string in course.wrappings[ball.face].strings { leg.cut_at_string(string) }
+  strings = course.wrappings[ball.face].strings
+  for string in strings { leg.cut_at_bounce(string) }
+  for string in strings { leg.cut_at_hop(string) }
   leg.cut(ball.distance_to_rest(leg.drag), :rest)
   leg.cut_at_corners(sides)
   leg
@@ -117,14 +119,20 @@ fn Leg.cut_at_corners(edit self, sides: [Side]) {
   for side in sides { @cut(@start.distance_to_corner(side.from), :corner) }
 }
 
-// A slow ball bounces as it touches the string. A fast one rides up it, and hops at the top.
-fn Leg.cut_at_string(edit self, string: Band) {
-  @cut(string.distance_to_gap(@start, 0.0), :hop)
+// A slow ball bounces as it touches the string.
+fn Leg.cut_at_bounce(edit self, string: Band) {
   distance = string.distance_to_entry(@start) else return
   squareness = string.across.dot(@start.direction()).abs()
   if @start.speed_after(distance, @drag) * squareness < hopping_speed {
     @cut(distance, :bounce(string))
   }
+}
+
+// A ball that hasn't bounced rides up the string, and hops at the top. If the leg ends within a
+// hair of there, the hop comes first, since the next leg would take it as done.
+fn Leg.cut_at_hop(edit self, string: Band) {
+  distance = string.distance_to_gap(@start, 0.0) else return
+  if distance <= @length + hair { @cut(min(distance, @length), :hop) }
 }
 
 pub fn Shot.last_leg(self) -> Leg { @legs[@legs.size - 1] }

@@ -1,0 +1,118 @@
+// The referee's rules for tape, string and the stamp. It knows them only as planes in space, and
+// not by the bands that the rules work out for each face.
+import ./course { Course, Loop }
+import ./geometry { Vector, vector }
+import ./referee { Run, runs_of, slack }
+import ./shot { Shot }
+
+// How near the middle of a string or a tape the ball's center is when it's touching that.
+const string_reach = 0.0825
+const tape_reach = 0.21
+
+const hopping_speed = 1.7
+
+pub data Loops { tapes: List<Loop> = [], strings: List<Loop> = [] }
+
+fn x_is(offset: F64) -> Loop { Loop { axis: vector(1.0, 0.0, 0.0), offset } }
+fn y_is(offset: F64) -> Loop { Loop { axis: vector(0.0, 1.0, 0.0), offset } }
+fn z_is(offset: F64) -> Loop { Loop { axis: vector(0.0, 0.0, 1.0), offset } }
+
+// What goes round each of the nine parcels.
+pub const loops: List<Loops> = [
+  Loops {},
+  Loops { tapes: [z_is(0.0)] },
+  Loops { strings: [x_is(0.0), z_is(0.0)] },
+  Loops { tapes: [y_is(-0.2)] },
+  Loops { tapes: [y_is(0.0)], strings: [y_is(0.55)] },
+  Loops { tapes: [y_is(0.35)], strings: [x_is(0.0)] },
+  Loops { strings: [y_is(-0.2)] },
+  Loops { tapes: [x_is(0.0)] },
+  Loops { tapes: [x_is(0.0)], strings: [z_is(0.0)] },
+]
+
+fn height(plane: Loop, at: Vector) -> F64 { plane.axis.dot(at) - plane.offset }
+
+// The step of length 1 that goes squarely across a string, on this run's face.
+fn across(string: Loop, run: Run) -> Vector {
+  (string.axis - run.normal * string.axis.dot(run.normal)).normalize_or_zero()
+}
+
+fn speed_across(string: Loop, run: Run, distance: F64) -> F64 {
+  max(run.energy_at(distance), 0.0).sqrt() * across(string, run).dot(run.way).abs()
+}
+
+pub fn judge_wrapping(course: Course, around: Loops, shot: Shot) {
+  runs = runs_of(course.solid, shot)
+  for i, run in runs {
+    judge_friction(course, around.tapes, run)
+    for string in around.strings { judge_approach(string, run) }
+    if run.leg.event is :bounce(_) { judge_bounce(around.strings, run, runs[i + 1]) }
+    if run.leg.event == :hop { judge_hop(around.strings, run, runs[i + 1]) }
+  }
+
+  for string in around.strings { judge_sides(string, runs) }
+}
+
+// All along a run, the ball is slowed by the surface that's under it.
+fn judge_friction(course: Course, tapes: [Loop], run: Run) {
+  frame = course.solid.faces[course.stamp.face].frame
+  for share in [0.001, 0.25, 0.5, 0.75, 0.999] {
+    at = run.from.mix(run.to, share)
+    off_stamp = at - frame.in_space(course.stamp.at)
+    outside_stamp = if run.leg.start.face != course.stamp.face { 1.0 } else {
+      max(off_stamp.dot(frame.right).abs() - 0.21, off_stamp.dot(frame.up).abs() - 0.25)
+    }
+
+    outside_tape = tapes.map(tape => height(tape, at).abs() - tape_reach).min() else 1.0
+    if outside_stamp.abs() < slack or outside_tape.abs() < slack { continue }
+    expect run.leg.drag == if outside_stamp < 0.0 { 5.0 } else if outside_tape < 0.0 { 0.3 } else { 0.8 }
+  }
+}
+
+// A ball that starts clear of a string, or against it, gets onto it only if it's fast enough.
+fn judge_approach(string: Loop, run: Run) {
+  side = height(string, run.from).sign()
+  (first, last) = (side * height(string, run.from), side * height(string, run.to))
+  if first < string_reach - 1e-12 or last > string_reach - slack { return }
+  distance = run.leg.length * (first - string_reach) / (first - last)
+  expect speed_across(string, run, distance) > hopping_speed - slack
+}
+
+// A ball bounces only as it runs into a string too slowly, and then as light does off a mirror.
+fn judge_bounce(strings: [Loop], run: Run, next: Run) {
+  expect next.energy_at(0.0).is_near(run.last_energy() * 0.75 * 0.75, slack)
+  expect strings.any(string => {
+    square = across(string, run)
+    height(string, run.to).abs().is_near(string_reach, slack)
+      and height(string, run.to) * square.dot(run.way) < 0.0
+      and speed_across(string, run, run.leg.length) < hopping_speed + slack
+      and (run.way - square * (2.0 * square.dot(run.way)) - next.way).length() < slack
+  })
+}
+
+// A ball hops at the top of a string, and goes straight on.
+fn judge_hop(strings: [Loop], run: Run, next: Run) {
+  expect strings.any(string => is_on_top(height(string, run.to)))
+  expect (run.way - next.way).length() < slack
+  expect next.energy_at(0.0).is_near(run.last_energy() * 0.8 * 0.8, slack)
+}
+
+// The ball gets to the other side of a string by one hop, so it never crosses for nothing and never
+// pays twice.
+fn judge_sides(string: Loop, runs: [Run]) {
+  var last_height = height(string, runs[0].from), hops = 0
+  for run in runs {
+    now = height(string, run.to)
+    if is_on_top(now) {
+      if run.leg.event == :hop { hops += 1 }
+      expect hops <= 1
+      continue
+    }
+
+    if not is_on_top(last_height) and now.sign() != last_height.sign() { expect hops == 1 }
+    last_height = now
+    hops = 0
+  }
+}
+
+fn is_on_top(height_above: F64) -> Bool { height_above.abs() < 1e-8 }
