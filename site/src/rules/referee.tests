@@ -43,6 +43,9 @@ fn distance_to_stretch(at: Vector, from: Vector, way: Vector, length: F64) -> F6
 }
 
 pub fn judge(course: Course, shot: Shot) {
+  // No shot comes anywhere near the limit at which it would panic.
+  expect shot.legs.size <= 100
+
   runs = runs_of(course.solid, shot)
   corners = course.solid.faces.flat_map(corners_of)
   for i, run in runs {

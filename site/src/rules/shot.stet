@@ -12,6 +12,10 @@ const hopping_speed = 1.7
 const kept_in_hop = 0.8
 const kept_in_bounce = 0.75
 
+// The hardest putts have under 50 legs, so only a bug could give a shot this many. That then
+// panics, where it would otherwise freeze the page.
+const most_legs = 1000
+
 // What ends a leg. At a seam, the surface may change.
 pub type Event = edge(side: Size) | seam | hop | bounce(string: Band) | corner | rest
 
@@ -55,11 +59,15 @@ pub fn Shot.new(course: Course, struck: Ball) -> Shot {
   claim every i in 1..legs.size { leads_to(course.solid, legs[i - 1], legs[i].start) }
   claim every leg in legs { stops_for_corners(course.solid, leg) }
   claim legs[legs.size - 1].event is :corner | :rest
+  claim legs.size <= most_legs
+  claim terminates
 
   var legs_so_far: List<Leg> = [next_leg(course, struck)]
   while after(course.solid, legs_so_far[legs_so_far.size - 1]) is some(ball) {
     invariant every leg in legs_so_far { stops_for_corners(course.solid, leg) }
+    decreases most_legs - legs_so_far.size
 
+    if legs_so_far.size >= most_legs { panic("the shot doesn't end") }
     legs_so_far.push(next_leg(course, ball))
   }
 

@@ -1,3 +1,5 @@
+import sim
+import tasks
 import ./angle { Angle, degree }
 import ./ball { Spot, ball_radius, corner_margin }
 import ./course { Loop }
@@ -116,4 +118,12 @@ test "a shot that's played backward retraces its path" (heading: Angle, force: u
     back = Shot(course, Ball { ..finish, heading: angle.opposite(finish.heading), speed })
     expect back.finish().face == 0 and back.finish().at.length() < 1e-6
   }
+}
+
+test "a shot with far too many legs panics, and doesn't go on" {
+  // This would go round and round the tape, over 1,666 edges.
+  die = Course(shapes.box(0.1, 0.1, 0.1), stamp, tapes: [level])
+  expect putt(die, 0, 26.0).legs.size == 694
+  sim.allow_panics(1)
+  expect tasks.isolated(() => putt(die, 0, 62.5)) fails tasks.StopReport { .. }
 }

@@ -50,6 +50,7 @@ fn visits_of(shot: Shot) -> List<Visit> {
 
 pub fn unfold(solid: Solid, shot: Shot) -> List<Panel> {
   claim lists_exactly(result.map(panel => panel.visit), shot.legs)
+  claim terminates
 
   visits = visits_of(shot)
   var panels = visits.map(visit => Panel { visit, placement: Placement {}, hinge: none })
