@@ -1,6 +1,6 @@
 // The ball: what lies ahead of it on its face, and how it gets onto the next one.
 import ./angle { Angle }
-import ./geometry { Point, hair }
+import ./geometry { Place, Point, Way, hair }
 import ./solid { Side, Solid }
 
 pub const ball_radius = 0.06
@@ -8,14 +8,17 @@ pub const ball_radius = 0.06
 // A ball runs directly into a corner if its center would pass at most this far from it.
 pub const corner_margin = 0.025
 
-pub data Ball { face: Size, at: Point, heading: Angle, speed: F64 = 0.0 }
+// The hardest putt sets off at 4. As with a Place, the limit is for the proofs.
+pub type Speed = F64 where 0.0 <= it <= 10.0
+
+pub data Ball { face: Size, at: Place, heading: Angle, speed: Speed = 0.0 }
 
 // A place on the parcel.
 pub data Spot { face: Size, at: Point }
 
 pub fn Ball.spot(self) -> Spot { Spot { face: @face, at: @at } }
 
-pub fn Ball.direction(self) -> Point { angle.direction(@heading) }
+pub fn Ball.direction(self) -> Way { angle.direction(@heading) }
 
 pub fn Ball.ahead(self, distance: F64) -> Point { @at + @direction() * distance }
 

@@ -10,6 +10,14 @@ pub type Vector = Vec3<F64>
 // Lengths that differ by less than this differ only by rounding. A parcel is about 2 units long.
 pub const hair = 1e-9
 
+// A point that a ball or a corner can be at. No face comes near this limit, but proofs about
+// rounding need one.
+pub type Place = Point where it.x.abs() <= 10.0 and it.y.abs() <= 10.0
+
+// A step of length 1. Proofs can't follow a sine, so this is checked each time that one is made.
+pub type Way = Point
+  where it.x.abs() <= 2.0 and it.y.abs() <= 2.0 and (it.length_squared() - 1.0).abs() <= 1e-14
+
 pub fn point(x: F64, y: F64) -> Point { Point { x, y } }
 
 pub fn vector(x: F64, y: F64, z: F64) -> Vector { Vector { x, y, z } }

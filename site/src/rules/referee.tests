@@ -75,7 +75,10 @@ fn judge_event(solid: Solid, run: Run, next: Run) {
   expect (run.to - next.from).length() < slack
   expect run.leg.event is not (:corner | :rest)
   expect (run.leg.event is :edge(_)) == (next.leg.start.face != run.leg.start.face)
-  if run.leg.event is :edge(_) | :seam { expect next.energy_at(0.0).is_near(run.last_energy(), slack) }
+  if run.leg.event is :edge(_) | :seam {
+    expect next.energy_at(0.0).is_near(run.last_energy(), slack)
+  }
+
   if run.leg.event == :seam { expect (next.way - run.way).length() < slack }
   if run.leg.event is :edge(number) { judge_crossing(solid, number, run, next) }
 }

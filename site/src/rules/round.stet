@@ -58,6 +58,7 @@ pub fn Round.putt(edit self, aim: Aim) -> Shot? {
       and shot.legs[0].start.face == old @lie.face
       and identical(@lie, shot.finish().spot())
   }
+
   claim terminates
 
   if @is_delivered() { return none }

@@ -1,7 +1,7 @@
 // A solid is a set of flat, convex faces that are joined along their sides. Each face has flat
 // coordinates of its own, and the ball only ever moves in those.
 import ./angle { Angle }
-import ./geometry { Point, Vector, middle_of, point }
+import ./geometry { Place, Point, Vector, Way, hair, middle_of, point }
 
 // A face as a shape describes it. Its corners go counterclockwise as seen from outside, starting
 // with the side that's at the bottom when its name is upright.
@@ -9,14 +9,16 @@ pub data Outline { name: Text, corners: List<Vector> }
 
 // An edge of the solid, as one of its two faces sees it. The other is `neighbor`, where the same
 // edge is side number `twin` and runs the other way.
-pub data Side { from: Point, to: Point, bearing: Angle, neighbor: Size, twin: Size }
+pub data Side { from: Place, to: Place, bearing: Angle, neighbor: Size, twin: Size }
 
 // Where a face's coordinates lie in space. The origin is the middle of the face.
 pub data Frame { origin: Vector, right: Vector, up: Vector, normal: Vector }
 
 pub data Face { name: Text, frame: Frame, sides: List<Side> }
 
-pub data Solid { faces: List<Face> } where is_closed(faces)
+// The proofs about shots take a solid's word for its shape, so that's checked when it's made. The
+// parcels are constants, and one that's out of shape stops the build.
+pub data Solid { faces: List<Face> } where is_closed(faces) and is_in_shape(faces)
 
 // Whether every side leads to a side of some other face.
 fn is_closed(faces: [Face]) -> Bool {
@@ -27,6 +29,31 @@ fn is_closed(faces: [Face]) -> Bool {
         and side.twin < faces[side.neighbor].sides.size
     })
   }
+}
+
+fn is_in_shape(faces: [Face]) -> Bool {
+  faces.all(face => {
+    is_square(face.frame)
+      and face.corners().all(corner => face.depth_of(corner).abs() < hair)
+      and face.sides.all(side => is_joined(face, side, faces))
+  })
+}
+
+// Whether lengths and angles on the face are the same in space, and not mirrored.
+fn is_square(frame: Frame) -> Bool {
+  frame.right.length().is_near(1.0, hair)
+    and frame.up.length().is_near(1.0, hair)
+    and frame.right.dot(frame.up).abs() < hair
+    and (frame.right.cross(frame.up) - frame.normal).length() < hair
+}
+
+// Whether a side runs the way that its bearing says, and its twin is the same edge in space.
+fn is_joined(face: Face, side: Side, faces: [Face]) -> Bool {
+  other = faces[side.neighbor]
+  twin = other.sides[side.twin]
+  (angle.direction(side.bearing) - side.along()).length() < hair
+    and (face.frame.in_space(side.from) - other.frame.in_space(twin.to)).length() < hair
+    and (face.frame.in_space(side.to) - other.frame.in_space(twin.from)).length() < hair
 }
 
 // Joins the outlines wherever two of them share a pair of corners.
@@ -73,7 +100,7 @@ pub fn Frame.flatten(self, at: Vector) -> Point {
 }
 
 // The step of length 1 that runs along this side.
-pub fn Side.along(self) -> Point { (@to - @from).normalize_or_zero() }
+pub fn Side.along(self) -> Way { (@to - @from).normalize_or_zero() }
 
 // How far inside its face a point is from this side. It's negative beyond the side.
 pub fn Side.depth_of(self, at: Point) -> F64 { @along().cross(at - @from) }

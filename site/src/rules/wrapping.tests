@@ -59,13 +59,16 @@ fn judge_friction(course: Course, tapes: [Loop], run: Run) {
   for share in [0.001, 0.25, 0.5, 0.75, 0.999] {
     at = run.from.mix(run.to, share)
     off_stamp = at - frame.in_space(course.stamp.at)
-    outside_stamp = if run.leg.start.face != course.stamp.face { 1.0 } else {
+    outside_stamp = if run.leg.start.face != course.stamp.face {
+      1.0
+    } else {
       max(off_stamp.dot(frame.right).abs() - 0.21, off_stamp.dot(frame.up).abs() - 0.25)
     }
 
     outside_tape = tapes.map(tape => height(tape, at).abs() - tape_reach).min() else 1.0
     if outside_stamp.abs() < slack or outside_tape.abs() < slack { continue }
-    expect run.leg.drag == if outside_stamp < 0.0 { 5.0 } else if outside_tape < 0.0 { 0.3 } else { 0.8 }
+    expect run.leg.drag
+      == if outside_stamp < 0.0 { 5.0 } else if outside_tape < 0.0 { 0.3 } else { 0.8 }
   }
 }
 
