@@ -1,7 +1,9 @@
 // The ball: what lies ahead of it on its face, and how it gets onto the next one.
 import ./angle { Angle }
-import ./geometry { Place, Point, Way, hair }
+import ./geometry { Place, Point, Way, hair, slack }
 import ./solid { Side, Solid }
+
+part proofs/ball
 
 pub const ball_radius = 0.06
 
@@ -10,6 +12,12 @@ pub const corner_margin = 0.025
 
 // The hardest putt sets off at 4. As with a Place, the limit is for the proofs.
 pub type Speed = F64 where 0.0 <= it <= 10.0
+
+// How much speed a surface takes from the ball in a second.
+pub type Drag = F64 where 0.26 <= it <= 10.0
+
+// No ball rolls this far, even at the most speed and with the least drag.
+pub const farthest = 200.0
 
 pub data Ball { face: Size, at: Place, heading: Angle, speed: Speed = 0.0 }
 
@@ -23,11 +31,25 @@ pub fn Ball.direction(self) -> Way { angle.direction(@heading) }
 pub fn Ball.ahead(self, distance: F64) -> Point { @at + @direction() * distance }
 
 // Friction takes `drag` off the speed each second, so a ball slows evenly.
-pub fn Ball.speed_after(self, distance: F64, drag: F64) -> F64 {
+pub fn Ball.speed_after(self, distance: F64, drag: Drag) -> F64 {
+  claim if 0.0 <= distance <= farthest { 0.0 <= result <= @speed + slack }
+
   max(@speed * @speed - 2.0 * drag * distance, 0.0).sqrt()
 }
 
-pub fn Ball.distance_to_rest(self, drag: F64) -> F64 { @speed * @speed / (2.0 * drag) }
+pub fn Ball.distance_to_rest(self, drag: Drag) -> F64 {
+  claim 0.0 <= result <= farthest and @speed_after(result, drag) <= slack
+  claim every gone: F64 {
+    if 0.0 <= gone <= result { has_speed_for(self, gone, drag) }
+  }
+
+  @speed * @speed / (2.0 * drag)
+}
+
+// Friction doesn't stop the ball before it has gone this far.
+pub spec fn has_speed_for(ball: Ball, distance: F64, drag: Drag) -> Bool {
+  2.0 * drag * distance <= ball.speed * ball.speed + slack
+}
 
 // This is none if the ball is running along the side, or away from it.
 pub fn Ball.distance_to_side(self, side: Side) -> F64? {
@@ -36,11 +58,46 @@ pub fn Ball.distance_to_side(self, side: Side) -> F64? {
   max(side.depth_of(@at) / closing, 0.0)
 }
 
+// After going this far, the ball is heading directly into the corner and touching it. Unless it
+// started out nearer, it has only just touched.
+pub spec fn runs_into(corner: Place, ball: Ball, distance: F64) -> Bool {
+  toward = corner - ball.ahead(distance)
+  toward.length() <= ball_radius + slack
+    and (distance == 0.0 or toward.length() >= ball_radius - slack)
+    and ball.direction().dot(toward) >= -slack
+    and ball.direction().cross(toward).abs() <= corner_margin + slack
+}
+
+// At no point on its way does the ball's center come within the margin of the corner. If it starts
+// there, it gets no nearer.
+pub spec fn stays_clear_of(corner: Place, ball: Ball, distance: F64) -> Bool {
+  every gone: F64 {
+    if 0.0 <= gone <= distance { is_clear_of(corner, ball, gone) }
+  }
+}
+
+pub spec fn is_clear_of(corner: Place, ball: Ball, gone: F64) -> Bool {
+  least = min(corner_margin * corner_margin, (corner - ball.at).length_squared())
+  (corner - ball.ahead(gone)).length_squared() >= least - slack
+}
+
 // How far the ball goes before its rim touches a corner that it's running directly into.
-pub fn Ball.distance_to_corner(self, corner: Point) -> F64? {
+pub fn Ball.distance_to_corner(self, corner: Place) -> F64? {
+  claim if result is some(distance) {
+    0.0 <= distance <= farthest and runs_into(corner, self, distance)
+  }
+
+  claim stays_clear_of(corner, self, result else farthest)
+
   (ahead, wide) = (@direction().dot(corner - @at), @direction().cross(corner - @at))
-  if ahead <= 0.0 or wide.abs() > corner_margin { return none }
-  max(ahead - (ball_radius * ball_radius - wide * wide).sqrt(), 0.0)
+  if ahead <= 0.0 or wide.abs() > corner_margin {
+    proof missing(self, corner, farthest)
+    return none
+  }
+
+  distance = max(ahead - (ball_radius * ball_radius - wide * wide).sqrt(), 0.0)
+  proof touching(self, corner, distance)
+  distance
 }
 
 // The rule of the edge: `after` is on the face beyond the side, with the same speed as `before` and

@@ -1,6 +1,6 @@
 // A course is a solid with its tape, its string and its stamp.
 import ./angle { Angle }
-import ./ball { Ball, Spot, ball_radius }
+import ./ball { Ball, Drag, Spot, ball_radius }
 import ./geometry { Point, Vector, hair, point }
 import ./solid { Face, Solid }
 
@@ -8,8 +8,7 @@ pub const tape_width = 0.42
 pub const string_width = 0.045
 pub const stamp_size = point(0.42, 0.5)
 
-// How much speed each surface takes from the ball in a second.
-pub table Surface | drag: F64 {
+pub table Surface | drag: Drag {
   paper           | 0.8
   tape            | 0.3
   stamp           | 5.0

@@ -10,6 +10,9 @@ pub type Vector = Vec3<F64>
 // Lengths that differ by less than this differ only by rounding. A parcel is about 2 units long.
 pub const hair = 1e-9
 
+// How far rounding may put a ball from where a claim says that it is. It's far less than a pixel.
+pub const slack = 1e-6
+
 // A point that a ball or a corner can be at. No face comes near this limit, but proofs about
 // rounding need one.
 pub type Place = Point where it.x.abs() <= 10.0 and it.y.abs() <= 10.0

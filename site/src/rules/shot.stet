@@ -1,8 +1,8 @@
 // A shot is worked out whole when it's struck, as a list of straight legs. The page only plays it
 // back, so the frame rate can't change where it goes.
-import ./ball { Ball, is_fair_crossing }
-import ./course { Band, Course }
-import ./geometry { Point, hair }
+import ./ball { Ball, Drag, farthest, has_speed_for, is_fair_crossing, runs_into, stays_clear_of }
+import ./course { Band, Course, Surface }
+import ./geometry { Place, hair, slack }
 import ./solid { Side, Solid }
 
 // A ball hops a string if it's moving across it at least this fast, and otherwise it bounces.
@@ -20,7 +20,7 @@ const most_legs = 1000
 pub type Event = edge(side: Size) | seam | hop | bounce(string: Band) | corner | rest
 
 // A straight run over one surface of one face.
-pub data Leg { start: Ball, length: F64, drag: F64, event: Event }
+pub data Leg { start: Ball, length: F64, drag: Drag, event: Event }
 
 pub type Shot { pub readonly legs: List<Leg> }
   claim @legs.size > 0
@@ -43,28 +43,45 @@ pub spec fn leads_to(solid: Solid, leg: Leg, next: Ball) -> Bool {
 }
 
 // If the leg gets as far as touching this corner head on, then it ends there.
-pub spec fn stops_for(corner: Point, leg: Leg) -> Bool {
+pub spec fn stops_for(corner: Place, leg: Leg) -> Bool {
   distance = leg.start.distance_to_corner(corner) else return true
   if distance <= leg.length { leg.event == :corner and distance == leg.length }
 }
 
-pub spec fn stops_for_corners(solid: Solid, leg: Leg) -> Bool {
-  leg.start.face < solid.faces.size
-    and solid.faces[leg.start.face].sides.all(side => stops_for(side.from, leg))
+// The rule of the corner. The ball stops for each that it runs into and goes through none, and it
+// never stops "at a corner" anywhere else.
+pub spec fn minds_corners(sides: [Side], leg: Leg) -> Bool {
+  sides.all(side => stops_for(side.from, leg))
+    and sides.all(side => stays_clear_of(side.from, leg.start, leg.length))
+    and (leg.event != :corner or sides.any(side => runs_into(side.from, leg.start, leg.length)))
+}
+
+// The ball goes no further than its speed can take it, and comes to rest only when that's all gone.
+pub spec fn minds_friction(leg: Leg) -> Bool {
+  0.0 <= leg.length <= farthest
+    and has_speed_for(leg.start, leg.length, leg.drag)
+    and (leg.event != :rest or leg.start.speed_after(leg.length, leg.drag) <= slack)
+}
+
+pub spec fn is_fair_leg(solid: Solid, leg: Leg) -> Bool {
+  opaque
+
+  face = solid.faces.get(leg.start.face) else return false
+  minds_corners(face.sides, leg) and minds_friction(leg)
 }
 
 pub fn Shot.new(course: Course, struck: Ball) -> Shot {
   spec legs = result.legs
   claim identical(legs[0].start, struck)
   claim every i in 1..legs.size { leads_to(course.solid, legs[i - 1], legs[i].start) }
-  claim every leg in legs { stops_for_corners(course.solid, leg) }
+  claim every leg in legs { is_fair_leg(course.solid, leg) }
   claim legs[legs.size - 1].event is :corner | :rest
   claim legs.size <= most_legs
   claim terminates
 
   var legs_so_far: List<Leg> = [next_leg(course, struck)]
   while after(course.solid, legs_so_far[legs_so_far.size - 1]) is some(ball) {
-    invariant every leg in legs_so_far { stops_for_corners(course.solid, leg) }
+    invariant every leg in legs_so_far { is_fair_leg(course.solid, leg) }
     decreases most_legs - legs_so_far.size
 
     if legs_so_far.size >= most_legs { panic("the shot doesn't end") }
@@ -92,10 +109,10 @@ fn after(solid: Solid, leg: Leg) -> Ball? {
 
 // A leg starts out endless, and each thing that's ahead of the ball may cut it shorter.
 fn next_leg(course: Course, ball: Ball) -> Leg {
-  claim identical(result.start, ball) and stops_for_corners(course.solid, result)
+  claim identical(result.start, ball) and is_fair_leg(course.solid, result)
 
   sides = course.solid.faces[ball.face].sides
-  var leg = Leg { start: ball, length: F64.infinity(), drag: 0.0, event: :rest }
+  var leg = Leg { start: ball, length: F64.infinity(), drag: Surface.paper.drag, event: :rest }
   for number, side in sides { leg.cut(ball.distance_to_side(side), :edge(number)) }
 
   for band in course.surface_bands(ball.face) {
@@ -108,7 +125,7 @@ fn next_leg(course: Course, ball: Ball) -> Leg {
   strings = course.wrappings[ball.face].strings
   for string in strings { leg.cut_at_bounce(string) }
   for string in strings { leg.cut_at_hop(string) }
-  leg.cut(ball.distance_to_rest(leg.drag), :rest)
+  leg.cut_at_rest()
   leg.cut_at_corners(sides)
   leg
 }
@@ -121,8 +138,20 @@ fn Leg.cut(edit self, distance: F64?, event: Event) {
   }
 }
 
+fn Leg.cut_at_rest(edit self) {
+  proved require @length >= 0.0 and (@event != :rest or @length == F64.infinity())
+  claim minds_friction(self)
+  claim identical(self, old self) or (@event == :rest and @length <= old @length)
+  claim identical(@start, old @start)
+
+  @cut(@start.distance_to_rest(@drag), :rest)
+}
+
 fn Leg.cut_at_corners(edit self, sides: [Side]) {
-  claim every side in sides { stops_for(side.from, self) }
+  proved require 0.0 <= @length <= farthest and @event != :corner
+  claim minds_corners(sides, self)
+  claim identical(self, old self) or (@event == :corner and 0.0 <= @length <= old @length)
+  claim identical(@start, old @start) and identical(@drag, old @drag)
 
   for side in sides { @cut(@start.distance_to_corner(side.from), :corner) }
 }

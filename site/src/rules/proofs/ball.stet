@@ -1,0 +1,116 @@
+// The geometry behind the ball's claims, with its rounding. The prover does best with a few plain
+// numbers, so each argument first measures the ball's way, and then works with the measurements.
+part of ball
+
+spec fn hypotenuse_squared(a: F64, b: F64) -> F64 { a * a + b * b }
+
+// A corner is so far ahead of the ball, and so far wide of its line. Rolling changes only the
+// first.
+proof fn measure_corner(at: Place, way: Way, corner: Place, gone: F64) {
+  require 0.0 <= gone <= farthest
+
+  spec ahead = way.dot(corner - at)
+  spec wide = way.cross(corner - at)
+  spec toward = corner - (at + way * gone)
+  claim ahead.abs() <= 80.1 and wide.abs() <= 80.1
+  claim (way.dot(toward) - (ahead - gone)).abs() <= 1e-11
+  claim (way.cross(toward) - wide).abs() <= 1e-11
+  claim 0.0 <= toward.length_squared() <= 1e6
+  claim (toward.length_squared() - hypotenuse_squared(ahead - gone, wide)).abs() <= 1e-8
+  claim 0.0 <= (corner - at).length_squared() <= 1e6
+  claim ((corner - at).length_squared() - hypotenuse_squared(ahead, wide)).abs() <= 1e-8
+}
+
+// The ball is going away from the corner, or passes wide of it, or stops short of it.
+spec fn misses(ahead: F64, wide: F64, distance: F64) -> Bool {
+  ahead <= 0.0 or wide.abs() > corner_margin or distance == 0.0 or ahead - distance >= 0.054
+}
+
+proof fn missing(ball: Ball, corner: Place, distance: F64) {
+  spec way = ball.direction()
+
+  require distance <= farthest
+  require misses(way.dot(corner - ball.at), way.cross(corner - ball.at), distance)
+
+  claim stays_clear_of(corner, ball, distance)
+
+  prove every gone: F64 {
+    if 0.0 <= gone <= distance { is_clear_of(corner, ball, gone) }
+  } by {
+    missing_at(ball.at, way, corner, distance, gone)
+  }
+}
+
+proof fn missing_at(at: Place, way: Way, corner: Place, distance: F64, gone: F64) {
+  spec ahead = way.dot(corner - at)
+  spec wide = way.cross(corner - at)
+  spec first = (corner - at).length_squared()
+  spec now = (corner - (at + way * gone)).length_squared()
+
+  require 0.0 <= gone <= distance <= farthest, misses(ahead, wide, distance)
+
+  claim now >= min(corner_margin * corner_margin, first) - slack
+
+  measure_corner(at, way, corner, gone)
+  missing_by_numbers(ahead, wide, distance, gone, first, now)
+}
+
+proof fn missing_by_numbers(ahead: F64, wide: F64, distance: F64, gone: F64, first: F64, now: F64) {
+  require ahead.abs() <= 80.1, wide.abs() <= 80.1, 0.0 <= first <= 1e6, 0.0 <= now <= 1e6
+  require 0.0 <= gone <= distance <= farthest, misses(ahead, wide, distance)
+  require (first - hypotenuse_squared(ahead, wide)).abs() <= 1e-8
+  require (now - hypotenuse_squared(ahead - gone, wide)).abs() <= 1e-8
+  claim now >= min(corner_margin * corner_margin, first) - slack
+
+  if ahead <= 0.0 or distance == 0.0 {
+    prove now >= first - slack
+  } else if wide.abs() <= corner_margin {
+    prove ahead - gone >= 0.05
+  }
+}
+
+spec fn is_first_touch(ahead: F64, wide: F64, distance: F64) -> Bool {
+  not (ahead <= 0.0 or wide.abs() > corner_margin)
+    and identical(distance, max(ahead - (ball_radius * ball_radius - wide * wide).sqrt(), 0.0))
+}
+
+proof fn touching(ball: Ball, corner: Place, distance: F64) {
+  spec way = ball.direction()
+  spec ahead = way.dot(corner - ball.at)
+  spec wide = way.cross(corner - ball.at)
+  spec toward = corner - ball.ahead(distance)
+
+  require is_first_touch(ahead, wide, distance)
+
+  claim 0.0 <= distance <= farthest and runs_into(corner, ball, distance)
+  claim stays_clear_of(corner, ball, distance)
+
+  measure_corner(ball.at, way, corner, 0.0)
+  stopping_by_numbers(ahead, wide, distance)
+  missing(ball, corner, distance)
+  measure_corner(ball.at, way, corner, distance)
+  root_by_numbers(hypotenuse_squared(ahead - distance, wide), toward.length_squared())
+  heading_by_numbers(ahead - distance, wide, way.dot(toward), way.cross(toward))
+}
+
+proof fn stopping_by_numbers(ahead: F64, wide: F64, distance: F64) {
+  require ahead.abs() <= 80.1, wide.abs() <= 80.1, is_first_touch(ahead, wide, distance)
+  claim 0.0 <= distance <= 81.0 and 0.0 <= ahead - distance <= 1.0 and wide.abs() <= corner_margin
+  claim misses(ahead, wide, distance)
+  claim hypotenuse_squared(ahead - distance, wide) <= ball_radius * ball_radius + hair
+  claim distance == 0.0
+    or hypotenuse_squared(ahead - distance, wide) >= ball_radius * ball_radius - hair
+}
+
+proof fn root_by_numbers(estimate: F64, square: F64) {
+  require 0.0 <= square <= 1e6, (square - estimate).abs() <= 1e-8
+  require estimate <= ball_radius * ball_radius + hair
+  claim square.sqrt() <= ball_radius + slack
+  claim if estimate >= ball_radius * ball_radius - hair { square.sqrt() >= ball_radius - slack }
+}
+
+proof fn heading_by_numbers(ahead: F64, wide: F64, new_ahead: F64, new_wide: F64) {
+  require 0.0 <= ahead <= 1.0, (new_ahead - ahead).abs() <= 1e-11
+  require wide.abs() <= corner_margin, (new_wide - wide).abs() <= 1e-11
+  claim new_ahead >= -slack and new_wide.abs() <= corner_margin + slack
+}
