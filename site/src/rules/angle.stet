@@ -1,7 +1,7 @@
 // Angles are whole numbers, so that adding and subtracting them never rounds. That's what lets the
 // ball keep exactly its angle to an edge.
 import math { tau }
-import ./geometry { Point, Way, point }
+import ./geometry { Point, point }
 
 pub const degree = 1_000_000_000
 pub const half_turn = 180 * degree
@@ -28,7 +28,7 @@ pub fn between(from: Angle, to: Angle) -> Angle {
 pub fn radians(angle: Angle) -> F64 { F64(angle) / F64(full_turn) * tau }
 
 // A step of length 1 at this angle.
-pub fn direction(angle: Angle) -> Way { point(radians(angle).cos(), radians(angle).sin()) }
+pub fn direction(angle: Angle) -> Point { point(radians(angle).cos(), radians(angle).sin()) }
 
 pub fn of(step: Point) -> Angle {
   turns = step.y.atan2(step.x) / tau

@@ -1,6 +1,6 @@
 // The ball: what lies ahead of it on its face, and how it gets onto the next one.
 import ./angle { Angle }
-import ./geometry { Place, Point, Way, hair, slack }
+import ./geometry { Place, Point, Way, hair, is_way, slack }
 import ./solid { Side, Solid }
 
 part proofs/ball
@@ -19,14 +19,16 @@ pub type Drag = F64 where 0.26 <= it <= 10.0
 // No ball rolls this far, even at the most speed and with the least drag.
 pub const farthest = 200.0
 
+// Proofs can't follow a sine, so it's checked of each ball that its direction has length 1.
 pub data Ball { face: Size, at: Place, heading: Angle, speed: Speed = 0.0 }
+  where is_way(angle.direction(heading))
 
 // A place on the parcel.
 pub data Spot { face: Size, at: Point }
 
 pub fn Ball.spot(self) -> Spot { Spot { face: @face, at: @at } }
 
-pub fn Ball.direction(self) -> Way { angle.direction(@heading) }
+pub fn Ball.direction(self) -> Point { angle.direction(@heading) }
 
 pub fn Ball.ahead(self, distance: F64) -> Point { @at + @direction() * distance }
 
@@ -51,9 +53,35 @@ pub spec fn has_speed_for(ball: Ball, distance: F64, drag: Drag) -> Bool {
   2.0 * drag * distance <= ball.speed * ball.speed + slack
 }
 
+// How far a point is to the left of a side, which is where its face is.
+pub spec fn left_of(side: Side, at: Point) -> F64 { side.along().cross(at - side.from) }
+
+// After going this far, the ball has got to the side, and is heading out over it.
+pub spec fn reaches(side: Side, ball: Ball, distance: F64) -> Bool {
+  left_of(side, ball.ahead(distance)) <= slack and ball.direction().cross(side.along()) > 0.0
+}
+
+// At no point on its way is the ball beyond the side. If it starts there, it gets no further.
+pub spec fn stays_within(side: Side, ball: Ball, distance: F64) -> Bool {
+  every gone: F64 {
+    if 0.0 <= gone <= distance and gone <= farthest { is_within(side, ball, gone) }
+  }
+}
+
+pub spec fn is_within(side: Side, ball: Ball, gone: F64) -> Bool {
+  left_of(side, ball.ahead(gone)) >= min(left_of(side, ball.at), 0.0) - slack
+}
+
 // This is none if the ball is running along the side, or away from it.
 pub fn Ball.distance_to_side(self, side: Side) -> F64? {
+  claim if result is some(distance) {
+    distance >= 0.0 and (distance > farthest or reaches(side, self, distance))
+  }
+
+  claim stays_within(side, self, result else F64.infinity())
+
   closing = @direction().cross(side.along())
+  proof nearing(self, side, closing)
   if closing < hair { return none }
   max(side.depth_of(@at) / closing, 0.0)
 }
@@ -100,14 +128,22 @@ pub fn Ball.distance_to_corner(self, corner: Place) -> F64? {
   distance
 }
 
-// The rule of the edge: `after` is on the face beyond the side, with the same speed as `before` and
-// the same angle to that edge. The far face sees the edge running the opposite way.
+// `after` is on the side's twin, and as far along their edge as `before` is.
+pub spec fn is_same_place(side: Side, twin: Side, before: Point, after: Point) -> Bool {
+  left_of(twin, after).abs() <= slack
+    and (twin.along().dot(twin.to - after) - side.along().dot(before - side.from)).abs() <= slack
+}
+
+// The rule of the edge: `after` is on the face beyond the side, at the same place on that edge as
+// `before`, with the same speed and the same angle to it. The far face sees the edge running the
+// opposite way.
 pub spec fn is_fair_crossing(solid: Solid, side: Side, before: Ball, after: Ball) -> Bool {
-  side.neighbor < solid.faces.size
-    and side.twin < solid.faces[side.neighbor].sides.size
-    and after.face == side.neighbor
+  beyond = solid.faces.get(side.neighbor) else return false
+  twin = beyond.sides.get(side.twin) else return false
+  after.face == side.neighbor
+    and is_same_place(side, twin, before.at, after.at)
     and identical(after.speed, before.speed)
-    and angle.between(angle.opposite(solid.twin_of(side).bearing), after.heading)
+    and angle.between(angle.opposite(twin.bearing), after.heading)
       == angle.between(side.bearing, before.heading)
 }
 
@@ -117,6 +153,7 @@ pub fn Ball.over(self, side: Side, solid: Solid) -> Ball {
 
   twin = solid.twin_of(side)
   from_start = (@at - side.from).dot(side.along())
+  proof coming_out(@at, side.from, side.along(), twin.from, twin.to, twin.along())
   Ball {
     face: side.neighbor,
     at: twin.to - twin.along() * from_start,

@@ -17,9 +17,12 @@ pub const slack = 1e-6
 // rounding need one.
 pub type Place = Point where it.x.abs() <= 10.0 and it.y.abs() <= 10.0
 
-// A step of length 1. Proofs can't follow a sine, so this is checked each time that one is made.
-pub type Way = Point
-  where it.x.abs() <= 2.0 and it.y.abs() <= 2.0 and (it.length_squared() - 1.0).abs() <= 1e-14
+// A step of length 1.
+pub type Way = Point where is_way(it)
+
+pub fn is_way(step: Point) -> Bool {
+  step.x.abs() <= 2.0 and step.y.abs() <= 2.0 and (step.length_squared() - 1.0).abs() <= 1e-14
+}
 
 pub fn point(x: F64, y: F64) -> Point { Point { x, y } }
 

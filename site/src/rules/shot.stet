@@ -1,9 +1,14 @@
 // A shot is worked out whole when it's struck, as a list of straight legs. The page only plays it
 // back, so the frame rate can't change where it goes.
-import ./ball { Ball, Drag, farthest, has_speed_for, is_fair_crossing, runs_into, stays_clear_of }
+import ./ball {
+  Ball, Drag, farthest, has_speed_for, is_fair_crossing, reaches, runs_into, stays_clear_of,
+  stays_within,
+}
 import ./course { Band, Course, Surface }
 import ./geometry { Place, hair, slack }
 import ./solid { Side, Solid }
+
+part proofs/shot
 
 // A ball hops a string if it's moving across it at least this fast, and otherwise it bounces.
 const hopping_speed = 1.7
@@ -27,19 +32,41 @@ pub type Shot { pub readonly legs: List<Leg> }
 
 // The ball at the end of the leg, just before its event.
 pub fn Leg.end(self) -> Ball {
+  claim result.face == @start.face and result.heading == @start.heading
+  claim identical(result.at, @start.ahead(@length))
+  claim identical(result.speed, @start.speed_after(@length, @drag))
+
   Ball { ..@start, at: @start.ahead(@length), speed: @start.speed_after(@length, @drag) }
 }
 
 // The ball changes face only at an edge, and then it keeps its speed and its angle to that edge.
-// Nothing follows a corner.
+// Only a bounce turns it, nothing speeds it up, and nothing follows a corner.
 pub spec fn leads_to(solid: Solid, leg: Leg, next: Ball) -> Bool {
+  opaque
+
   match leg.event {
     :edge(number) => leg.start.face < solid.faces.size
       and number < solid.faces[leg.start.face].sides.size
       and is_fair_crossing(solid, solid.faces[leg.start.face].sides[number], leg.end(), next)
-    :seam | :hop | :bounce(_) => next.face == leg.start.face and identical(next.at, leg.end().at)
+    :seam => identical(next, leg.end())
+    :hop => is_slowed(leg.end(), next) and next.heading == leg.start.heading
+    :bounce(_) => is_slowed(leg.end(), next)
     :corner | :rest => false
   }
+}
+
+pub spec fn is_slowed(before: Ball, after: Ball) -> Bool {
+  after.face == before.face and identical(after.at, before.at) and after.speed <= before.speed
+}
+
+// The ball goes past no side of its face, and crosses only a side that it has reached.
+pub spec fn minds_edges(sides: [Side], leg: Leg) -> Bool {
+  (every side in sides { stays_within(side, leg.start, leg.length) })
+    and if leg.event is :edge(number) {
+      number < sides.size and reaches(sides[number], leg.start, leg.length)
+    } else {
+      true
+    }
 }
 
 // If the leg gets as far as touching this corner head on, then it ends there.
@@ -51,9 +78,10 @@ pub spec fn stops_for(corner: Place, leg: Leg) -> Bool {
 // The rule of the corner. The ball stops for each that it runs into and goes through none, and it
 // never stops "at a corner" anywhere else.
 pub spec fn minds_corners(sides: [Side], leg: Leg) -> Bool {
-  sides.all(side => stops_for(side.from, leg))
-    and sides.all(side => stays_clear_of(side.from, leg.start, leg.length))
-    and (leg.event != :corner or sides.any(side => runs_into(side.from, leg.start, leg.length)))
+  (every side in sides { stops_for(side.from, leg) })
+    and (every side in sides { stays_clear_of(side.from, leg.start, leg.length) })
+    and (leg.event != :corner
+      or (any side in sides { runs_into(side.from, leg.start, leg.length) }))
 }
 
 // The ball goes no further than its speed can take it, and comes to rest only when that's all gone.
@@ -67,7 +95,7 @@ pub spec fn is_fair_leg(solid: Solid, leg: Leg) -> Bool {
   opaque
 
   face = solid.faces.get(leg.start.face) else return false
-  minds_corners(face.sides, leg) and minds_friction(leg)
+  minds_edges(face.sides, leg) and minds_corners(face.sides, leg) and minds_friction(leg)
 }
 
 pub fn Shot.new(course: Course, struck: Ball) -> Shot {
@@ -82,10 +110,16 @@ pub fn Shot.new(course: Course, struck: Ball) -> Shot {
   var legs_so_far: List<Leg> = [next_leg(course, struck)]
   while after(course.solid, legs_so_far[legs_so_far.size - 1]) is some(ball) {
     invariant every leg in legs_so_far { is_fair_leg(course.solid, leg) }
+    invariant every i in 1..legs_so_far.size {
+      leads_to(course.solid, legs_so_far[i - 1], legs_so_far[i].start)
+    }
+
     decreases most_legs - legs_so_far.size
 
     if legs_so_far.size >= most_legs { panic("the shot doesn't end") }
-    legs_so_far.push(next_leg(course, ball))
+    next = next_leg(course, ball)
+    prove is_fair_leg(course.solid, next)
+    legs_so_far.push(next)
   }
 
   Shot { legs: legs_so_far }
@@ -93,6 +127,8 @@ pub fn Shot.new(course: Course, struck: Ball) -> Shot {
 
 // The ball just after a leg's event, or none if that stopped it.
 fn after(solid: Solid, leg: Leg) -> Ball? {
+  claim if result is some(next) { leads_to(solid, leg, next) } else { leg.event is :corner | :rest }
+
   ball = leg.end()
   match leg.event {
     :edge(side) => ball.over(solid.faces[ball.face].sides[side], solid)
@@ -113,9 +149,10 @@ fn next_leg(course: Course, ball: Ball) -> Leg {
 
   sides = course.solid.faces[ball.face].sides
   var leg = Leg { start: ball, length: F64.infinity(), drag: Surface.paper.drag, event: :rest }
-  for number, side in sides { leg.cut(ball.distance_to_side(side), :edge(number)) }
-
+  leg.cut_at_sides(sides)
   for band in course.surface_bands(ball.face) {
+    invariant is_draft(sides, ball, leg)
+
     leg.cut(band.distance_to_gap(ball, band.reach), :seam)
     leg.cut(band.distance_to_gap(ball, -band.reach), :seam)
   }
@@ -123,10 +160,22 @@ fn next_leg(course: Course, ball: Ball) -> Leg {
   // The leg is now all on one surface. Its middle is safely clear of that surface's borders.
   leg.drag = course.surface_at(ball.face, ball.ahead(leg.length / 2.0)).drag
   strings = course.wrappings[ball.face].strings
-  for string in strings { leg.cut_at_bounce(string) }
-  for string in strings { leg.cut_at_hop(string) }
+  for string in strings {
+    invariant is_draft(sides, ball, leg)
+
+    leg.cut_at_bounce(string)
+  }
+
+  for string in strings {
+    invariant is_draft(sides, ball, leg)
+
+    leg.cut_at_hop(string)
+  }
+
+  spec draft = leg
   leg.cut_at_rest()
   leg.cut_at_corners(sides)
+  proof finishing(sides, draft, leg)
   leg
 }
 
@@ -135,6 +184,17 @@ fn Leg.cut(edit self, distance: F64?, event: Event) {
   if distance is some(length) and length <= @length {
     @length = length
     @event = event
+  }
+}
+
+fn Leg.cut_at_sides(edit self, sides: [Side]) {
+  proved require @event == :rest and @length == F64.infinity()
+  claim is_draft(sides, old @start, self)
+
+  for number, side in sides {
+    invariant is_draft(sides[..number], old @start, self)
+
+    @cut(@start.distance_to_side(side), :edge(number))
   }
 }
 

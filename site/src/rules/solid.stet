@@ -1,7 +1,7 @@
 // A solid is a set of flat, convex faces that are joined along their sides. Each face has flat
 // coordinates of its own, and the ball only ever moves in those.
 import ./angle { Angle }
-import ./geometry { Place, Point, Vector, Way, hair, middle_of, point }
+import ./geometry { Place, Point, Vector, hair, is_way, middle_of, point }
 
 // A face as a shape describes it. Its corners go counterclockwise as seen from outside, starting
 // with the side that's at the bottom when its name is upright.
@@ -10,6 +10,7 @@ pub data Outline { name: Text, corners: List<Vector> }
 // An edge of the solid, as one of its two faces sees it. The other is `neighbor`, where the same
 // edge is side number `twin` and runs the other way.
 pub data Side { from: Place, to: Place, bearing: Angle, neighbor: Size, twin: Size }
+  where (to - from).length_squared() >= 0.001
 
 // Where a face's coordinates lie in space. The origin is the middle of the face.
 pub data Frame { origin: Vector, right: Vector, up: Vector, normal: Vector }
@@ -100,7 +101,15 @@ pub fn Frame.flatten(self, at: Vector) -> Point {
 }
 
 // The step of length 1 that runs along this side.
-pub fn Side.along(self) -> Way { (@to - @from).normalize_or_zero() }
+pub fn Side.along(self) -> Point {
+  claim is_way(result)
+  claim result.cross(@to - @from).abs() <= hair and result.dot(@to - @from) > 0.0
+
+  step = @to - @from
+  prove 0.001 <= step.length_squared() <= 801.0
+  prove 0.03 <= step.length() <= 29.0
+  step.normalize_or_zero()
+}
 
 // How far inside its face a point is from this side. It's negative beyond the side.
 pub fn Side.depth_of(self, at: Point) -> F64 { @along().cross(at - @from) }

@@ -114,3 +114,70 @@ proof fn heading_by_numbers(ahead: F64, wide: F64, new_ahead: F64, new_wide: F64
   require wide.abs() <= corner_margin, (new_wide - wide).abs() <= 1e-11
   claim new_ahead >= -slack and new_wide.abs() <= corner_margin + slack
 }
+
+// The ball is so deep inside a side, and each step takes it so much nearer.
+proof fn measure_side(at: Place, way: Way, from: Place, along: Way, gone: F64) {
+  require 0.0 <= gone <= farthest
+
+  spec depth = along.cross(at - from)
+  spec closing = way.cross(along)
+  claim depth.abs() <= 80.1 and closing.abs() <= 8.1
+  claim (along.cross(at + way * gone - from) - (depth - gone * closing)).abs() <= 1e-11
+}
+
+proof fn nearing(ball: Ball, side: Side, closing: F64) {
+  spec way = ball.direction()
+  spec along = side.along()
+  spec depth = left_of(side, ball.at)
+  spec distance = if closing < hair { F64.infinity() } else { max(depth / closing, 0.0) }
+
+  require identical(closing, way.cross(along))
+
+  claim distance >= 0.0 and (distance > farthest or reaches(side, ball, distance))
+  claim stays_within(side, ball, distance)
+
+  measure_side(ball.at, way, side.from, along, 0.0)
+  if distance <= farthest {
+    measure_side(ball.at, way, side.from, along, distance)
+    reaching_by_numbers(depth, closing, left_of(side, ball.ahead(distance)))
+  }
+
+  prove every gone: F64 {
+    if 0.0 <= gone <= distance and gone <= farthest { is_within(side, ball, gone) }
+  } by {
+    measure_side(ball.at, way, side.from, along, gone)
+    staying_by_numbers(depth, closing, gone, left_of(side, ball.ahead(gone)))
+  }
+}
+
+proof fn reaching_by_numbers(depth: F64, closing: F64, now: F64) {
+  spec distance = max(depth / closing, 0.0)
+
+  require depth.abs() <= 80.1, hair <= closing <= 8.1, distance <= farthest
+  require (now - (depth - distance * closing)).abs() <= 1e-11
+
+  claim now <= slack
+}
+
+proof fn staying_by_numbers(depth: F64, closing: F64, gone: F64, now: F64) {
+  require depth.abs() <= 80.1, closing.abs() <= 8.1, 0.0 <= gone <= farthest
+  require closing < hair or gone <= max(depth / closing, 0.0)
+  require (now - (depth - gone * closing)).abs() <= 1e-11
+  claim now >= min(depth, 0.0) - slack
+}
+
+proof fn coming_out(
+  at: Place,
+  from: Place,
+  along: Way,
+  twin_from: Place,
+  twin_to: Place,
+  back: Way,
+) {
+  spec after = twin_to - back * (at - from).dot(along)
+
+  require back.cross(twin_to - twin_from).abs() <= hair
+
+  claim back.cross(after - twin_from).abs() <= slack
+  claim (back.dot(twin_to - after) - along.dot(at - from)).abs() <= slack
+}

@@ -1,0 +1,25 @@
+// What's known of a leg while it's being cut to length.
+part of shot
+
+// A leg that's been cut at these sides, and perhaps for tape and string, but not yet for friction
+// or corners.
+spec fn is_draft(sides: [Side], ball: Ball, leg: Leg) -> Bool {
+  identical(leg.start, ball)
+    and leg.length >= 0.0
+    and (every side in sides { stays_within(side, ball, leg.length) })
+    and match leg.event {
+      :edge(number) =>
+        number < sides.size and (leg.length > farthest or reaches(sides[number], ball, leg.length))
+      :rest => leg.length == F64.infinity()
+      :corner => false
+      :seam | :hop | :bounce(_) => true
+    }
+}
+
+proof fn finishing(sides: [Side], draft: Leg, leg: Leg) {
+  require is_draft(sides, leg.start, draft),
+    0.0 <= leg.length <= farthest,
+    leg.length <= draft.length
+  require identical(leg, draft) or leg.event is :rest | :corner
+  claim minds_edges(sides, leg)
+}
