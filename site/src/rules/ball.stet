@@ -24,7 +24,7 @@ pub data Ball { face: Size, at: Place, heading: Angle, speed: Speed = 0.0 }
   where is_way(angle.direction(heading))
 
 // A place on the parcel.
-pub data Spot { face: Size, at: Point }
+pub data Spot { face: Size, at: Place }
 
 pub fn Ball.spot(self) -> Spot { Spot { face: @face, at: @at } }
 

@@ -1,7 +1,8 @@
 // One attempt at one parcel.
-import ./angle { Angle, degree }
+import ./angle { Angle, degree, full_turn }
 import ./ball { Ball, Spot }
-import ./course { Course, Surface }
+import ./course { Course, Surface, stamp_size }
+import ./geometry { slack }
 import ./shot { Shot }
 
 // How far the hardest putt goes on bare paper.
@@ -14,9 +15,18 @@ pub type Power = Int where 1 <= it <= 100
 // is a percentage of the longest putt.
 pub data Aim { degrees: Degrees = 105, power: Power = 25 }
 
-pub fn Aim.heading(self) -> Angle { angle.wrapped((90 - @degrees) * degree) }
+pub fn Aim.heading(self) -> Angle {
+  // Turning back by the aim's degrees leaves the ball heading straight up its face.
+  claim (result + @degrees * degree) % full_turn == 90 * degree
+
+  angle.wrapped((90 - @degrees) * degree)
+}
 
 pub fn Aim.speed(self) -> F64 {
+  // On bare paper, each point of power is worth a tenth of a unit.
+  claim result > 0.0
+    and (result * result / (2.0 * Surface.paper.drag)).is_near(F64(@power) / 10.0, slack)
+
   range = longest_putt * F64(@power) / 100.0
   (2.0 * Surface.paper.drag * range).sqrt()
 }
@@ -37,13 +47,39 @@ pub fn degrees_of(heading: Angle) -> Degrees {
 pub type Round { pub readonly course: Course, pub readonly lie: Spot, pub readonly strokes: Int }
   claim @strokes >= 0
 
-pub fn Round.new(take course: Course, tee: Spot) -> Round { Round { course, lie: tee, strokes: 0 } }
+pub fn Round.new(take course: Course, tee: Spot) -> Round {
+  claim identical(result.course, old course) and identical(result.lie, tee) and result.strokes == 0
+
+  Round { course, lie: tee, strokes: 0 }
+}
 
 // A ball that's too fast skids across the stamp. It has to stop there.
-pub fn Round.is_delivered(self) -> Bool { @course.is_on_stamp(@lie.face, @lie.at) }
+pub fn Round.is_delivered(self) -> Bool {
+  spec off = (@lie.at - @course.stamp.at).abs()
+  claim result
+    == (@lie.face == @course.stamp.face
+      and off.x <= stamp_size.x / 2.0
+      and off.y <= stamp_size.y / 2.0)
+
+  @course.is_on_stamp(@lie.face, @lie.at)
+}
+
+// The shot is struck from the round's lie with the aim's heading and speed, and played on the
+// round's own course. So all that's claimed of a Shot holds of it.
+pub spec fn is_shot_of(round: Round, aim: Aim, shot: Shot) -> Bool {
+  struck = shot.legs[0].start
+  struck.face == round.lie.face
+    and identical(struck.at, round.lie.at)
+    and struck.heading == aim.heading()
+    and identical(struck.speed, aim.speed())
+    and identical(shot, Shot(round.course, struck))
+}
 
 // The shot that this aim would give.
 pub fn Round.preview(self, aim: Aim) -> Shot {
+  claim is_shot_of(self, aim, result)
+  claim terminates
+
   Shot(@course, Ball { face: @lie.face, at: @lie.at, heading: aim.heading(), speed: aim.speed() })
 }
 
@@ -53,12 +89,14 @@ pub fn Round.putt(edit self, aim: Aim) -> Shot? {
   claim (result is none) == (old self).is_delivered()
   claim if result is none { identical(self, old self) }
   claim if result is some(shot) {
-    @strokes == old @strokes + 1
-      and identical(shot.legs[0].start.at, old @lie.at)
-      and shot.legs[0].start.face == old @lie.face
-      and identical(@lie, shot.finish().spot())
+    last = shot.legs[shot.legs.size - 1]
+    is_shot_of(old self, aim, shot)
+      and @strokes == old @strokes + 1
+      and @lie.face == last.start.face
+      and identical(@lie.at, last.start.ahead(last.length))
   }
 
+  claim identical(@course, old @course)
   claim terminates
 
   if @is_delivered() { return none }

@@ -111,7 +111,7 @@ test "a ball stays on the parcel, clear of corners, and never speeds up" (
 
 test "a shot that's played backward retraces its path" (heading: Angle, force: u8) {
   for solid in shapes.samples {
-    course = Course(solid, Spot { face: 0, at: point(50.0, 50.0) })
+    course = Course(solid, Spot { face: 0, at: point(9.0, 9.0) })
     there = any_putt(course, heading, force)
     if there.last_leg().event == :corner { continue }
     (finish, speed) = (there.finish(), there.legs[0].start.speed)
