@@ -57,3 +57,7 @@ test "no parcel is delivered by putting without aiming" {
     expect not round.is_delivered()
   }
 }
+
+test "no two parcels share a name, which their scores go by" {
+  expect Set.of(parcels.map(parcel => parcel.name)).size == 9
+}

@@ -11,6 +11,7 @@ Scores is Json
 pub fn Scores.record(edit self, name: Str, putts: Putts) {
   claim @best.get(name) == some(min(putts, (old @best).get(name) else putts))
   claim every other, score in old @best { other == name or @best.get(other) == score }
+  claim every other, _ in @best { other == name or (old @best).has(other) }
 
   if @best.get(name) is some(best) and best <= putts { return }
   @best[name] = putts
@@ -20,6 +21,10 @@ pub fn Scores.record(edit self, name: Str, putts: Putts) {
 pub data Tally { delivered: Int = 0, putts: Int = 0, par: Int = 0 }
 
 pub fn Scores.tally(self, parcels: [Parcel]) -> Tally {
+  spec done = parcels.filter(parcel => @best.has(parcel.name))
+  claim result.delivered == done.size and result.par == done.sum(parcel => parcel.par)
+  claim result.putts == done.sum(parcel => @best.get(parcel.name) else 0)
+
   var tally = Tally {}
   for parcel in parcels {
     putts = @best.get(parcel.name) else continue
