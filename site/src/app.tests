@@ -53,6 +53,16 @@ test "a putt at a corner stops there, however hard it is" {
   expect text_of(tab, "#outcome") == "The ball ran into a corner, and stopped on Top."
 }
 
+test "a ball that's touching a corner can't be putted into it, but can be putted away" {
+  tab = open_game()
+  play(tab, 315, 100)
+  play(tab, 315, 100)
+  expect text_of(tab, "#outcome") == "The ball ran into a corner, and stopped on Top."
+  expect text_of(tab, "li") == "Top" and text_of(tab, "#putts") == "2"
+  play(tab, 90, 20)
+  expect text_of(tab, "li") == "Top|Right" and text_of(tab, "#putts") == "3"
+}
+
 test "a double click neither putts twice nor skips, and a second skip doesn't putt" {
   tab = open_game()
   tab.type("Aim", "0")

@@ -107,3 +107,40 @@ test "a ball that meets string just at an edge still hops it" {
   var round = tee_off(number)
   for (degrees, power) in aims { judged_putt(number, edit round, Aim { degrees, power }) }
 }
+
+// This doesn't depend on what's drawn, and it shows that the strokes do find the awkward lies.
+test "every pair of a set of strokes, and then a hard putt, keeps the rules" {
+  var strokes: List<Stroke> = [:up_to_string]
+  for pick in 0..4 { strokes += [:at_corner(pick), :up_to_side(pick)] }
+  for eighth in 0..8 { strokes += [:square(eighth, 2), :square(eighth, 60)] }
+
+  var on_edge = 0, in_corner = 0, against_string = 0
+  for number in 0..parcels.size {
+    for first in strokes {
+      for second in strokes {
+        var round = tee_off(number)
+        for stroke in [first, second] { judged_putt(number, edit round, aim_for(round, stroke)) }
+
+        Spot { face, at } = round.lie
+        (under, strings) = (round.course.solid.faces[face], round.course.wrappings[face].strings)
+        if under.depth_of(at) < slack { on_edge += 1 }
+        if under.corners().any(it => (it - at).length() < ball_radius + slack) { in_corner += 1 }
+        if strings.any(it => it.gap_to(at).abs().is_near(it.reach, 0.02)) { against_string += 1 }
+        judged_putt(number, edit round, Aim { degrees: 315, power: 100 })
+      }
+    }
+  }
+
+  expect on_edge > 20 and in_corner > 20 and against_string > 20
+}
+
+// The string bends at this parcel's edges, so a ball that has got onto it can be left running
+// along.
+test "a ball can stop on the Tea Packet's string, and the softest putt takes it over from there" {
+  var round = tee_off(6)
+  judged_putt(6, edit round, Aim { degrees: 146, power: 43 })
+  string = copy round.course.wrappings[round.lie.face].strings[0]
+  expect -string.reach < string.gap_to(round.lie.at) < 0.0
+  judged_putt(6, edit round, Aim { degrees: 0, power: 1 })
+  expect string.gap_to(round.lie.at) > 0.0
+}

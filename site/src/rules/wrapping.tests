@@ -76,8 +76,8 @@ fn judge_friction(course: Course, tapes: [Loop], run: Run) {
 fn judge_approach(string: Loop, run: Run) {
   side = height(string, run.from).sign()
   (first, last) = (side * height(string, run.from), side * height(string, run.to))
-  if first < string_reach - 1e-12 or last > string_reach - slack { return }
-  distance = run.leg.length * (first - string_reach) / (first - last)
+  if first < string_reach - slack or last > string_reach - slack { return }
+  distance = run.leg.length * max(first - string_reach, 0.0) / (first - last)
   expect speed_across(string, run, distance) > hopping_speed - slack
 }
 
