@@ -56,18 +56,34 @@ pub fn unfold(solid: Solid, shot: Shot) -> List<Panel> {
   var panels = visits.map(visit => Panel { visit, placement: Placement {}, hinge: none })
   var start = 0, left = 0.0
   while start < panels.size {
+    invariant are_for(panels, visits)
+
     end = join_piece(edit panels, start, solid, shot)
     move = lining_up(panels[start..end], left, solid, shot)
-    for i in start..end { panels[i].placement = panels[i].placement.followed_by(move) }
+    for i in start..end {
+      invariant are_for(panels, visits)
+
+      panels[i].placement = panels[i].placement.followed_by(move)
+    }
+
     left = bounds_of(panels[start..end], solid).high.x + gap_between_pieces
     start = end
   }
 
+  prove panels.map(panel => panel.visit) == visits
   panels
+}
+
+spec fn are_for(panels: [Panel], visits: [Visit]) -> Bool {
+  panels.size == visits.size and (every i in 0..panels.size { panels[i].visit == visits[i] })
 }
 
 // Joins each panel after `start` to the one before it, and returns the first that doesn't fit.
 fn join_piece(edit panels: List<Panel>, start: Size, solid: Solid, shot: Shot) -> Size {
+  // Laying panels out never changes which faces they are.
+  claim panels.size == (old panels).size
+  claim every i in 0..panels.size { panels[i].visit == (old panels)[i].visit }
+
   for i in start + 1..panels.size {
     next = panels[i].joined_to(panels[i - 1], solid, shot)
     if panels[start..i].any(laid => overlap(laid.outline(solid), next.outline(solid))) { return i }
@@ -78,6 +94,8 @@ fn join_piece(edit panels: List<Panel>, start: Size, solid: Solid, shot: Shot) -
 }
 
 fn Panel.joined_to(self, before: Panel, solid: Solid, shot: Shot) -> Panel {
+  claim result.visit == @visit
+
   :edge(number) = shot.legs[before.visit.end - 1].event else panic("a face is left by an edge")
   exit = solid.faces[before.visit.face].sides[number]
   hinge = solid.twin_of(exit)
