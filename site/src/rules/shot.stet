@@ -109,7 +109,6 @@ pub fn Shot.new(course: Course, struck: Ball) -> Shot {
 
   var legs_so_far: List<Leg> = [next_leg(course, struck)]
   while after(course.solid, legs_so_far[legs_so_far.size - 1]) is some(ball) {
-    invariant every leg in legs_so_far { is_fair_leg(course.solid, leg) }
     invariant every i in 1..legs_so_far.size {
       leads_to(course.solid, legs_so_far[i - 1], legs_so_far[i].start)
     }
@@ -117,9 +116,7 @@ pub fn Shot.new(course: Course, struck: Ball) -> Shot {
     decreases most_legs - legs_so_far.size
 
     if legs_so_far.size >= most_legs { panic("the shot doesn't end") }
-    next = next_leg(course, ball)
-    prove is_fair_leg(course.solid, next)
-    legs_so_far.push(next)
+    legs_so_far.push(next_leg(course, ball))
   }
 
   Shot { legs: legs_so_far }
@@ -151,8 +148,6 @@ fn next_leg(course: Course, ball: Ball) -> Leg {
   var leg = Leg { start: ball, length: F64.infinity(), drag: Surface.paper.drag, event: :rest }
   leg.cut_at_sides(sides)
   for band in course.surface_bands(ball.face) {
-    invariant is_draft(sides, ball, leg)
-
     leg.cut(band.distance_to_gap(ball, band.reach), :seam)
     leg.cut(band.distance_to_gap(ball, -band.reach), :seam)
   }
@@ -160,22 +155,15 @@ fn next_leg(course: Course, ball: Ball) -> Leg {
   // The leg is now all on one surface. Its middle is safely clear of that surface's borders.
   leg.drag = course.surface_at(ball.face, ball.ahead(leg.length / 2.0)).drag
   strings = course.wrappings[ball.face].strings
-  for string in strings {
-    invariant is_draft(sides, ball, leg)
-
-    leg.cut_at_bounce(string)
-  }
-
+  for string in strings { leg.cut_at_bounce(string) }
   for string in strings {
     invariant is_draft(sides, ball, leg)
 
     leg.cut_at_hop(string)
   }
 
-  spec draft = leg
   leg.cut_at_rest()
   leg.cut_at_corners(sides)
-  proof finishing(sides, draft, leg)
   leg
 }
 

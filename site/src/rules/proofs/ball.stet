@@ -63,8 +63,10 @@ proof fn missing_by_numbers(ahead: F64, wide: F64, distance: F64, gone: F64, fir
   claim now >= min(corner_margin * corner_margin, first) - slack
 
   if ahead <= 0.0 or distance == 0.0 {
+    // It gets no nearer than it started.
     prove now >= first - slack
   } else if wide.abs() <= corner_margin {
+    // It's on course for the corner, but that's still ahead by more than the margin.
     prove ahead - gone >= 0.05
   }
 }

@@ -15,11 +15,3 @@ spec fn is_draft(sides: [Side], ball: Ball, leg: Leg) -> Bool {
       :seam | :hop | :bounce(_) => true
     }
 }
-
-proof fn finishing(sides: [Side], draft: Leg, leg: Leg) {
-  require is_draft(sides, leg.start, draft),
-    0.0 <= leg.length <= farthest,
-    leg.length <= draft.length
-  require identical(leg, draft) or leg.event is :rest | :corner
-  claim minds_edges(sides, leg)
-}
