@@ -26,39 +26,76 @@ whether sound is on. It doesn't keep a round that's half played.
 
 ## The rules, and how they're checked
 
-The proofs are about the code in site/src/rules, for calls that return. That a shot always ends is
-only tested, and so is everything that's drawn.
+The proofs are about the code in site/src/rules, for calls that return. Where they speak of a place,
+or of having no speed left, they allow for rounding, by far less than a pixel. All that's drawn is
+only tested.
 
 **Crossing an edge never changes the ball's speed or its angle to that edge.** This is proved for
-every crossing of every shot, along with the fact that the ball changes face in no other way. It's
-exact, because headings are whole numbers, in billionths of a degree. The proof takes each edge's
-direction from the solid's description. That those directions are right, that the faces are joined
-correctly, and that the ball comes out at the place where it went in, are tested by measuring in
-space on every kind of shape.
+every crossing of every shot. It's exact, because headings are whole numbers, in billionths of a
+degree. It's also proved that the ball crosses only an edge that it has reached, that it comes out at
+the same place along that edge, that it rolls past no edge without crossing, and that it changes face
+in no other way.
 
 **The unfolded strip lists exactly the faces crossed, including repeats.** It's proved that the strip
 has one panel for each stay on a face, in order, with none missed or added. Where a panel would cover
 an earlier one, as when string sends the ball back, the strip is cut and goes on in a new piece. Where
-the panels lie, that none overlap, and that the path is straight over each fold, are tested.
+the panels lie, that none overlap, and that the path is straight over each fold, are only tested.
 
 **A shot that runs directly into a corner stops there.** "Directly" means that the ball's center would
 pass within 0.025 of the corner, where the ball's radius is 0.06, and it stops with its rim touching
-the corner. It's proved that a shot ends at the first such touch that's found on its face, whatever
-its speed. Finding the touch is only tested, as is that a ball which is wide of a corner goes on.
+the corner. It's proved that a shot ends at the first such touch, whatever its speed, and that the
+ball's center never rolls to within 0.025 of a corner of its face. It's also proved that a shot ends
+in only two ways: touching a corner that it's heading directly into, or with no speed left.
 
-It's also proved that a putt costs one stroke, starts where the ball lies and leaves it where the shot
-ends; that a delivered parcel takes no more putts; and that recording a score keeps the lower one and
-leaves the other parcels' alone.
+**String bounces a slow or glancing ball, and a fast one hops it.** What counts is the ball's speed
+across the string as it first touches, which has to be 1.7, where the hardest putt sets off at 4. A
+bounce keeps three quarters of the speed, and a hop four fifths. One hop clears the very middle of a
+knot. A ball that's already up on a string goes over it however slowly, and on the Tea Packet one can
+stop up there. It's proved that neither a bounce nor a hop moves the ball or speeds it up, and that a
+hop doesn't turn it. The rest is only tested, including that they happen just where there's string.
 
-Friction, tape, string, the stamp, the camera and the controls are tested. Page tests play all nine
-parcels, interrupt gestures, and read the lists, the scores and pixels of the canvas back. No test
-listens to the sound.
+**A shot can't freeze the page.** It's proved that working out a putt and its strip always ends. That
+rests on a limit, which is checked on every shot: one that needed over 1,000 straight legs would
+panic. That no putt comes near the limit is only tested.
+
+It's also proved that:
+
+- A putt costs one stroke, is struck from where the ball lies with the aim's heading and power, is
+  played on the round's own course, and leaves the ball where the shot ends.
+- A parcel is delivered just when the ball's center lies on the stamp. Then it takes no more putts,
+  and until then it refuses none.
+- Friction never speeds the ball up, and it rolls no further than its speed can take it. Which
+  surface is slowing it is only tested.
+- Recording a score keeps the lower one and leaves the other parcels' alone, and the totals cover just
+  the parcels that have a score.
+
+### Checked as it runs
+
+The proofs take these as given, and breaking one is a panic.
+
+- Each solid is closed, its faces are convex, the two sides of each edge meet in space, and each edge
+  runs the way that its bearing says. The nine parcels are constants, so that's checked in the build.
+- A ball's place and speed are within generous limits, and its direction has length 1. That this is
+  the right direction for its heading is only tested, since proofs can't follow a sine.
+
+### Tested
+
+A referee, in rules/referee.tests and rules/wrapping.tests, measures shots in space with numbers of
+its own. It checks all of the rules above about shots and strips, along with tape and the stamp, and
+that the ball stays on the parcel. It judges whole rounds on the nine parcels, and putts from every
+edge, every corner and both sides of every string. It has its own list of each parcel's tape and
+string, so change that when you change a parcel.
+
+The camera and the controls are tested too, as is that the page passes the rules the right aim and
+parcel. Page tests play all nine parcels, interrupt gestures, and read the lists, the scores and
+pixels of the canvas back. No test listens to the sound.
 
 ## The code
 
 | In site/src | |
 |-|-|
 | rules/ | Solids, the ball, shots, strips, parcels and scores, with their claims. A shot is worked out whole when it's struck, so the frame rate can't change it. |
+| rules/proofs/ | The lemmas behind those claims. |
 | scene/ | Plain functions for the camera, playback and the unfolding. |
 | paint/ | Drawing on the canvas. |
 | game, viewpoint, hand, commands, saved | The page's state, and what changes it. |
