@@ -1,6 +1,8 @@
 import ./angle { Angle }
 import ./course { Course, Loop }
 import ./geometry { vector }
+import ./parcels { parcels }
+import ./round { Aim, Round }
 import ./shot { any_putt, bare_cube, busy_courses, putt }
 
 fn names(course: Course, shot: Shot) -> List<Text> {
@@ -18,6 +20,31 @@ test "a shot that laps the cube lists the faces that it crosses twice" {
   expect (
     bounds_of(unfold(bare_cube.solid, shot), bare_cube.solid).extent() - point(12.0, 2.0)
   ).length() < 1e-6
+}
+
+// The strip of the last of these putts, which are played in turn from a parcel's tee.
+fn names_after(number: Size, aims: [(Int, Int)]) -> List<Text> {
+  var round = Round(parcels[number].course, parcels[number].tee), listed = List<Text>()
+  for (degrees, power) in aims {
+    shot = round.putt(Aim { degrees, power }) else panic("it was already delivered")
+    listed = names(round.course, shot)
+  }
+
+  listed
+}
+
+test "a ball that stops exactly on an edge hasn't crossed it" {
+  // The small box's back is 0.65 beyond the tee, and a putt at 60° gains half its length of 1.3.
+  expect names_after(0, [(300, 13)]) == ["Top", "Left"]
+
+  // A lap of the shoebox is 7.4, and the next two edges are 0.6 and 1.7 further.
+  expect names_after(1, [(270, 91)]) == ["Top", "Left", "Bottom", "Right", "Top", "Left"]
+}
+
+test "a ball that a corner stops exactly on an edge hasn't crossed it" {
+  // The first three putts roll the ball along an edge and into a corner, so the last can't move it.
+  expect names_after(1, [(270, 2), (270, 4), (90, 6), (85, 20)]) == ["Left"]
+  expect names_after(4, [(270, 6), (180, 6), (270, 6), (265, 20)]) == ["Side A"]
 }
 
 test "where string sends the ball back, the face is listed again on a new piece" {
