@@ -11,6 +11,9 @@ import ./strip { unfold }
 // Rounding stays well under this, and nothing this small can be seen.
 pub const slack = 1e-6
 
+// A ball that goes no further than this has moved only by rounding.
+const least_roll = 1e-11
+
 const ball_radius = 0.06
 const corner_margin = 0.025
 
@@ -124,6 +127,9 @@ fn judge_strip(solid: Solid, shot: Shot, runs: [Run]) {
   for i in 1..panels.size {
     expect not outlines[..i].any(other => overlap(outlines[i], other))
     (before, after) = (panels[i - 1], panels[i])
+
+    // The ball really rolls on each face that it's said to have crossed onto.
+    expect runs[after.visit.first..after.visit.end].any(run => run.leg.length > least_roll)
     if after.hinge is none { continue }
 
     // The path runs on straight over the fold.

@@ -82,6 +82,28 @@ test "putts from a lie in any corner keep the rules" {
   }
 }
 
+test "putts from a lie that's on an edge and against a corner keep the rules" {
+  number = each(0..parcels.size)
+  for face_number, face in parcels[number].course.solid.faces {
+    for side in face.sides {
+      for at in [side.from + side.along() * ball_radius, side.to - side.along() * ball_radius] {
+        judge_putts_from(number, Spot { face: face_number, at })
+      }
+    }
+  }
+}
+
+// Round numbers often run out exactly at an edge.
+test "putts of every power at round angles from the tee keep the rules" {
+  number = each(0..parcels.size)
+  for degrees in 0..360 by 30 {
+    for power in 1..=100 {
+      var round = tee_off(number)
+      judged_putt(number, edit round, Aim { degrees, power })
+    }
+  }
+}
+
 test "putts from a lie against any string keep the rules" {
   number = each(0..parcels.size)
   for face, wrapping in parcels[number].course.wrappings {

@@ -84,11 +84,13 @@ pub spec fn minds_corners(sides: [Side], leg: Leg) -> Bool {
       or (any side in sides { runs_into(side.from, leg.start, leg.length) }))
 }
 
-// The ball goes no further than its speed can take it, and comes to rest only when that's all gone.
+// The ball goes no further than its speed can take it, and comes to rest just when that's all gone.
+// So it has to be moving to cross an edge, or to hop or bounce.
 pub spec fn minds_friction(leg: Leg) -> Bool {
   0.0 <= leg.length <= farthest
     and has_speed_for(leg.start, leg.length, leg.drag)
-    and (leg.event != :rest or leg.start.speed_after(leg.length, leg.drag) <= slack)
+    and (leg.event == :corner
+      or (leg.event == :rest) == (leg.start.speed_after(leg.length, leg.drag) <= slack))
 }
 
 pub spec fn is_fair_leg(solid: Solid, leg: Leg) -> Bool {
