@@ -96,6 +96,13 @@ pub spec fn runs_into(corner: Place, ball: Ball, distance: F64) -> Bool {
     and ball.direction().cross(toward).abs() <= corner_margin + slack
 }
 
+// That's so after this distance, and also up to a hair before it.
+pub spec fn runs_into_about(corner: Place, ball: Ball, distance: F64) -> Bool {
+  every gone: F64 {
+    if 0.0 <= gone <= distance <= gone + hair { runs_into(corner, ball, gone) }
+  }
+}
+
 // At no point on its way does the ball's center come within the margin of the corner. If it starts
 // there, it gets no nearer.
 pub spec fn stays_clear_of(corner: Place, ball: Ball, distance: F64) -> Bool {
@@ -112,7 +119,7 @@ pub spec fn is_clear_of(corner: Place, ball: Ball, gone: F64) -> Bool {
 // How far the ball goes before its rim touches a corner that it's running directly into.
 pub fn Ball.distance_to_corner(self, corner: Place) -> F64? {
   claim if result is some(distance) {
-    0.0 <= distance <= farthest and runs_into(corner, self, distance)
+    0.0 <= distance <= farthest and runs_into_about(corner, self, distance)
   }
 
   claim stays_clear_of(corner, self, result else farthest)

@@ -177,6 +177,11 @@ fn Leg.cut(edit self, distance: F64?, event: Event) {
   }
 }
 
+// This cut also wins a tie that rounding has put up to a hair the other way.
+fn Leg.cut_within_hair(edit self, distance: F64?, event: Event) {
+  if distance is some(length) and length <= @length + hair { @cut(min(length, @length), event) }
+}
+
 fn Leg.cut_at_sides(edit self, sides: [Side]) {
   proved require @event == :rest and @length == F64.infinity()
   claim is_draft(sides, old @start, self)
@@ -195,15 +200,31 @@ fn Leg.cut_at_rest(edit self) {
   claim identical(@start, old @start)
 
   @cut(@start.distance_to_rest(@drag), :rest)
+
+  // Rounding can leave a trace of speed in a ball that stops exactly at an edge or a string.
+  if @start.speed_after(@length, @drag) <= slack { @event = :rest }
 }
 
+// A ball that touches a corner just as it reaches an edge stops on this side of the edge.
 fn Leg.cut_at_corners(edit self, sides: [Side]) {
   proved require 0.0 <= @length <= farthest and @event != :corner
   claim minds_corners(sides, self)
   claim identical(self, old self) or (@event == :corner and 0.0 <= @length <= old @length)
   claim identical(@start, old @start) and identical(@drag, old @drag)
 
-  for side in sides { @cut(@start.distance_to_corner(side.from), :corner) }
+  for number, side in sides {
+    invariant identical(@start, old @start) and 0.0 <= @length <= old @length
+    invariant every done in sides[..number] { is_short_of(done.from, self) }
+    invariant @event != :corner or (any done in sides { runs_into(done.from, @start, @length) })
+
+    touch = @start.distance_to_corner(side.from)
+    prove if touch is some(distance) and distance <= @length + hair {
+      spec gone = min(distance, @length)
+      0.0 <= gone <= distance <= gone + hair and runs_into(side.from, @start, gone)
+    }
+
+    @cut_within_hair(touch, :corner)
+  }
 }
 
 // A slow ball bounces as it touches the string.
@@ -218,8 +239,7 @@ fn Leg.cut_at_bounce(edit self, string: Band) {
 // A ball that hasn't bounced rides up the string, and hops at the top. If the leg ends within a
 // hair of there, the hop comes first, since the next leg would take it as done.
 fn Leg.cut_at_hop(edit self, string: Band) {
-  distance = string.distance_to_gap(@start, 0.0) else return
-  if distance <= @length + hair { @cut(min(distance, @length), :hop) }
+  @cut_within_hair(string.distance_to_gap(@start, 0.0), :hop)
 }
 
 pub fn Shot.last_leg(self) -> Leg { @legs[@legs.size - 1] }

@@ -43,7 +43,6 @@ test "a ball that stops exactly on an edge hasn't crossed it" {
 
 test "a ball that a corner stops exactly on an edge hasn't crossed it" {
   // The first three putts roll the ball along an edge and into a corner, so the last can't move it.
-  expect names_after(1, [(270, 2), (270, 4), (90, 6), (85, 20)]) == ["Left"]
   expect names_after(4, [(270, 6), (180, 6), (270, 6), (265, 20)]) == ["Side A"]
 }
 

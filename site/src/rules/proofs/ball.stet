@@ -80,28 +80,60 @@ proof fn touching(ball: Ball, corner: Place, distance: F64) {
   spec way = ball.direction()
   spec ahead = way.dot(corner - ball.at)
   spec wide = way.cross(corner - ball.at)
-  spec toward = corner - ball.ahead(distance)
 
   require is_first_touch(ahead, wide, distance)
 
-  claim 0.0 <= distance <= farthest and runs_into(corner, ball, distance)
+  claim 0.0 <= distance <= farthest and runs_into_about(corner, ball, distance)
   claim stays_clear_of(corner, ball, distance)
 
   measure_corner(ball.at, way, corner, 0.0)
   stopping_by_numbers(ahead, wide, distance)
   missing(ball, corner, distance)
-  measure_corner(ball.at, way, corner, distance)
-  root_by_numbers(hypotenuse_squared(ahead - distance, wide), toward.length_squared())
-  heading_by_numbers(ahead - distance, wide, way.dot(toward), way.cross(toward))
+  prove every gone: F64 {
+    if 0.0 <= gone <= distance <= gone + hair { runs_into(corner, ball, gone) }
+  } by {
+    touching_at(ball, corner, distance, gone)
+  }
+}
+
+proof fn touching_at(ball: Ball, corner: Place, distance: F64, gone: F64) {
+  spec way = ball.direction()
+  spec ahead = way.dot(corner - ball.at)
+  spec wide = way.cross(corner - ball.at)
+  spec toward = corner - ball.ahead(gone)
+
+  require is_first_touch(ahead, wide, distance), 0.0 <= gone <= distance <= gone + hair
+
+  claim runs_into(corner, ball, gone)
+
+  measure_corner(ball.at, way, corner, 0.0)
+  stopping_by_numbers(ahead, wide, distance)
+  touching_by_numbers(ahead, wide, distance, gone)
+  measure_corner(ball.at, way, corner, gone)
+  root_by_numbers(hypotenuse_squared(ahead - gone, wide), toward.length_squared())
+  heading_by_numbers(ahead - gone, wide, way.dot(toward), way.cross(toward))
 }
 
 proof fn stopping_by_numbers(ahead: F64, wide: F64, distance: F64) {
   require ahead.abs() <= 80.1, wide.abs() <= 80.1, is_first_touch(ahead, wide, distance)
-  claim 0.0 <= distance <= 81.0 and 0.0 <= ahead - distance <= 1.0 and wide.abs() <= corner_margin
-  claim misses(ahead, wide, distance)
-  claim hypotenuse_squared(ahead - distance, wide) <= ball_radius * ball_radius + hair
-  claim distance == 0.0
-    or hypotenuse_squared(ahead - distance, wide) >= ball_radius * ball_radius - hair
+  claim 0.0 <= distance <= 81.0 and misses(ahead, wide, distance)
+}
+
+proof fn touching_by_numbers(ahead: F64, wide: F64, distance: F64, gone: F64) {
+  require ahead.abs() <= 80.1, wide.abs() <= 80.1, is_first_touch(ahead, wide, distance)
+  require 0.0 <= gone <= distance <= gone + hair
+  claim 0.0 <= ahead - gone <= 1.0 and wide.abs() <= corner_margin
+  claim hypotenuse_squared(ahead - gone, wide) <= ball_radius * ball_radius + hair
+  claim gone == 0.0 or hypotenuse_squared(ahead - gone, wide) >= ball_radius * ball_radius - hair
+
+  rim_by_numbers(ahead - gone, wide)
+}
+
+// The corner is no further ahead than the rim, give or take rounding.
+proof fn rim_by_numbers(ahead: F64, wide: F64) {
+  require wide.abs() <= corner_margin
+  require 0.0 <= ahead <= (ball_radius * ball_radius - wide * wide).sqrt() + 2.0 * hair
+  claim hypotenuse_squared(ahead, wide) <= ball_radius * ball_radius + hair
 }
 
 proof fn root_by_numbers(estimate: F64, square: F64) {

@@ -15,3 +15,9 @@ spec fn is_draft(sides: [Side], ball: Ball, leg: Leg) -> Bool {
       :seam | :hop | :bounce(_) => true
     }
 }
+
+// The leg doesn't go past its first touch of this corner, and ends as a corner if it gets that far.
+spec fn is_short_of(corner: Place, leg: Leg) -> Bool {
+  distance = leg.start.distance_to_corner(corner) else return true
+  leg.length < distance or (leg.length == distance and leg.event == :corner)
+}
