@@ -1,4 +1,4 @@
-import test_tabs { BrowserTab, css, wait }
+import test_tabs { BrowserTab, becomes_true, css, wait }
 import ./helpers { let_ball_stop, open_game, play, strike, text_of }
 
 with test_tabs
@@ -80,4 +80,16 @@ test "when string sends the ball back, the strip is cut and the face is drawn ag
   expect text_of(tab, "li") == "Base|Side B|Base"
   expect text_of(tab, "#outcome") == "The ball bounced off string, and stopped on Base."
   expect colors_along(tab, 0.2) == ["mat", "paper", "mat", "paper", "mat"]
+}
+
+test "a list that's too long for the mat is scrolled by the arrows, once it has the focus" {
+  tab = open_game()
+  tab.resize(800, 600)
+  for _ in 0..7 { tab.press("n") }
+  play(tab, 20, 100)
+  (aim, start) = (tab.value("Aim"), tab.bounding_box(css("li:first-child")).x)
+  tab.press_in("Replay", "tab")
+  tab.press("right")
+  expect becomes_true(5s, () => tab.bounding_box(css("li:first-child")).x < start)
+  expect tab.value("Aim") == aim
 }
