@@ -93,3 +93,41 @@ test "a list that's too long for the mat is scrolled by the arrows, once it has 
   expect becomes_true(5s, () => tab.bounding_box(css("li:first-child")).x < start)
   expect tab.value("Aim") == aim
 }
+
+// Presses a key until the condition holds, and says whether it came to.
+fn press_until(tab: BrowserTab, key: Str, condition: fn() -> Bool) -> Bool {
+  for _ in 0..60 {
+    tab.press(key)
+    wait(100ms)
+    if condition() { return true }
+  }
+
+  false
+}
+
+fn is_in_view(tab: BrowserTab, item: Str) -> Bool {
+  (name, list) = (tab.bounding_box(css(item)), tab.bounding_box(css("ol")))
+  name.x > list.x - 1.0 and name.x + name.width < list.x + list.width + 1.0
+}
+
+test "in any window, the keyboard alone can read a list of faces from end to end" {
+  set_time_limit(120s)
+  tab = open_game()
+  tab.resize(each(360, 800, 1280), 700)
+  for _ in 0..7 { tab.press("n") }
+  play(tab, 20, 100)
+  aim = tab.value("Aim")
+  expect tab.count(css("li")) == 12
+  expect press_until(tab, "tab", () => tab.is_focused(css("ol")))
+  expect press_until(tab, "right", () => is_in_view(tab, "li:last-child"))
+  expect press_until(tab, "left", () => is_in_view(tab, "li:first-child"))
+  expect tab.value("Aim") == aim
+}
+
+test "a list that fits on the mat leaves the arrows to the aim" {
+  tab = open_game()
+  play(tab, 90, 20)
+  tab.click(css("ol"))
+  tab.press("right")
+  expect tab.value("Aim") == "181"
+}
