@@ -74,11 +74,14 @@ pub fn press_key(event: KeyEvent) {
   if not event.repeat or request is :swing(_) | :add_power(_) | :push(_, _) { run(request) }
 }
 
-// A button that has the focus keeps Space, and a slider keeps the arrows.
+// A button that has the focus keeps Space, a slider keeps the arrows, and a list that doesn't fit
+// keeps the two that scroll it.
 fn belongs_to_control(event: KeyEvent) -> Bool {
-  match document.active_element?.tag_name else "" {
+  control = document.active_element else return false
+  match control.tag_name {
     "BUTTON" => event.key == " "
     "INPUT" => event.key.starts_with("Arrow")
+    "OL" => event.key is "ArrowLeft" | "ArrowRight" and control.scroll_width > control.client_width
     else => false
   }
 }

@@ -20,7 +20,8 @@ pub view Mat() {
       </button>
     }
     <footer>
-      <ol aria-label="Faces crossed">
+      // Not every browser lets Tab stop at a box just because it scrolls.
+      <ol aria-label="Faces crossed" tabindex={if @finished is none { -1 } else { 0 }}>
         if @finished is some(putt) {
           for i, panel in putt.panels key i {
             <li>{game.parcel.course.solid.faces[panel.visit.face].name}</li>
