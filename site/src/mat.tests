@@ -1,4 +1,4 @@
-import test_tabs { BrowserTab, becomes_true, css, wait }
+import test_tabs { BrowserTab, css, wait }
 import ./helpers { let_ball_stop, open_game, play, strike, text_of }
 
 with test_tabs
@@ -82,18 +82,6 @@ test "when string sends the ball back, the strip is cut and the face is drawn ag
   expect colors_along(tab, 0.2) == ["mat", "paper", "mat", "paper", "mat"]
 }
 
-test "a list that's too long for the mat is scrolled by the arrows, once it has the focus" {
-  tab = open_game()
-  tab.resize(800, 600)
-  for _ in 0..7 { tab.press("n") }
-  play(tab, 20, 100)
-  (aim, start) = (tab.value("Aim"), tab.bounding_box(css("li:first-child")).x)
-  tab.press_in("Replay", "tab")
-  tab.press("right")
-  expect becomes_true(5s, () => tab.bounding_box(css("li:first-child")).x < start)
-  expect tab.value("Aim") == aim
-}
-
 // Presses a key until the condition holds, and says whether it came to.
 fn press_until(tab: BrowserTab, key: Str, condition: fn() -> Bool) -> Bool {
   for _ in 0..60 {
@@ -115,7 +103,10 @@ test "in any window, the keyboard alone can read a list of faces from end to end
   tab = open_game()
   tab.resize(each(360, 800, 1280), 700)
   for _ in 0..7 { tab.press("n") }
-  play(tab, 20, 100)
+  strike(tab, 20, 100)
+  wait(1s)
+  tab.click("Skip ahead")
+  let_ball_stop(tab)
   aim = tab.value("Aim")
   expect tab.count(css("li")) == 12
   expect press_until(tab, "tab", () => tab.is_focused(css("ol")))
