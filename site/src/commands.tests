@@ -63,6 +63,17 @@ test "finding the stamp turns the ball out of sight, and finding the ball brings
   expect tab.count(css(".grip")) == 0 and tab.is_visible("Find the ball")
 }
 
+test "a putt that a corner stops at once still brings the ball back into view" {
+  tab = open_game()
+  play(tab, 315, 100)
+  tab.click("Find the stamp")
+  wait(2s)
+  expect tab.count(css(".grip")) == 0
+  play(tab, 315, 100)
+  wait(2s)
+  expect text_of(tab, "#putts") == "2" and tab.count(css(".grip")) == 1
+}
+
 test "starting over, even while the ball rolls, brings back the tee and the first aim" {
   tab = open_game()
   play(tab, 90, 20)
