@@ -17,8 +17,10 @@ const unfolding_seconds = 2.0
 
 pub type Phase = aiming | rolling | stopping | delivered
 
-// A putt, with its strip and how many seconds its ball rolls for.
+// A putt, with its strip and how many seconds its ball rolls for. The camera and the scoring both
+// wait for a roll, so every putt has to have one.
 pub data Putt { shot: Shot, panels: List<Panel>, seconds: F64, is_replay: Bool = false }
+  where seconds > 0.0
 
 pub var number = saved.parcel_number
 pub var round = Round(parcels[@number].course, parcels[@number].tee)

@@ -1,6 +1,7 @@
 import ../rules/parcels { parcels }
 import ../rules/round { Aim, Round }
 import ../rules/shot { bare_cube, putt }
+import ./playback
 
 // This crosses edges 1, 3 and 5 along, which it reaches after about 0.3, 1.1 and 2.2 seconds.
 const lap = putt(bare_cube, 0, 6.0)
@@ -15,4 +16,25 @@ test "a putt into a corner that the ball is already touching is heard to hit it"
   aim = Aim { degrees: 315, power: 100 }
   _ = round.putt(aim)
   expect noises_between(round.preview(aim), 0.0, 9.0) == [:corner]
+}
+
+// Each aim is played twice, so that a ball that's stopped by a corner is putted into it again.
+test "each edge, hop, bounce and corner is heard once, at any frame rate" (
+  aims: List<Aim>,
+  slowness: u8,
+) {
+  frame = 0.01 + F64(slowness) / 1000.0
+  for parcel in parcels {
+    var round = Round(parcel.course, parcel.tee)
+    for aim in aims.flat_map(it => [it, it]) {
+      shot = round.putt(aim) else break
+      var heard = 0, time = 0.0
+      while time <= playback.duration(shot) {
+        heard += noises_between(shot, time, time + frame).size
+        time += frame
+      }
+
+      expect heard == shot.legs.count(leg => leg.event is not (:seam | :rest))
+    }
+  }
 }
