@@ -15,6 +15,9 @@ import ./sound
 const pause = 0.4
 const unfolding_seconds = 2.0
 
+// A putt into a corner that the ball is already touching would otherwise take no time at all.
+const shortest_roll = 0.1
+
 pub type Phase = aiming | rolling | stopping | delivered
 
 // A putt, with its strip and how many seconds its ball rolls for. The camera and the scoring both
@@ -77,7 +80,7 @@ pub fn putt() {
   @clock = 0.0
   @latest = Putt {
     panels: unfold(@round.course.solid, shot),
-    seconds: playback.duration(shot),
+    seconds: max(playback.duration(shot), shortest_roll),
     shot,
   }
 }
