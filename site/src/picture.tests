@@ -77,3 +77,12 @@ test "the trail on the parcel leads back from the ball to the tee" {
   expect any x in -40..0 { is_ink(color_at(tab, ball + point(F64(x), 30.0))) }
   expect not (any x in -40..40 { is_ink(color_at(tab, ball + point(F64(x), -30.0))) })
 }
+
+test "the picture stays sharp when the window moves to a finer screen, and back" {
+  tab = open_game()
+  for (pixel_ratio, width) in [(2.0, "2560"), (1.5, "1920"), (1.0, "1280")] {
+    tab.resize(1280, 800, pixel_ratio: pixel_ratio)
+    wait(500ms)
+    expect tab.attribute(css("#picture"), "width") == width
+  }
+}
