@@ -36,6 +36,14 @@ pub view Picture() {
     draw_strip(pen, lens, page)
   }
 
+  // Moving to another screen can change the pixel ratio, and leave every size as it was.
+  task watch_pixel_ratio {
+    loop {
+      _ = await window.match_media("(resolution: {window.device_pixel_ratio}dppx)").next_change()
+      viewpoint.remeasure()
+    }
+  }
+
   <canvas id="picture" aria-hidden="true" on.mount={watch_size(element)}></canvas>
 }
 
