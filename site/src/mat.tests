@@ -122,3 +122,18 @@ test "a list that fits on the mat leaves the arrows to the aim" {
   tab.press("right")
   expect tab.value("Aim") == "181"
 }
+
+test "in any window, the list and the longest of messages fit in the mat's footer" {
+  set_time_limit(120s)
+  tab = open_game()
+  for _ in 0..7 { tab.press("n") }
+  play(tab, 328, 60)
+  expect text_of(tab, "#outcome") == "The ball slid off the stamp, and stopped on Under right."
+  for width in [320, 360, 390, 704, 1280] {
+    tab.resize(width, 700)
+    footer = tab.bounding_box(css("footer"))
+    for box in tab.bounding_boxes(css("footer > *")) {
+      expect footer.y <= box.y and box.y + box.height <= footer.y + footer.height
+    }
+  }
+}
