@@ -109,6 +109,9 @@ li::before {
     height: 3.1rem;
     padding-inline: 0.6rem 3.2rem;
     font-size: 0.8rem;
+
+    /* This leaves room for the list and a message of two lines. */
+    line-height: 1.2;
   }
 
   ol {
