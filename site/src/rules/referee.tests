@@ -2,8 +2,7 @@
 // arithmetic of its own on purpose, so that it can't share a mistake with the rules.
 import math { pi }
 import ./course { Course }
-import ./geometry { Vector }
-import ./placement { overlap }
+import ./geometry { Point, Vector }
 import ./shot { Leg, Shot }
 import ./solid { Face, Solid }
 import ./strip { unfold }
@@ -113,6 +112,31 @@ fn judge_stop(solid: Solid, run: Run, corners: [Vector]) {
   })
 }
 
+// The area that two convex outlines have in common, found by trimming one to each side of the
+// other.
+pub fn shared_area(first: [Point], second: [Point]) -> F64 {
+  var common: List<Point> = copy first
+  for i, from in second {
+    common = part_left_of(common, from, second[(i + 1) % second.size])
+  }
+
+  var area = 0.0
+  for i, at in common { area += at.cross(common[(i + 1) % common.size]) / 2.0 }
+  area
+}
+
+fn part_left_of(outline: [Point], from: Point, to: Point) -> List<Point> {
+  var kept = List<Point>()
+  for i, at in outline {
+    next = outline[(i + 1) % outline.size]
+    (here, there) = ((to - from).cross(at - from), (to - from).cross(next - from))
+    if here >= 0.0 { kept.push(at) }
+    if (here >= 0.0) != (there >= 0.0) { kept.push(at.mix(next, here / (here - there))) }
+  }
+
+  kept
+}
+
 fn judge_strip(solid: Solid, shot: Shot, runs: [Run]) {
   var faces: List<Size> = [runs[0].leg.start.face]
   for run in runs {
@@ -125,7 +149,7 @@ fn judge_strip(solid: Solid, shot: Shot, runs: [Run]) {
   outlines = panels.map(panel => panel.outline(solid))
   expect panels.map(panel => panel.visit.face) == faces
   for i in 1..panels.size {
-    expect not outlines[..i].any(other => overlap(outlines[i], other))
+    expect not outlines[..i].any(other => shared_area(outlines[i], other) > slack)
     (before, after) = (panels[i - 1], panels[i])
 
     // The ball really rolls on each face that it's said to have crossed onto.

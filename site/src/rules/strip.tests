@@ -2,6 +2,7 @@ import ./angle { Angle }
 import ./course { Course, Loop }
 import ./geometry { vector }
 import ./parcels { parcels }
+import ./referee { shared_area }
 import ./round { Aim, Round }
 import ./shot { any_putt, bare_cube, busy_courses, putt }
 
@@ -92,7 +93,21 @@ test "no panel hides another" (heading: Angle, force: u8) {
       .map(panel => { panel.outline(course.solid) })
 
     for i, outline in outlines {
-      expect not outlines[..i].any(other => overlap(outline, other))
+      expect not outlines[..i].any(other => shared_area(outline, other) > 1e-6)
+    }
+  }
+}
+
+test "the strip is cut only where the next face would hide part of its piece" (aim: Aim) {
+  for parcel in parcels {
+    (solid, shot) = (parcel.course.solid, Round(parcel.course, parcel.tee).preview(aim))
+    panels = unfold(solid, shot)
+    var start = 0
+    for i in 1..panels.size {
+      if panels[i].hinge is not none { continue }
+      uncut = panels[i].joined_to(panels[i - 1], solid, shot).outline(solid)
+      expect panels[start..i].any(laid => shared_area(laid.outline(solid), uncut) > 1e-6)
+      start = i
     }
   }
 }
