@@ -44,6 +44,22 @@ test "the ball stays in sight as it rolls round a box" (aim: Aim) {
   }
 }
 
+// A sharp edge, or the wall of a hole, can hide the ball for a moment.
+test "on every parcel, a rolling ball is never out of sight for over a fifth of a second" {
+  parcel = parcels[each(0..parcels.size)]
+  solid = parcel.course.solid
+  for degrees in 0..360 by 14 {
+    shot = Round(parcel.course, parcel.tee).preview(Aim { degrees, power: 100 })
+    var turn = opening(solid, parcel.tee), last_seen = 0
+    for frame in 0..150 {
+      time = F64(frame) / 30.0
+      turn = following(solid, shot, time, turn).approach(turn, 1.0 / 30.0)
+      if is_seen(solid, playback.ball_at(shot, time).spot(), turn) { last_seen = frame }
+      expect frame - last_seen <= 6
+    }
+  }
+}
+
 test "a push to the right or down brings the near side with it" {
   expect pushed(Turn.identity(), point(0.5, 0.0)).rotate(toward_viewer).x > 0.4
   expect pushed(Turn.identity(), point(0.0, 0.5)).rotate(toward_viewer).y < -0.4
