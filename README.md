@@ -12,12 +12,32 @@ It's written in Stet, whose pages are experimental. It has only been tried in Ch
     stet prove
     stet release        # writes the site to site/dist
 
+## Questions for the owner
+
+SPEC.md doesn't settle these. Each says what the game does now, and what it could do instead.
+
+1. **May a ball rest on string?** On the Tea Packet, 112 of the 36,000 putts from the tee do, such as
+   146° at 43%. The softest putt then takes it over, though the help says that string bounces a slow
+   ball. The string could be tied so that it doesn't bend at the edges, which changes that parcel, or
+   the ball could roll off it.
+2. **Should the very middle of a knot cost one hop, or two?** It costs one. On the Books, after 0° at
+   1% and 0° at 41%, a putt at 45° and 60% keeps 80% of its speed there, and one at 44° or 46° keeps
+   64%.
+3. **Should a winning putt count if the player leaves while it's rolling?** It doesn't, after a
+   reload, Start over or a change of parcel. It could be recorded as it's struck.
+4. **Should a half-played round be kept?** A reload, or one press of N or R, drops it without asking.
+   Each parcel's lie and putts could be saved.
+5. **How direct does a hit on a corner have to be?** A ball whose center passes 0.03 from
+   a corner covers its tip, and rolls on. Any touch could stop it instead.
+
 ## Playing
 
 - **Putt** by pulling back from the ball and letting go. Or use the sliders, or the arrows and Space.
 - **Look around** by dragging anywhere else, or press Find the stamp.
 - **Tape** is slick. **String** bounces a slow or glancing ball, and a fast one hops it. **The stamp**
   is sticky, but a fast ball skids across it, and that doesn't count.
+- **The faces crossed** are listed under the strip. If they don't fit, scroll them, or Tab to them and
+  use Left and Right.
 - **Start over** brings back your first aim, so that you can adjust a near miss. Every parcel can be
   done in one putt.
 
@@ -32,14 +52,16 @@ only tested.
 
 **Crossing an edge never changes the ball's speed or its angle to that edge.** This is proved for
 every crossing of every shot. It's exact, because headings are whole numbers, in billionths of a
-degree. It's also proved that the ball crosses only an edge that it has reached, that it comes out at
-the same place along that edge, that it rolls past no edge without crossing, and that it changes face
-in no other way.
+degree. It's also proved that the ball crosses only an edge that it has reached with speed to spare,
+that it comes out at the same place along that edge, that it rolls past no edge without crossing, and
+that it changes face in no other way.
 
 **The unfolded strip lists exactly the faces crossed, including repeats.** It's proved that the strip
-has one panel for each stay on a face, in order, with none missed or added. Where a panel would cover
-an earlier one, as when string sends the ball back, the strip is cut and goes on in a new piece. Where
-the panels lie, that none overlap, and that the path is straight over each fold, are only tested.
+has one panel for each stay on a face, in order, with none missed or added. A ball that stops exactly
+on an edge hasn't crossed it. That the ball really rolls on each face after the first is only tested.
+Where a panel would cover an earlier one, as when string sends the ball back, the strip is cut and
+goes on in a new piece. Where the panels lie, that none overlap, that no cut is needless, and that the
+path is straight over each fold, are only tested.
 
 **A shot that runs directly into a corner stops there.** "Directly" means that the ball's center would
 pass within 0.025 of the corner, where the ball's radius is 0.06, and it stops with its rim touching
@@ -54,9 +76,9 @@ knot. A ball that's already up on a string goes over it however slowly, and on t
 stop up there. It's proved that neither a bounce nor a hop moves the ball or speeds it up, and that a
 hop doesn't turn it. The rest is only tested, including that they happen just where there's string.
 
-**A shot can't freeze the page.** It's proved that working out a putt and its strip always ends. That
-rests on a limit, which is checked on every shot: one that needed over 1,000 straight legs would
-panic. That no putt comes near the limit is only tested.
+**Working out a putt and its strip always ends.** That's proved, but it rests on a limit, which is
+checked on every shot: one that needed over 1,000 straight legs would panic. That no putt comes near
+the limit, and that drawing it ends, are only tested.
 
 It's also proved that:
 
@@ -77,6 +99,7 @@ The proofs take these as given, and breaking one is a panic.
   runs the way that its bearing says. The nine parcels are constants, so that's checked in the build.
 - A ball's place and speed are within generous limits, and its direction has length 1. That this is
   the right direction for its heading is only tested, since proofs can't follow a sine.
+- Every putt is shown rolling for some time, even one that can't move the ball.
 
 ### Tested
 
@@ -87,8 +110,9 @@ edge, every corner and both sides of every string. It has its own list of each p
 string, so change that when you change a parcel.
 
 The camera and the controls are tested too, as is that the page passes the rules the right aim and
-parcel. Page tests play all nine parcels, interrupt gestures, and read the lists, the scores and
-pixels of the canvas back. No test listens to the sound.
+parcel. A sharp edge or the wall of a hole can hide a rolling ball for a few frames. Page tests play
+all nine parcels, interrupt gestures, and read the lists, the scores and pixels of the canvas back.
+Which noises a shot makes, and when, is tested, but no test listens to the sound.
 
 ## The code
 
