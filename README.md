@@ -25,10 +25,6 @@ SPEC.md doesn't settle these. Each says what the game does now, and what it coul
    64%.
 3. **Should a winning putt count if the player leaves while it's rolling?** It doesn't, after a
    reload, Start over or a change of parcel. It could be recorded as it's struck.
-4. **Should a half-played round be kept?** A reload, or one press of N or R, drops it without asking.
-   Each parcel's lie and putts could be saved.
-5. **How direct does a hit on a corner have to be?** A ball whose center passes 0.03 from
-   a corner covers its tip, and rolls on. Any touch could stop it instead.
 
 ## Playing
 
@@ -42,7 +38,7 @@ SPEC.md doesn't settle these. Each says what the game does now, and what it coul
   done in one putt.
 
 Parcels can be played in any order. The browser keeps your best scores, which parcel you're on, and
-whether sound is on. It doesn't keep a round that's half played.
+whether sound is on. It doesn't keep a round that's half played, since that's only a few putts.
 
 ## The rules, and how they're checked
 
@@ -65,9 +61,10 @@ path is straight over each fold, are only tested.
 
 **A shot that runs directly into a corner stops there.** "Directly" means that the ball's center would
 pass within 0.025 of the corner, where the ball's radius is 0.06, and it stops with its rim touching
-the corner. It's proved that a shot ends at the first such touch, whatever its speed, and that the
-ball's center never rolls to within 0.025 of a corner of its face. It's also proved that a shot ends
-in only two ways: touching a corner that it's heading directly into, or with no speed left.
+the corner. A ball that only grazes a corner rolls on, even if it covers the tip. It's proved that a
+shot ends at the first direct touch, whatever its speed, and that the ball's center never rolls to
+within 0.025 of a corner of its face. It's also proved that a shot ends in only two ways: touching a
+corner that it's heading directly into, or with no speed left.
 
 **String bounces a slow or glancing ball, and a fast one hops it.** What counts is the ball's speed
 across the string as it first touches, which has to be 1.7, where the hardest putt sets off at 4. A

@@ -96,3 +96,9 @@ test "the help lists the keys, and they do nothing while it's open" {
   tab.press("escape")
   expect tab.count(css("dialog")) == 0 and tab.is_visible("The Small Box")
 }
+
+test "the help says that a ball which only grazes a corner rolls on" {
+  tab = open_game()
+  tab.click("How to play")
+  expect tab.has_text(css("dialog"), "One that only grazes a corner rolls on.")
+}

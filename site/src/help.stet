@@ -19,7 +19,7 @@ pub view Help(on.close) {
         "change neither the ball's speed nor its angle to them. Unfolded, its path is straight."
       </dd>
       <dt>"Corners"</dt>
-      <dd>"stop a ball that runs directly into them."</dd>
+      <dd>"stop a ball that runs directly into them. One that only grazes a corner rolls on."</dd>
       <dt>"Tape"</dt>
       <dd>"is slick, and the ball rolls much further on it."</dd>
       <dt>"String"</dt>
