@@ -3,6 +3,7 @@ import ./ball { ball_radius }
 import ./geometry { Point }
 import ./parcels { parcels }
 import ./referee { judge }
+import ./strip { unfold }
 import ./wrapping { judge_wrapping, loops }
 
 type Eighth = Int where 0 <= it < 8
@@ -156,13 +157,64 @@ test "every pair of a set of strokes, and then a hard putt, keeps the rules" {
   expect on_edge > 20 and in_corner > 20 and against_string > 20
 }
 
+// Where a putt hops and bounces, as in "hop on Top".
+fn string_events(round: Round, aim: Aim) -> List<Text> {
+  round.preview(aim).legs.filter_map(leg => {
+    face = round.course.solid.faces[leg.start.face].name
+    match leg.event {
+      :hop => some("hop on {face}")
+      :bounce(_) => some("bounce on {face}")
+      else => none
+    }
+  })
+}
+
+fn faces_crossed(round: Round, aim: Aim) -> List<Text> {
+  solid = round.course.solid
+  unfold(solid, round.preview(aim)).map(panel => solid.faces[panel.visit.face].name)
+}
+
+// How far the ball is from the middle of the Tea Packet's string, toward the tip. It's touching the
+// string between -1 and 1.
+fn above_string(round: Round) -> F64 {
+  string = round.course.wrappings[round.lie.face].strings[0]
+  string.gap_to(round.lie.at) / string.reach
+}
+
 // The string bends at this parcel's edges, so a ball that has got onto it can be left running
 // along.
-test "a ball can stop on the Tea Packet's string, and the softest putt takes it over from there" {
+fn rest_on_string() -> Round {
   var round = tee_off(6)
   judged_putt(6, edit round, Aim { degrees: 146, power: 43 })
-  string = copy round.course.wrappings[round.lie.face].strings[0]
-  expect -string.reach < string.gap_to(round.lie.at) < 0.0
-  judged_putt(6, edit round, Aim { degrees: 0, power: 1 })
-  expect string.gap_to(round.lie.at) > 0.0
+  round
+}
+
+test "a ball that a bend turns back toward the string bounces, and can rest on it" {
+  aim = Aim { degrees: 146, power: 43 }
+  expect faces_crossed(tee_off(6), aim) == ["Base", "Side B", "Side A"]
+  expect string_events(tee_off(6), aim) == ["hop on Side B", "bounce on Side A"]
+  expect 0.0 < above_string(rest_on_string()) < 1.0
+}
+
+test "a ball on string that's struck softly toward its middle bounces at once" {
+  var round = rest_on_string()
+  aim = Aim { degrees: 180, power: 1 }
+  expect string_events(round, aim) == ["bounce on Side A"]
+  expect round.preview(aim).legs[0].length == 0.0
+  judged_putt(6, edit round, aim)
+  expect above_string(round) > 1.0
+}
+
+test "a ball on string that's struck away from its middle rolls off" {
+  var round = rest_on_string()
+  aim = Aim { degrees: 0, power: 1 }
+  expect string_events(round, aim) == []
+  judged_putt(6, edit round, aim)
+  expect above_string(round) > 1.0
+}
+
+test "a ball that has hopped string doesn't get back over it by a bend" {
+  aim = Aim { degrees: 8, power: 64 }
+  expect faces_crossed(tee_off(6), aim) == ["Base", "Side A", "Side C"]
+  expect string_events(tee_off(6), aim) == ["hop on Side A", "bounce on Side C"]
 }
