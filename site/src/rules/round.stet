@@ -96,6 +96,11 @@ pub fn Round.putt(edit self, aim: Aim) -> Shot? {
       and identical(@lie.at, last.start.ahead(last.length))
   }
 
+  // A soft putt hops no string, wherever the ball lies.
+  claim if result is some(shot) and aim.power <= 18 {
+    every leg in shot.legs { leg.event is not :hop }
+  }
+
   claim identical(@course, old @course)
   claim terminates
 

@@ -4,7 +4,7 @@ import ./geometry { Point }
 import ./parcels { parcels }
 import ./referee { judge }
 import ./strip { unfold }
-import ./wrapping { judge_wrapping, loops }
+import ./wrapping { height, is_on_top, judge_wrapping, loops }
 
 type Eighth = Int where 0 <= it < 8
 type Pick = Int where 0 <= it < 12
@@ -113,6 +113,55 @@ test "putts from a lie against any string keep the rules" {
         at = string.across * (string.offset + gap) + string.across.perpendicular() * 0.25
         expect parcels[number].course.solid.faces[face].depth_of(at) > 0.0
         judge_putts_from(number, Spot { face, at })
+      }
+    }
+  }
+}
+
+// Places on a parcel's strings, where the ball is `share` of the way from touching one side to
+// touching the other. There's one at each edge that a string goes over, and one on each face.
+fn lies_on_string(number: Size, share: F64) -> List<Spot> {
+  course = parcels[number].course
+  var lies = List<Spot>()
+  for face, wrapping in course.wrappings {
+    for string in wrapping.strings {
+      gap = string.reach * (2.0 * share - 1.0)
+      ends = course.solid.faces[face].sides.filter_map(side => {
+        (first, last) = (string.gap_to(side.from) - gap, string.gap_to(side.to) - gap)
+        if first * last < 0.0 { some(side.from.mix(side.to, first / (first - last))) } else { none }
+      })
+
+      for at in ends + [ends[0].mix(ends[1], 0.1)] { lies.push(Spot { face, at }) }
+    }
+  }
+
+  lies
+}
+
+test "putts from a lie on any string keep the rules" {
+  number = each(2, 4, 5, 6, 8)
+  for share in [0.2, 0.5, 0.9] {
+    for lie in lies_on_string(number, share) { judge_putts_from(number, lie) }
+  }
+}
+
+type SoftPower = Int where 1 <= it <= 18
+
+test "a putt of 18% or less never gets over string, wherever the ball lies" (
+  place: u8,
+  degrees: Degrees,
+  power: SoftPower,
+) {
+  for number, parcel in parcels {
+    faces = parcel.course.solid.faces
+
+    // These go from well clear of one side to well clear of the other.
+    for lie in lies_on_string(number, F64(place) / 128.0 - 0.5) {
+      legs = Round(parcel.course, lie).preview(Aim { degrees, power }).legs
+      path = [lie] + legs.map(leg => leg.end().spot())
+      for string in loops[number].strings {
+        heights = path.map(spot => height(string, faces[spot.face].frame.in_space(spot.at)))
+        expect Set.of(heights.filter(it => not is_on_top(it)).map(it => it > 0.0)).size <= 1
       }
     }
   }

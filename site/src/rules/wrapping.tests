@@ -1,9 +1,12 @@
 // The referee's rules for tape, string and the stamp. It knows them only as planes in space, and
 // not by the bands that the rules work out for each face.
+import ./angle { Angle }
+import ./ball { Spot }
 import ./course { Course, Loop }
-import ./geometry { Vector, vector }
+import ./geometry { Vector, point, vector }
 import ./referee { Run, runs_of, slack }
-import ./shot { Shot }
+import ./shapes
+import ./shot { Shot, any_putt }
 
 // How near the middle of a string or a tape the ball's center is when it's touching that.
 const string_reach = 0.0825
@@ -30,7 +33,7 @@ pub const loops: List<Loops> = [
   Loops { tapes: [x_is(0.0)], strings: [z_is(0.0)] },
 ]
 
-fn height(plane: Loop, at: Vector) -> F64 { plane.axis.dot(at) - plane.offset }
+pub fn height(plane: Loop, at: Vector) -> F64 { plane.axis.dot(at) - plane.offset }
 
 // The step of length 1 that goes squarely across a string, on this run's face.
 fn across(string: Loop, run: Run) -> Vector {
@@ -43,10 +46,14 @@ fn speed_across(string: Loop, run: Run, distance: F64) -> F64 {
 
 pub fn judge_wrapping(course: Course, around: Loops, shot: Shot) {
   runs = runs_of(course.solid, shot)
+  var climbing = List<Loop>()
   for i, run in runs {
     judge_friction(course, around.tapes, run)
-    for string in around.strings { judge_approach(string, run) }
-    if run.leg.event is :bounce(_) { judge_bounce(around.strings, run, runs[i + 1]) }
+    climbing = around.strings.filter(string => judge_approach(string, run, climbing.has(string)))
+    if run.leg.event is :bounce(_) {
+      judge_bounce(around.strings.filter(string => not climbing.has(string)), run, runs[i + 1])
+    }
+
     if run.leg.event == :hop { judge_hop(around.strings, run, runs[i + 1]) }
   }
 
@@ -72,21 +79,28 @@ fn judge_friction(course: Course, tapes: [Loop], run: Run) {
   }
 }
 
-// A ball that starts clear of a string, or against it, gets onto it only if it's fast enough.
-fn judge_approach(string: Loop, run: Run) {
+// Wherever it starts, a ball gets up a string only if it's fast enough as it begins to. Returns
+// whether it's climbing the string at the end of the run.
+fn judge_approach(string: Loop, run: Run, was_climbing: Bool) -> Bool {
   side = height(string, run.from).sign()
   (first, last) = (side * height(string, run.from), side * height(string, run.to))
-  if first < string_reach - slack or last > string_reach - slack { return }
-  distance = run.leg.length * max(first - string_reach, 0.0) / (first - last)
-  expect speed_across(string, run, distance) > hopping_speed - slack
+  is_nearing = side * across(string, run).dot(run.way) < -1e-9 and not is_on_top(first)
+  if not is_nearing or last > string_reach - slack { return false }
+  if was_climbing { return true }
+
+  share = if first > string_reach { (first - string_reach) / (first - last) } else { 0.0 }
+  is_fast = speed_across(string, run, run.leg.length * share) > hopping_speed - slack
+  expect is_fast or run.leg.length < slack
+  is_fast
 }
 
 // A ball bounces only as it runs into a string too slowly, and then as light does off a mirror.
+// `strings` are those that it isn't already climbing.
 fn judge_bounce(strings: [Loop], run: Run, next: Run) {
   expect next.energy_at(0.0).is_near(run.last_energy() * 0.75 * 0.75, slack)
   expect strings.any(string => {
     square = across(string, run)
-    height(string, run.to).abs().is_near(string_reach, slack)
+    height(string, run.to).abs() < string_reach + slack
       and height(string, run.to) * square.dot(run.way) < 0.0
       and speed_across(string, run, run.leg.length) < hopping_speed + slack
       and (run.way - square * (2.0 * square.dot(run.way)) - next.way).length() < slack
@@ -118,4 +132,13 @@ fn judge_sides(string: Loop, runs: [Run]) {
   }
 }
 
-fn is_on_top(height_above: F64) -> Bool { height_above.abs() < 1e-8 }
+pub fn is_on_top(height_above: F64) -> Bool { height_above.abs() < 1e-8 }
+
+// Of the nine parcels, only the Tea Packet bends its string, and it has no knot.
+test "strings that slant and cross keep the rules on every shape" (heading: Angle, force: u8) {
+  strings = [x_is(0.3), Loop { axis: vector(0.48, 0.64, 0.6), offset: 0.1 }]
+  for solid in shapes.samples {
+    course = Course(solid, Spot { face: 2, at: point(0.0, 0.0) }, strings: strings)
+    judge_wrapping(course, Loops { strings }, any_putt(course, heading, force))
+  }
+}
