@@ -16,14 +16,10 @@ It's written in Stet, whose pages are experimental. It has only been tried in Ch
 
 SPEC.md doesn't settle these. Each says what the game does now, and what it could do instead.
 
-1. **May a ball rest on string?** On the Tea Packet, 112 of the 36,000 putts from the tee do, such as
-   146° at 43%. The softest putt then takes it over, though the help says that string bounces a slow
-   ball. The string could be tied so that it doesn't bend at the edges, which changes that parcel, or
-   the ball could roll off it.
-2. **Should the very middle of a knot cost one hop, or two?** It costs one. On the Books, after 0° at
+1. **Should the very middle of a knot cost one hop, or two?** It costs one. On the Books, after 0° at
    1% and 0° at 41%, a putt at 45° and 60% keeps 80% of its speed there, and one at 44° or 46° keeps
    64%.
-3. **Should a winning putt count if the player leaves while it's rolling?** It doesn't, after a
+2. **Should a winning putt count if the player leaves while it's rolling?** It doesn't, after a
    reload, Start over or a change of parcel. It could be recorded as it's struck.
 
 ## Playing
@@ -69,9 +65,16 @@ corner that it's heading directly into, or with no speed left.
 **String bounces a slow or glancing ball, and a fast one hops it.** What counts is the ball's speed
 across the string as it first touches, which has to be 1.7, where the hardest putt sets off at 4. A
 bounce keeps three quarters of the speed, and a hop four fifths. One hop clears the very middle of a
-knot. A ball that's already up on a string goes over it however slowly, and on the Tea Packet one can
-stop up there. It's proved that neither a bounce nor a hop moves the ball or speeds it up, and that a
-hop doesn't turn it. The rest is only tested, including that they happen just where there's string.
+knot.
+
+A ball may rest on string. When a ball that's on string is struck toward its middle line, or is
+turned toward it by a bend at an edge, that counts as a first touch: it hops, or it bounces there and
+then. One that heads away rolls off freely, and one that's already climbing as it crosses an edge
+isn't judged again. So **a putt of 18% or less never gets the ball over string,** wherever it lies.
+
+It's proved that such a putt never hops, that neither a bounce nor a hop moves the ball or speeds it
+up, and that a hop doesn't turn it. The rest is only tested, including that hops and bounces happen
+just where there's string, and that a hop is the only way over.
 
 **Working out a putt and its strip always ends.** That's proved, but it rests on a limit, which is
 checked on every shot: one that needed over 1,000 straight legs would panic. That no putt comes near
@@ -103,7 +106,7 @@ The proofs take these as given, and breaking one is a panic.
 A referee, in rules/referee.tests and rules/wrapping.tests, measures shots in space with numbers of
 its own. It checks all of the rules above about shots and strips, along with tape and the stamp, and
 that the ball stays on the parcel. It judges whole rounds on the nine parcels, and putts from every
-edge, every corner and both sides of every string. It has its own list of each parcel's tape and
+edge, every corner, and beside and on every string. It has its own list of each parcel's tape and
 string, so change that when you change a parcel.
 
 The camera and the controls are tested too, as is that the page passes the rules the right aim and

@@ -30,7 +30,7 @@ pub fn draw_face(pen: Pen, parcel: Parcel, number: Size, seen: Projection, marki
   print(pen, face.name.upper_ascii(), name_place(face), name_height, look.ink)
   if number == parcel.tee.face { draw_tee(pen, parcel.tee.at, look.ink) }
   draw_edges(pen, face)
-  for string in wrapping.strings { draw_string(pen, string) }
+  for string in wrapping.strings { draw_string(pen, string.band) }
   shade(pen, face, seen.normal)
 
   // The stamp is left out of the shade, so that it catches the eye wherever it is.

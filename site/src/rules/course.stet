@@ -1,7 +1,7 @@
 // A course is a solid with its tape, its string and its stamp.
 import ./angle { Angle }
-import ./ball { Ball, Drag, Spot, ball_radius }
-import ./geometry { Point, Vector, hair, point }
+import ./ball { Ball, Drag, Spot, ball_radius, farthest }
+import ./geometry { Point, Vector, Way, hair, point }
 import ./solid { Face, Solid }
 
 pub const tape_width = 0.42
@@ -18,12 +18,16 @@ pub table Surface | drag: Drag {
 // angles to `axis`, and `offset` from the middle.
 pub data Loop { axis: Vector, offset: F64 = 0.0 }
 
-// The part of a face that's within `reach` of a straight line. `across` has length 1, and the line
-// is `offset` from the origin in that direction.
-pub data Band { across: Point, offset: F64, reach: F64 }
+// The part of a face that's within `reach` of a straight line. The line is `offset` from the
+// origin, in the direction `across`.
+pub data Band { across: Way, offset: F64, reach: F64 }
 
-// What lies on one face. A string's band is where the ball would touch it.
-pub data Wrapping { tapes: List<Band>, strings: List<Band> }
+// The part of a string that lies on one face. `number` says which of the course's strings it is,
+// and `band` is where the ball would touch it.
+pub data Strand { number: Size, band: Band }
+
+// What lies on one face.
+pub data Wrapping { tapes: List<Band>, strings: List<Strand> }
 
 pub data Course { solid: Solid, wrappings: List<Wrapping>, stamp: Spot }
   where wrappings.size == solid.faces.size
@@ -36,10 +40,20 @@ pub fn Course.new(
 ) -> Course {
   wrappings = solid.faces.map(face => Wrapping {
     tapes: tapes.filter_map(tape => tape.band_on(face, tape_width / 2.0)),
-    strings: strings.filter_map(string => string.band_on(face, string_width / 2.0 + ball_radius)),
+    strings: strands_on(face, strings),
   })
 
   Course { solid, wrappings, stamp }
+}
+
+fn strands_on(face: Face, strings: [Loop]) -> List<Strand> {
+  var strands = List<Strand>()
+  for number, string in strings {
+    band = string.band_on(face, string_width / 2.0 + ball_radius) else continue
+    strands.push(Strand { number, band })
+  }
+
+  strands
 }
 
 // Thickness is measured in space, so the bands on two faces meet exactly at the edge between them.
@@ -70,12 +84,16 @@ pub fn Band.distance_to_gap(self, ball: Ball, gap: F64) -> F64? {
   if distance > hair { distance } else { none }
 }
 
-// How far the ball goes before it enters the band. That's 0 if it's at the brink and heading in.
-pub fn Band.distance_to_entry(self, ball: Ball) -> F64? {
+// For a ball that's heading toward the middle line, how far it goes before it's in the band. That's
+// 0 if it's there already.
+pub fn Band.distance_to_touch(self, ball: Ball) -> F64? {
+  claim if result is some(distance) { 0.0 <= distance <= farthest }
+
   gap = @gap_to(ball.at)
   closing = -gap.sign() * @across.dot(ball.direction())
-  if closing < hair or gap.abs() < @reach - hair { return none }
-  max((gap.abs() - @reach) / closing, 0.0)
+  if closing < hair or gap.abs() <= hair { return none }
+  distance = max((gap.abs() - @reach) / closing, 0.0)
+  if 0.0 <= distance <= farthest { distance } else { none }
 }
 
 // The heading of a ball that has bounced off the band, as light does off a mirror.

@@ -27,12 +27,14 @@ test "the stamp covers its rectangle, on its own face alone" {
   expect taped_cube.surface_at(1, point(0.5, 0.0)) == :paper
 }
 
-test "a ball enters a band from either side, but not from within it or going away" {
-  expect (upright.distance_to_entry(ball_at(0.0, 60)) else 0.0).is_near(0.8, hair)
-  expect (upright.distance_to_entry(ball_at(1.0, 180)) else 0.0).is_near(0.4, hair)
-  expect upright.distance_to_entry(ball_at(0.4, 0)) is not none
-  expect upright.distance_to_entry(ball_at(0.4, 180)) is none
-  expect upright.distance_to_entry(ball_at(0.45, 0)) is none
+test "a ball touches a band from either side or from within it, but not going away" {
+  expect (upright.distance_to_touch(ball_at(0.0, 60)) else 0.0).is_near(0.8, hair)
+  expect (upright.distance_to_touch(ball_at(1.0, 180)) else 0.0).is_near(0.4, hair)
+  expect upright.distance_to_touch(ball_at(0.4, 0)) is not none
+  expect upright.distance_to_touch(ball_at(0.4, 180)) is none
+  expect upright.distance_to_touch(ball_at(0.45, 0)) == some(0.0)
+  expect upright.distance_to_touch(ball_at(0.45, 180)) is none
+  expect upright.distance_to_touch(ball_at(0.5, each(0, 180))) is none
 }
 
 expect upright.mirrored(30 * degree) == 150 * degree
@@ -45,8 +47,8 @@ test "a slanting loop's bands meet at every edge" (place: u8) {
       for side in face.sides {
         at = side.from.mix(side.to, F64(place) / 255.0)
         beyond = Ball { face: number, at, heading: 0 }.over(side, solid)
-        expect course.wrappings[number].strings.any(band => band.covers(at))
-          == course.wrappings[beyond.face].strings.any(band => band.covers(beyond.at))
+        expect course.wrappings[number].strings.any(string => string.band.covers(at))
+          == course.wrappings[beyond.face].strings.any(string => string.band.covers(beyond.at))
       }
     }
   }

@@ -34,9 +34,8 @@ test "every stamp lies wholly on its face, clear of tape and string" {
   for corner in [point(-0.5, -0.5), point(0.5, -0.5), point(0.5, 0.5), point(-0.5, 0.5)] {
     at = stamp.at + corner * course.stamp_size
     expect solid.faces[stamp.face].depth_of(at) > 0.02
-    expect not (wrappings[stamp.face].tapes + wrappings[stamp.face].strings).any(
-      band => band.covers(at)
-    )
+    expect not wrappings[stamp.face].tapes.any(tape => tape.covers(at))
+    expect not wrappings[stamp.face].strings.any(string => string.band.covers(at))
   }
 }
 

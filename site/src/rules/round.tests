@@ -1,5 +1,6 @@
 // Whole rounds on the nine parcels, with every putt judged by the referee.
 import ./ball { ball_radius }
+import ./course { Band }
 import ./geometry { Point }
 import ./parcels { parcels }
 import ./referee { judge }
@@ -12,6 +13,10 @@ type Pick = Int where 0 <= it < 12
 // Aims that are drawn freely seldom leave an awkward lie, so most of these seek one out. Round
 // numbers stop the ball exactly on an edge, and have it meet two things at once.
 type Stroke = free(Aim) | square(Eighth, Power) | at_corner(Pick) | up_to_side(Pick) | up_to_string
+
+fn strings_on(course: Course, face: Size) -> List<Band> {
+  course.wrappings[face].strings.map(string => string.band)
+}
 
 fn aim_at(round: Round, target: Point) -> Aim {
   step = target - round.lie.at
@@ -30,7 +35,7 @@ fn aim_for(round: Round, stroke: Stroke) -> Aim {
       aim_at(round, at - side.along().perpendicular() * side.depth_of(at))
     }
     :up_to_string => {
-      string = round.course.wrappings[round.lie.face].strings.first() else return Aim {}
+      string = strings_on(round.course, round.lie.face).first() else return Aim {}
       gap = string.gap_to(at)
       aim_at(round, at - string.across * (gap - gap.sign() * string.reach))
     }
@@ -107,8 +112,8 @@ test "putts of every power at round angles from the tee keep the rules" {
 
 test "putts from a lie against any string keep the rules" {
   number = each(0..parcels.size)
-  for face, wrapping in parcels[number].course.wrappings {
-    for string in wrapping.strings {
+  for face in 0..parcels[number].course.wrappings.size {
+    for string in strings_on(parcels[number].course, face) {
       for gap in [-string.reach, string.reach] {
         at = string.across * (string.offset + gap) + string.across.perpendicular() * 0.25
         expect parcels[number].course.solid.faces[face].depth_of(at) > 0.0
@@ -123,8 +128,8 @@ test "putts from a lie against any string keep the rules" {
 fn lies_on_string(number: Size, share: F64) -> List<Spot> {
   course = parcels[number].course
   var lies = List<Spot>()
-  for face, wrapping in course.wrappings {
-    for string in wrapping.strings {
+  for face in 0..course.wrappings.size {
+    for string in strings_on(course, face) {
       gap = string.reach * (2.0 * share - 1.0)
       ends = course.solid.faces[face].sides.filter_map(side => {
         (first, last) = (string.gap_to(side.from) - gap, string.gap_to(side.to) - gap)
@@ -194,7 +199,7 @@ test "every pair of a set of strokes, and then a hard putt, keeps the rules" {
         for stroke in [first, second] { judged_putt(number, edit round, aim_for(round, stroke)) }
 
         Spot { face, at } = round.lie
-        (under, strings) = (round.course.solid.faces[face], round.course.wrappings[face].strings)
+        (under, strings) = (round.course.solid.faces[face], strings_on(round.course, face))
         if under.depth_of(at) < slack { on_edge += 1 }
         if under.corners().any(it => (it - at).length() < ball_radius + slack) { in_corner += 1 }
         if strings.any(it => it.gap_to(at).abs().is_near(it.reach, 0.02)) { against_string += 1 }
@@ -226,7 +231,7 @@ fn faces_crossed(round: Round, aim: Aim) -> List<Text> {
 // How far the ball is from the middle of the Tea Packet's string, toward the tip. It's touching the
 // string between -1 and 1.
 fn above_string(round: Round) -> F64 {
-  string = round.course.wrappings[round.lie.face].strings[0]
+  string = strings_on(round.course, round.lie.face)[0]
   string.gap_to(round.lie.at) / string.reach
 }
 

@@ -1,17 +1,20 @@
 // A shot is worked out whole when it's struck, as a list of straight legs. The page only plays it
 // back, so the frame rate can't change where it goes.
 import ./ball {
-  Ball, Drag, farthest, has_speed_for, is_fair_crossing, reaches, runs_into, stays_clear_of,
+  Ball, Drag, Speed, farthest, has_speed_for, is_fair_crossing, reaches, runs_into, stays_clear_of,
   stays_within,
 }
-import ./course { Band, Course, Surface }
-import ./geometry { Place, hair, slack }
+import ./course { Band, Course, Strand, Surface }
+import ./geometry { Place, Way, hair, slack }
 import ./solid { Side, Solid }
 
 part proofs/shot
 
 // A ball hops a string if it's moving across it at least this fast, and otherwise it bounces.
 const hopping_speed = 1.7
+
+// A ball that's struck no faster than this never gets to the hopping speed, even by rounding.
+const soft_speed = 1.698
 
 // These are the shares of its speed that the ball keeps.
 const kept_in_hop = 0.8
@@ -106,19 +109,31 @@ pub fn Shot.new(course: Course, struck: Ball) -> Shot {
   claim every i in 1..legs.size { leads_to(course.solid, legs[i - 1], legs[i].start) }
   claim every leg in legs { is_fair_leg(course.solid, leg) }
   claim legs[legs.size - 1].event is :corner | :rest
+  claim if struck.speed <= soft_speed {
+    every leg in legs { leg.event is not :hop }
+  }
+
   claim legs.size <= most_legs
   claim terminates
 
-  var legs_so_far: List<Leg> = [next_leg(course, struck)]
+  // The numbers of the strings that the ball has been let onto, and is still on its way up.
+  var climbing = List<Size>()
+  var legs_so_far: List<Leg> = [next_leg(course, struck, climbing)]
   while after(course.solid, legs_so_far[legs_so_far.size - 1]) is some(ball) {
     invariant every i in 1..legs_so_far.size {
       leads_to(course.solid, legs_so_far[i - 1], legs_so_far[i].start)
     }
 
+    invariant if struck.speed <= soft_speed { are_soft(legs_so_far) and climbing.is_empty() }
     decreases most_legs - legs_so_far.size
 
     if legs_so_far.size >= most_legs { panic("the shot doesn't end") }
-    legs_so_far.push(next_leg(course, ball))
+    proof if struck.speed <= soft_speed {
+      creeping(legs_so_far.size, legs_so_far[legs_so_far.size - 1].start.speed, ball.speed)
+    }
+
+    climbing = climbing_after(course, legs_so_far[legs_so_far.size - 1], climbing)
+    legs_so_far.push(next_leg(course, ball, climbing))
   }
 
   Shot { legs: legs_so_far }
@@ -127,6 +142,9 @@ pub fn Shot.new(course: Course, struck: Ball) -> Shot {
 // The ball just after a leg's event, or none if that stopped it.
 fn after(solid: Solid, leg: Leg) -> Ball? {
   claim if result is some(next) { leads_to(solid, leg, next) } else { leg.event is :corner | :rest }
+  claim if result is some(next) and is_fair_leg(solid, leg) {
+    next.speed <= leg.start.speed + slack
+  }
 
   ball = leg.end()
   match leg.event {
@@ -142,30 +160,42 @@ fn after(solid: Solid, leg: Leg) -> Ball? {
   }
 }
 
+// The strings that the ball is on its way up as a leg ends, given those as it began.
+fn climbing_after(course: Course, leg: Leg, climbing: [Size]) -> List<Size> {
+  claim if is_too_slow(leg.start, climbing) { result.is_empty() }
+
+  course.wrappings[leg.start.face].strings
+    .filter(string => {
+      leg.distance_to_hop(string, climbing) is not none
+        and string.band.gap_to(leg.end().at).abs() < string.band.reach - hair
+    })
+    .map(string => string.number)
+}
+
 // A leg starts out endless, and each thing that's ahead of the ball may cut it shorter.
-fn next_leg(course: Course, ball: Ball) -> Leg {
+fn next_leg(course: Course, ball: Ball, climbing: [Size]) -> Leg {
   claim identical(result.start, ball) and is_fair_leg(course.solid, result)
+  claim if is_too_slow(ball, climbing) { result.event is not :hop }
 
   sides = course.solid.faces[ball.face].sides
   var leg = Leg { start: ball, length: F64.infinity(), drag: Surface.paper.drag, event: :rest }
   leg.cut_at_sides(sides)
   for band in course.surface_bands(ball.face) {
+    invariant is_draft(sides, ball, leg) and leg.event is not :hop
+
     leg.cut(band.distance_to_gap(ball, band.reach), :seam)
     leg.cut(band.distance_to_gap(ball, -band.reach), :seam)
   }
 
   // The leg is now all on one surface. Its middle is safely clear of that surface's borders.
   leg.drag = course.surface_at(ball.face, ball.ahead(leg.length / 2.0)).drag
-  strings = course.wrappings[ball.face].strings
-  for string in strings { leg.cut_at_bounce(string) }
-  for string in strings {
-    invariant is_draft(sides, ball, leg)
-
-    leg.cut_at_hop(string)
-  }
-
+  spec uncut = leg
+  leg.cut_at_strings(course.wrappings[ball.face].strings, climbing)
+  proof staying_a_draft(sides, uncut, leg, climbing)
   leg.cut_at_rest()
+  spec rolled = leg
   leg.cut_at_corners(sides)
+  proof stopping_sooner(rolled, leg)
   leg
 }
 
@@ -184,10 +214,10 @@ fn Leg.cut_within_hair(edit self, distance: F64?, event: Event) {
 
 fn Leg.cut_at_sides(edit self, sides: [Side]) {
   proved require @event == :rest and @length == F64.infinity()
-  claim is_draft(sides, old @start, self)
+  claim is_draft(sides, old @start, self) and @event is not :hop
 
   for number, side in sides {
-    invariant is_draft(sides[..number], old @start, self)
+    invariant is_draft(sides[..number], old @start, self) and @event is not :hop
 
     @cut(@start.distance_to_side(side), :edge(number))
   }
@@ -227,19 +257,54 @@ fn Leg.cut_at_corners(edit self, sides: [Side]) {
   }
 }
 
-// A slow ball bounces as it touches the string.
-fn Leg.cut_at_bounce(edit self, string: Band) {
-  distance = string.distance_to_entry(@start) else return
-  squareness = string.across.dot(@start.direction()).abs()
-  if @start.speed_after(distance, @drag) * squareness < hopping_speed {
-    @cut(distance, :bounce(string))
+fn Leg.cut_at_strings(edit self, strings: [Strand], climbing: [Size]) {
+  proved require @length >= 0.0 and @event is not :hop
+  claim is_cut_at_string(old self, self, climbing)
+
+  for string in strings {
+    invariant is_cut_at_string(old self, self, climbing)
+
+    @cut(@distance_to_bounce(string, climbing), :bounce(string.band))
+  }
+
+  for string in strings {
+    invariant is_cut_at_string(old self, self, climbing)
+
+    // If the leg ends within a hair of the top, the hop comes first.
+    @cut_within_hair(@distance_to_hop(string, climbing), :hop)
   }
 }
 
-// A ball that hasn't bounced rides up the string, and hops at the top. If the leg ends within a
-// hair of there, the hop comes first, since the next leg would take it as done.
-fn Leg.cut_at_hop(edit self, string: Band) {
-  @cut_within_hair(string.distance_to_gap(@start, 0.0), :hop)
+// A ball is judged once on its way up a string, at its first touch. For one that's on the string
+// already, that's as soon as it heads for the middle, whether it was struck or turned that way.
+fn Leg.may_climb(self, string: Strand, climbing: [Size]) -> Bool {
+  claim if is_too_slow(@start, climbing) { not result }
+
+  if climbing.has(string.number) { return true }
+  distance = string.band.distance_to_touch(@start) else return false
+  is_fast_across(string.band.across, @start.direction(), @start.speed_after(distance, @drag))
+}
+
+fn is_fast_across(across: Way, way: Way, speed: Speed) -> Bool {
+  claim if speed <= hopping_speed - slack { not result }
+
+  speed * across.dot(way).abs() >= hopping_speed
+}
+
+// A ball that may not climb a string bounces as it touches it.
+fn Leg.distance_to_bounce(self, string: Strand, climbing: [Size]) -> F64? {
+  claim if result is some(distance) { distance >= 0.0 }
+
+  if @may_climb(string, climbing) { return none }
+  string.band.distance_to_touch(@start)
+}
+
+// A ball that may climb a string rides up it, and hops at the top.
+fn Leg.distance_to_hop(self, string: Strand, climbing: [Size]) -> F64? {
+  claim if result is some(distance) { distance >= 0.0 and not is_too_slow(@start, climbing) }
+
+  if not @may_climb(string, climbing) { return none }
+  string.band.distance_to_gap(@start, 0.0)
 }
 
 pub fn Shot.last_leg(self) -> Leg { @legs[@legs.size - 1] }

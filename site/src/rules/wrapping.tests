@@ -121,7 +121,8 @@ fn judge_sides(string: Loop, runs: [Run]) {
   for run in runs {
     now = height(string, run.to)
     if is_on_top(now) {
-      if run.leg.event == :hop { hops += 1 }
+      // A ball that's running along the top of this string can only be hopping another.
+      if run.leg.event == :hop and speed_across(string, run, 0.0) > slack { hops += 1 }
       expect hops <= 1
       continue
     }

@@ -51,7 +51,8 @@ pub fn seconds_between(last_frame: F64, frame: F64) -> F64 {
 pub fn height_at(course: Course, spot: Spot) -> F64 {
   var height = 0.0
   for string in course.wrappings[spot.face].strings {
-    height = max(height, (1.0 - (string.gap_to(spot.at) / string.reach).powi(2)) * 0.09)
+    band = string.band
+    height = max(height, (1.0 - (band.gap_to(spot.at) / band.reach).powi(2)) * 0.09)
   }
 
   height

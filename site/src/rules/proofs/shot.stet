@@ -21,3 +21,56 @@ spec fn is_short_of(corner: Place, leg: Leg) -> Bool {
   distance = leg.start.distance_to_corner(corner) else return true
   leg.length < distance or (leg.length == distance and leg.event == :corner)
 }
+
+// The ball is on its way up no string, and hasn't the speed to start on one.
+spec fn is_too_slow(ball: Ball, climbing: [Size]) -> Bool {
+  climbing.is_empty() and ball.speed <= 1.6999
+}
+
+// Any string that cuts a leg short does so with a bounce, or with a hop that isn't too slow.
+spec fn is_cut_at_string(before: Leg, leg: Leg, climbing: [Size]) -> Bool {
+  identical(leg.start, before.start)
+    and identical(leg.drag, before.drag)
+    and 0.0 <= leg.length <= before.length
+    and match leg.event {
+      :bounce(_) => true
+      :hop => not is_too_slow(leg.start, climbing)
+      else => identical(leg, before)
+    }
+}
+
+proof fn staying_a_draft(sides: [Side], before: Leg, leg: Leg, climbing: [Size]) {
+  require is_draft(sides, before.start, before), is_cut_at_string(before, leg, climbing)
+  claim is_draft(sides, before.start, leg)
+}
+
+proof fn stopping_sooner(before: Leg, leg: Leg) {
+  require minds_friction(before), identical(leg.start, before.start)
+  require identical(leg.drag, before.drag)
+  require identical(leg, before) or (leg.event == :corner and 0.0 <= leg.length <= before.length)
+  claim minds_friction(leg)
+
+  losing_less(leg.drag, leg.length, before.length)
+}
+
+proof fn losing_less(drag: Drag, shorter: F64, longer: F64) {
+  require 0.0 <= shorter <= longer <= farthest
+  claim 2.0 * drag * shorter <= 2.0 * drag * longer
+}
+
+// The most that a soft putt's speed can be after this many legs, as rounding adds a trace to each.
+spec fn soft_limit(legs: Int) -> F64 {
+  opaque
+
+  soft_speed + F64(legs) * 1.5e-6
+}
+
+proof fn creeping(legs: Int, speed: Speed, next_speed: Speed) {
+  require 1 <= legs < most_legs, speed <= soft_limit(legs), next_speed <= speed + slack
+  claim next_speed <= soft_limit(legs + 1) and speed <= 1.6999 and next_speed <= 1.6999
+}
+
+spec fn are_soft(legs: [Leg]) -> Bool {
+  (every leg in legs { leg.event is not :hop })
+    and legs[legs.size - 1].start.speed <= soft_limit(legs.size)
+}
