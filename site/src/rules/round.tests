@@ -272,3 +272,12 @@ test "a ball that has hopped string doesn't get back over it by a bend" {
   expect faces_crossed(tee_off(6), aim) == ["Base", "Side A", "Side C"]
   expect string_events(tee_off(6), aim) == ["hop on Side A", "bounce on Side C"]
 }
+
+test "the very middle of a knot costs two hops, as a near miss does" {
+  var round = tee_off(2)
+  for power in [1, 41] { judged_putt(2, edit round, Aim { degrees: 0, power }) }
+  aim = Aim { degrees: each(44, 45, 46), power: 60 }
+  expect string_events(round, aim) == ["hop on Bottom", "hop on Bottom"]
+  judged_putt(2, edit round, aim)
+  expect round.is_delivered() and round.strokes == 3
+}
