@@ -43,7 +43,8 @@ pub fn Leg.end(self) -> Ball {
 }
 
 // The ball changes face only at an edge, and then it keeps its speed and its angle to that edge.
-// Only a bounce turns it, nothing speeds it up, and nothing follows a corner.
+// Only a bounce turns it, a hop takes a fifth of its speed, nothing speeds it up, and nothing
+// follows a corner.
 pub spec fn leads_to(solid: Solid, leg: Leg, next: Ball) -> Bool {
   opaque
 
@@ -52,7 +53,9 @@ pub spec fn leads_to(solid: Solid, leg: Leg, next: Ball) -> Bool {
       and number < solid.faces[leg.start.face].sides.size
       and is_fair_crossing(solid, solid.faces[leg.start.face].sides[number], leg.end(), next)
     :seam => identical(next, leg.end())
-    :hop => is_slowed(leg.end(), next) and next.heading == leg.start.heading
+    :hop => is_slowed(leg.end(), next)
+      and next.heading == leg.start.heading
+      and identical(next.speed, leg.end().speed * 0.8)
     :bounce(_) => is_slowed(leg.end(), next)
     :corner | :rest => false
   }

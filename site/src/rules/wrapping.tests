@@ -1,12 +1,12 @@
 // The referee's rules for tape, string and the stamp. It knows them only as planes in space, and
 // not by the bands that the rules work out for each face.
 import ./angle { Angle }
-import ./ball { Spot }
+import ./ball { Ball, Spot }
 import ./course { Course, Loop }
 import ./geometry { Vector, point, vector }
 import ./referee { Run, runs_of, slack }
 import ./shapes
-import ./shot { Shot, any_putt }
+import ./shot { Shot, any_putt, bare_cube }
 
 // How near the middle of a string or a tape the ball's center is when it's touching that.
 const string_reach = 0.0825
@@ -57,7 +57,7 @@ pub fn judge_wrapping(course: Course, around: Loops, shot: Shot) {
     if run.leg.event == :hop { judge_hop(around.strings, run, runs[i + 1]) }
   }
 
-  for string in around.strings { judge_sides(string, runs) }
+  judge_tops(around.strings, runs)
 }
 
 // All along a run, the ball is slowed by the surface that's under it.
@@ -114,22 +114,20 @@ fn judge_hop(strings: [Loop], run: Run, next: Run) {
   expect next.energy_at(0.0).is_near(run.last_energy() * 0.8 * 0.8, slack)
 }
 
-// The ball gets to the other side of a string by one hop, so it never crosses for nothing and never
-// pays twice.
-fn judge_sides(string: Loop, runs: [Run]) {
-  var last_height = height(string, runs[0].from), hops = 0
+// The ball owes a hop for each string that it gets to the top of, and pays before it goes on. So it
+// never crosses for nothing, never pays twice, and never pays for two strings with one hop.
+fn judge_tops(strings: [Loop], runs: [Run]) {
+  var owed = 0
   for run in runs {
-    now = height(string, run.to)
-    if is_on_top(now) {
-      // A ball that's running along the top of this string can only be hopping another.
-      if run.leg.event == :hop and speed_across(string, run, 0.0) > slack { hops += 1 }
-      expect hops <= 1
-      continue
+    expect owed == 0 or run.leg.length < slack
+    for string in strings {
+      (first, last) = (height(string, run.from), height(string, run.to))
+      if is_on_top(first) { continue }
+      if is_on_top(last) { owed += 1 } else { expect first.sign() == last.sign() }
     }
 
-    if not is_on_top(last_height) and now.sign() != last_height.sign() { expect hops == 1 }
-    last_height = now
-    hops = 0
+    if run.leg.event == :hop { owed -= 1 }
+    expect owed >= 0
   }
 }
 
@@ -142,4 +140,19 @@ test "strings that slant and cross keep the rules on every shape" (heading: Angl
     course = Course(solid, Spot { face: 2, at: point(0.0, 0.0) }, strings: strings)
     judge_wrapping(course, Loops { strings }, any_putt(course, heading, force))
   }
+}
+
+// The knot is in the middle of the front, or exactly on its top edge.
+test "a ball that's aimed at the very middle of a knot keeps the rules" (
+  heading: Angle,
+  force: u8,
+) {
+  y = each(0.0, 1.0)
+  slants = [0.6, -0.6].map(x => Loop { axis: vector(x, 0.8, 0.0), offset: 0.8 * y })
+  strings = [x_is(0.0)] + slants[..each(1, 2)]
+  course = Course(bare_cube.solid, bare_cube.stamp, strings: strings)
+  upward = heading % angle.half_turn
+  at = point(0.0, y) - angle.direction(upward) * 0.5
+  ball = Ball { face: 0, at, heading: upward, speed: 2.0 + F64(force) / 50.0 }
+  judge_wrapping(course, Loops { strings }, Shot(course, ball))
 }
