@@ -16,10 +16,7 @@ It's written in Stet, whose pages are experimental. It has only been tried in Ch
 
 SPEC.md doesn't settle these. Each says what the game does now, and what it could do instead.
 
-1. **Should the very middle of a knot cost one hop, or two?** It costs one. On the Books, after 0° at
-   1% and 0° at 41%, a putt at 45° and 60% keeps 80% of its speed there, and one at 44° or 46° keeps
-   64%.
-2. **Should a winning putt count if the player leaves while it's rolling?** It doesn't, after a
+1. **Should a winning putt count if the player leaves while it's rolling?** It doesn't, after a
    reload, Start over or a change of parcel. It could be recorded as it's struck.
 
 ## Playing
@@ -64,8 +61,8 @@ corner that it's heading directly into, or with no speed left.
 
 **String bounces a slow or glancing ball, and a fast one hops it.** What counts is the ball's speed
 across the string as it first touches, which has to be 1.7, where the hardest putt sets off at 4. A
-bounce keeps three quarters of the speed, and a hop four fifths. One hop clears the very middle of a
-knot.
+bounce keeps three quarters of the speed. **Every string that the ball hops costs it a fifth of its
+speed,** so it keeps 64% over a knot, even at the very middle.
 
 A ball may rest on string. When a ball that's on string is struck toward its middle line, or is
 turned toward it by a bend at an edge, that counts as a first touch: it hops, or it bounces there and
@@ -73,8 +70,9 @@ then. One that heads away rolls off freely, and one that's already climbing as i
 isn't judged again. So **a putt of 18% or less never gets the ball over string,** wherever it lies.
 
 It's proved that such a putt never hops, that neither a bounce nor a hop moves the ball or speeds it
-up, and that a hop doesn't turn it. The rest is only tested, including that hops and bounces happen
-just where there's string, and that a hop is the only way over.
+up, and that each hop takes exactly a fifth of its speed and doesn't turn it. The rest is only tested,
+including that hops and bounces happen just where there's string, and that the ball gets over no
+string without a hop of its own.
 
 **Working out a putt and its strip always ends.** That's proved, but it rests on a limit, which is
 checked on every shot: one that needed over 1,000 straight legs would panic. That no putt comes near

@@ -98,7 +98,7 @@ pub fn Round.putt(edit self, aim: Aim) -> Shot? {
 
   // A soft putt hops no string, wherever the ball lies.
   claim if result is some(shot) and aim.power <= 18 {
-    every leg in shot.legs { leg.event is not :hop }
+    every leg in shot.legs { leg.event is not :hop(_) }
   }
 
   claim identical(@course, old @course)

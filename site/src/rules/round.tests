@@ -216,7 +216,7 @@ fn string_events(round: Round, aim: Aim) -> List<Text> {
   round.preview(aim).legs.filter_map(leg => {
     face = round.course.solid.faces[leg.start.face].name
     match leg.event {
-      :hop => some("hop on {face}")
+      :hop(_) => some("hop on {face}")
       :bounce(_) => some("bounce on {face}")
       else => none
     }

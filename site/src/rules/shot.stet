@@ -25,7 +25,7 @@ const kept_in_bounce = 0.75
 const most_legs = 1000
 
 // What ends a leg. At a seam, the surface may change.
-pub type Event = edge(side: Size) | seam | hop | bounce(string: Band) | corner | rest
+pub type Event = edge(side: Size) | seam | hop(string: Size) | bounce(string: Band) | corner | rest
 
 // A straight run over one surface of one face.
 pub data Leg { start: Ball, length: F64, drag: Drag, event: Event }
@@ -53,7 +53,7 @@ pub spec fn leads_to(solid: Solid, leg: Leg, next: Ball) -> Bool {
       and number < solid.faces[leg.start.face].sides.size
       and is_fair_crossing(solid, solid.faces[leg.start.face].sides[number], leg.end(), next)
     :seam => identical(next, leg.end())
-    :hop => is_slowed(leg.end(), next)
+    :hop(_) => is_slowed(leg.end(), next)
       and next.heading == leg.start.heading
       and identical(next.speed, leg.end().speed * 0.8)
     :bounce(_) => is_slowed(leg.end(), next)
@@ -113,7 +113,7 @@ pub fn Shot.new(course: Course, struck: Ball) -> Shot {
   claim every leg in legs { is_fair_leg(course.solid, leg) }
   claim legs[legs.size - 1].event is :corner | :rest
   claim if struck.speed <= soft_speed {
-    every leg in legs { leg.event is not :hop }
+    every leg in legs { leg.event is not :hop(_) }
   }
 
   claim legs.size <= most_legs
@@ -153,7 +153,7 @@ fn after(solid: Solid, leg: Leg) -> Ball? {
   match leg.event {
     :edge(side) => ball.over(solid.faces[ball.face].sides[side], solid)
     :seam => ball
-    :hop => Ball { ..ball, speed: ball.speed * kept_in_hop }
+    :hop(_) => Ball { ..ball, speed: ball.speed * kept_in_hop }
     :bounce(string) => Ball {
       ..ball,
       heading: string.mirrored(ball.heading),
@@ -170,6 +170,7 @@ fn climbing_after(course: Course, leg: Leg, climbing: [Size]) -> List<Size> {
   course.wrappings[leg.start.face].strings
     .filter(string => {
       leg.distance_to_hop(string, climbing) is not none
+        and leg.event != :hop(string.number)
         and string.band.gap_to(leg.end().at).abs() < string.band.reach - hair
     })
     .map(string => string.number)
@@ -178,13 +179,13 @@ fn climbing_after(course: Course, leg: Leg, climbing: [Size]) -> List<Size> {
 // A leg starts out endless, and each thing that's ahead of the ball may cut it shorter.
 fn next_leg(course: Course, ball: Ball, climbing: [Size]) -> Leg {
   claim identical(result.start, ball) and is_fair_leg(course.solid, result)
-  claim if is_too_slow(ball, climbing) { result.event is not :hop }
+  claim if is_too_slow(ball, climbing) { result.event is not :hop(_) }
 
   sides = course.solid.faces[ball.face].sides
   var leg = Leg { start: ball, length: F64.infinity(), drag: Surface.paper.drag, event: :rest }
   leg.cut_at_sides(sides)
   for band in course.surface_bands(ball.face) {
-    invariant is_draft(sides, ball, leg) and leg.event is not :hop
+    invariant is_draft(sides, ball, leg) and leg.event is not :hop(_)
 
     leg.cut(band.distance_to_gap(ball, band.reach), :seam)
     leg.cut(band.distance_to_gap(ball, -band.reach), :seam)
@@ -217,10 +218,10 @@ fn Leg.cut_within_hair(edit self, distance: F64?, event: Event) {
 
 fn Leg.cut_at_sides(edit self, sides: [Side]) {
   proved require @event == :rest and @length == F64.infinity()
-  claim is_draft(sides, old @start, self) and @event is not :hop
+  claim is_draft(sides, old @start, self) and @event is not :hop(_)
 
   for number, side in sides {
-    invariant is_draft(sides[..number], old @start, self) and @event is not :hop
+    invariant is_draft(sides[..number], old @start, self) and @event is not :hop(_)
 
     @cut(@start.distance_to_side(side), :edge(number))
   }
@@ -261,7 +262,7 @@ fn Leg.cut_at_corners(edit self, sides: [Side]) {
 }
 
 fn Leg.cut_at_strings(edit self, strings: [Strand], climbing: [Size]) {
-  proved require @length >= 0.0 and @event is not :hop
+  proved require @length >= 0.0 and @event is not :hop(_)
   claim is_cut_at_string(old self, self, climbing)
 
   for string in strings {
@@ -274,7 +275,7 @@ fn Leg.cut_at_strings(edit self, strings: [Strand], climbing: [Size]) {
     invariant is_cut_at_string(old self, self, climbing)
 
     // If the leg ends within a hair of the top, the hop comes first.
-    @cut_within_hair(@distance_to_hop(string, climbing), :hop)
+    @cut_within_hair(@distance_to_hop(string, climbing), :hop(string.number))
   }
 }
 
@@ -307,6 +308,9 @@ fn Leg.distance_to_hop(self, string: Strand, climbing: [Size]) -> F64? {
   claim if result is some(distance) { distance >= 0.0 and not is_too_slow(@start, climbing) }
 
   if not @may_climb(string, climbing) { return none }
+
+  // In the middle of a knot, hopping one string leaves the ball at the top of the other.
+  if string.band.gap_to(@start.at).abs() <= hair { return 0.0 }
   string.band.distance_to_gap(@start, 0.0)
 }
 

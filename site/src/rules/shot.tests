@@ -88,9 +88,9 @@ test "a slow ball that's aimed at a knot bounces off both strings" {
   expect putt(knotted, 45, 1.5).finish().heading == 225 * degree
 }
 
-test "a fast ball that's aimed at the very middle of a knot clears it in one hop" {
+test "a fast ball that's aimed at the very middle of a knot hops each string" {
   knotted = Course(cube, stamp, strings: [upright, Loop { ..level, offset: 0.5 }])
-  expect putt(knotted, 45, 9.0).legs.map(leg => leg.event) == [:hop, :corner]
+  expect putt(knotted, 45, 9.0).legs.map(leg => leg.event) == [:hop(1), :hop(0), :corner]
 }
 
 test "a ball stays on the parcel, clear of corners, and never speeds up" (

@@ -54,7 +54,7 @@ pub fn judge_wrapping(course: Course, around: Loops, shot: Shot) {
       judge_bounce(around.strings.filter(string => not climbing.has(string)), run, runs[i + 1])
     }
 
-    if run.leg.event == :hop { judge_hop(around.strings, run, runs[i + 1]) }
+    if run.leg.event is :hop(_) { judge_hop(around.strings, run, runs[i + 1]) }
   }
 
   judge_tops(around.strings, runs)
@@ -126,7 +126,7 @@ fn judge_tops(strings: [Loop], runs: [Run]) {
       if is_on_top(last) { owed += 1 } else { expect first.sign() == last.sign() }
     }
 
-    if run.leg.event == :hop { owed -= 1 }
+    if run.leg.event is :hop(_) { owed -= 1 }
     expect owed >= 0
   }
 }

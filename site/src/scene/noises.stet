@@ -12,7 +12,7 @@ pub fn noises_between(shot: Shot, from: F64, to: F64) -> List<Noise> {
     if time < from or time >= to { continue }
     match leg.event {
       :edge(_) => noises.push(:edge)
-      :hop => noises.push(:hop)
+      :hop(_) => noises.push(:hop)
       :bounce(_) => noises.push(:bounce)
       :corner => noises.push(:corner)
       :seam | :rest => {}

@@ -12,7 +12,7 @@ spec fn is_draft(sides: [Side], ball: Ball, leg: Leg) -> Bool {
         number < sides.size and (leg.length > farthest or reaches(sides[number], ball, leg.length))
       :rest => leg.length == F64.infinity()
       :corner => false
-      :seam | :hop | :bounce(_) => true
+      :seam | :hop(_) | :bounce(_) => true
     }
 }
 
@@ -34,7 +34,7 @@ spec fn is_cut_at_string(before: Leg, leg: Leg, climbing: [Size]) -> Bool {
     and 0.0 <= leg.length <= before.length
     and match leg.event {
       :bounce(_) => true
-      :hop => not is_too_slow(leg.start, climbing)
+      :hop(_) => not is_too_slow(leg.start, climbing)
       else => identical(leg, before)
     }
 }
@@ -71,6 +71,6 @@ proof fn creeping(legs: Int, speed: Speed, next_speed: Speed) {
 }
 
 spec fn are_soft(legs: [Leg]) -> Bool {
-  (every leg in legs { leg.event is not :hop })
+  (every leg in legs { leg.event is not :hop(_) })
     and legs[legs.size - 1].start.speed <= soft_limit(legs.size)
 }
