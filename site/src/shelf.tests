@@ -19,17 +19,27 @@ test "the best score is kept through a worse round and a reload" {
   expect text_of(tab, ".done") == "Best 2, par 2"
 }
 
-test "a parcel that's left while its ball is rolling scores nothing, there or on the next" {
+test "a winning putt counts for its own parcel, if that's left while the ball is rolling" {
   tab = open_game()
   strike(tab, 90, 40)
   tab.click("All parcels")
   tab.click(css("strong", text: "The Hatbox"))
   wait(6s)
   expect text_of(tab, ".eyebrow") == "Parcel 6 of 9" and text_of(tab, "#par") == "3"
+  expect text_of(tab, "#best") == "–"
   tab.reload()
   expect tab.is_visible("The Hatbox")
   tab.click("All parcels")
-  expect text_of(tab, "#tally") == "None delivered yet. Play them in any order."
+  expect text_of(tab, "#tally") == "1 of 9 delivered, in 1 putt, 1 under par."
+}
+
+test "a winning putt counts after a reload that cuts its roll short" {
+  tab = open_game()
+  strike(tab, 90, 35)
+  wait(500ms)
+  expect tab.is_visible("Skip ahead") and text_of(tab, "#best") == "–"
+  tab.reload()
+  expect text_of(tab, "#best") == "1"
 }
 
 test "choosing the parcel that's being played doesn't start it over" {
