@@ -2,6 +2,7 @@ import icons { Icon }
 import widgets/tooltips { Tooltips }
 import ./commands
 import ./controls { Controls }
+import ./game
 import ./help { Help }
 import ./label { Label }
 import ./mat { Mat }
@@ -9,6 +10,10 @@ import ./picture { Picture }
 import ./saved
 import ./shelf { Shelf }
 import ./stage { Stage }
+
+// A score is recorded only as a putt is struck. So it can't wait for a roll that may be cut short,
+// and a replay can't record one.
+claim never uses saved.record_delivery except [game.putt]
 
 var is_shelf_open = false
 var is_help_open = false

@@ -1,4 +1,4 @@
-import test_tabs { css, open_blank_tab, wait }
+import test_tabs { BrowserTab, css, open_blank_tab, wait }
 import ./helpers { let_ball_stop, open_game, play, strike, text_of }
 import ./rules/parcels { aces }
 
@@ -40,6 +40,66 @@ test "a winning putt counts after a reload that cuts its roll short" {
   expect tab.is_visible("Skip ahead") and text_of(tab, "#best") == "–"
   tab.reload()
   expect text_of(tab, "#best") == "1"
+}
+
+type Ending = stay | skip | replay | reload | start_over | go_round
+
+fn end_roll(tab: BrowserTab, ending: Ending) {
+  match ending {
+    :stay => let_ball_stop(tab)
+    :skip => tab.click("Skip ahead")
+    :replay => {
+      tab.click("Skip ahead")
+      tab.click("Replay")
+    }
+    :reload => tab.reload()
+    :start_over => tab.press("r")
+    :go_round => for _ in 0..9 { tab.press("n") }
+  }
+}
+
+// At 35% the ball stops on the stamp, and at 100% it skids across.
+test "however its roll ends, a putt counts toward the best just if it delivers the parcel" {
+  set_time_limit(120s)
+  (power, best) = each((35, "1"), (100, "–"))
+  tab = open_game()
+  strike(tab, 90, power)
+  wait(600ms)
+  expect text_of(tab, "#best") == "–"
+  end_roll(tab, Ending.all[each(0..Ending.all.size)])
+  expect text_of(tab, "#best") == best
+  tab.reload()
+  expect tab.is_visible("The Small Box") and text_of(tab, "#best") == best
+}
+
+// All that the page and its shelf say, a moment after a putt is struck.
+fn words_while_rolling(tab: BrowserTab, power: Int) -> Text {
+  strike(tab, 90, power)
+  wait(200ms)
+  page = tab.screen().replace("{power}", "…")
+  tab.click("All parcels")
+  shelf = text_of(tab, "dialog")
+  tab.press("escape")
+  page + shelf
+}
+
+// The ball is still on Top when these are read. A failed save would raise a notice.
+test "while it rolls, a winning putt reads just like a losing one" {
+  set_time_limit(120s)
+  tab = open_game()
+  if each(false, true) {
+    for (degrees, power) in [(90, 20), (180, 20)] { play(tab, degrees, power) }
+    tab.press("r")
+  }
+
+  is_full = each(false, true)
+  tab.set_storage_full(is_full)
+  losing = words_while_rolling(tab, 27)
+  tab.press("r")
+  expect words_while_rolling(tab, 35) == losing
+  if each(false, true) { tab.press("r") } else { let_ball_stop(tab) }
+  expect text_of(tab, "#best") == "1"
+  expect tab.screen().contains("couldn't be saved") == is_full
 }
 
 test "choosing the parcel that's being played doesn't start it over" {
