@@ -12,13 +12,6 @@ It's written in Stet, whose pages are experimental. It has only been tried in Ch
     stet prove
     stet release        # writes the site to site/dist
 
-## Questions for the owner
-
-SPEC.md doesn't settle these. Each says what the game does now, and what it could do instead.
-
-1. **Should a winning putt count if the player leaves while it's rolling?** It doesn't, after a
-   reload, Start over or a change of parcel. It could be recorded as it's struck.
-
 ## Playing
 
 - **Putt** by pulling back from the ball and letting go. Or use the sliders, or the arrows and Space.
@@ -74,6 +67,12 @@ up, and that each hop takes exactly a fifth of its speed and doesn't turn it. Th
 including that hops and bounces happen just where there's string, and that the ball gets over no
 string without a hop of its own.
 
+**A putt that delivers the parcel always counts toward your best, and no other putt does.** It counts
+from the moment that it's struck, even if you then reload, start over or change parcel. If you stay,
+nothing on the page gives the result away before the ball stops. So if the score couldn't be saved,
+you're told only then. A replay records nothing. The build checks that only the striking of a putt can
+record a score, and the rest is only tested.
+
 **Working out a putt and its strip always ends.** That's proved, but it rests on a limit, which is
 checked on every shot: one that needed over 1,000 straight legs would panic. That no putt comes near
 the limit, and that drawing it ends, are only tested.
@@ -123,6 +122,6 @@ Which noises a shot makes, and when, is tested, but no test listens to the sound
 | game, viewpoint, hand, commands, saved | The page's state, and what changes it. |
 | The rest | Views, each beside its styles, and their helpers. |
 
-It uses Stet's look, icons, dialog, shortcuts, tooltips, gestures and space. It leaves out
+It uses Stet's look, icons, dialog, shortcuts, toasts, tooltips, gestures and space. It leaves out
 extra/zoomable, since the parcel is turned and not panned, and the strip shares its canvas so that it
 can peel off it.

@@ -76,6 +76,10 @@ dialog {
   color: var(--ink);
 }
 
+.toast {
+  color: var(--ink);
+}
+
 dialog header {
   display: flex;
   align-items: start;

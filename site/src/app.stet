@@ -1,4 +1,5 @@
 import icons { Icon }
+import widgets/toasts { ToastList }
 import widgets/tooltips { Tooltips }
 import ./commands
 import ./controls { Controls }
@@ -53,6 +54,7 @@ view Page() {
     </div>
     if @is_shelf_open { <Shelf on.close={@is_shelf_open = false}/> }
     if @is_help_open { <Help on.close={@is_help_open = false}/> }
+    <ToastList/>
     <Tooltips/>
   </main>
 }

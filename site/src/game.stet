@@ -20,8 +20,8 @@ const shortest_roll = 0.1
 
 pub type Phase = aiming | rolling | stopping | delivered
 
-// A putt, with its strip and how many seconds its ball rolls for. The camera and the scoring both
-// wait for a roll, so every putt has to have one.
+// A putt, with its strip and how many seconds its ball rolls for. The camera and the score that's
+// shown both wait for a roll, so every putt has to have one.
 pub data Putt { shot: Shot, panels: List<Panel>, seconds: F64, is_replay: Bool = false }
   where seconds > 0.0
 
@@ -66,6 +66,7 @@ pub fn start_over() {
   @round = Round(@parcel.course, @parcel.tee)
   @aim = @opening_aim
   @latest = none
+  saved.show_delivery()
 }
 
 pub fn set_aim(new_aim: Aim) {
@@ -76,6 +77,10 @@ pub fn putt() {
   if @phase != :aiming { return }
   shot = @round.putt(@aim) else return
   if @round.strokes == 1 { @opening_aim = @aim }
+  if @round.is_delivered() and Putts.of(@round.strokes) is some(putts) {
+    saved.record_delivery(@parcel.name, putts)
+  }
+
   sound.play(:strike)
   @clock = 0.0
   @latest = Putt {
@@ -122,8 +127,6 @@ fn move_clock_to(time: F64) {
 
 fn come_to_rest(shot: Shot) {
   @aim.degrees = degrees_of(shot.finish().heading)
-  if @round.is_delivered() and Putts.of(@round.strokes) is some(putts) {
-    sound.play(:delivery)
-    saved.record_delivery(@parcel.name, putts)
-  }
+  if @round.is_delivered() { sound.play(:delivery) }
+  saved.show_delivery()
 }
