@@ -53,6 +53,14 @@ test "a putt at a corner stops there, however hard it is" {
   expect text_of(tab, "#outcome") == "The ball ran into a corner, and stopped on Top."
 }
 
+test "after a corner stops the ball, the aim is turned right round" {
+  tab = open_game()
+  play(tab, 315, 100)
+  expect (tab.value("Aim"), tab.value("Power")) == ("135", "100")
+  tab.click("Start over")
+  expect (tab.value("Aim"), tab.value("Power")) == ("315", "100")
+}
+
 test "a ball that's touching a corner can't be putted into it, but can be putted away" {
   tab = open_game()
   play(tab, 315, 100)
