@@ -1,7 +1,7 @@
 // The state of play.
 import ./rules/ball { Spot }
 import ./rules/parcels { parcels }
-import ./rules/round { Aim, Round, degrees_of }
+import ./rules/round { Aim, Round }
 import ./rules/scores { Putts }
 import ./rules/shot { Shot }
 import ./rules/strip { Panel, unfold }
@@ -126,7 +126,7 @@ fn move_clock_to(time: F64) {
 }
 
 fn come_to_rest(shot: Shot) {
-  @aim.degrees = degrees_of(shot.finish().heading)
+  @aim = @aim.following(shot)
   if @round.is_delivered() { sound.play(:delivery) }
   saved.show_delivery()
 }

@@ -39,6 +39,13 @@ pub fn Aim.strengthened(self, amount: Int) -> Aim {
   Aim { ..self, power: (@power + amount).clamp(1, 100) }
 }
 
+// The aim to offer once a shot is over. It points the way that the ball was going.
+pub fn Aim.following(self, shot: Shot) -> Aim {
+  claim result.power == @power
+
+  Aim { ..self, degrees: degrees_of(shot.finish().heading) }
+}
+
 // The nearest aim to a heading.
 pub fn degrees_of(heading: Angle) -> Degrees {
   (90 - (heading + degree / 2) / degree).floor_mod(360)

@@ -59,6 +59,21 @@ test "every putt of a round keeps the rules" (strokes: List<Stroke>) {
   }
 }
 
+test "the aim that's offered after a corner always moves the ball" (strokes: List<Stroke>) {
+  for number in 0..parcels.size {
+    var round = tee_off(number)
+    for stroke in strokes {
+      aim = aim_for(round, stroke)
+      shot = round.putt(aim) else break
+      if shot.last_leg().event != :corner { continue }
+      offered = aim.following(shot)
+      turn = angle.between(shot.finish().heading, offered.heading())
+      expect round.preview(offered).legs.any(leg => leg.length > slack)
+      expect (turn - angle.half_turn).abs() <= degree / 2
+    }
+  }
+}
+
 // Plays a soft, a middling and the hardest putt in 24 directions, each from this lie.
 fn judge_putts_from(number: Size, lie: Spot) {
   for degrees in 0..360 by 15 {
