@@ -20,6 +20,8 @@ It's written in Stet, whose pages are experimental. It has only been tried in Ch
   is sticky, but a fast ball skids across it, and that doesn't count.
 - **The faces crossed** are listed under the strip. If they don't fit, scroll them, or Tab to them and
   use Left and Right.
+- **The aim** is left pointing the way that the ball was going. After a corner stops the ball, it's
+  turned right round, with the same power. Putting into the corner anyway still costs a stroke.
 - **Start over** brings back your first aim, so that you can adjust a near miss. Every parcel can be
   done in one putt.
 

@@ -39,11 +39,13 @@ pub fn Aim.strengthened(self, amount: Int) -> Aim {
   Aim { ..self, power: (@power + amount).clamp(1, 100) }
 }
 
-// The aim to offer once a shot is over. It points the way that the ball was going.
+// The aim to offer once a shot is over. It points the way that the ball was going, or straight back
+// from a corner that stopped it.
 pub fn Aim.following(self, shot: Shot) -> Aim {
   claim result.power == @power
 
-  Aim { ..self, degrees: degrees_of(shot.finish().heading) }
+  onward = Aim { ..self, degrees: degrees_of(shot.finish().heading) }
+  if shot.last_leg().event == :corner { onward.swung(180) } else { onward }
 }
 
 // The nearest aim to a heading.
