@@ -102,17 +102,31 @@ test "in any window, the keyboard alone can read a list of faces from end to end
   set_time_limit(120s)
   tab = open_game()
   tab.resize(each(360, 800, 1280), 700)
-  for _ in 0..7 { tab.press("n") }
-  strike(tab, 20, 100)
-  wait(1s)
-  tab.click("Skip ahead")
-  let_ball_stop(tab)
+  skip_through(tab, 7, 20, 100)
   aim = tab.value("Aim")
   expect tab.count(css("li")) == 12
   expect press_until(tab, "tab", () => tab.is_focused(css("ol")))
   expect press_until(tab, "right", () => is_in_view(tab, "li:last-child"))
   expect press_until(tab, "left", () => is_in_view(tab, "li:first-child"))
   expect tab.value("Aim") == aim
+}
+
+// Plays a putt from a parcel's tee, and skips most of its roll.
+fn skip_through(tab: BrowserTab, parcel: Int, degrees: Int, power: Int) {
+  for _ in 0..parcel { tab.press("n") }
+  strike(tab, degrees, power)
+  wait(600ms)
+  tab.click("Skip ahead")
+  let_ball_stop(tab)
+}
+
+test "on a phone, a list that's cut short says how many faces it has, and where the rest are" {
+  (parcel, degrees, power, faces) = each((0, 60, 85, 8), (7, 3, 99, 18))
+  tab = open_game()
+  tab.resize(390, 800)
+  skip_through(tab, parcel, degrees, power)
+  expect tab.count(css("li")) == faces and not is_in_view(tab, "li:last-child")
+  expect tab.is_visible("{faces} faces →")
 }
 
 test "a list that fits on the mat leaves the arrows to the aim" {
