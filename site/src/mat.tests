@@ -129,6 +129,59 @@ test "on a phone, a list that's cut short says how many faces it has, and where 
   expect tab.is_visible("{faces} faces →")
 }
 
+// Some of the list is hidden only if it's longer than a line of the footer. Then the count is in
+// view, with an arrow to each side that has more.
+fn judge_list(tab: BrowserTab) {
+  wait(200ms)
+  (names, footer) = (tab.bounding_boxes(css("li")), tab.bounding_box(css("footer")))
+  left = if is_in_view(tab, "li:first-child") { "" } else { "← " }
+  right = if is_in_view(tab, "li:last-child") { "" } else { " →" }
+  if left == "" and right == "" {
+    expect tab.count(css("#more")) == 0
+    return
+  }
+
+  (first, last) = (names[0], names[names.size - 1])
+  expect last.x + last.width - first.x > tab.bounding_box(css("footer > :first-child")).width
+  expect last.x + last.width - first.x > footer.width - 130.0
+  expect text_of(tab, "#more") == "{left}{names.size} faces{right}"
+  more = tab.bounding_box(css("#more"))
+  expect footer.x <= more.x and more.x + more.width <= footer.x + footer.width
+  for other in ["ol", "#outcome", ".mat button"] {
+    expect not more.overlaps(tab.bounding_box(css(other)))
+  }
+}
+
+test "in any window and however it's scrolled, the list is whole or says what's hidden" {
+  set_time_limit(120s)
+  (parcel, degrees, power) = each((0, 90, 70), (0, 60, 85), (7, 3, 99))
+  tab = open_game()
+  skip_through(tab, parcel, degrees, power)
+  for width in [1280, 320, 390, 520, 560, 720, 800] {
+    tab.resize(width, 700)
+    judge_list(tab)
+    for pixels in [40.0, 3000.0, -3000.0] {
+      tab.scroll_by(css("ol"), pixels, 0.0)
+      judge_list(tab)
+    }
+  }
+}
+
+test "the count of faces isn't given away during a roll, and is of the latest putt" {
+  tab = open_game()
+  tab.resize(390, 800)
+  skip_through(tab, 0, 60, 85)
+  tab.scroll_by(css("ol"), 3000.0, 0.0)
+  tab.click("Replay")
+  expect tab.count(css("#more")) == 0
+  tab.press("r")
+  skip_through(tab, 0, 0, 100)
+  expect text_of(tab, "#more") == "7 faces →"
+  tab.press("r")
+  skip_through(tab, 0, 90, 20)
+  expect tab.count(css("#more")) == 0
+}
+
 test "a list that fits on the mat leaves the arrows to the aim" {
   tab = open_game()
   play(tab, 90, 20)
