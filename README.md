@@ -18,8 +18,9 @@ It's written in Stet, whose pages are experimental. It has only been tried in Ch
 - **Look around** by dragging anywhere else, or press Find the stamp.
 - **Tape** is slick. **String** bounces a slow or glancing ball, and a fast one hops it. **The stamp**
   is sticky, but a fast ball skids across it, and that doesn't count.
-- **The faces crossed** are listed under the strip. If they don't fit, scroll them, or Tab to them and
-  use Left and Right.
+- **The faces crossed** are listed under the strip, and may take a whole line of the mat. If they still
+  don't fit, the list says how many there are, with an arrow to each side that has more. Scroll it, or
+  Tab to it and use Left and Right.
 - **The aim** is left pointing the way that the ball was going. After a corner stops the ball, it's
   turned right round, with the same power. Putting into the corner anyway still costs a stroke.
 - **Start over** brings back your first aim, so that you can adjust a near miss. Every parcel can be

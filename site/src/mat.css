@@ -44,7 +44,7 @@ p {
 button {
   position: absolute;
   right: 0.6rem;
-  bottom: 0.4rem;
+  bottom: 0.7rem;
   background: rgb(255 255 255 / 0.12);
   color: inherit;
 }
@@ -53,20 +53,39 @@ button:hover {
   background: rgb(255 255 255 / 0.22);
 }
 
+/* The message drops to a second line before any of the list is hidden. */
 footer {
   display: flex;
+  flex-wrap: wrap;
+  align-content: center;
   align-items: center;
   gap: 0 1.5rem;
-  height: 2.5rem;
+  height: 3.1rem;
   padding: 0 7rem 0 1rem;
   border-radius: 0 0 12px 12px;
   background: rgb(0 20 12 / 0.4);
   font-size: 0.92rem;
+  line-height: 1.2;
+}
+
+#faces {
+  flex: auto;
+  display: flex;
+  gap: 0.4rem;
+  min-width: 0;
+}
+
+#more {
+  flex: none;
+  padding-left: 0.4rem;
+  border-left: 1px solid #8fbfa8;
+  font-weight: 700;
+  white-space: nowrap;
 }
 
 /* A long list scrolls, so that the mat keeps its height and the parcel above it stays still. */
 ol {
-  flex: 1;
+  flex: auto;
   display: flex;
   gap: 0.8rem;
   min-width: 0;
@@ -102,20 +121,14 @@ li::before {
     margin: 0.5rem;
   }
 
+  /* There's room for the list and a message of two lines. */
   footer {
-    flex-direction: column;
-    align-items: stretch;
-    justify-content: center;
-    height: 3.1rem;
     padding-inline: 0.6rem 3.2rem;
     font-size: 0.8rem;
-
-    /* This leaves room for the list and a message of two lines. */
-    line-height: 1.2;
   }
 
-  ol {
-    flex: none;
+  #faces {
+    width: 100%;
   }
 
   button span {

@@ -1,5 +1,6 @@
 // The cutting mat under the parcel, where the latest putt is unfolded. The canvas draws the strip
 // over `#strip`.
+import browser
 import icons { Icon }
 import ./commands
 import ./game
@@ -20,19 +21,66 @@ pub view Mat() {
       </button>
     }
     <footer>
-      // Not every browser lets Tab stop at a box just because it scrolls.
-      <ol aria-label="Faces crossed" tabindex={if @finished is none { -1 } else { 0 }}>
-        if @finished is some(putt) {
-          for i, panel in putt.panels key i {
-            <li>{game.parcel.course.solid.faces[panel.visit.face].name}</li>
-          }
-        }
-      </ol>
+      <Faces/>
       <p id="outcome" role="status">
         if @finished is some(putt) { {words.outcome(game.parcel.course, putt.shot)} }
       </p>
     </footer>
   </section>
+}
+
+// Which ends of a list are scrolled out of view.
+data Hidden { left: Bool, right: Bool }
+
+// The faces that the putt crossed. If they don't all fit, it says how many there are, and points to
+// the rest.
+view Faces() {
+  var hidden: Hidden? = none
+  live panels = @finished.map(putt => putt.panels) else []
+
+  fn measure() { @hidden = hidden_ends() }
+
+  fn watch_size(list: HTMLElement) {
+    observer = ResizeObserver(_ => measure())
+    observer.observe(list)
+    if list.parent_element is some(line) { observer.observe(line) }
+  }
+
+  task measure_new_list {
+    restart on @panels
+
+    await next_draw()
+    measure()
+  }
+
+  <div id="faces">
+    // Not every browser lets Tab stop at a box just because it scrolls.
+    <ol
+      aria-label="Faces crossed"
+      tabindex={if @finished is none { -1 } else { 0 }}
+      on.mount={watch_size(element)}
+      on.scroll={measure()}
+    >
+      for i, panel in @panels key i {
+        <li>{game.parcel.course.solid.faces[panel.visit.face].name}</li>
+      }
+    </ol>
+    if @hidden is some(ends) and @finished is not none {
+      <p id="more">
+        if ends.left { "← " }
+        {@panels.size.with_noun("face", "faces")}
+        if ends.right { " →" }
+      </p>
+    }
+  </div>
+}
+
+// This is none if the list fits on its line, counting the room that the note about it takes up.
+fn hidden_ends() -> Hidden? {
+  (line, list) = (try document.query_selector("#faces"), try document.query_selector("#faces ol"))
+  if list.scroll_width <= line.client_width { return none }
+  farthest = F64(list.scroll_width - list.client_width)
+  Hidden { left: list.scroll_left >= 1.0, right: list.scroll_left <= farthest - 1.0 }
 }
 
 // A chalk drawing of a strip, for the empty mat.
