@@ -11,6 +11,11 @@ import ./marks { draw_trail }
 import ./parcel { draw_sphere }
 import ./strokes { Pen, caption, fill, stroke, trace_circle, trace_line, trace_outline }
 
+const number_radius = 8.5
+
+// A panel's number, which is written on a disk around the pixel `at`.
+data Number { value: Int, at: Point }
+
 // A shot's strip, with how each of its panels is seen just now.
 pub data Spread { parcel: read Parcel, shot: read Shot, panels: [Panel], seen: [Projection] }
 
@@ -42,7 +47,10 @@ pub fn Spread.draw_notes(self, pen: Pen) {
   }
 
   // On a very long strip, the numbers would hide the faces.
-  if @seen[0].right.length() > 20.0 { @draw_numbers(pen) }
+  if @seen[0].right.length() > 20.0 {
+    for number in @numbers() { draw_number(pen, number) }
+  }
+
   trace_circle(pen, @entry(0), 4.5)
   fill(pen, "#1d2b6b")
   stroke(pen, "#fff", 1.5)
@@ -64,17 +72,17 @@ fn Spread.exit(self, i: Int) -> Point {
 }
 
 // A panel's number goes toward whichever corner is clearest of everything else.
-fn Spread.draw_numbers(self, pen: Pen) {
-  var numbered = List<Point>()
+fn Spread.numbers(self) -> List<Number> {
+  var numbers = List<Number>()
   for i in 0..@panels.size {
-    var taken = @busy_places(i)
-    taken.extend(numbered)
+    taken = @busy_places(i) + numbers.map(number => number.at)
     places = @outline(i).map(corner => corner.mix(@seen[i].origin, 0.42))
     place =
       places.max_by(at => taken.map(other => (other - at).length()).min() else 0.0) else continue
-    draw_number(pen, i + 1, place)
-    numbered.push(place)
+    numbers.push(Number { value: i + 1, at: place })
   }
+
+  numbers
 }
 
 // Roughly where a panel has its path, its name and the stamp.
@@ -86,10 +94,10 @@ fn Spread.busy_places(self, i: Int) -> List<Point> {
   places
 }
 
-fn draw_number(pen: Pen, number: Int, at: Point) {
-  trace_circle(pen, at, 8.5)
+fn draw_number(pen: Pen, number: Number) {
+  trace_circle(pen, number.at, number_radius)
   fill(pen, "#fbf3e0")
-  caption(pen, "{number}", at, "#2b2118")
+  caption(pen, "{number.value}", number.at, "#2b2118")
 }
 
 // A dotted arc carries the path over a cut in the strip.

@@ -1,0 +1,29 @@
+import ../rules/parcels { parcels }
+import ../rules/placement { Bounds }
+import ../rules/round { Aim, Round }
+import ../rules/strip { unfold }
+import ../scene/lens { Lens, spin }
+import ../scene/unfolding { Fit, projections }
+
+// The numbers on the strip of a putt from the tee, once it's lying on a mat of this extent.
+fn numbers_on(parcel: Parcel, aim: Aim, extent: Point) -> List<Number> {
+  (solid, shot) = (parcel.course.solid, Round(parcel.course, parcel.tee).preview(aim))
+  panels = unfold(solid, shot)
+  fit = Fit(panels, solid, Bounds { low: point(0.0, 0.0), high: extent })
+  stage = Lens { turn: spin(0.0), center: point(0.0, 0.0), scale: 100.0 }
+  Spread { parcel, shot, panels, seen: projections(panels, solid, stage, fit, 1.0) }.numbers()
+}
+
+// Each number's disk is 17 pixels across.
+fn any_overlap(numbers: [Number]) -> Bool {
+  any i, number in numbers {
+    numbers[..i].any(other => (other.at - number.at).length() < 17.0)
+  }
+}
+
+// This is the strip's room in a window that's 390 by 800.
+const phone = point(350.0, 120.0)
+
+test "on a phone, the numbers of a strip with 18 faces don't cover each other" {
+  expect not any_overlap(numbers_on(parcels[7], Aim { degrees: 3, power: 99 }, phone))
+}
