@@ -73,6 +73,8 @@ fn Spread.exit(self, i: Int) -> Point {
 
 // A panel's number goes toward whichever corner is clearest of everything else.
 fn Spread.numbers(self) -> List<Number> {
+  claim every i, number in result { is_clear_of(result[..i], number.at) }
+
   var numbers = List<Number>()
   for i in 0..@panels.size {
     taken = @busy_places(i) + numbers.map(number => number.at)
@@ -83,6 +85,11 @@ fn Spread.numbers(self) -> List<Number> {
   }
 
   numbers
+}
+
+// Whether a number could go here without covering any of these.
+fn is_clear_of(numbers: [Number], at: Point) -> Bool {
+  numbers.all(number => (number.at - at).length() >= 2.0 * number_radius)
 }
 
 // Roughly where a panel has its path, its name and the stamp.

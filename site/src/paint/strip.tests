@@ -27,3 +27,16 @@ const phone = point(350.0, 120.0)
 test "on a phone, the numbers of a strip with 18 faces don't cover each other" {
   expect not any_overlap(numbers_on(parcels[7], Aim { degrees: 3, power: 99 }, phone))
 }
+
+test "on a mat of any size, no number covers another" (aim: Aim, width: u8, height: u8) {
+  extent = point(200.0 + F64(width) * 4.0, 60.0 + F64(height))
+  for parcel in parcels { expect not any_overlap(numbers_on(parcel, aim, extent)) }
+}
+
+test "on a large mat, every face has its number" (aim: Aim) {
+  for parcel in parcels {
+    count = unfold(parcel.course.solid, Round(parcel.course, parcel.tee).preview(aim)).size
+    numbers = numbers_on(parcel, aim, point(1500.0, 600.0))
+    expect numbers.map(number => number.value) == List.filled_by(count, i => i + 1)
+  }
+}
