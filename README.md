@@ -31,7 +31,7 @@ whether sound is on. It doesn't keep a round that's half played, since that's on
 
 ## The rules, and how they're checked
 
-The proofs are about the code in site/src/rules, for calls that return. Where they speak of a place,
+The proofs are for calls that return, and nearly all are about the code in site/src/rules. Where they speak of a place,
 or of having no speed left, they allow for rounding, by far less than a pixel. All that's drawn is
 only tested.
 
@@ -47,6 +47,10 @@ on an edge hasn't crossed it. That the ball really rolls on each face after the 
 Where a panel would cover an earlier one, as when string sends the ball back, the strip is cut and
 goes on in a new piece. Where the panels lie, that none overlap, that no cut is needless, and that the
 path is straight over each fold, are only tested.
+
+**No number on the strip covers another.** Where they can't all fit, some are left out, and a very
+small strip has none. It's proved that the places which are chosen for them are a number's width
+apart. That none is left out on a large mat is only tested.
 
 **A shot that runs directly into a corner stops there.** "Directly" means that the ball's center would
 pass within 0.025 of the corner, where the ball's radius is 0.06, and it stops with its rim touching

@@ -71,14 +71,17 @@ fn Spread.exit(self, i: Int) -> Point {
   @seen[i].pixel_of(@shot.legs[@panels[i].visit.end - 1].end().at)
 }
 
-// A panel's number goes toward whichever corner is clearest of everything else.
+// A panel's number goes toward whichever corner is clearest of everything else. It's left out if
+// it would cover another number at each of them.
 fn Spread.numbers(self) -> List<Number> {
   claim every i, number in result { is_clear_of(result[..i], number.at) }
 
   var numbers = List<Number>()
   for i in 0..@panels.size {
     taken = @busy_places(i) + numbers.map(number => number.at)
-    places = @outline(i).map(corner => corner.mix(@seen[i].origin, 0.42))
+    places = @outline(i)
+      .map(corner => corner.mix(@seen[i].origin, 0.42))
+      .filter(at => is_clear_of(numbers, at))
     place =
       places.max_by(at => taken.map(other => (other - at).length()).min() else 0.0) else continue
     numbers.push(Number { value: i + 1, at: place })
