@@ -1,4 +1,4 @@
-import test_tabs { css, role, wait }
+import test_tabs { BoundingBox, css, role, wait }
 import ./helpers { let_ball_stop, open_game, play, strike, text_of }
 
 with test_tabs
@@ -97,6 +97,23 @@ test "the whole game fits on a phone's screen" {
   play(tab, 90, 100)
   controls = tab.bounding_box(css(".controls"))
   expect controls.y + controls.height <= 760.0 and not tab.overflows_horizontally(css("html"))
+}
+
+fn is_on_screen(box: BoundingBox, width: Int, height: Int) -> Bool {
+  box.x >= 0.0
+    and box.y >= 0.0
+    and box.x + box.width <= F64(width)
+    and box.y + box.height <= F64(height)
+}
+
+test "on a phone that's on its side, the strip, the ball and Putt are all on the screen" {
+  tab = open_game()
+  tab.resize(800, 380)
+  play(tab, 60, 85)
+  wait(3s)
+  for target in [css("#strip"), css(".grip"), role(:button, "Putt")] {
+    expect is_on_screen(tab.bounding_box(target), 800, 380)
+  }
 }
 
 test "a double click on Next parcel doesn't putt on the new one" {
