@@ -116,6 +116,31 @@ test "on a phone that's on its side, the strip, the ball and Putt are all on the
   }
 }
 
+// These go from the smallest phone on its side to a desktop, by way of where the layout changes.
+const wide_windows = [
+  (568, 320), (667, 320), (703, 375), (800, 380), (932, 430), (704, 607), (704, 608), (1280, 570),
+]
+
+// The Paperweight has the longest note, and the Picture Frame the longest name.
+test "in any wide window, the parcel, the controls and the strip have room, and are all in view" {
+  set_time_limit(120s)
+  (parcel, degrees, power) = each((3, 180, 50), (7, 328, 60))
+  tab = open_game()
+  for _ in 0..parcel { tab.press("n") }
+  play(tab, degrees, power)
+  for (width, height) in wide_windows {
+    tab.resize(width, height)
+    parts = tab.bounding_boxes(css(".label, #stage, .mat, .controls"))
+    for i, part in parts {
+      expect is_on_screen(part, width, height) and not parts[..i].any(it => it.overlaps(part))
+    }
+
+    (stage, strip) = (tab.bounding_box(css("#stage")), tab.bounding_box(css("#strip")))
+    expect min(stage.width, stage.height) >= F64(height) * 0.35 and strip.height >= 70.0
+    expect not tab.overflows_horizontally(css("html"))
+  }
+}
+
 test "a double click on Next parcel doesn't putt on the new one" {
   tab = open_game()
   play(tab, 90, 40)
