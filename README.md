@@ -26,6 +26,9 @@ It's written in Stet, whose pages are experimental. It has only been tried in Ch
 - **Start over** brings back your first aim, so that you can adjust a near miss. Every parcel can be
   done in one putt.
 
+In a short, wide window, such as a phone on its side, the strip and the controls are beside the
+parcel, so that all are in view without scrolling. That's tested down to 568 by 320.
+
 Parcels can be played in any order. The browser keeps your best scores, which parcel you're on, and
 whether sound is on. It doesn't keep a round that's half played, since that's only a few putts.
 

@@ -144,7 +144,7 @@ dialog header p {
   color: var(--faded-ink);
 }
 
-@media (width < 44rem), (aspect-ratio < 1) {
+@media (width < 44rem), (aspect-ratio < 1), (height < 38rem) {
   .masthead {
     padding-inline: 0.75rem;
   }
@@ -163,5 +163,26 @@ dialog header p {
   .controls {
     gap: 0.4rem 1rem;
     padding: 0.6rem 0.8rem;
+  }
+}
+
+/* A short, wide window, such as a phone on its side, has the same parts in two columns. */
+@media (height < 38rem) and (width >= 34rem) and (aspect-ratio >= 1) {
+  .masthead {
+    padding-block: 0.45rem 0;
+  }
+
+  .masthead h1 {
+    font-size: 1.15rem;
+  }
+
+  .table {
+    grid-template:
+      "label mat" auto
+      "stage mat" 1fr
+      "stage controls" auto
+      / minmax(0, 3fr) minmax(0, 4fr);
+    gap: 0.4rem 0.6rem;
+    padding-block: 0.1rem 0.4rem;
   }
 }

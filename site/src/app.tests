@@ -136,8 +136,8 @@ test "in any wide window, the parcel, the controls and the strip have room, and 
     }
 
     (stage, strip) = (tab.bounding_box(css("#stage")), tab.bounding_box(css("#strip")))
-    expect min(stage.width, stage.height) >= F64(height) * 0.35 and strip.height >= 70.0
-    expect not tab.overflows_horizontally(css("html"))
+    expect stage.width >= 160.0 and stage.height >= F64(height) * 0.35 and strip.height >= 70.0
+    for part in ["html", ".label", ".controls"] { expect not tab.overflows_horizontally(css(part)) }
   }
 }
 

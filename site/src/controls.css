@@ -56,7 +56,7 @@
   font: italic 1.2rem var(--font-heading);
 }
 
-@media (width < 44rem), (aspect-ratio < 1) {
+@media (width < 44rem), (aspect-ratio < 1), (height < 38rem) {
   .controls {
     grid-template: 2.9rem auto / repeat(6, minmax(0, 1fr));
     column-gap: 0.5rem;

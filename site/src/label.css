@@ -35,7 +35,7 @@ p {
   font: 700 1.7rem/1.1 var(--typewriter);
 }
 
-@media (width < 44rem), (aspect-ratio < 1) {
+@media (width < 44rem), (aspect-ratio < 1), (height < 38rem) {
   .label {
     grid-template: "number score" "name score" "note note" / 1fr auto;
     gap: 0 0.5rem;
@@ -67,5 +67,31 @@ p {
 
   .score dd {
     font-size: 1.25rem;
+  }
+}
+
+/* On a small phone that's on its side, the label has less than half of the width. */
+@media (height < 38rem) and (34rem <= width < 44rem) and (aspect-ratio >= 1) {
+  .label {
+    padding: 0.4rem 0.55rem;
+  }
+
+  h2,
+  .score dd {
+    font-size: 0.95rem;
+  }
+
+  .eyebrow,
+  .score dt {
+    font-size: 0.7rem;
+    letter-spacing: 0;
+  }
+
+  .note {
+    font-size: 0.75rem;
+  }
+
+  .score {
+    gap: 0.4rem;
   }
 }

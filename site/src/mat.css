@@ -115,7 +115,7 @@ li::before {
   color: var(--gold);
 }
 
-@media (width < 44rem), (aspect-ratio < 1) {
+@media (width < 44rem), (aspect-ratio < 1), (height < 38rem) {
   #strip {
     height: clamp(6rem, 15dvh, 12rem);
     margin: 0.5rem;
@@ -133,5 +133,18 @@ li::before {
 
   button span {
     display: none;
+  }
+}
+
+/* Beside the parcel, the strip takes whatever height the controls leave. */
+@media (height < 38rem) and (width >= 34rem) and (aspect-ratio >= 1) {
+  .mat {
+    grid-template-rows: 1fr auto;
+  }
+
+  #strip {
+    height: auto;
+    min-height: 4rem;
+    contain: size;
   }
 }

@@ -47,11 +47,14 @@ pub view Picture() {
   <canvas id="picture" aria-hidden="true" on.mount={watch_size(element)}></canvas>
 }
 
-// On a phone, a longer label can shrink the stage while the canvas stays as it is.
+// On a phone, a longer label can shrink the stage, and taller controls the strip, while the canvas
+// stays as it is.
 fn watch_size(canvas: HTMLCanvasElement) {
   observer = ResizeObserver(_ => viewpoint.remeasure())
   observer.observe(canvas)
-  if document.query_selector("#stage") is some(stage) { observer.observe(stage) }
+  for selector in ["#stage", "#strip"] {
+    if document.query_selector(selector) is some(area) { observer.observe(area) }
+  }
 }
 
 // Returns a pen that draws in CSS pixels, as sharply as the screen allows.
