@@ -119,7 +119,8 @@ string, so change that when you change a parcel.
 The camera and the controls are tested too, as is that the page passes the rules the right aim and
 parcel. A sharp edge or the wall of a hole can hide a rolling ball for a few frames. Page tests play
 all nine parcels, interrupt gestures, and read the lists, the scores and pixels of the canvas back.
-Which noises a shot makes, and when, is tested, but no test listens to the sound.
+Which noises a shot makes, and when, is tested, and so are the notes that the page starts, which are
+none with Sound off. No test listens to what the browser makes of those notes.
 
 ## The code
 

@@ -10,7 +10,10 @@ import ./mat { Mat }
 import ./picture { Picture }
 import ./saved
 import ./shelf { Shelf }
+import ./sound { Speaker, WebAudio }
 import ./stage { Stage }
+
+with Speaker = WebAudio {}
 
 // A score is recorded only as a putt is struck. So it can't wait for a roll that may be cut short,
 // and a replay can't record one.

@@ -7,7 +7,7 @@ import ./scene/noises { Noise }
 var audio: AudioContext? = none
 
 // A note slides from one pitch to another, in hertz, as it dies away.
-data Note { from: F64, to: F64, seconds: F64, volume: F64 }
+pub data Note { from: F64, to: F64, seconds: F64, volume: F64 }
 
 table notes_of(noise: Noise) -> List<Note> {
   :strike   => [Note { from: 900.0, to: 240.0, seconds: 0.07, volume: 0.3 }]
@@ -20,16 +20,26 @@ table notes_of(noise: Noise) -> List<Note> {
 
 fn chime(pitch: F64) -> Note { Note { from: pitch, to: pitch, seconds: 0.7, volume: 0.14 } }
 
-pub fn play(noise: Noise) {
-  if not saved.has_sound { return }
-  if @audio is none and window.supports("AudioContext") { @audio = AudioContext() }
-  context = @audio else return
-  for i, note in notes_of(noise) {
-    schedule(context, note, context.current_time + F64(i) * 0.09)
-  }
+// Every note goes out through this, so that a test can listen.
+pub port Speaker {
+  start(note: Note, delay: F64)
 }
 
-fn schedule(context: AudioContext, note: Note, start: F64) {
+pub fn play(noise: Noise) {
+  if not saved.has_sound { return }
+  for i, note in notes_of(noise) { Speaker.start(note, F64(i) * 0.09) }
+}
+
+pub data WebAudio {}
+
+pub WebAudio is Speaker {
+  fn start(self, note: Note, delay: F64) { schedule(note, delay) }
+}
+
+fn schedule(note: Note, delay: F64) {
+  if @audio is none and window.supports("AudioContext") { @audio = AudioContext() }
+  context = @audio else return
+  start = context.current_time + delay
   end = start + note.seconds
   tone = OscillatorNode(context, type: :triangle)
   tone.frequency.set_value_at_time(note.from, start)
