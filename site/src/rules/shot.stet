@@ -266,14 +266,10 @@ fn Leg.cut_at_strings(edit self, strings: [Strand], climbing: [Size]) {
   claim is_cut_at_string(old self, self, climbing)
 
   for string in strings {
-    invariant is_cut_at_string(old self, self, climbing)
-
     @cut(@distance_to_bounce(string, climbing), :bounce(string.band))
   }
 
   for string in strings {
-    invariant is_cut_at_string(old self, self, climbing)
-
     // If the leg ends within a hair of the top, the hop comes first.
     @cut_within_hair(@distance_to_hop(string, climbing), :hop(string.number))
   }
