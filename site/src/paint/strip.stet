@@ -74,7 +74,9 @@ fn Spread.exit(self, i: Int) -> Point {
 // A panel's number goes toward whichever corner is clearest of everything else. It's left out if
 // it would cover another number at each of them.
 fn Spread.numbers(self) -> List<Number> {
-  claim every i, number in result { is_clear_of(result[..i], number.at) }
+  claim every i, later in result {
+    every earlier in result[..i] { (earlier.at - later.at).length() >= 2.0 * number_radius }
+  }
 
   var numbers = List<Number>()
   for i in 0..@panels.size {
