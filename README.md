@@ -14,13 +14,14 @@ It's written in Stet, whose pages are experimental. It has only been tried in Ch
 
 ## Playing
 
-- **Putt** by pulling back from the ball and letting go. Or use the sliders, or the arrows and Space.
+- **Putt** by pulling back from the ball and letting go. Or use the sliders, or the arrows and
+  Space.
 - **Look around** by dragging anywhere else, or press Find the stamp.
-- **Tape** is slick. **String** bounces a slow or glancing ball, and a fast one hops it. **The stamp**
-  is sticky, but a fast ball skids across it, and that doesn't count.
-- **The faces crossed** are listed under the strip, and may take a whole line of the mat. If they still
-  don't fit, the list says how many there are, with an arrow to each side that has more. Scroll it, or
-  Tab to it and use Left and Right.
+- **Tape** is slick. **String** bounces a slow or glancing ball, and a fast one hops it. **The
+  stamp** is sticky, but a fast ball skids across it, and that doesn't count.
+- **The faces crossed** are listed under the strip, and may take a whole line of the mat. If they
+  still don't fit, the list says how many there are, with an arrow to each side that has more.
+  Scroll it, or Tab to it and use Left and Right.
 - **The aim** is left pointing the way that the ball was going. After a corner stops the ball, it's
   turned right round, with the same power. Putting into the corner anyway still costs a stroke.
 - **Start over** brings back your first aim, so that you can adjust a near miss. Every parcel can be
@@ -34,33 +35,33 @@ whether sound is on. It doesn't keep a round that's half played, since that's on
 
 ## The rules, and how they're checked
 
-The proofs are for calls that return, and nearly all are about the code in site/src/rules. Where they speak of a place,
-or of having no speed left, they allow for rounding, by far less than a pixel. All that's drawn is
-only tested.
+The proofs are for calls that return, and nearly all are about the code in site/src/rules. Where
+they speak of a place, or of having no speed left, they allow for rounding, by far less than a
+pixel. All that's drawn is only tested.
 
 **Crossing an edge never changes the ball's speed or its angle to that edge.** This is proved for
 every crossing of every shot. It's exact, because headings are whole numbers, in billionths of a
 degree. It's also proved that the ball crosses only an edge that it has reached with speed to spare,
-that it comes out at the same place along that edge, that it rolls past no edge without crossing, and
-that it changes face in no other way.
+that it comes out at the same place along that edge, that it rolls past no edge without crossing,
+and that it changes face in no other way.
 
-**The unfolded strip lists exactly the faces crossed, including repeats.** It's proved that the strip
-has one panel for each stay on a face, in order, with none missed or added. A ball that stops exactly
-on an edge hasn't crossed it. That the ball really rolls on each face after the first is only tested.
-Where a panel would cover an earlier one, as when string sends the ball back, the strip is cut and
-goes on in a new piece. Where the panels lie, that none overlap, that no cut is needless, and that the
-path is straight over each fold, are only tested.
+**The unfolded strip lists exactly the faces crossed, including repeats.** It's proved that the
+strip has one panel for each stay on a face, in order, with none missed or added. A ball that stops
+exactly on an edge hasn't crossed it. That the ball really rolls on each face after the first is
+only tested. Where a panel would cover an earlier one, as when string sends the ball back, the strip
+is cut and goes on in a new piece. Where the panels lie, that none overlap, that no cut is needless,
+and that the path is straight over each fold, are only tested.
 
 **No number on the strip covers another.** Where they can't all fit, some are left out, and a very
 small strip has none. It's proved that the places which are chosen for them are a number's width
 apart. That none is left out on a large mat is only tested.
 
-**A shot that runs directly into a corner stops there.** "Directly" means that the ball's center would
-pass within 0.025 of the corner, where the ball's radius is 0.06, and it stops with its rim touching
-the corner. A ball that only grazes a corner rolls on, even if it covers the tip. It's proved that a
-shot ends at the first direct touch, whatever its speed, and that the ball's center never rolls to
-within 0.025 of a corner of its face. It's also proved that a shot ends in only two ways: touching a
-corner that it's heading directly into, or with no speed left.
+**A shot that runs directly into a corner stops there.** "Directly" means that the ball's center
+would pass within 0.025 of the corner, where the ball's radius is 0.06, and it stops with its rim
+touching the corner. A ball that only grazes a corner rolls on, even if it covers the tip. It's
+proved that a shot ends at the first direct touch, whatever its speed, and that the ball's center
+never rolls to within 0.025 of a corner of its face. It's also proved that a shot ends in only two
+ways: touching a corner that it's heading directly into, or with no speed left.
 
 **String bounces a slow or glancing ball, and a fast one hops it.** What counts is the ball's speed
 across the string as it first touches, which has to be 1.7, where the hardest putt sets off at 4. A
@@ -68,20 +69,21 @@ bounce keeps three quarters of the speed. **Every string that the ball hops cost
 speed,** so it keeps 64% over a knot, even at the very middle.
 
 A ball may rest on string. When a ball that's on string is struck toward its middle line, or is
-turned toward it by a bend at an edge, that counts as a first touch: it hops, or it bounces there and
-then. One that heads away rolls off freely, and one that's already climbing as it crosses an edge
-isn't judged again. So **a putt of 18% or less never gets the ball over string,** wherever it lies.
+turned toward it by a bend at an edge, that counts as a first touch: it hops, or it bounces there
+and then. One that heads away rolls off freely, and one that's already climbing as it crosses an
+edge isn't judged again. So **a putt of 18% or less never gets the ball over string,** wherever it
+lies.
 
 It's proved that such a putt never hops, that neither a bounce nor a hop moves the ball or speeds it
-up, and that each hop takes exactly a fifth of its speed and doesn't turn it. The rest is only tested,
-including that hops and bounces happen just where there's string, and that the ball gets over no
-string without a hop of its own.
+up, and that each hop takes exactly a fifth of its speed and doesn't turn it. The rest is only
+tested, including that hops and bounces happen just where there's string, and that the ball gets
+over no string without a hop of its own.
 
-**A putt that delivers the parcel always counts toward your best, and no other putt does.** It counts
-from the moment that it's struck, even if you then reload, start over or change parcel. If you stay,
-nothing on the page gives the result away before the ball stops. So if the score couldn't be saved,
-you're told only then. A replay records nothing. The build checks that only the striking of a putt can
-record a score, and the rest is only tested.
+**A putt that delivers the parcel always counts toward your best, and no other putt does.** It
+counts from the moment that it's struck, even if you then reload, start over or change parcel. If
+you stay, nothing on the page gives the result away before the ball stops. So if the score couldn't
+be saved, you're told only then. A replay records nothing. The build checks that only the striking
+of a putt can record a score, and the rest is only tested.
 
 **Working out a putt and its strip always ends.** That's proved, but it rests on a limit, which is
 checked on every shot: one that needed over 1,000 straight legs would panic. That no putt comes near
@@ -95,26 +97,29 @@ It's also proved that:
   and until then it refuses none.
 - Friction never speeds the ball up, and it rolls no further than its speed can take it. Which
   surface is slowing it is only tested.
-- Recording a score keeps the lower one and leaves the other parcels' alone, and the totals cover just
-  the parcels that have a score.
+- The aim that's offered after a putt keeps its power. Which way it points is only tested.
+- Recording a score keeps the lower one and leaves the other parcels' alone, and the totals cover
+  just the parcels that have a score.
 
 ### Checked as it runs
 
 The proofs take these as given, and breaking one is a panic.
 
-- Each solid is closed, its faces are convex, the two sides of each edge meet in space, and each edge
-  runs the way that its bearing says. The nine parcels are constants, so that's checked in the build.
+- Each solid is closed, its faces are convex, the two sides of each edge meet in space, and each
+  edge runs the way that its bearing says. The nine parcels are constants, so that's checked in the
+  build.
 - A ball's place and speed are within generous limits, and its direction has length 1. That this is
   the right direction for its heading is only tested, since proofs can't follow a sine.
+- The direction across each tape and string has length 1 too.
 - Every putt is shown rolling for some time, even one that can't move the ball.
 
 ### Tested
 
 A referee, in rules/referee.tests and rules/wrapping.tests, measures shots in space with numbers of
-its own. It checks all of the rules above about shots and strips, along with tape and the stamp, and
-that the ball stays on the parcel. It judges whole rounds on the nine parcels, and putts from every
-edge, every corner, and beside and on every string. It has its own list of each parcel's tape and
-string, so change that when you change a parcel.
+its own. It checks the rules above about edges, corners, string and the strip's faces, along with
+tape and the stamp, and that the ball stays on the parcel. It judges whole rounds on the nine
+parcels, and putts from every edge, every corner, and beside and on every string. It has its own
+list of each parcel's tape and string, so change that when you change a parcel.
 
 The camera and the controls are tested too, as is that the page passes the rules the right aim and
 parcel. A sharp edge or the wall of a hole can hide a rolling ball for a few frames. Page tests play
@@ -134,5 +139,5 @@ none with Sound off. No test listens to what the browser makes of those notes.
 | The rest | Views, each beside its styles, and their helpers. |
 
 It uses Stet's look, icons, dialog, shortcuts, toasts, tooltips, gestures and space. It leaves out
-extra/zoomable, since the parcel is turned and not panned, and the strip shares its canvas so that it
-can peel off it.
+extra/zoomable, since the parcel is turned and not panned, and the strip shares its canvas so that
+it can peel off it.
