@@ -74,6 +74,19 @@ test "the aim that's offered after a corner always moves the ball" (strokes: Lis
   }
 }
 
+test "a ball that's exactly 0.025 wide of a corner stops against it, and can be putted back" {
+  var round = tee_off(5)
+  for (degrees, power) in [(270, 7), (90, 1), (90, 13), (90, 13), (0, 9)] {
+    judged_putt(5, edit round, Aim { degrees, power })
+  }
+
+  aim = Aim { degrees: 180, power: 13 }
+  expect faces_crossed(round, aim) == ["Side C"]
+  shot = round.putt(aim) else panic("it was already delivered")
+  expect shot.last_leg().event == :corner
+  expect round.preview(aim.following(shot)).legs[0].length > 0.1
+}
+
 // Plays a soft, a middling and the hardest putt in 24 directions, each from this lie.
 fn judge_putts_from(number: Size, lie: Spot) {
   for degrees in 0..360 by 15 {
