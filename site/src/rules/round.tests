@@ -127,6 +127,27 @@ test "putts from a lie that's on an edge and against a corner keep the rules" {
   }
 }
 
+test "a ball that's just at the margin of any corner stops at its first touch" {
+  parcel = parcels[each(0..parcels.size)]
+  for number, face in parcel.course.solid.faces {
+    for side in face.sides {
+      inward = side.along().perpendicular()
+      for (corner, heading) in [
+        (side.to, side.bearing),
+        (side.from, angle.opposite(side.bearing)),
+      ] {
+        // Bearings are rounded, so the ball's own direction says what's exactly 0.025 wide.
+        way = angle.direction(heading)
+        wide = way.perpendicular() * 0.025 * way.perpendicular().dot(inward).sign()
+        ball = Ball { face: number, at: corner - way * 0.1 + wide, heading, speed: 2.0 }
+        shot = Shot(parcel.course, ball)
+        expect shot.last_leg().event == :corner and shot.finish().face == number
+        judge(parcel.course, shot)
+      }
+    }
+  }
+}
+
 // Round numbers often run out exactly at an edge.
 test "putts of every power at round angles from the tee keep the rules" {
   number = each(0..parcels.size)
