@@ -10,6 +10,10 @@ pub const ball_radius = 0.06
 // A ball runs directly into a corner if its center would pass at most this far from it.
 pub const corner_margin = 0.025
 
+// Round numbers can put a ball exactly at that margin. Rounding would then let it by on one face,
+// and stop it on the next, so the test for a direct hit allows a hair more.
+const widest_hit = corner_margin + hair
+
 // The hardest putt sets off at 4. As with a Place, the limit is for the proofs.
 pub type Speed = F64 where 0.0 <= it <= 10.0
 
@@ -125,7 +129,7 @@ pub fn Ball.distance_to_corner(self, corner: Place) -> F64? {
   claim stays_clear_of(corner, self, result else farthest)
 
   (ahead, wide) = (@direction().dot(corner - @at), @direction().cross(corner - @at))
-  if ahead <= 0.0 or wide.abs() > corner_margin {
+  if ahead <= 0.0 or wide.abs() > widest_hit {
     proof missing(self, corner, farthest)
     return none
   }

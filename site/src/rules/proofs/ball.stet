@@ -23,7 +23,7 @@ proof fn measure_corner(at: Place, way: Way, corner: Place, gone: F64) {
 
 // The ball is going away from the corner, or passes wide of it, or stops short of it.
 spec fn misses(ahead: F64, wide: F64, distance: F64) -> Bool {
-  ahead <= 0.0 or wide.abs() > corner_margin or distance == 0.0 or ahead - distance >= 0.054
+  ahead <= 0.0 or wide.abs() > widest_hit or distance == 0.0 or ahead - distance >= 0.054
 }
 
 proof fn missing(ball: Ball, corner: Place, distance: F64) {
@@ -65,14 +65,14 @@ proof fn missing_by_numbers(ahead: F64, wide: F64, distance: F64, gone: F64, fir
   if ahead <= 0.0 or distance == 0.0 {
     // It gets no nearer than it started.
     prove now >= first - slack
-  } else if wide.abs() <= corner_margin {
+  } else if wide.abs() <= widest_hit {
     // It's on course for the corner, but that's still ahead by more than the margin.
     prove ahead - gone >= 0.05
   }
 }
 
 spec fn is_first_touch(ahead: F64, wide: F64, distance: F64) -> Bool {
-  not (ahead <= 0.0 or wide.abs() > corner_margin)
+  not (ahead <= 0.0 or wide.abs() > widest_hit)
     and identical(distance, max(ahead - (ball_radius * ball_radius - wide * wide).sqrt(), 0.0))
 }
 
@@ -122,7 +122,7 @@ proof fn stopping_by_numbers(ahead: F64, wide: F64, distance: F64) {
 proof fn touching_by_numbers(ahead: F64, wide: F64, distance: F64, gone: F64) {
   require ahead.abs() <= 80.1, wide.abs() <= 80.1, is_first_touch(ahead, wide, distance)
   require 0.0 <= gone <= distance <= gone + hair
-  claim 0.0 <= ahead - gone <= 1.0 and wide.abs() <= corner_margin
+  claim 0.0 <= ahead - gone <= 1.0 and wide.abs() <= widest_hit
   claim hypotenuse_squared(ahead - gone, wide) <= ball_radius * ball_radius + hair
   claim gone == 0.0 or hypotenuse_squared(ahead - gone, wide) >= ball_radius * ball_radius - hair
 
@@ -131,7 +131,7 @@ proof fn touching_by_numbers(ahead: F64, wide: F64, distance: F64, gone: F64) {
 
 // The corner is no further ahead than the rim, give or take rounding.
 proof fn rim_by_numbers(ahead: F64, wide: F64) {
-  require wide.abs() <= corner_margin
+  require wide.abs() <= widest_hit
   require 0.0 <= ahead <= (ball_radius * ball_radius - wide * wide).sqrt() + 2.0 * hair
   claim hypotenuse_squared(ahead, wide) <= ball_radius * ball_radius + hair
 }
@@ -145,7 +145,7 @@ proof fn root_by_numbers(estimate: F64, square: F64) {
 
 proof fn heading_by_numbers(ahead: F64, wide: F64, new_ahead: F64, new_wide: F64) {
   require 0.0 <= ahead <= 1.0, (new_ahead - ahead).abs() <= 1e-11
-  require wide.abs() <= corner_margin, (new_wide - wide).abs() <= 1e-11
+  require wide.abs() <= widest_hit, (new_wide - wide).abs() <= 1e-11
   claim new_ahead >= -slack and new_wide.abs() <= corner_margin + slack
 }
 
