@@ -31,7 +31,29 @@ In a short, wide window, such as a phone on its side, the strip and the controls
 parcel, so that all are in view without scrolling. That's tested down to 568 by 320.
 
 Parcels can be played in any order. The browser keeps your best scores, which parcel you're on, and
-whether sound is on. It doesn't keep a round that's half played, since that's only a few putts.
+whether sound and Registered post are on. It doesn't keep a round that's half played, since that's
+only a few putts.
+
+### Registered post
+
+This switch gives a harder way to play. It's off at first, and changing it starts the parcel afresh.
+Another tab that's open keeps its own kind of post until it's reloaded.
+
+- **A parcel has three postmarks,** which are rings of radius 0.25 on three different faces. They're
+  marked P1, P2 and P3, so that they can't be taken for the strip's numbers. Par is two more. Every
+  parcel can still be done in one putt, but by no more than 1% of opening aims.
+- **The ball collects the next one** when its center comes onto or inside that ring, at any speed. A
+  ring that's reached out of turn does nothing. Postmarks are kept from putt to putt, even if a
+  corner stops the ball, until you start over.
+- **The stamp** delivers the parcel only once all three are collected. If the ball stops there
+  sooner, the page says which is next, and you putt on from the stamp.
+- **A ring is inked,** with a thump, as the rolling ball reaches it, and the label's route and Find
+  the postmark keep step with that. Skip ahead inks the rest in silence. A replay takes its putt's
+  ink off the rings and the label, and puts it on again.
+- **The strip** has a ring on every panel of its face. It and the list of faces mark only the stay
+  on which that putt collected it.
+- **Bests are kept apart** for the two kinds of post. Those from before there was a switch are
+  ordinary bests.
 
 ## The rules, and how they're checked
 
