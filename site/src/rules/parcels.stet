@@ -2,12 +2,41 @@
 import ./ball { Spot }
 import ./course { Course, Loop }
 import ./geometry { point, vector }
+import ./postmarks { Route }
+import ./round { Round }
 import ./shapes
 import ./solid { Solid }
 
 pub type Paper = kraft | sky | rose | saffron | cocoa | plum | mint | airmail | midnight
 
-pub data Parcel { name: Text, note: Text, paper: Paper, par: Int, course: Course, tee: Spot }
+// The two ways to play a parcel.
+pub table Post | title: Str {
+  ordinary     | "Ordinary post"
+  registered   | "Registered post"
+}
+
+// `par` is for ordinary post, and `route` for registered post.
+pub data Parcel {
+  name: Text,
+  note: Text,
+  paper: Paper,
+  par: Int,
+  course: Course,
+  tee: Spot,
+  route: Route,
+} where route.size == 3
+
+pub fn Parcel.par_by(self, post: Post) -> Int {
+  if post == :registered { @par + 2 } else { @par }
+}
+
+pub fn Parcel.round_by(self, post: Post) -> Round {
+  claim identical(result.course, @course) and identical(result.lie, @tee)
+  claim result.strokes == 0 and result.collected == 0
+  claim if post == :registered { identical(result.route, @route) } else { result.route.is_empty() }
+
+  Round(@course, @tee, route: if post == :registered { @route } else { [] })
+}
 
 pub const parcels: List<Parcel> = [
   small_box(),
@@ -38,6 +67,12 @@ fn small_box() -> Parcel {
     par: 2,
     course: Course(solid, spot(solid, "Bottom", 0.2, 0.0)),
     tee: spot(solid, "Top", -0.2, 0.2),
+    // One long diagonal goes through the middles of three walls.
+    route: [
+      spot(solid, "Right", 0.0, 0.0),
+      spot(solid, "Front", 0.0, 0.0),
+      spot(solid, "Left", 0.0, 0.0),
+    ],
   }
 }
 
@@ -51,6 +86,12 @@ fn shoebox() -> Parcel {
     par: 2,
     course: Course(solid, spot(solid, "Bottom", -0.5, -0.5), tapes: tapes),
     tee: spot(solid, "Top", -0.7, -0.45),
+    // This is a lap and a half, drifting across the tape.
+    route: [
+      spot(solid, "Right", 0.0, 0.0),
+      spot(solid, "Top", 0.0, 0.2),
+      spot(solid, "Left", -0.35, 0.2),
+    ],
   }
 }
 
@@ -64,6 +105,12 @@ fn books() -> Parcel {
     par: 3,
     course: Course(solid, spot(solid, "Bottom", 0.6, 0.45), strings: strings),
     tee: spot(solid, "Top", -0.6, -0.45),
+    // The ball hops one string, and banks off the other.
+    route: [
+      spot(solid, "Top", 0.6, -0.35),
+      spot(solid, "Right", -0.6, 0.3),
+      spot(solid, "Front", 0.85, -0.3),
+    ],
   }
 }
 
@@ -77,6 +124,12 @@ fn pyramid() -> Parcel {
     par: 2,
     course: Course(solid, spot(solid, "Side C", 0.0, 0.3), tapes: tapes),
     tee: spot(solid, "Side A", 0.0, 0.1),
+    // The ball goes down past the stamp, under the base, and up the other side.
+    route: [
+      spot(solid, "Side B", 0.0, 0.25),
+      spot(solid, "Base", 0.0, 0.0),
+      spot(solid, "Side D", 0.0, 0.25),
+    ],
   }
 }
 
@@ -91,6 +144,12 @@ fn chocolate() -> Parcel {
     par: 3,
     course: Course(solid, spot(solid, "Side C", -0.2, 1.05), tapes: tapes, strings: strings),
     tee: spot(solid, "Side A", -0.2, -0.9),
+    // The ball sets off the wrong way, and goes over both ends.
+    route: [
+      spot(solid, "Bottom", 0.35, -0.25),
+      spot(solid, "Side B", 0.0, 0.0),
+      spot(solid, "Top", 0.0, 0.5),
+    ],
   }
 }
 
@@ -105,6 +164,12 @@ fn hatbox() -> Parcel {
     par: 3,
     course: Course(solid, spot(solid, "Side E", 0.0, -0.3), tapes: tapes, strings: strings),
     tee: spot(solid, "Side B", 0.0, -0.25),
+    // The ball goes under, up to the lid, and off the string onto the stamp.
+    route: [
+      spot(solid, "Side A", -0.35, -0.2),
+      spot(solid, "Side F", 0.0, 0.1),
+      spot(solid, "Top", -0.5, 0.85),
+    ],
   }
 }
 
@@ -118,6 +183,12 @@ fn tea() -> Parcel {
     par: 3,
     course: Course(solid, spot(solid, "Side A", 0.0, 0.35), strings: strings),
     tee: spot(solid, "Base", 0.3, 0.1),
+    // The ball comes back across the base before it climbs.
+    route: [
+      spot(solid, "Base", -0.65, 0.05),
+      spot(solid, "Side B", 0.7, -0.05),
+      spot(solid, "Side C", -0.4, 0.45),
+    ],
   }
 }
 
@@ -131,6 +202,12 @@ fn picture_frame() -> Parcel {
     par: 3,
     course: Course(solid, spot(solid, "Under back", 0.52, 0.08), tapes: tapes),
     tee: spot(solid, "Top front", -0.55, -0.05),
+    // The ball goes down the outside, up through the hole, and down again.
+    route: [
+      spot(solid, "Right", 0.0, 0.0),
+      spot(solid, "Inner right", 0.3, 0.1),
+      spot(solid, "Back", 0.0, 0.0),
+    ],
   }
 }
 
@@ -145,5 +222,11 @@ fn wreath() -> Parcel {
     par: 4,
     course: Course(solid, spot(solid, "Inner left", 0.36, 0.09), tapes: tapes, strings: strings),
     tee: spot(solid, "Front", 0.7, 0.0),
+    // The ball winds through the hole like a ribbon.
+    route: [
+      spot(solid, "Inner front", 0.2, 0.05),
+      spot(solid, "Front", 0.0, 0.0),
+      spot(solid, "Left", 0.35, 0.0),
+    ],
   }
 }

@@ -1,4 +1,4 @@
-import ./round { Aim, Round }
+import ./round { Aim }
 
 // For each parcel, a putt from the tee that stops on the stamp.
 pub const aces: List<Aim> = [
@@ -59,4 +59,76 @@ test "no parcel is delivered by putting without aiming" {
 
 test "no two parcels share a name, which their scores go by" {
   expect Set.of(parcels.map(parcel => parcel.name)).size == 9
+}
+
+test "every postmark lies wholly on a face of its own, clear of string, the stamp and the tee" {
+  parcel = parcels[each(0..parcels.size)]
+  Course { solid, wrappings, stamp } = parcel.course
+  expect Set.of(parcel.route.map(ring => ring.face)).size == 3
+  for ring in parcel.route {
+    expect solid.faces[ring.face].depth_of(ring.at) > 0.26
+    for string in wrappings[ring.face].strings {
+      expect string.band.gap_to(ring.at).abs() > 0.25 + string.band.reach
+    }
+
+    // The tee is drawn as a circle of radius 0.1.
+    expect ring.face != parcel.tee.face or (ring.at - parcel.tee.at).length() > 0.36
+    beyond_stamp = ((ring.at - stamp.at).abs() - course.stamp_size / 2.0).max(point(0.0, 0.0))
+    expect ring.face != stamp.face or beyond_stamp.length() > 0.26
+  }
+}
+
+expect parcels.map(parcel => parcel.par_by(:ordinary)) == [2, 2, 3, 2, 3, 3, 3, 3, 4]
+expect parcels.map(parcel => parcel.par_by(:registered)) == [4, 4, 5, 4, 5, 5, 5, 5, 6]
+
+// For each parcel, a putt from the tee that collects its postmarks and stops on the stamp.
+pub const registered_aces: List<Aim> = [
+  Aim { degrees: 49, power: 95 },
+  Aim { degrees: 275, power: 80 },
+  Aim { degrees: 63, power: 92 },
+  Aim { degrees: 53, power: 85 },
+  Aim { degrees: 138, power: 75 },
+  Aim { degrees: 233, power: 97 },
+  Aim { degrees: 6, power: 96 },
+  Aim { degrees: 70, power: 80 },
+  Aim { degrees: 193, power: 93 },
+]
+
+fn every_aim() -> List<Aim> {
+  List.filled_by(36_000, i => Aim { degrees: i / 100, power: i % 100 + 1 })
+}
+
+fn after(take round: Round, aim: Aim) -> Round {
+  _ = round.putt(aim)
+  round
+}
+
+test "from 1 to 360 opening aims deliver a registered parcel, and none goes differently" {
+  set_time_limit(120s)
+  number = each(0..parcels.size)
+  var winners = List<Aim>()
+  for aim in every_aim() {
+    registered = after(parcels[number].round_by(:registered), aim)
+    expect registered.lie == after(parcels[number].round_by(:ordinary), aim).lie
+    if registered.is_delivered() { winners.push(aim) }
+  }
+
+  expect winners.size <= 360 and winners.has(registered_aces[number])
+  if number == 0 {
+    expect winners
+      == every_aim().filter(it => (it.degrees, it.power) is (49, 91..=100) | (50, 93..=100))
+  }
+}
+
+// No par is under 4, so a player doesn't have to find the hole in one to make it.
+test "a registered parcel can be done with a putt for each postmark, and one for the stamp" {
+  set_time_limit(120s)
+  var round = parcels[each(0..parcels.size)].round_by(:registered)
+  aims = every_aim().filter(aim => aim.degrees % 5 == 0 and aim.power % 5 == 0)
+  for count in 1..=3 {
+    aim = aims.first_where(it => after(round, it).collected == count) else panic("no aim gets it")
+    round = after(round, aim)
+  }
+
+  expect aims.any(aim => after(round, aim).is_delivered())
 }

@@ -3,6 +3,7 @@ import ./angle { Angle, degree, full_turn }
 import ./ball { Ball, Spot }
 import ./course { Course, Surface, stamp_size }
 import ./geometry { slack }
+import ./postmarks { Route, inkings_of }
 import ./shot { Shot }
 
 // How far the hardest putt goes on bare paper.
@@ -53,24 +54,33 @@ pub fn degrees_of(heading: Angle) -> Degrees {
   (90 - (heading + degree / 2) / degree).floor_mod(360)
 }
 
-pub type Round { pub readonly course: Course, pub readonly lie: Spot, pub readonly strokes: Int }
-  claim @strokes >= 0
+// The first `collected` of the route's postmarks have been. Ordinary post has an empty route.
+pub type Round {
+  pub readonly course: Course,
+  pub readonly route: Route,
+  pub readonly lie: Spot,
+  pub readonly strokes: Int,
+  pub readonly collected: Size,
+}
+  claim @strokes >= 0 and @collected <= @route.size
 
-pub fn Round.new(take course: Course, tee: Spot) -> Round {
+pub fn Round.new(take course: Course, tee: Spot, take route: Route = []) -> Round {
   claim identical(result.course, old course) and identical(result.lie, tee) and result.strokes == 0
+  claim identical(result.route, old route) and result.collected == 0
 
-  Round { course, lie: tee, strokes: 0 }
+  Round { course, route, lie: tee, strokes: 0, collected: 0 }
 }
 
-// A ball that's too fast skids across the stamp. It has to stop there.
+// A ball that's too fast skids across the stamp. It has to stop there, with every postmark.
 pub fn Round.is_delivered(self) -> Bool {
   spec off = (@lie.at - @course.stamp.at).abs()
   claim result
-    == (@lie.face == @course.stamp.face
+    == (@collected == @route.size
+      and @lie.face == @course.stamp.face
       and off.x <= stamp_size.x / 2.0
       and off.y <= stamp_size.y / 2.0)
 
-  @course.is_on_stamp(@lie.face, @lie.at)
+  @collected == @route.size and @course.is_on_stamp(@lie.face, @lie.at)
 }
 
 // The shot is struck from the round's lie with the aim's heading and speed, and played on the
@@ -110,13 +120,14 @@ pub fn Round.putt(edit self, aim: Aim) -> Shot? {
     every leg in shot.legs { leg.event is not :hop(_) }
   }
 
-  claim identical(@course, old @course)
+  claim identical(@course, old @course) and identical(@route, old @route)
   claim terminates
 
   if @is_delivered() { return none }
   shot = @preview(aim)
   @lie = shot.finish().spot()
   @strokes += 1
+  @collected += inkings_of(shot.legs, @route, @collected).size
   shot
 }
 

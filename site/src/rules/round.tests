@@ -3,6 +3,7 @@ import ./ball { ball_radius }
 import ./course { Band }
 import ./geometry { Point }
 import ./parcels { parcels }
+import ./postmarks { judge_inkings }
 import ./referee { judge }
 import ./strip { unfold }
 import ./wrapping { height, is_on_top, judge_wrapping, loops }
@@ -329,4 +330,110 @@ test "the very middle of a knot costs two hops, as a near miss does" {
   expect string_events(round, aim) == ["hop on Bottom", "hop on Bottom"]
   judged_putt(2, edit round, aim)
   expect round.is_delivered() and round.strokes == 3
+}
+
+// Plays a putt, and returns the faces that it crossed, with the postmark that each collected.
+fn registered_putt(edit round: Round, degrees: Degrees, power: Power) -> Text {
+  (aim, before) = (Aim { degrees, power }, copy round)
+  judged_putt(0, edit round, aim)
+  shot = before.preview(aim)
+  inkings = inkings_of(shot.legs, before.route, before.collected)
+  expect round.collected == before.collected + inkings.size
+  unfold(round.course.solid, shot)
+    .map(panel => {
+      inking = inkings.first_where(it => panel.visit.first <= it.leg < panel.visit.end)
+      round.course.solid.faces[panel.visit.face].name
+        + (inking.map(it => " {it.postmark + 1}") else "")
+    })
+    .join(", ")
+}
+
+const small_box = parcels[0].round_by(:registered)
+
+test "a putt that collects all three postmarks and stops on the stamp is a hole in one" {
+  var round = small_box
+  expect registered_putt(edit round, 49, 95)
+    == "Top, Back, Right 1, Bottom, Front 2, Top, Left 3, Back, Bottom"
+  expect round.is_delivered() and round.putt(Aim {}) is none and round.strokes == 1
+}
+
+test "a ball that stops on the stamp too soon is putted on from there" {
+  var round = small_box
+  expect registered_putt(edit round, 90, 35) == "Top, Right 1, Bottom"
+  early = copy round.lie
+  expect registered_putt(edit round, 0, 5) == "Bottom"
+  expect (round.lie.at - early.at).length().is_near(0.08, slack)
+  expect round.course.is_on_stamp(round.lie.face, round.lie.at) and not round.is_delivered()
+  expect registered_putt(edit round, 40, 55) == "Bottom, Right, Front 2, Top, Left 3"
+  expect not round.is_delivered()
+  expect registered_putt(edit round, 0, 60) == "Left, Top, Right, Bottom"
+  expect round.is_delivered() and round.strokes == 4
+}
+
+test "rolling through a ring out of turn, or stopping in it, collects nothing" {
+  var round = small_box
+  expect registered_putt(edit round, 270, 100) == "Top, Left, Bottom, Right 1, Top, Left"
+  expect round.lie.at.length() < 0.25 and round.collected == 1
+}
+
+test "it's the ball's center that has to reach a ring, and not its rim" {
+  (power, faces, from_middle) = each((16, "Top, Right", 0.283), (17, "Top, Right 1", 0.224))
+  var round = small_box
+  expect registered_putt(edit round, 90, power) == faces
+  expect round.lie.at.length().is_near(from_middle, 0.0005)
+}
+
+test "postmarks are kept when a corner stops the ball" {
+  var round = small_box
+  expect round.preview(Aim { degrees: 48, power: 95 }).last_leg().event == :corner
+  expect registered_putt(edit round, 48, 95) == "Top, Back, Right 1, Bottom, Front 2"
+  _ = registered_putt(edit round, 0, 1)
+  expect round.collected == 2
+}
+
+test "a putt that just misses the first ring gets nothing for the second" {
+  var round = small_box
+  legs = round.preview(Aim { degrees: 47, power: 95 }).legs
+  expect inkings_of(legs, round.route, 1).size > 0
+  expect legs[2].start.direction().cross(legs[2].start.at).abs().is_near(0.272, 0.0005)
+  _ = registered_putt(edit round, 47, 95)
+  expect round.collected == 0
+}
+
+// Free aims seldom collect three postmarks, so these also head for the next one or the stamp.
+type Errand = stroke(Stroke) | seek(Degrees)
+
+fn aim_for_errand(round: Round, errand: Errand) -> Aim {
+  match errand {
+    :stroke(stroke) => aim_for(round, stroke)
+    :seek(first) => {
+      aims = List.filled_by(40, i => Aim { degrees: (first + i * 9) % 360, power: 60 })
+      aims.first_where(aim => {
+        var trial = copy round
+        _ = trial.putt(aim)
+        trial.collected > round.collected or trial.is_delivered()
+      }) else aims[0]
+    }
+  }
+}
+
+test "every putt of a registered round keeps the rules, and goes as an ordinary one does" (
+  number: Pick,
+  errands: List<Errand>,
+) {
+  set_time_limit(120s)
+  parcel = parcels[number % parcels.size]
+  var round = parcel.round_by(:registered), held = 0
+  for errand in errands {
+    (aim, ordinary) = (aim_for_errand(round, errand), Round(parcel.course, round.lie))
+    shot = round.putt(aim) else break
+    expect shot == ordinary.preview(aim)
+    judge(parcel.course, shot)
+    judge_wrapping(parcel.course, loops[number % parcels.size], shot)
+    inkings = inkings_of(shot.legs, parcel.route, held)
+    judge_inkings(parcel.course.solid, shot, parcel.route[held..], inkings)
+    held += inkings.size
+    expect round.collected == held
+    expect round.is_delivered() == (held == 3 and Round(parcel.course, round.lie).is_delivered())
+  }
 }
