@@ -51,6 +51,14 @@ main {
   font-weight: 400;
 }
 
+.masthead label {
+  flex: none;
+  align-items: center;
+  margin-right: 0.5rem;
+  color: inherit;
+  cursor: pointer;
+}
+
 .masthead button {
   border-color: rgb(255 255 255 / 0.25);
   background: none;
@@ -137,6 +145,7 @@ dialog header p {
 
 .eyebrow,
 .score dt,
+.kind,
 .dial label {
   font: 700 0.78rem var(--typewriter);
   letter-spacing: 0.08em;
@@ -152,7 +161,7 @@ dialog header p {
   .table {
     grid-template:
       "label" auto
-      "stage" minmax(17rem, 1fr)
+      "stage" minmax(15.5rem, 1fr)
       "mat" auto
       "controls" auto
       / minmax(0, 1fr);
@@ -163,6 +172,30 @@ dialog header p {
   .controls {
     gap: 0.4rem 1rem;
     padding: 0.6rem 0.8rem;
+  }
+}
+
+/* On an upright phone, the title and the switch's name each take two lines, in the height of one. */
+@media (width < 34rem) {
+  .masthead {
+    gap: 0;
+  }
+
+  .masthead h1 {
+    max-width: 6.3em;
+    font-size: clamp(0.8rem, 4.2vw, 1rem);
+    line-height: 1;
+  }
+
+  .masthead label {
+    gap: 0.35rem;
+    margin-inline: 0.25rem;
+    font-size: 0.75rem;
+    line-height: 1.1;
+  }
+
+  .masthead label span {
+    width: min-content;
   }
 }
 

@@ -26,6 +26,15 @@ view Page() {
   <main class="light" on.keydown={commands.press_key(event)}>
     <header class="masthead">
       <h1>"Putting Around the Parcel"</h1>
+      <label>
+        <input
+          type="checkbox"
+          role="switch"
+          checked={game.post == :registered}
+          on.change={commands.run(:send_by(if checked { :registered } else { :ordinary }))}
+        />
+        <span>"Registered post"</span>
+      </label>
       <button aria-label="All parcels" on.click={@is_shelf_open = true}>
         <Icon name={icons.boxes}/>
         <span class="wide-only">"All parcels"</span>

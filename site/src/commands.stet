@@ -4,7 +4,7 @@ import widgets/shortcuts { Command }
 import ./game
 import ./hand
 import ./rules/geometry { point }
-import ./rules/parcels { parcels }
+import ./rules/parcels { Post, parcels }
 import ./viewpoint
 
 pub type Request =
@@ -17,6 +17,7 @@ pub type Request =
   | start_over
   | next_parcel
   | open(Size)
+  | send_by(Post)
   | call_off
 
 // How many pixels of dragging one press of a key is worth.
@@ -59,6 +60,10 @@ pub fn run(request: Request) {
     }
     :next_parcel => open((game.number + 1) % parcels.size)
     :open(number) => open(number)
+    :send_by(post) => {
+      game.send_by(post)
+      viewpoint.reset()
+    }
     :call_off => {}
   }
 }
@@ -74,12 +79,13 @@ pub fn press_key(event: KeyEvent) {
   if not event.repeat or request is :swing(_) | :add_power(_) | :push(_, _) { run(request) }
 }
 
-// A button that has the focus keeps Space, a slider keeps the arrows, and a list that doesn't fit
-// keeps the two that scroll it.
+// A button or a switch that has the focus keeps Space, a slider keeps the arrows, and a list that
+// doesn't fit keeps the two that scroll it.
 fn belongs_to_control(event: KeyEvent) -> Bool {
   control = document.active_element else return false
   match control.tag_name {
     "BUTTON" => event.key == " "
+    "INPUT" if control.matches("[role=switch]") => event.key == " "
     "INPUT" => event.key.starts_with("Arrow")
     "OL" => event.key is "ArrowLeft" | "ArrowRight" and control.scroll_width > control.client_width
     else => false

@@ -71,6 +71,6 @@ view Dials() {
 view Receipt() {
   <div class="receipt" role="alert">
     <strong>"Delivered"</strong>
-    <p>{words.verdict(game.round.strokes, game.parcel.par)}</p>
+    <p>{words.verdict(game.round.strokes, game.par)}</p>
   </div>
 }

@@ -1,7 +1,7 @@
 // The state of play.
 import ./rules/ball { Spot }
-import ./rules/parcels { parcels }
-import ./rules/round { Aim, Round }
+import ./rules/parcels { Post, parcels }
+import ./rules/round { Aim }
 import ./rules/scores { Putts }
 import ./rules/shot { Shot }
 import ./rules/strip { Panel, unfold }
@@ -26,7 +26,8 @@ pub data Putt { shot: Shot, panels: List<Panel>, seconds: F64, is_replay: Bool =
   where seconds > 0.0
 
 pub var number = saved.parcel_number
-pub var round = Round(parcels[@number].course, parcels[@number].tee)
+pub var post = saved.post
+pub var round = parcels[@number].round_by(@post)
 pub var aim = Aim {}
 pub var latest: Putt? = none
 
@@ -37,6 +38,8 @@ var opening_aim = Aim {}
 pub var clock = 0.0
 
 pub live parcel = parcels[@number]
+pub live par = @parcel.par_by(@post)
+pub live scores = saved.scores(@post)
 pub live seconds_at_rest = @latest.map(putt => @clock - putt.seconds)
 
 pub live phase: Phase = match @seconds_at_rest {
@@ -62,8 +65,15 @@ pub fn open(new_number: Size) {
   start_over()
 }
 
+pub fn send_by(new_post: Post) {
+  @post = new_post
+  @opening_aim = Aim {}
+  saved.remember_post(new_post)
+  start_over()
+}
+
 pub fn start_over() {
-  @round = Round(@parcel.course, @parcel.tee)
+  @round = @parcel.round_by(@post)
   @aim = @opening_aim
   @latest = none
   saved.show_delivery()
@@ -78,7 +88,7 @@ pub fn putt() {
   shot = @round.putt(@aim) else return
   if @round.strokes == 1 { @opening_aim = @aim }
   if @round.is_delivered() and Putts.of(@round.strokes) is some(putts) {
-    saved.record_delivery(@parcel.name, putts)
+    saved.record_delivery(@post, @parcel.name, putts)
   }
 
   sound.play(:strike)

@@ -1,4 +1,4 @@
-import test_tabs { BrowserTab, css, open_blank_tab, wait }
+import test_tabs { BrowserTab, css, open_blank_tab, role, wait }
 import ./helpers { let_ball_stop, open_game, strike, text_of }
 
 with test_tabs
@@ -116,4 +116,14 @@ test "dragging elsewhere turns the parcel, and the next putt brings the ball bac
   strike(tab, 0, 1)
   let_ball_stop(tab)
   expect tab.count(css(".grip")) == 1
+}
+
+test "changing the switch during a pull calls that off, and the switch still shows what's played" {
+  tab = open_game()
+  switch = role(:switch, "Registered post")
+  pull_back(tab, point(150.0, 0.0))
+  tab.press_in(switch, "space")
+  tab.pointer_up()
+  expect text_of(tab, "#putts") == "0" and tab.value("Aim") == "105"
+  expect not tab.is_checked(switch) and text_of(tab, "#par") == "2"
 }

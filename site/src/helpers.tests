@@ -1,5 +1,5 @@
 // Steps that the page tests share.
-import test_tabs { BrowserTab, becomes_true, css, open_tab, wait }
+import test_tabs { BrowserTab, becomes_true, css, open_tab, role, wait }
 
 pub fn open_game() -> BrowserTab {
   tab = open_tab("/")
@@ -22,5 +22,21 @@ pub fn let_ball_stop(tab: BrowserTab) {
 
 pub fn play(tab: BrowserTab, degrees: Int, power: Int) {
   strike(tab, degrees, power)
+  let_ball_stop(tab)
+}
+
+pub fn flip_switch(tab: BrowserTab) { tab.click(role(:switch, "Registered post")) }
+
+pub fn open_registered() -> BrowserTab {
+  tab = open_game()
+  flip_switch(tab)
+  tab
+}
+
+// Plays a putt, and skips most of its roll.
+pub fn play_quickly(tab: BrowserTab, degrees: Int, power: Int) {
+  strike(tab, degrees, power)
+  wait(600ms)
+  if tab.is_visible("Skip ahead") { tab.click("Skip ahead") }
   let_ball_stop(tab)
 }

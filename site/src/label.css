@@ -37,7 +37,7 @@ p {
 
 @media (width < 44rem), (aspect-ratio < 1), (height < 38rem) {
   .label {
-    grid-template: "number score" "name score" "note note" / 1fr auto;
+    grid-template: "number score" "name score" "note note" "post post" / 1fr auto;
     gap: 0 0.5rem;
     padding: 0.55rem 0.8rem;
     background: var(--cream);
@@ -55,6 +55,11 @@ p {
     margin-top: 0.2rem;
     font-size: 0.85rem;
     line-height: 1.3;
+  }
+
+  .post {
+    grid-area: post;
+    margin-top: 0.15rem;
   }
 
   .score {
@@ -82,6 +87,7 @@ p {
   }
 
   .eyebrow,
+  .kind,
   .score dt {
     font-size: 0.7rem;
     letter-spacing: 0;

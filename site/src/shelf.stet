@@ -6,7 +6,6 @@ import ./game
 import ./paint/parcel { draw_parcel }
 import ./rules/geometry { point }
 import ./rules/parcels { Parcel, parcels }
-import ./saved
 import ./scene/camera
 import ./scene/lens { Lens }
 import ./scene/sight { radius_of }
@@ -18,8 +17,8 @@ pub view Shelf(on.close) {
   <Dialog class="shelf" aria-label="All parcels" on.close={on.close()}>
     <header>
       <div>
-        <h2>"All parcels"</h2>
-        <p id="tally">{words.progress(saved.scores.tally(parcels), parcels.size)}</p>
+        <h2>"All parcels " <span class="kind">{game.post.title}</span></h2>
+        <p id="tally">{words.progress(game.scores.tally(parcels, game.post), parcels.size)}</p>
       </div>
       <button on.click={on.close()}>"Close"</button>
     </header>
@@ -49,10 +48,11 @@ view Choice(choice: Parcel, is_current: Bool, on.choose) {
       on.mount={draw_portrait(element, choice)}
     ></canvas>
     <strong>{choice.name}</strong>
-    if saved.scores.best.get(choice.name) is some(best) {
-      <small class="done">"Best {best}, par {choice.par}"</small>
+    par = choice.par_by(game.post)
+    if game.scores.best.get(choice.name) is some(best) {
+      <small class="done">"Best {best}, par {par}"</small>
     } else {
-      <small>"Par {choice.par}"</small>
+      <small>"Par {par}"</small>
     }
   </button>
 }

@@ -1,10 +1,11 @@
 // The fewest putts that each parcel has been delivered in.
 import json { Json }
-import ./parcels { Parcel }
+import ./parcels { Parcel, Post }
 
 pub type Putts = Int where 1 <= it <= 1_000_000
 
-// These go by the parcel's name, so that they'll survive a change in the order.
+// The bests for one kind of post. They go by the parcel's name, so that they'll survive a change in
+// the order.
 pub data Scores { best: Map<Text, Putts> = Map() }
 Scores is Json
 
@@ -20,9 +21,9 @@ pub fn Scores.record(edit self, name: Str, putts: Putts) {
 // The totals over just the parcels that have been delivered.
 pub data Tally { delivered: Int = 0, putts: Int = 0, par: Int = 0 }
 
-pub fn Scores.tally(self, parcels: [Parcel]) -> Tally {
+pub fn Scores.tally(self, parcels: [Parcel], post: Post) -> Tally {
   spec done = parcels.filter(parcel => @best.has(parcel.name))
-  claim result.delivered == done.size and result.par == done.sum(parcel => parcel.par)
+  claim result.delivered == done.size and result.par == done.sum(parcel => parcel.par_by(post))
   claim result.putts == done.sum(parcel => @best.get(parcel.name) else 0)
 
   var tally = Tally {}
@@ -30,7 +31,7 @@ pub fn Scores.tally(self, parcels: [Parcel]) -> Tally {
     putts = @best.get(parcel.name) else continue
     tally.delivered += 1
     tally.putts += putts
-    tally.par += parcel.par
+    tally.par += parcel.par_by(post)
   }
 
   tally
