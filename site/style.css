@@ -9,6 +9,7 @@
   --faded-ink: #6b5a47;
   --stamp-red: #c52b32;
   --gold: #ffd66b;
+  --postmark: #4a1d96;
   --typewriter: "Courier New", "Liberation Mono", monospace;
   --font-heading: Georgia, "Liberation Serif", serif;
   --airmail: repeating-linear-gradient(
@@ -153,6 +154,17 @@ dialog header p {
   color: var(--faded-ink);
 }
 
+/* A postmark's number. It's square and in its own ink, unlike the numbers of the strip. */
+.postmark {
+  display: inline-block;
+  box-sizing: border-box;
+  width: 1.25rem;
+  border: 1px solid;
+  border-radius: 3px;
+  font: 700 0.7rem/0.8rem var(--typewriter);
+  text-align: center;
+}
+
 @media (width < 44rem), (aspect-ratio < 1), (height < 38rem) {
   .masthead {
     padding-inline: 0.75rem;
@@ -161,12 +173,17 @@ dialog header p {
   .table {
     grid-template:
       "label" auto
-      "stage" minmax(15.5rem, 1fr)
+      "stage" minmax(var(--least-stage, 15.5rem), 1fr)
       "mat" auto
       "controls" auto
       / minmax(0, 1fr);
     gap: 0.5rem;
     padding: 0.25rem 0.75rem 0.75rem;
+  }
+
+  /* The stage makes room for the route, so that the page is no taller with it. */
+  .table:has(#route) {
+    --least-stage: 14.25rem;
   }
 
   .controls {

@@ -1,6 +1,7 @@
 // The state of play.
 import ./rules/ball { Spot }
 import ./rules/parcels { Post, parcels }
+import ./rules/postmarks { Inking, inkings_of }
 import ./rules/round { Aim }
 import ./rules/scores { Putts }
 import ./rules/shot { Shot }
@@ -20,10 +21,21 @@ const shortest_roll = 0.1
 
 pub type Phase = aiming | rolling | stopping | delivered
 
-// A putt, with its strip and how many seconds its ball rolls for. The camera and the score that's
-// shown both wait for a roll, so every putt has to have one.
-pub data Putt { shot: Shot, panels: List<Panel>, seconds: F64, is_replay: Bool = false }
+// A putt, with its strip, the postmarks that it collects, and how many seconds its ball rolls for.
+// The camera and the score that's shown both wait for a roll, so every putt has to have one.
+pub data Putt {
+  shot: Shot,
+  panels: List<Panel>,
+  inkings: List<Inking>,
+  seconds: F64,
+  is_replay: Bool = false,
+}
   where seconds > 0.0
+
+// How many of its postmarks the ball has yet to reach at this time.
+fn Putt.postmarks_ahead(self, time: F64) -> Size {
+  @inkings.count(inking => playback.time_of(@shot, inking) >= time)
+}
 
 pub var number = saved.parcel_number
 pub var post = saved.post
@@ -58,6 +70,12 @@ pub live ball_spot: Spot = match @latest {
   else => @round.lie
 }
 
+// Likewise, this is how many postmarks the player has seen the ball collect.
+pub live inked: Size = match @latest {
+  some(putt) if @phase == :rolling => @round.collected - putt.postmarks_ahead(@clock)
+  else => @round.collected
+}
+
 pub fn open(new_number: Size) {
   @number = new_number
   @opening_aim = Aim {}
@@ -85,6 +103,7 @@ pub fn set_aim(new_aim: Aim) {
 
 pub fn putt() {
   if @phase != :aiming { return }
+  held = @round.collected
   shot = @round.putt(@aim) else return
   if @round.strokes == 1 { @opening_aim = @aim }
   if @round.is_delivered() and Putts.of(@round.strokes) is some(putts) {
@@ -95,6 +114,7 @@ pub fn putt() {
   @clock = 0.0
   @latest = Putt {
     panels: unfold(@round.course.solid, shot),
+    inkings: inkings_of(shot.legs, @round.route, held),
     seconds: max(playback.duration(shot), shortest_roll),
     shot,
   }
@@ -126,6 +146,7 @@ task keep_time {
 fn advance(seconds: F64) {
   putt = @latest else return
   for noise in noises_between(putt.shot, @clock, @clock + seconds) { sound.play(noise) }
+  if putt.postmarks_ahead(@clock + seconds) < putt.postmarks_ahead(@clock) { sound.play(:thump) }
   move_clock_to(@clock + seconds)
 }
 

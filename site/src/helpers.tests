@@ -40,3 +40,8 @@ pub fn play_quickly(tab: BrowserTab, degrees: Int, power: Int) {
   if tab.is_visible("Skip ahead") { tab.click("Skip ahead") }
   let_ball_stop(tab)
 }
+
+// How each of the route's postmarks stands, as a screen reader is told.
+pub fn route_states(tab: BrowserTab) -> Text {
+  tab.texts(css("#route .sr-only")).map(line => "{line.cut_text(": ").1 else ""}").join(" ")
+}

@@ -19,6 +19,48 @@ p {
   line-height: 1.45;
 }
 
+.post,
+ol {
+  display: flex;
+  flex-wrap: wrap;
+  align-items: center;
+  gap: 0.1rem 0.5rem;
+}
+
+ol {
+  margin: 0;
+  padding: 0;
+  list-style: none;
+  font-size: 0.8rem;
+  line-height: 1.15;
+}
+
+li {
+  display: flex;
+  align-items: center;
+  gap: 0.2rem;
+  margin: 0;
+}
+
+.postmark {
+  color: var(--postmark);
+}
+
+.later .postmark {
+  border-style: dashed;
+}
+
+.next .postmark {
+  background: var(--gold);
+  box-shadow: 0 0 0 1px;
+}
+
+.collected .postmark {
+  border-color: var(--postmark);
+  background: var(--postmark);
+  color: #fff;
+}
+
 .score {
   display: flex;
   margin: 0;

@@ -23,7 +23,7 @@ pub view Mat() {
     <footer>
       <Faces/>
       <p id="outcome" role="status">
-        if @finished is some(putt) { {words.outcome(game.parcel.course, putt.shot)} }
+        if @finished is some(putt) { {words.outcome(game.round, putt.shot)} }
       </p>
     </footer>
   </section>

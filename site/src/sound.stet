@@ -15,6 +15,7 @@ table notes_of(noise: Noise) -> List<Note> {
   :hop      => [Note { from: 300.0, to: 620.0, seconds: 0.12, volume: 0.14 }]
   :bounce   => [Note { from: 165.0, to: 147.0, seconds: 0.35, volume: 0.3 }]
   :corner   => [Note { from: 1760.0, to: 1700.0, seconds: 0.25, volume: 0.12 }]
+  :thump    => [Note { from: 340.0, to: 50.0, seconds: 0.2, volume: 0.5 }]
   :delivery => [chime(523.25), chime(659.25), chime(783.99), chime(1046.5)]
 }
 

@@ -32,3 +32,29 @@ test "turning sound off while the ball rolls silences the rest of the putt" {
   helpers.let_ball_stop(tab)
   expect notes_heard() == notes_of(:strike)
 }
+
+test "a postmark thumps as it's reached and in a replay, and a stamp too soon doesn't chime" {
+  tab = helpers.open_registered()
+  helpers.play(tab, 90, 35)
+  expect notes_heard() == [Noise.strike, :edge, :thump, :edge].flat_map(notes_of)
+  tab.click("Replay")
+  helpers.let_ball_stop(tab)
+  expect notes_heard()[4..] == [Noise.edge, :thump, :edge].flat_map(notes_of)
+}
+
+test "a registered hole in one has three thumps and a chime, but only with sound on" {
+  tab = helpers.open_registered()
+  has_sound = each(true, false)
+  if not has_sound { tab.click("Sound") }
+  helpers.play(tab, 49, 95)
+  expected = [Noise.strike, :thump, :thump, :thump, :delivery].flat_map(notes_of)
+  expect notes_heard().filter(note => note != notes_of(:edge)[0])
+    == if has_sound { expected } else { [] }
+}
+
+test "the postmarks that are skipped past make no thump" {
+  tab = helpers.open_registered()
+  helpers.play_quickly(tab, 270, 100)
+  expect helpers.route_states(tab) == "collected next later"
+  expect not notes_heard().has(notes_of(:thump)[0])
+}

@@ -15,6 +15,13 @@ pub type Route = List<Spot> where Set.of(it.map(ring => ring.face)).size == it.s
 // A shot collects the route's `postmark` after going `distance` along its `leg`. Both count from 0.
 pub data Inking { postmark: Size, leg: Size, distance: F64 }
 
+pub type Standing = collected | next | later
+
+// How a postmark stands, when the route's first `held` have been collected.
+pub fn standing_of(postmark: Int, held: Size) -> Standing {
+  if postmark < held { :collected } else if postmark == held { :next } else { :later }
+}
+
 // How far the ball goes before its center is on or inside the ring with this middle.
 fn distance_to_ring(ball: Ball, middle: Place) -> F64? {
   (ahead, wide) = (ball.direction().dot(middle - ball.at), ball.direction().cross(middle - ball.at))

@@ -2,7 +2,7 @@
 import ../rules/shot { Shot }
 import ./playback { seconds_of }
 
-pub type Noise = strike | edge | hop | bounce | corner | delivery
+pub type Noise = strike | edge | hop | bounce | corner | thump | delivery
 
 // The noises of the legs that end at or after `from`, and before `to`.
 pub fn noises_between(shot: Shot, from: F64, to: F64) -> List<Noise> {

@@ -1,6 +1,7 @@
 // Where the ball is at each moment of a shot.
 import ../rules/ball { Ball, Spot }
 import ../rules/course { Course }
+import ../rules/postmarks { Inking }
 import ../rules/shot { Leg, Shot }
 
 pub fn seconds_of(leg: Leg) -> F64 { max(leg.start.speed - leg.end().speed, 0.0) / leg.drag }
@@ -9,6 +10,13 @@ pub fn duration(shot: Shot) -> F64 {
   var total = 0.0
   for leg in shot.legs { total += seconds_of(leg) }
   total
+}
+
+// The time at which the ball reaches a ring.
+pub fn time_of(shot: Shot, inking: Inking) -> F64 {
+  var time = 0.0
+  for leg in shot.legs[..inking.leg] { time += seconds_of(leg) }
+  time + seconds_of(Leg { ..shot.legs[inking.leg], length: inking.distance })
 }
 
 // The legs that the ball has begun by this time, with the last one cut short where it's got to.

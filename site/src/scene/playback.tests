@@ -1,4 +1,7 @@
 import ../rules/geometry { point }
+import ../rules/parcels { parcels }
+import ../rules/postmarks { inkings_of }
+import ../rules/round { Aim }
 import ../rules/shot { bare_cube, putt }
 
 // This sets off at a speed of 4, and loses 0.8 of that each second.
@@ -21,4 +24,17 @@ test "before a shot the ball is at its start, and afterward at its finish" {
 test "a shot can be cut off at a distance" {
   expect legs_within(hardest, 1.5).map(leg => (leg.start.face, leg.length)) == [(0, 1.0), (1, 0.5)]
   expect legs_within(hardest, 11.0) == hardest.legs
+}
+
+test "at the time of an inking, the ball is on the rim of its ring" (aim: Aim) {
+  for parcel in parcels {
+    shot = parcel.round_by(:registered).preview(aim)
+    for held in 0..3 {
+      for inking in inkings_of(shot.legs, parcel.route, held) {
+        (ring, ball) = (parcel.route[inking.postmark], ball_at(shot, time_of(shot, inking)))
+        expect ball.face == ring.face and (ball.at - ring.at).length().is_near(0.25, 1e-6)
+        expect time_of(shot, inking) <= duration(shot)
+      }
+    }
+  }
 }
