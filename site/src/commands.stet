@@ -36,7 +36,7 @@ pub const keys: List<Command<Request>> = [
   Command { id: :push(nudge, 0.0), label: "Turn it right", keys: "d" },
   Command { id: :push(0.0, -nudge), label: "Turn it up", keys: "w" },
   Command { id: :push(0.0, nudge), label: "Turn it down", keys: "s" },
-  Command { id: :find, label: "Find the stamp or the ball", keys: "f" },
+  Command { id: :find, label: "Find the postmark, stamp or ball", keys: "f" },
   Command { id: :start_over, label: "Start over", keys: "r" },
   Command { id: :next_parcel, label: "Next parcel", keys: "n" },
 ]

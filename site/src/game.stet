@@ -29,8 +29,7 @@ pub data Putt {
   inkings: List<Inking>,
   seconds: F64,
   is_replay: Bool = false,
-}
-  where seconds > 0.0
+} where seconds > 0.0
 
 // How many of its postmarks the ball has yet to reach at this time.
 fn Putt.postmarks_ahead(self, time: F64) -> Size {
@@ -75,6 +74,8 @@ pub live inked: Size = match @latest {
   some(putt) if @phase == :rolling => @round.collected - putt.postmarks_ahead(@clock)
   else => @round.collected
 }
+
+pub live next_ring: Spot? = @round.route.get(@inked)
 
 pub fn open(new_number: Size) {
   @number = new_number

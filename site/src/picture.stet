@@ -4,10 +4,12 @@ import ./game
 import ./hand
 import ./layout { Layout }
 import ./paint/marks { draw_guide, draw_pull, draw_trail }
-import ./paint/parcel { draw_ball, draw_hidden_stamp, draw_parcel, draw_shadow }
-import ./paint/stamp { draw_postmark }
+import ./paint/parcel { draw_ball, draw_hidden_ring, draw_hidden_stamp, draw_parcel, draw_shadow }
+import ./paint/ring { draw_ring }
+import ./paint/stamp { draw_cancellation }
 import ./paint/strip { Spread }
 import ./paint/strokes { Pen }
+import ./rules/postmarks { standing_of }
 import ./rules/shot { Leg }
 import ./scene/lens { Lens }
 import ./scene/playback
@@ -76,14 +78,19 @@ fn draw_stage(pen: Pen, lens: Lens) {
   course = game.parcel.course
   draw_shadow(pen, course.solid, lens)
   draw_parcel(pen, game.parcel, lens, face => {
+    for i, ring in game.round.route {
+      if ring.face == face { draw_ring(pen, i, ring.at, standing_of(i, game.inked)) }
+    }
+
     draw_trail(pen, @trail.filter(leg => leg.start.face == face), 0.016)
     draw_guide(pen, @guide, face)
     if game.phase == :delivered and face == course.stamp.face {
-      draw_postmark(pen, course.stamp.at)
+      draw_cancellation(pen, course.stamp.at)
     }
   })
 
   draw_hidden_stamp(pen, game.parcel, lens)
+  if game.next_ring is not none { draw_hidden_ring(pen, game.parcel, game.inked, lens) }
   if (hand.hold, hand.grip) is (some(held), some(ball)) and held.is_taut {
     draw_pull(pen, ball, held.at, game.aim.power)
   }

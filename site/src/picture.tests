@@ -1,6 +1,11 @@
 import test_tabs { BrowserTab, TestColor, css, wait }
-import ./helpers { open_game, play, strike }
+import ./helpers {
+  flip_switch, let_ball_stop, open_game, open_registered, play, play_quickly, strike,
+}
 import ./rules/geometry { Point, point }
+import ./rules/parcels { parcels }
+import ./scene/camera
+import ./scene/sight { radius_of }
 
 with test_tabs
 
@@ -85,4 +90,77 @@ test "the picture stays sharp when the window moves to a finer screen, and back"
     wait(500ms)
     expect tab.attribute(css("#picture"), "width") == width
   }
+}
+
+fn is_next_ring(color: TestColor) -> Bool { (color.r, color.g, color.b) == (255, 225, 77) }
+
+fn is_inked_ring(color: TestColor) -> Bool { (color.r, color.g, color.b) == (74, 29, 150) }
+
+// How many of 121 places near the middle of the stage have this color.
+fn count_on_stage(tab: BrowserTab, has_color: fn(TestColor) -> Bool) -> Int {
+  middle = middle_of(tab, "#stage")
+  List
+    .filled_by(121, i => middle + point(F64(i % 11 - 5), F64(i / 11 - 5)) * 12.0)
+    .count(at => has_color(color_at(tab, at)))
+}
+
+// The ball gets to this ring after 1.7 seconds, and stops in it.
+test "the next ring is yellow until the ball reaches it, and then it's inked" {
+  set_time_limit(120s)
+  tab = open_registered()
+  strike(tab, 90, 17)
+  for is_replay in [false, true] {
+    if is_replay { tab.click("Replay") }
+    wait(1500ms)
+    yellow = count_on_stage(tab, is_next_ring)
+    expect yellow >= 10 and count_on_stage(tab, is_inked_ring) < 20
+    wait(400ms)
+    expect tab.is_visible("Skip ahead")
+    expect count_on_stage(tab, is_next_ring) == 0 and count_on_stage(tab, is_inked_ring) >= 20
+    let_ball_stop(tab)
+  }
+}
+
+test "Find the postmark turns to the next one, and is Find the stamp once all are collected" {
+  tab = open_registered()
+  play_quickly(tab, 270, 100)
+  wait(2s)
+  expect count_on_stage(tab, is_next_ring) == 0
+  tab.click("Find the postmark")
+  wait(2s)
+  expect count_on_stage(tab, is_next_ring) >= 10 and tab.is_visible("Find the ball")
+  tab.click("Start over")
+  strike(tab, 49, 90)
+  wait(1s)
+  expect tab.is_visible("Find the postmark")
+  let_ball_stop(tab)
+  expect tab.is_visible("Find the stamp")
+}
+
+// The color near the side of each of a parcel's rings, as the parcel is first seen.
+fn opening_ring_colors(tab: BrowserTab, number: Size) -> List<TestColor> {
+  wait(200ms)
+  (parcel, stage) = (parcels[number], tab.bounding_box(css("#stage")))
+  solid = parcel.course.solid
+  lens = Lens {
+    turn: camera.opening(solid, parcel.tee),
+    center: middle_of(tab, "#stage"),
+    scale: min(stage.width, stage.height) / 2.0 / radius_of(solid),
+  }
+
+  parcel.route.map(ring => {
+    color_at(tab, lens.pixel_of(solid.faces[ring.face].frame.in_space(ring.at + point(0.0, 0.17))))
+  })
+}
+
+// The Wreath's first and third rings start out hidden, and its second is in sight.
+test "a hidden ring shows through the parcel only if it's next" {
+  tab = open_game()
+  for _ in 0..8 { tab.press("n") }
+  plain = opening_ring_colors(tab, 8)
+  flip_switch(tab)
+  registered = opening_ring_colors(tab, 8)
+  expect registered[0].g > plain[0].g + 25 and not is_next_ring(registered[0])
+  expect registered[1] != plain[1] and not is_next_ring(registered[1])
+  expect registered[2] == plain[2]
 }

@@ -8,7 +8,7 @@ import ./scene/lens { Lens }
 import ./scene/playback
 import ./scene/sight { is_out_of_sight, radius_of }
 
-pub type Subject = ball | stamp | nothing
+pub type Subject = ball | postmark | stamp | nothing
 
 // This is none until the page has been laid out.
 pub var measured: Layout? = none
@@ -29,15 +29,17 @@ live goal: Goal? = match game.latest {
 
 live subject_spot: Spot? = match @subject {
   :ball => game.round.lie
+  :postmark => game.next_ring
   :stamp => game.parcel.course.stamp
   :nothing => none
 }
 
-// What the player may want to find: the ball if they've turned away from it, and else the stamp.
+// What the player may want to find: the ball if they've turned away from it, and else what it
+// has to reach next.
 pub live sought: Subject = match (@subject, @stage_lens) {
-  (:stamp, _) => :ball
+  (:postmark | :stamp, _) => :ball
   (:nothing, some(lens)) if is_out_of_sight(game.parcel.course.solid, game.round.lie, lens) => :ball
-  else => :stamp
+  else => if game.next_ring is none { :stamp } else { :postmark }
 }
 
 live is_turning = game.phase == :rolling or (@goal is some(it) and not it.is_reached(@turn))
@@ -56,7 +58,7 @@ pub fn reset() {
 
 pub fn hold_still() { @subject = :nothing }
 
-// Turns to whichever of the ball and the stamp is `sought`.
+// Turns to whatever is `sought`.
 pub fn find_other() {
   if game.phase != :rolling { @subject = @sought }
 }

@@ -6,8 +6,10 @@ import ../rules/parcels { Parcel }
 import ../rules/solid { Solid }
 import ../scene/lens { Lens }
 import ../scene/sight { is_out_of_sight, painting_order, radius_of }
+import ../words { ring_name }
 import ./face { draw_face }
 import ./paper { look_of }
+import ./ring { ring_outline }
 import ./strokes { Pen, caption, fill, move_onto, stroke, trace_circle, trace_outline }
 import ./stamp { stamp_corners }
 
@@ -32,24 +34,44 @@ pub fn draw_shadow(pen: Pen, solid: Solid, lens: Lens) {
   pen.restore()
 }
 
-// A stamp that's out of sight shows through the parcel. The outline of its face goes with it, or it
-// would seem to lie on the near side.
+// Something that shows through the parcel when it's out of sight.
+data Ghost { spot: Spot, outline: List<Point>, name: Text, tint: Str }
+
 pub fn draw_hidden_stamp(pen: Pen, parcel: Parcel, lens: Lens) {
-  (solid, stamp) = (parcel.course.solid, parcel.course.stamp)
-  if not is_out_of_sight(solid, stamp, lens) { return }
-  face = solid.faces[stamp.face]
+  spot = parcel.course.stamp
+  ghost = Ghost {
+    spot,
+    outline: stamp_corners(spot.at),
+    name: "stamp",
+    tint: "rgb(217 47 54 / 0.14)",
+  }
+
+  draw_hidden(pen, parcel, ghost, lens)
+}
+
+pub fn draw_hidden_ring(pen: Pen, parcel: Parcel, postmark: Size, lens: Lens) {
+  (spot, name) = (parcel.route[postmark], ring_name(postmark))
+  ghost = Ghost { spot, outline: ring_outline(spot.at), name, tint: "rgb(255 225 77 / 0.6)" }
+  draw_hidden(pen, parcel, ghost, lens)
+}
+
+// The outline of the ghost's face goes with it, or it would seem to lie on the near side.
+fn draw_hidden(pen: Pen, parcel: Parcel, ghost: Ghost, lens: Lens) {
+  (solid, spot) = (parcel.course.solid, ghost.spot)
+  if not is_out_of_sight(solid, spot, lens) { return }
+  face = solid.faces[spot.face]
   (seen, ink) = (lens.project(face.frame), look_of(parcel.paper).ink)
   pen.save()
   pen.global_alpha = 0.3
   trace_outline(pen, face.corners().map(corner => seen.pixel_of(corner)))
   stroke(pen, ink, 1.0, dashes: [3.0, 6.0])
   pen.global_alpha = 0.55
-  trace_outline(pen, stamp_corners(stamp.at).map(corner => seen.pixel_of(corner)))
-  fill(pen, "rgb(217 47 54 / 0.14)")
+  trace_outline(pen, ghost.outline.map(corner => seen.pixel_of(corner)))
+  fill(pen, ghost.tint)
   stroke(pen, ink, 1.2, dashes: [3.0, 4.0])
   pen.global_alpha = 0.8
-  caption(pen, "stamp,", seen.pixel_of(stamp.at) - point(0.0, 6.0), ink)
-  caption(pen, "behind", seen.pixel_of(stamp.at) + point(0.0, 6.0), ink)
+  caption(pen, "{ghost.name},", seen.pixel_of(spot.at) - point(0.0, 6.0), ink)
+  caption(pen, "behind", seen.pixel_of(spot.at) + point(0.0, 6.0), ink)
   pen.restore()
 }
 

@@ -40,7 +40,7 @@ fn draw_flag(pen: Pen) {
 }
 
 // The rings and waves that cancel a stamp once the ball has reached it.
-pub fn draw_postmark(pen: Pen, stamp: Point) {
+pub fn draw_cancellation(pen: Pen, stamp: Point) {
   ink = "rgb(25 25 50 / 0.75)"
   center = stamp + point(-0.17, -0.1)
   for radius in [0.2, 0.165] {

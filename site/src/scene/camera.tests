@@ -77,3 +77,11 @@ test "a ball is in sight even in the very corner of a face, or of a hole" {
     }
   }
 }
+
+test "each postmark is in sight once it's looked for" {
+  parcel = parcels[each(0..parcels.size)]
+  solid = parcel.course.solid
+  for ring in parcel.route {
+    expect is_seen(solid, ring, settled(solid, ring, opening(solid, parcel.tee)))
+  }
+}
