@@ -111,6 +111,13 @@ li::before {
   vertical-align: 0.08em;
 }
 
+.postmark {
+  margin-left: 0.3rem;
+  background: var(--postmark);
+  color: #fff;
+  vertical-align: 0.08em;
+}
+
 #outcome {
   color: var(--gold);
 }

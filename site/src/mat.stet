@@ -4,6 +4,7 @@ import browser
 import icons { Icon }
 import ./commands
 import ./game
+import ./rules/postmarks { postmark_of }
 import ./words
 
 // The mat shows nothing of a putt until its ball has stopped.
@@ -37,6 +38,7 @@ data Hidden { left: Bool, right: Bool }
 view Faces() {
   var hidden: Hidden? = none
   live panels = @finished.map(putt => putt.panels) else []
+  live inkings = @finished.map(putt => putt.inkings) else []
 
   fn measure() { @hidden = hidden_ends() }
 
@@ -62,7 +64,14 @@ view Faces() {
       on.scroll={measure()}
     >
       for i, panel in @panels key i {
-        <li>{game.parcel.course.solid.faces[panel.visit.face].name}</li>
+        <li>
+          {game.parcel.course.solid.faces[panel.visit.face].name}
+          if postmark_of(panel.visit, @inkings) is some(postmark) {
+            <span class="postmark" role="img" aria-label="collected postmark {postmark + 1}">
+              {words.ring_name(postmark)}
+            </span>
+          }
+        </li>
       }
     </ol>
     if @hidden is some(ends) and @finished is not none {

@@ -1,5 +1,5 @@
 import test_tabs { BrowserTab, css, wait }
-import ./helpers { let_ball_stop, open_game, play, strike, text_of }
+import ./helpers { let_ball_stop, open_game, open_registered, play, play_quickly, strike, text_of }
 
 with test_tabs
 
@@ -202,5 +202,29 @@ test "in any window, the list and the longest of messages fit in the mat's foote
     for box in tab.bounding_boxes(css("footer > *")) {
       expect footer.y <= box.y and box.y + box.height <= footer.y + footer.height
     }
+  }
+}
+
+test "the list marks just the stays on which the latest putt collected a postmark" {
+  set_time_limit(120s)
+  tab = open_registered()
+  strike(tab, 49, 95)
+  wait(3s)
+  expect tab.count(css("#faces .postmark")) == 0
+  let_ball_stop(tab)
+  expect text_of(tab, "#faces li") == "Top|Back|RightP1|Bottom|FrontP2|Top|LeftP3|Back|Bottom"
+  expect tab.attribute(css("#faces li:nth-child(5) span"), "aria-label") == "collected postmark 2"
+  tab.click("Start over")
+  play_quickly(tab, 270, 100)
+  expect text_of(tab, "#faces li") == "Top|Left|Bottom|RightP1|Top|Left"
+  tab.click("Start over")
+  for (degrees, power, faces) in [
+    (90, 35, "Top|RightP1|Bottom"),
+    (0, 5, "Bottom"),
+    (40, 55, "Bottom|Right|FrontP2|Top|LeftP3"),
+    (0, 60, "Left|Top|Right|Bottom"),
+  ] {
+    play_quickly(tab, degrees, power)
+    expect text_of(tab, "#faces li") == faces
   }
 }

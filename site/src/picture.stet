@@ -104,7 +104,14 @@ fn draw_strip(pen: Pen, lens: Lens, page: Layout) {
   progress = if Window.matches_media("(prefers-reduced-motion: reduce)") { 1.0 } else { unfolded }
   solid = game.parcel.course.solid
   seen = projections(putt.panels, solid, lens, Fit(putt.panels, solid, page.strip), progress)
-  spread = Spread { parcel: game.parcel, shot: putt.shot, panels: putt.panels, seen }
+  spread = Spread {
+    parcel: game.parcel,
+    route: game.round.route,
+    shot: putt.shot,
+    inkings: putt.inkings,
+    panels: putt.panels,
+    seen,
+  }
 
   // The panels fade in, since some of them start out behind the parcel.
   pen.global_alpha = min(progress * 8.0, 1.0)

@@ -164,3 +164,29 @@ test "a hidden ring shows through the parcel only if it's next" {
   expect registered[1] != plain[1] and not is_next_ring(registered[1])
   expect registered[2] == plain[2]
 }
+
+// This is Top, Left, Bottom, Right, Top and Left, which are 1.7 and 1.5 long by turns.
+test "the strip has a ring on every panel of its face, inked only where this putt collected it" {
+  tab = open_registered()
+  play_quickly(tab, 270, 100)
+  wait(3s)
+  expect rings_along(tab, 9.6, [2.45, 5.65, 8.85]) == ["plain", "inked", "plain"]
+
+  // This goes on through Left, Bottom and Right, whose ring has been collected already.
+  play_quickly(tab, 180, 70)
+  wait(3s)
+  expect rings_along(tab, 6.4, [0.75, 3.95]) == ["plain", "plain"]
+  flip_switch(tab)
+  play_quickly(tab, 270, 100)
+  wait(3s)
+  expect rings_along(tab, 9.6, [2.45, 5.65, 8.85]) == ["none", "none", "none"]
+}
+
+// What's at each of these places on the middle line of a straight strip of the Small Box's. It's
+// read a little above that line, clear of the ring's name and the trail.
+fn rings_along(tab: BrowserTab, length: F64, places: [F64]) -> List<Text> {
+  places.map(x => {
+    color = strip_color(tab, point(length, 1.7), x, 0.175)
+    if is_inked_ring(color) { "inked" } else if color.b > 140 { "plain" } else { "none" }
+  })
+}

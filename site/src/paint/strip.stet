@@ -1,7 +1,9 @@
 // The strip, as it unfolds and once it's lying on the mat.
 import browser
+import ../rules/ball { Spot }
 import ../rules/geometry { Point, point }
 import ../rules/parcels { Parcel }
+import ../rules/postmarks { Inking, postmark_of, postmark_radius }
 import ../rules/shot { Shot }
 import ../rules/solid { Face }
 import ../rules/strip { Panel }
@@ -9,6 +11,7 @@ import ../scene/lens { Projection }
 import ./face { draw_face }
 import ./marks { draw_trail }
 import ./parcel { draw_sphere }
+import ./ring { draw_ring }
 import ./strokes { Pen, caption, fill, stroke, trace_circle, trace_line, trace_outline }
 
 const number_radius = 8.5
@@ -17,7 +20,14 @@ const number_radius = 8.5
 data Number { value: Int, at: Point }
 
 // A shot's strip, with how each of its panels is seen just now.
-pub data Spread { parcel: read Parcel, shot: read Shot, panels: [Panel], seen: [Projection] }
+pub data Spread {
+  parcel: read Parcel,
+  route: [Spot],
+  shot: read Shot,
+  inkings: [Inking],
+  panels: [Panel],
+  seen: [Projection],
+}
 
 pub fn Spread.draw_panels(self, pen: Pen) {
   for i in List.filled_by(@panels.size, i => i).sorted_by(i => @seen[i].nearness) {
@@ -25,6 +35,7 @@ pub fn Spread.draw_panels(self, pen: Pen) {
     if seen.faces_viewer() {
       width = 2.6 / max(seen.right.length(), seen.up.length())
       draw_face(pen, @parcel, visit.face, seen, () => {
+        @draw_ring_on(pen, i)
         draw_trail(pen, @shot.legs[visit.first..visit.end], width)
       })
 
@@ -37,6 +48,17 @@ pub fn Spread.draw_panels(self, pen: Pen) {
       stroke(pen, "#8d7a5c", 1.0)
     }
   }
+}
+
+// A ring is on every panel of its face, but is inked only where this shot collected it.
+fn Spread.draw_ring_on(self, pen: Pen, i: Int) {
+  postmark = @ring_on(i) else return
+  is_marked = postmark_of(@panels[i].visit, @inkings) is not none
+  draw_ring(pen, postmark, @route[postmark].at, if is_marked { :collected } else { :later })
+}
+
+fn Spread.ring_on(self, i: Int) -> Size? {
+  @route.find_where(ring => ring.face == @panels[i].visit.face)
 }
 
 // What's written on the strip once it's flat: its cuts, its numbers, and where the ball began and
@@ -72,7 +94,7 @@ fn Spread.exit(self, i: Int) -> Point {
 }
 
 // A panel's number goes toward whichever corner is clearest of everything else. It's left out if
-// it would cover another number at each of them.
+// it would cover another number, or a ring, at each of them.
 fn Spread.numbers(self) -> List<Number> {
   claim every i, later in result {
     every earlier in result[..i] { (earlier.at - later.at).length() >= 2.0 * number_radius }
@@ -83,7 +105,7 @@ fn Spread.numbers(self) -> List<Number> {
     taken = @busy_places(i) + numbers.map(number => number.at)
     places = @outline(i)
       .map(corner => corner.mix(@seen[i].origin, 0.42))
-      .filter(at => is_clear_of(numbers, at))
+      .filter(at => is_clear_of(numbers, at) and not @covers_a_ring(at))
     place =
       places.max_by(at => taken.map(other => (other - at).length()).min() else 0.0) else continue
     numbers.push(Number { value: i + 1, at: place })
@@ -95,6 +117,15 @@ fn Spread.numbers(self) -> List<Number> {
 // Whether a number could go here without covering any of these.
 fn is_clear_of(numbers: [Number], at: Point) -> Bool {
   numbers.all(number => (number.at - at).length() >= 2.0 * number_radius)
+}
+
+// A number there would hide how near the ball came, and could be taken for the ring's own.
+fn Spread.covers_a_ring(self, at: Point) -> Bool {
+  any i, seen in @seen {
+    @ring_on(i) is some(postmark)
+      and (seen.pixel_of(@route[postmark].at) - at).length()
+        < postmark_radius * seen.right.length() + number_radius
+  }
 }
 
 // Roughly where a panel has its path, its name and the stamp.

@@ -3,6 +3,7 @@
 import ./ball { Ball, Spot, farthest }
 import ./geometry { Place, hair, slack }
 import ./shot { Leg }
+import ./strip { Visit }
 
 pub const postmark_radius = 0.25
 
@@ -49,4 +50,11 @@ pub fn inkings_of(legs: [Leg], route: Route, held: Size) -> List<Inking> {
   }
 
   inkings
+}
+
+// The postmark that a shot collected during this stay on a face, if it did.
+pub fn postmark_of(visit: Visit, inkings: [Inking]) -> Size? {
+  inkings
+    .first_where(inking => visit.first <= inking.leg < visit.end)
+    .map(inking => inking.postmark)
 }

@@ -3,7 +3,7 @@ import ./ball { ball_radius }
 import ./course { Band }
 import ./geometry { Point }
 import ./parcels { parcels }
-import ./postmarks { judge_inkings }
+import ./postmarks { judge_inkings, postmark_of }
 import ./referee { judge }
 import ./strip { unfold }
 import ./wrapping { height, is_on_top, judge_wrapping, loops }
@@ -341,9 +341,8 @@ fn registered_putt(edit round: Round, degrees: Degrees, power: Power) -> Text {
   expect round.collected == before.collected + inkings.size
   unfold(round.course.solid, shot)
     .map(panel => {
-      inking = inkings.first_where(it => panel.visit.first <= it.leg < panel.visit.end)
-      round.course.solid.faces[panel.visit.face].name
-        + (inking.map(it => " {it.postmark + 1}") else "")
+      mark = postmark_of(panel.visit, inkings).map(postmark => " {postmark + 1}") else ""
+      round.course.solid.faces[panel.visit.face].name + mark
     })
     .join(", ")
 }
