@@ -1,5 +1,7 @@
-import test_tabs { BoundingBox, css, role, wait }
-import ./helpers { let_ball_stop, open_game, play, strike, text_of }
+import test_tabs { BoundingBox, css, open_blank_tab, role, wait }
+import ./helpers {
+  flip_switch, let_ball_stop, open_game, open_registered, play, play_quickly, strike, text_of,
+}
 
 with test_tabs
 
@@ -141,6 +143,60 @@ test "in any wide window, the parcel, the controls and the strip have room, and 
   }
 }
 
+test "on a phone, a registered hole in one has all that it needs on the screen" {
+  (width, height) = each((390, 800), (800, 380))
+  tab = open_registered()
+  tab.resize(width, height)
+  play_quickly(tab, 49, 95)
+  wait(3s)
+  expect tab.is_visible("Hole in one!")
+
+  // The ball is drawn on the stage.
+  for target in [
+    role(:switch, "Registered post"),
+    css("#route"),
+    css("#stage"),
+    css("#strip"),
+    role(:button, "Next parcel"),
+  ] {
+    expect is_on_screen(tab.bounding_box(target), width, height)
+  }
+}
+
+// The game fitted each of these before it had a switch or a route, with little to spare.
+const tight_windows = [
+  (320, 788), (360, 764), (390, 764), (544, 320), (568, 320), (667, 320), (800, 380), (704, 624),
+]
+
+// The Wreath has the longest route. A touch screen has larger buttons.
+test "the switch and the route take no room that a phone doesn't have" {
+  set_time_limit(120s)
+  tab = open_blank_tab()
+  tab.add_touch_screen()
+  tab.visit("/")
+  tab.set_frame_rate(2)
+  if each(false, true) { flip_switch(tab) }
+  for number in 0..9 {
+    if number is 3 | 7 | 8 {
+      for (width, height) in tight_windows {
+        tab.resize(width, height)
+        parts = tab.bounding_boxes(css(".masthead > *, .label, #stage, .mat, .controls"))
+        for i, part in parts {
+          expect is_on_screen(part, width, height) and not parts[..i].any(it => it.overlaps(part))
+        }
+
+        expect tab.bounding_box(css("main")).height <= F64(height)
+        expect tab.bounding_box(css("#stage")).height >= min(F64(height) * 0.35, 220.0)
+        for part in ["html", ".label", ".controls", ".extras button:first-child"] {
+          expect not tab.overflows_horizontally(css(part))
+        }
+      }
+    }
+
+    tab.press("n")
+  }
+}
+
 test "a double click on Next parcel doesn't putt on the new one" {
   tab = open_game()
   play(tab, 90, 40)
@@ -150,6 +206,6 @@ test "a double click on Next parcel doesn't putt on the new one" {
 
 test "random clicks and keys never break the page" {
   set_time_limit(120s)
-  tab = open_game()
+  tab = if each(false, true) { open_registered() } else { open_game() }
   tab.run_random_steps(60)
 }

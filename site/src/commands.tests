@@ -102,3 +102,11 @@ test "the help says that a ball which only grazes a corner rolls on" {
   tab.click("How to play")
   expect tab.has_text(css("dialog"), "One that only grazes a corner rolls on.")
 }
+
+test "the help explains registered post" {
+  tab = open_game()
+  tab.click("How to play")
+  for words in ["three postmarks, in order", "P1, P2 and P3", "Find the postmark", "kept apart"] {
+    expect tab.has_text(css("dialog"), words)
+  }
+}

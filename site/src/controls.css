@@ -80,6 +80,13 @@
 
   .extras button {
     height: auto;
+    padding-block: 0;
+    line-height: 1.1;
+  }
+
+  /* Find the postmark may take two lines. */
+  .extras button:first-child {
+    white-space: normal;
   }
 
   .receipt {

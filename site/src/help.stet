@@ -31,6 +31,31 @@ pub view Help(on.close) {
         "has every face that the ball crossed. Where two would overlap, it's cut and goes on."
       </dd>
     </dl>
+    <h3>"Registered post"</h3>
+    <p>
+      "Turn this switch on to go the long way round. The stamp then delivers the parcel only after "
+      "the ball has collected three postmarks, in order. Par is two more, and these bests are kept "
+      "apart from ordinary ones. Changing the switch starts the parcel afresh."
+    </p>
+    <dl class="things">
+      <dt>"Postmarks"</dt>
+      <dd>
+        "are the rings P1, P2 and P3. The ball's center has to reach each in its turn, at any "
+        "speed, and one that's out of turn does nothing. They never affect how the ball moves."
+      </dd>
+      <dt>"The next one"</dt>
+      <dd>"is yellow, and shows through the parcel. Find the postmark turns to it."</dd>
+      <dt>"Ink"</dt>
+      <dd>
+        "fills a ring that's been collected, and the label ticks it off. It's kept from putt to "
+        "putt, until you start over. If you stop on the stamp too soon, putt on from there."
+      </dd>
+      <dt>"The strip"</dt>
+      <dd>
+        "shows each ring wherever its face appears. It and the list of faces mark only where that "
+        "putt collected one."
+      </dd>
+    </dl>
     <shortcuts.Sheet class="keys" commands={commands.keys}/>
   </Dialog>
 }

@@ -77,6 +77,14 @@ li {
   font: 700 1.7rem/1.1 var(--typewriter);
 }
 
+/* Beside the parcel in a low window, a label with a route has no height to spare. */
+@media (height < 42rem) {
+  .label {
+    gap: 0.4rem;
+    padding-bottom: 0.7rem;
+  }
+}
+
 @media (width < 44rem), (aspect-ratio < 1), (height < 38rem) {
   .label {
     grid-template: "number score" "name score" "note note" "post post" / 1fr auto;
@@ -120,7 +128,7 @@ li {
 /* On a small phone that's on its side, the label has less than half of the width. */
 @media (height < 38rem) and (34rem <= width < 44rem) and (aspect-ratio >= 1) {
   .label {
-    padding: 0.4rem 0.55rem;
+    padding: 0.25rem 0.55rem;
   }
 
   h2,
@@ -137,6 +145,12 @@ li {
 
   .note {
     font-size: 0.75rem;
+    line-height: 1.2;
+  }
+
+  .post {
+    margin-top: 0;
+    row-gap: 0;
   }
 
   .score {

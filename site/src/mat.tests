@@ -94,7 +94,7 @@ fn press_until(tab: BrowserTab, key: Str, condition: fn() -> Bool) -> Bool {
 }
 
 fn is_in_view(tab: BrowserTab, item: Str) -> Bool {
-  (name, list) = (tab.bounding_box(css(item)), tab.bounding_box(css("ol")))
+  (name, list) = (tab.bounding_box(css("#faces {item}")), tab.bounding_box(css("#faces ol")))
   name.x > list.x - 1.0 and name.x + name.width < list.x + list.width + 1.0
 }
 
@@ -133,7 +133,7 @@ test "on a phone, a list that's cut short says how many faces it has, and where 
 // view, with an arrow to each side that has more.
 fn judge_list(tab: BrowserTab) {
   wait(200ms)
-  (names, footer) = (tab.bounding_boxes(css("li")), tab.bounding_box(css("footer")))
+  (names, footer) = (tab.bounding_boxes(css("#faces li")), tab.bounding_box(css("footer")))
   left = if is_in_view(tab, "li:first-child") { "" } else { "← " }
   right = if is_in_view(tab, "li:last-child") { "" } else { " →" }
   if left == "" and right == "" {
@@ -147,7 +147,7 @@ fn judge_list(tab: BrowserTab) {
   expect text_of(tab, "#more") == "{left}{names.size} faces{right}"
   more = tab.bounding_box(css("#more"))
   expect footer.x <= more.x and more.x + more.width <= footer.x + footer.width
-  for other in ["ol", "#outcome", ".mat button"] {
+  for other in ["#faces ol", "#outcome", ".mat button"] {
     expect not more.overlaps(tab.bounding_box(css(other)))
   }
 }
@@ -226,5 +226,20 @@ test "the list marks just the stays on which the latest putt collected a postmar
   ] {
     play_quickly(tab, degrees, power)
     expect text_of(tab, "#faces li") == faces
+  }
+}
+
+test "on a phone, a marked list and the message about the next postmark fit in the mat's footer" {
+  tab = open_registered()
+  for _ in 0..7 { tab.press("n") }
+  play_quickly(tab, 69, 70)
+  expect text_of(tab, "#outcome") == "It's on the stamp, but postmark 2, on Inner right, is next."
+  for (width, height) in [(320, 700), (390, 800), (568, 320), (704, 700)] {
+    tab.resize(width, height)
+    judge_list(tab)
+    footer = tab.bounding_box(css("footer"))
+    for box in tab.bounding_boxes(css("footer > *")) {
+      expect footer.y <= box.y and box.y + box.height <= footer.y + footer.height
+    }
   }
 }

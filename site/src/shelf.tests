@@ -1,6 +1,6 @@
 import test_tabs { BrowserTab, css, open_blank_tab, wait }
-import ./helpers { let_ball_stop, open_game, play, strike, text_of }
-import ./rules/parcels { aces }
+import ./helpers { let_ball_stop, open_game, open_registered, play, strike, text_of }
+import ./rules/parcels { aces, registered_aces }
 
 with test_tabs
 
@@ -143,4 +143,21 @@ test "all nine parcels can be played through to the scores" {
   }
 
   expect text_of(tab, "#tally") == "Every parcel delivered, in 9 putts, 16 under par!"
+}
+
+test "all nine parcels can be played by registered post, which leaves the ordinary scores empty" {
+  set_time_limit(120s)
+  tab = open_registered()
+  tab.set_frame_rate(2)
+  for number, ace in registered_aces {
+    strike(tab, ace.degrees, ace.power)
+    wait(3s)
+    tab.click("Skip ahead")
+    let_ball_stop(tab)
+    expect tab.is_visible("Hole in one!") and tab.count(css("#faces .postmark")) == 3
+    tab.click(if number < 8 { "Next parcel" } else { "See your scores" })
+  }
+
+  expect text_of(tab, "#tally") == "Every parcel delivered, in 9 putts, 34 under par!"
+  expect tab.stored(:local, "scores") is none
 }
