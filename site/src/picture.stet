@@ -4,7 +4,7 @@ import ./game
 import ./hand
 import ./layout { Layout }
 import ./paint/marks { draw_guide, draw_pull, draw_trail }
-import ./paint/parcel { draw_ball, draw_hidden_ring, draw_hidden_stamp, draw_parcel, draw_shadow }
+import ./paint/parcel { draw_ball, draw_ghosts, draw_parcel, draw_shadow }
 import ./paint/ring { draw_ring }
 import ./paint/stamp { draw_cancellation }
 import ./paint/strip { Spread }
@@ -89,8 +89,7 @@ fn draw_stage(pen: Pen, lens: Lens) {
     }
   })
 
-  draw_hidden_stamp(pen, game.parcel, lens)
-  if game.next_ring is not none { draw_hidden_ring(pen, game.parcel, game.inked, lens) }
+  draw_ghosts(pen, game.parcel, game.next_ring.map(_ => game.inked), lens)
   if (hand.hold, hand.grip) is (some(held), some(ball)) and held.is_taut {
     draw_pull(pen, ball, held.at, game.aim.power)
   }

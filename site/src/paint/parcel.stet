@@ -13,6 +13,12 @@ import ./ring { ring_outline }
 import ./strokes { Pen, caption, fill, move_onto, stroke, trace_circle, trace_outline }
 import ./stamp { stamp_corners }
 
+const stamp_tint = "rgb(217 47 54 / 0.14)"
+const ring_tint = "rgb(255 225 77 / 0.6)"
+
+// The pixels that "stamp, behind" takes up, on its two lines.
+const name_extent = point(48.0, 24.0)
+
 // `markings` is given the number of each face in turn, to draw on it.
 pub fn draw_parcel(pen: Pen, parcel: Parcel, lens: Lens, markings: fn(Size)) {
   solid = parcel.course.solid
@@ -34,32 +40,39 @@ pub fn draw_shadow(pen: Pen, solid: Solid, lens: Lens) {
   pen.restore()
 }
 
-// Something that shows through the parcel when it's out of sight.
-data Ghost { spot: Spot, outline: List<Point>, name: Text, tint: Str }
+// Something that's out of sight, and shows through the parcel.
+data Ghost { spot: Spot, outline: List<Point>, name: Text, tint: Str, is_named: Bool = true }
 
-pub fn draw_hidden_stamp(pen: Pen, parcel: Parcel, lens: Lens) {
-  spot = parcel.course.stamp
-  ghost = Ghost {
-    spot,
-    outline: stamp_corners(spot.at),
-    name: "stamp",
-    tint: "rgb(217 47 54 / 0.14)",
+// Those of the stamp and the next postmark that are hidden. Where their names would run together,
+// the stamp's is left out.
+fn ghosts_of(parcel: Parcel, next_postmark: Size?, lens: Lens) -> List<Ghost> {
+  (solid, stamp) = (parcel.course.solid, parcel.course.stamp)
+  var ghosts: List<Ghost> = [
+    Ghost { spot: stamp, outline: stamp_corners(stamp.at), name: "stamp", tint: stamp_tint },
+  ]
+
+  if next_postmark is some(postmark) {
+    (spot, name) = (parcel.route[postmark], ring_name(postmark))
+    ghosts.push(Ghost { spot, outline: ring_outline(spot.at), name, tint: ring_tint })
   }
 
-  draw_hidden(pen, parcel, ghost, lens)
+  ghosts.retain(ghost => is_out_of_sight(solid, ghost.spot, lens))
+  pixels = ghosts.map(it => lens.project(solid.faces[it.spot.face].frame).pixel_of(it.spot.at))
+  if pixels is [first, second] {
+    apart = (first - second).abs()
+    ghosts[0].is_named = apart.x >= name_extent.x or apart.y >= name_extent.y
+  }
+
+  ghosts
 }
 
-pub fn draw_hidden_ring(pen: Pen, parcel: Parcel, postmark: Size, lens: Lens) {
-  (spot, name) = (parcel.route[postmark], ring_name(postmark))
-  ghost = Ghost { spot, outline: ring_outline(spot.at), name, tint: "rgb(255 225 77 / 0.6)" }
-  draw_hidden(pen, parcel, ghost, lens)
+pub fn draw_ghosts(pen: Pen, parcel: Parcel, next_postmark: Size?, lens: Lens) {
+  for ghost in ghosts_of(parcel, next_postmark, lens) { draw_ghost(pen, parcel, ghost, lens) }
 }
 
-// The outline of the ghost's face goes with it, or it would seem to lie on the near side.
-fn draw_hidden(pen: Pen, parcel: Parcel, ghost: Ghost, lens: Lens) {
-  (solid, spot) = (parcel.course.solid, ghost.spot)
-  if not is_out_of_sight(solid, spot, lens) { return }
-  face = solid.faces[spot.face]
+// The outline of its face goes with it, or it would seem to lie on the near side.
+fn draw_ghost(pen: Pen, parcel: Parcel, ghost: Ghost, lens: Lens) {
+  face = parcel.course.solid.faces[ghost.spot.face]
   (seen, ink) = (lens.project(face.frame), look_of(parcel.paper).ink)
   pen.save()
   pen.global_alpha = 0.3
@@ -70,8 +83,11 @@ fn draw_hidden(pen: Pen, parcel: Parcel, ghost: Ghost, lens: Lens) {
   fill(pen, ghost.tint)
   stroke(pen, ink, 1.2, dashes: [3.0, 4.0])
   pen.global_alpha = 0.8
-  caption(pen, "{ghost.name},", seen.pixel_of(spot.at) - point(0.0, 6.0), ink)
-  caption(pen, "behind", seen.pixel_of(spot.at) + point(0.0, 6.0), ink)
+  if ghost.is_named {
+    caption(pen, "{ghost.name},", seen.pixel_of(ghost.spot.at) - point(0.0, 6.0), ink)
+    caption(pen, "behind", seen.pixel_of(ghost.spot.at) + point(0.0, 6.0), ink)
+  }
+
   pen.restore()
 }
 
