@@ -3,7 +3,7 @@ import ./angle { Angle, degree, full_turn }
 import ./ball { Ball, Spot }
 import ./course { Course, Surface, stamp_size }
 import ./geometry { slack }
-import ./postmarks { Route, inkings_of }
+import ./postmarks { Route, collects_in_turn, inkings_of }
 import ./shot { Shot }
 
 // How far the hardest putt goes on bare paper.
@@ -102,6 +102,13 @@ pub fn Round.preview(self, aim: Aim) -> Shot {
   Shot(@course, Ball { face: @lie.face, at: @lie.at, heading: aim.heading(), speed: aim.speed() })
 }
 
+// Postmarks are only ink. Whichever a round has, or has collected, the ball goes the same way.
+pub proof fn postmarks_never_move_the_ball(first: Round, second: Round, aim: Aim) {
+  require identical(first.course, second.course), identical(first.lie, second.lie)
+
+  claim identical(first.preview(aim), second.preview(aim))
+}
+
 // Each putt costs one stroke, and leaves the ball where the shot ends. There are none after
 // delivery.
 pub fn Round.putt(edit self, aim: Aim) -> Shot? {
@@ -113,6 +120,13 @@ pub fn Round.putt(edit self, aim: Aim) -> Shot? {
       and @strokes == old @strokes + 1
       and @lie.face == last.start.face
       and identical(@lie.at, last.start.ahead(last.length))
+  }
+
+  // It keeps the postmarks that were held, and adds just those that it reaches in turn.
+  claim if result is some(shot) {
+    inkings = inkings_of(shot.legs, @route, old @collected)
+    collects_in_turn(shot.legs, @route, old @collected, inkings)
+      and @collected == old @collected + inkings.size
   }
 
   // A soft putt hops no string, wherever the ball lies.

@@ -2,11 +2,11 @@
 // numbers, so each argument first measures the ball's way, and then works with the measurements.
 part of ball
 
-spec fn hypotenuse_squared(a: F64, b: F64) -> F64 { a * a + b * b }
+pub spec fn hypotenuse_squared(a: F64, b: F64) -> F64 { a * a + b * b }
 
 // A corner is so far ahead of the ball, and so far wide of its line. Rolling changes only the
 // first.
-proof fn measure_corner(at: Place, way: Way, corner: Place, gone: F64) {
+pub proof fn measure_corner(at: Place, way: Way, corner: Place, gone: F64) {
   require 0.0 <= gone <= farthest
 
   spec ahead = way.dot(corner - at)
