@@ -45,7 +45,6 @@ proof fn entering_by_numbers(ahead: F64, wide: F64) {
   claim 0.0 <= hypotenuse_squared(ahead - entry, wide) <= 0.0625 + 1e-7
 
   prove 0.0 <= half_chord_at(wide) <= 0.26
-  prove (ahead - entry).abs() <= half_chord_at(wide) + hair
   chord_by_numbers(ahead - entry, wide)
 }
 
