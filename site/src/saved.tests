@@ -110,3 +110,18 @@ test "the switch keeps Space while it has the focus, and leaves the arrows to th
   tab.press("right")
   expect is_on(tab) and text_of(tab, "#putts") == "0" and tab.value("Aim") == "106"
 }
+
+test "a round of one kind lowers its own best, and leaves the other kind's as it was saved" {
+  (own, other, degrees, power) =
+    each(("scores", "registered_scores", 90, 35), ("registered_scores", "scores", 49, 95))
+  tab = open_blank_tab()
+  for key in [own, other] { tab.store(:local, key, `{"best":{"The Small Box":5}}`) }
+  tab.visit("/")
+  tab.set_frame_rate(10)
+  if own == "registered_scores" { flip_switch(tab) }
+  play_quickly(tab, degrees, power)
+  expect tab.stored(:local, own) == `{"best":{"The Small Box":1}}`
+  expect tab.stored(:local, other) == `{"best":{"The Small Box":5}}`
+  flip_switch(tab)
+  expect text_of(tab, "#best") == "5"
+}
