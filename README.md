@@ -51,7 +51,9 @@ Another tab that's open keeps its own kind of post until it's reloaded.
   the postmark keep step with that. Skip ahead inks the rest in silence. A replay takes its putt's
   ink off the rings and the label, and puts it on again.
 - **The strip** has a ring on every panel of its face. It and the list of faces mark only the stay
-  on which that putt collected it.
+  on which that putt collected it. A face's number is left out sooner than cover a ring.
+- **The next ring** is yellow, and shows through the parcel when it's hidden. If its name would run
+  into the hidden stamp's, the stamp's is left out.
 - **Bests are kept apart** for the two kinds of post. Those from before there was a switch are
   ordinary bests.
 
@@ -107,6 +109,19 @@ you stay, nothing on the page gives the result away before the ball stops. So if
 be saved, you're told only then. A replay records nothing. The build checks that only the striking
 of a putt can record a score, and the rest is only tested.
 
+**A registered parcel is delivered just when the ball stops on the stamp after reaching postmarks
+1, 2 and 3 in that order.** It's proved that a round starts with none, and that each putt keeps
+those that were held. It adds the next just where the ball's center first reaches that ring in its
+turn, and never rolls inside the ring whose turn it is without collecting it. It's also proved that
+a round is delivered just when it has them all and the ball lies on the stamp. That a ball which is
+exactly on a ring collects it is only tested, as is when the page shows and sounds each one.
+
+**From the same lie and aim, the ball goes exactly the same way in both kinds of post.** That's
+proved for every putt, as is that both kinds start on the same course and tee.
+
+**A round of one kind never changes a best of the other.** Each kind's bests are saved under a key
+of their own. That a putt's score goes to the kind that it was struck in is only tested.
+
 **Working out a putt and its strip always ends.** That's proved, but it rests on a limit, which is
 checked on every shot: one that needed over 1,000 straight legs would panic. That no putt comes near
 the limit, and that drawing it ends, are only tested.
@@ -115,8 +130,8 @@ It's also proved that:
 
 - A putt costs one stroke, is struck from where the ball lies with the aim's heading and power, is
   played on the round's own course, and leaves the ball where the shot ends.
-- A parcel is delivered just when the ball's center lies on the stamp. Then it takes no more putts,
-  and until then it refuses none.
+- An ordinary parcel is delivered just when the ball's center lies on the stamp. A delivered parcel
+  of either kind takes no more putts, and until then it refuses none.
 - Friction never speeds the ball up, and it rolls no further than its speed can take it. Which
   surface is slowing it is only tested.
 - The aim that's offered after a putt keeps its power. Which way it points is only tested.
@@ -132,6 +147,7 @@ The proofs take these as given, and breaking one is a panic.
   build.
 - A ball's place and speed are within generous limits, and its direction has length 1. That this is
   the right direction for its heading is only tested, since proofs can't follow a sine.
+- Each route has three postmarks, on three different faces. That's checked in the build too.
 - The direction across each tape and string has length 1 too.
 - Every putt is shown rolling for some time, even one that can't move the ball.
 
@@ -143,17 +159,23 @@ tape and the stamp, and that the ball stays on the parcel. It judges whole round
 parcels, and putts from every edge, every corner, and beside and on every string. It has its own
 list of each parcel's tape and string, so change that when you change a parcel.
 
+A slow model, in rules/postmarks.tests, follows the ball in tiny steps to check which postmarks it
+collects, and where. All 36,000 opening aims are played on each parcel in both kinds of post, to
+count the holes in one. It's also tested that each ring lies wholly on its face, clear of string,
+the stamp and the tee, and that each route can be done in par with one putt for each postmark.
+
 The camera and the controls are tested too, as is that the page passes the rules the right aim and
 parcel. A sharp edge or the wall of a hole can hide a rolling ball for a few frames. Page tests play
-all nine parcels, interrupt gestures, and read the lists, the scores and pixels of the canvas back.
-Which noises a shot makes, and when, is tested, and so are the notes that the page starts, which are
-none with Sound off. No test listens to what the browser makes of those notes.
+all nine parcels in both kinds of post, interrupt gestures, and read the lists, the scores and
+pixels of the canvas back. Which noises a shot makes, and when, is tested, and so are the notes that
+the page starts, which are none with Sound off. No test listens to what the browser makes of those
+notes.
 
 ## The code
 
 | In site/src | |
 |-|-|
-| rules/ | Solids, the ball, shots, strips, parcels and scores, with their claims. A shot is worked out whole when it's struck, so the frame rate can't change it. |
+| rules/ | Solids, the ball, shots, postmarks, strips, parcels and scores, with their claims. A shot is worked out whole when it's struck, so the frame rate can't change it. |
 | rules/proofs/ | The lemmas behind those claims. |
 | scene/ | Plain functions for the camera, playback and the unfolding. |
 | paint/ | Drawing on the canvas. |
