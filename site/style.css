@@ -192,7 +192,7 @@ dialog header p {
   }
 }
 
-/* On an upright phone, the title and the switch's name each take two lines, in the height of one. */
+/* On an upright phone, the title and the switch's name wrap, within the buttons' height. */
 @media (width < 34rem) {
   .masthead {
     gap: 0;
