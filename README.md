@@ -26,6 +26,8 @@ It's written in Stet, whose pages are experimental. It has only been tried in Ch
   turned right round, with the same power. Putting into the corner anyway still costs a stroke.
 - **Start over** brings back your first aim, so that you can adjust a near miss. Every parcel can be
   done in one putt.
+- **A hidden stamp or postmark** is captioned, as in "stamp, behind". The caption can be read on any
+  paper and on the table, and it steps aside for the ball.
 
 In a short, wide window, such as a phone on its side, the strip and the controls are beside the
 parcel, so that all are in view without scrolling. That's tested down to 568 by 320.
@@ -33,6 +35,21 @@ parcel, so that all are in view without scrolling. That's tested down to 568 by 
 Parcels can be played in any order. The browser keeps your best scores, which parcel you're on, and
 whether sound and Registered post are on. It doesn't keep a round that's half played, since that's
 only a few putts.
+
+### Taking a putt back
+
+Take back, or U, undoes your last putt at no cost, whenever Putts is above 0. Press it again for the
+putt before, and so on to the tee. Holding a key down takes back only one.
+
+- **The ball, the rings, the label and the mat** go back to how they were just before that putt. The
+  strip of the putt before is already unfolded, and can be replayed. The sliders show the aim and
+  power that you took back, and the parcel turns to show the ball.
+- **A roll or a replay** ends at once, and any sound that's still ringing is cut off.
+- **A putt that delivers the parcel** can be taken back too, but it has already counted toward your
+  best. So Best is the one thing on the label that doesn't go back.
+- **Nothing is left to take back** after you start over, open a parcel, change the switch or reload.
+- **During a pull,** U only calls the pull off, as the other keys do.
+- **Start over** brings back the aim that you last struck from the tee, even if you took it back.
 
 ### Registered post
 
@@ -44,7 +61,7 @@ Another tab that's open keeps its own kind of post until it's reloaded.
   parcel can still be done in one putt, but by no more than 1% of opening aims.
 - **The ball collects the next one** when its center comes onto or inside that ring, at any speed. A
   ring that's reached out of turn does nothing. Postmarks are kept from putt to putt, even if a
-  corner stops the ball, until you start over.
+  corner stops the ball, until you start over or take back the putt that collected them.
 - **The stamp** delivers the parcel only once all three are collected. If the ball stops there
   sooner, the page says which is next, and you putt on from the stamp.
 - **A ring is inked,** with a thump, as the rolling ball reaches it, and the label's route and Find
@@ -104,10 +121,15 @@ tested, including that hops and bounces happen just where there's string, and th
 over no string without a hop of its own.
 
 **A putt that delivers the parcel always counts toward your best, and no other putt does.** It
-counts from the moment that it's struck, even if you then reload, start over or change parcel. If
-you stay, nothing on the page gives the result away before the ball stops. So if the score couldn't
-be saved, you're told only then. A replay records nothing. The build checks that only the striking
-of a putt can record a score, and the rest is only tested.
+counts from the moment that it's struck, even if you then take it back, reload, start over or change
+parcel. If you stay, nothing on the page gives the result away before the ball stops. So if the
+score couldn't be saved, you're told only then. A replay records nothing. The build checks that only
+the striking of a putt can record a score, and the rest is only tested.
+
+**After Take back, the same aim and power give exactly the same putt again.**
+
+**Putts, the ball's lie and the postmarks are just what they'd be if you had played only the putts
+that you kept.**
 
 **A registered parcel is delivered just when the ball stops on the stamp after reaching postmarks
 1, 2 and 3 in that order.** It's proved that a round starts with none, and that each putt keeps
