@@ -54,6 +54,9 @@ pub fn degrees_of(heading: Angle) -> Degrees {
   (90 - (heading + degree / 2) / degree).floor_mod(360)
 }
 
+// A putt that hasn't been taken back, with the lie and the postmarks from just before it.
+data KeptPutt { aim: Aim, lie: Spot, collected: Size }
+
 // The first `collected` of the route's postmarks have been. Ordinary post has an empty route.
 pub type Round {
   pub readonly course: Course,
@@ -61,8 +64,10 @@ pub type Round {
   pub readonly lie: Spot,
   pub readonly strokes: Int,
   pub readonly collected: Size,
+  kept: List<KeptPutt> = [],
 }
-  claim @strokes >= 0 and @collected <= @route.size
+  claim @strokes == @kept.size and @collected <= @route.size
+  claim every putt in @kept { putt.collected <= @route.size }
 
 pub fn Round.new(take course: Course, tee: Spot, take route: Route = []) -> Round {
   claim identical(result.course, old course) and identical(result.lie, tee) and result.strokes == 0
@@ -139,10 +144,24 @@ pub fn Round.putt(edit self, aim: Aim) -> Shot? {
 
   if @is_delivered() { return none }
   shot = @preview(aim)
+  @kept.push(KeptPutt { aim, lie: @lie, collected: @collected })
   @lie = shot.finish().spot()
   @strokes += 1
   @collected += inkings_of(shot.legs, @route, @collected).size
   shot
+}
+
+// Undoes the last putt, even one that delivered the parcel, and returns the aim that it was struck
+// with.
+pub fn Round.take_back(edit self) -> Aim? {
+  claim (result is none) == (old @strokes == 0)
+  claim if result is none { identical(self, old self) } else { @strokes == old @strokes - 1 }
+
+  putt = try @kept.pop()
+  @lie = putt.lie
+  @strokes -= 1
+  @collected = putt.collected
+  putt.aim
 }
 
 expect Aim { degrees: 90 }.heading() == 0
