@@ -187,13 +187,32 @@ test "the switch and the route take no room that a phone doesn't have" {
 
         expect tab.bounding_box(css("main")).height <= F64(height)
         expect tab.bounding_box(css("#stage")).height >= min(F64(height) * 0.35, 220.0)
-        for part in ["html", ".label", ".controls", ".extras button:first-child"] {
+        for part in ["html", ".label", ".controls", ".extras", ".extras button:first-child"] {
           expect not tab.overflows_horizontally(css(part))
         }
+
+        for name in ["Take back", "Start over"] { expect not tab.overflows_horizontally(name) }
       }
     }
 
     tab.press("n")
+  }
+}
+
+test "on a phone, Take back is on the screen with all else that a round needs" {
+  (width, height) = each((390, 800), (800, 380), (568, 320))
+  tab = open_registered()
+  tab.resize(width, height)
+  play_quickly(tab, 90, 17)
+  wait(3s)
+  buttons =
+    ["Take back", "Start over", "Find the postmark", "Putt"].map(name => role(:button, name))
+  for target in buttons + [css("#route"), css(".grip"), css("#strip")] {
+    expect is_on_screen(tab.bounding_box(target), width, height)
+  }
+
+  for button in buttons {
+    expect not tab.overflows_horizontally(button) and tab.bounding_box(button).width >= 44.0
   }
 }
 

@@ -14,6 +14,7 @@ pub type Request =
   | push(right: F64, down: F64)
   | find
   | replay
+  | take_back
   | start_over
   | next_parcel
   | open(Size)
@@ -37,6 +38,7 @@ pub const keys: List<Command<Request>> = [
   Command { id: :push(0.0, -nudge), label: "Turn it up", keys: "w" },
   Command { id: :push(0.0, nudge), label: "Turn it down", keys: "s" },
   Command { id: :find, label: "Find the postmark, stamp or ball", keys: "f" },
+  Command { id: :take_back, label: "Take back a putt", keys: "u" },
   Command { id: :start_over, label: "Start over", keys: "r" },
   Command { id: :next_parcel, label: "Next parcel", keys: "n" },
 ]
@@ -54,6 +56,10 @@ pub fn run(request: Request) {
     :push(right, down) => viewpoint.push(point(right, down))
     :find => viewpoint.find_other()
     :replay => game.replay()
+    :take_back => if game.can_take_back {
+      game.take_back()
+      viewpoint.show_ball()
+    }
     :start_over => {
       game.start_over()
       viewpoint.reset()

@@ -103,6 +103,13 @@ test "the help says that a ball which only grazes a corner rolls on" {
   expect tab.has_text(css("dialog"), "One that only grazes a corner rolls on.")
 }
 
+test "the help explains Take back, and gives its key" {
+  tab = open_game()
+  tab.click("How to play")
+  expect tab.has_text(css("dialog"), "undoes your last putt at no cost")
+  expect text_of(tab, ".keys dt, .keys dd").contains("Take back a putt|U")
+}
+
 test "the help explains registered post" {
   tab = open_game()
   tab.click("How to play")

@@ -25,12 +25,16 @@
 
 .extras {
   display: grid;
-  grid-template-columns: 3fr 2fr;
+  grid-template-columns: 1fr 1fr;
   gap: 0.5rem;
 }
 
 .extras button {
   padding-inline: 0.3rem;
+}
+
+.extras button:first-child {
+  grid-column: span 2;
 }
 
 .receipt {
@@ -76,17 +80,20 @@
 
   .extras {
     grid-column: span 4;
+    grid-template-columns: 5fr 3fr 3fr;
+    gap: 0.3rem;
   }
 
+  /* Each name may take two lines, so that all the buttons share one row. */
   .extras button {
     height: auto;
-    padding-block: 0;
+    padding: 0 0.2rem;
     line-height: 1.1;
+    white-space: normal;
   }
 
-  /* Find the postmark may take two lines. */
   .extras button:first-child {
-    white-space: normal;
+    grid-column: auto;
   }
 
   .receipt {

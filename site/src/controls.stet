@@ -32,6 +32,15 @@ pub view Controls(on.finish) {
       <button class="small" disabled={game.phase == :rolling} on.click={run(:find)}>
         "Find the {viewpoint.sought.name}"
       </button>
+      // Enter would otherwise go on clicking for as long as it's held down.
+      <button
+        class="small"
+        disabled={not game.can_take_back}
+        on.click={run(:take_back)}
+        on.keydown.enter={if event.repeat { event.prevent_default() }}
+      >
+        "Take back"
+      </button>
       <button class="small" on.click={run(:start_over)}>"Start over"</button>
     </div>
   </section>

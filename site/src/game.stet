@@ -2,7 +2,7 @@
 import ./rules/ball { Spot }
 import ./rules/parcels { Post, parcels }
 import ./rules/postmarks { Inking, inkings_of }
-import ./rules/round { Aim }
+import ./rules/round { Aim, Round }
 import ./rules/scores { Putts }
 import ./rules/shot { Shot }
 import ./rules/strip { Panel, unfold }
@@ -31,6 +31,19 @@ pub data Putt {
   is_replay: Bool = false,
 } where seconds > 0.0
 
+// A putt is shown in the same way when it's struck, and when the one after it is taken back.
+fn last_putt_of(played: Round) -> Putt? {
+  var before = copy played
+  struck_with = try before.take_back()
+  shot = before.preview(struck_with)
+  Putt {
+    panels: unfold(before.course.solid, shot),
+    inkings: inkings_of(shot.legs, before.route, before.collected),
+    seconds: max(playback.duration(shot), shortest_roll),
+    shot,
+  }
+}
+
 // How many of its postmarks the ball has yet to reach at this time.
 fn Putt.postmarks_ahead(self, time: F64) -> Size {
   @inkings.count(inking => playback.time_of(@shot, inking) >= time)
@@ -50,6 +63,7 @@ pub var clock = 0.0
 
 pub live parcel = parcels[@number]
 pub live par = @parcel.par_by(@post)
+pub live can_take_back = @round.strokes > 0
 pub live scores = saved.scores(@post)
 pub live seconds_at_rest = @latest.map(putt => @clock - putt.seconds)
 
@@ -104,8 +118,7 @@ pub fn set_aim(new_aim: Aim) {
 
 pub fn putt() {
   if @phase != :aiming { return }
-  held = @round.collected
-  shot = @round.putt(@aim) else return
+  _ = @round.putt(@aim) else return
   if @round.strokes == 1 { @opening_aim = @aim }
   if @round.is_delivered() and Putts.of(@round.strokes) is some(putts) {
     saved.record_delivery(@post, @parcel.name, putts)
@@ -113,12 +126,16 @@ pub fn putt() {
 
   sound.play(:strike)
   @clock = 0.0
-  @latest = Putt {
-    panels: unfold(@round.course.solid, shot),
-    inkings: inkings_of(shot.legs, @round.route, held),
-    seconds: max(playback.duration(shot), shortest_roll),
-    shot,
-  }
+  @latest = last_putt_of(@round)
+}
+
+// The putt before comes back with its ball at rest and its strip unfolded. A putt that delivered
+// the parcel has already counted, so its score stays.
+pub fn take_back() {
+  @aim = @round.take_back() else return
+  @latest = last_putt_of(@round)
+  if @latest is some(putt) { @clock = putt.seconds + pause + unfolding_seconds }
+  saved.show_delivery()
 }
 
 // Shows the latest putt again. That changes nothing in the round, or in the aim.

@@ -79,6 +79,17 @@ test "a key that's pressed during a pull calls it off, and does nothing else" {
   expect (tab.value("Aim"), tab.value("Power")) == ("105", "25")
 }
 
+test "U during a pull only calls it off, so that it can't go on to putt from an earlier lie" {
+  tab = open_game()
+  strike(tab, 90, 5)
+  let_ball_stop(tab)
+  wait(2s)
+  pull_back(tab, point(150.0, 0.0))
+  tab.press("u")
+  tab.pointer_up()
+  expect text_of(tab, "#putts") == "1" and (tab.value("Aim"), tab.value("Power")) == ("90", "5")
+}
+
 test "leaving the window during a pull calls it off" {
   tab = open_game()
   pull_back(tab, point(150.0, 0.0))

@@ -30,6 +30,11 @@ pub view Help(on.close) {
       <dd>
         "has every face that the ball crossed. Where two would overlap, it's cut and goes on."
       </dd>
+      <dt>"Take back"</dt>
+      <dd>
+        "undoes your last putt at no cost, and gives you its aim and power to adjust. Press it "
+        "again for the putt before. A delivery still counts toward your best."
+      </dd>
     </dl>
     <h3>"Registered post"</h3>
     <p>
@@ -48,7 +53,8 @@ pub view Help(on.close) {
       <dt>"Ink"</dt>
       <dd>
         "fills a ring that's been collected, and the label ticks it off. It's kept from putt to "
-        "putt, until you start over. If you stop on the stamp too soon, putt on from there."
+        "putt, until you start over or take its putt back. If you stop on the stamp too soon, putt "
+        "on from there."
       </dd>
       <dt>"The strip"</dt>
       <dd>

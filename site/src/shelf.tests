@@ -42,7 +42,7 @@ test "a winning putt counts after a reload that cuts its roll short" {
   expect text_of(tab, "#best") == "1"
 }
 
-type Ending = stay | skip | replay | reload | start_over | go_round
+type Ending = stay | skip | replay | reload | take_back | start_over | go_round
 
 fn end_roll(tab: BrowserTab, ending: Ending) {
   match ending {
@@ -53,6 +53,7 @@ fn end_roll(tab: BrowserTab, ending: Ending) {
       tab.click("Replay")
     }
     :reload => tab.reload()
+    :take_back => tab.press("u")
     :start_over => tab.press("r")
     :go_round => for _ in 0..9 { tab.press("n") }
   }
@@ -97,7 +98,7 @@ test "while it rolls, a winning putt reads just like a losing one" {
   losing = words_while_rolling(tab, 27)
   tab.press("r")
   expect words_while_rolling(tab, 35) == losing
-  if each(false, true) { tab.press("r") } else { let_ball_stop(tab) }
+  end_roll(tab, each(Ending.stay, Ending.start_over, Ending.take_back))
   expect text_of(tab, "#best") == "1"
   expect tab.screen().contains("couldn't be saved") == is_full
 }

@@ -58,6 +58,8 @@ pub fn reset() {
 
 pub fn hold_still() { @subject = :nothing }
 
+pub fn show_ball() { @subject = :ball }
+
 // Turns to whatever is `sought`.
 pub fn find_other() {
   if game.phase != :rolling { @subject = @sought }
