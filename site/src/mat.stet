@@ -52,6 +52,9 @@ view Faces() {
     restart on @panels
 
     await next_draw()
+
+    // Take back goes straight from one list to another, which would be left scrolled as far.
+    if document.query_selector("#faces ol") is some(list) { list.scroll_left = 0.0 }
     measure()
   }
 

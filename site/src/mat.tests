@@ -182,6 +182,18 @@ test "the count of faces isn't given away during a roll, and is of the latest pu
   expect tab.count(css("#more")) == 0
 }
 
+test "the list that Take back brings back starts at its first face" {
+  tab = open_game()
+  tab.resize(390, 800)
+  skip_through(tab, 0, 0, 100)
+  skip_through(tab, 0, 60, 100)
+  tab.scroll_by(css("ol"), 3000.0, 0.0)
+  expect text_of(tab, "#more").starts_with("←")
+  tab.click("Take back")
+  wait(200ms)
+  expect text_of(tab, "#more") == "7 faces →"
+}
+
 test "a list that fits on the mat leaves the arrows to the aim" {
   tab = open_game()
   play(tab, 90, 20)

@@ -45,6 +45,22 @@ test "the strip shows a straight line from the tee to the stamp" {
   expect stamped == [false, true, true, false]
 }
 
+test "Take back brings back the strip of the putt before at once, and at the tee there's none" {
+  tab = open_game()
+  play_quickly(tab, 90, 20)
+  strike(tab, 90, 30)
+  wait(500ms)
+
+  // The two faces are 1.7 and 1.5 long. The tee is 0.65 along, and the ball stopped at 2.65.
+  extent = point(3.2, 1.7)
+  tab.click("Take back")
+  inked = [0.3, 1.0, 2.4, 3.0].map(x => is_ink(strip_color(tab, extent, x, 0.2)))
+  expect inked == [false, true, true, false]
+  tab.click("Take back")
+  wait(3s)
+  expect strip_color(tab, extent, 1.0, 0.2).a == 0
+}
+
 test "tape and string are drawn where the ball meets them" {
   tab = open_game()
   for _ in 0..4 { tab.press("n") }
