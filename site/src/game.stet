@@ -135,6 +135,7 @@ pub fn take_back() {
   @aim = @round.take_back() else return
   @latest = last_putt_of(@round)
   if @latest is some(putt) { @clock = putt.seconds + pause + unfolding_seconds }
+  sound.hush()
   saved.show_delivery()
 }
 

@@ -6,6 +6,9 @@ import ./scene/noises { Noise }
 // A browser allows sound only after a click or a key press, so this is made for the first noise.
 var audio: AudioContext? = none
 
+// Every note since the last hush plays through this.
+var output: GainNode? = none
+
 // A note slides from one pitch to another, in hertz, as it dies away.
 pub data Note { from: F64, to: F64, seconds: F64, volume: F64 }
 
@@ -24,6 +27,9 @@ fn chime(pitch: F64) -> Note { Note { from: pitch, to: pitch, seconds: 0.7, volu
 // Every note goes out through this, so that a test can listen.
 pub port Speaker {
   start(note: Note, delay: F64)
+
+  // Cuts off the notes that are still ringing, and those that are waiting out their delay.
+  hush()
 }
 
 pub fn play(noise: Noise) {
@@ -31,10 +37,13 @@ pub fn play(noise: Noise) {
   for i, note in notes_of(noise) { Speaker.start(note, F64(i) * 0.09) }
 }
 
+pub fn hush() { Speaker.hush() }
+
 pub data WebAudio {}
 
 pub WebAudio is Speaker {
   fn start(self, note: Note, delay: F64) { schedule(note, delay) }
+  fn hush(self) { fade_out() }
 }
 
 fn schedule(note: Note, delay: F64) {
@@ -49,7 +58,22 @@ fn schedule(note: Note, delay: F64) {
   volume.gain.set_value_at_time(note.volume, start)
   volume.gain.exponential_ramp_to_value_at_time(0.001, end)
   tone.connect(volume)
-  volume.connect(context.destination)
+  volume.connect(output_of(context))
   tone.start(start)
   tone.stop(end)
+}
+
+fn output_of(context: AudioContext) -> GainNode {
+  if @output is some(node) { return node }
+  fresh = GainNode(context)
+  fresh.connect(context.destination)
+  @output = fresh
+  fresh
+}
+
+// This takes a few milliseconds, since a dead stop would click.
+fn fade_out() {
+  node = @output else return
+  _ = node.gain.set_target_at_time(0.0, node.context.current_time, 0.003)
+  @output = none
 }

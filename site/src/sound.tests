@@ -1,10 +1,11 @@
-import test_tabs
+import test_tabs { wait }
 import ./helpers
 
 type Listener {}
 
 Listener is Speaker {
   fn start(self, _note: Note, _delay: F64) {}
+  fn hush(self) {}
 }
 
 with test_tabs, Speaker = Listener {}
@@ -57,4 +58,32 @@ test "the postmarks that are skipped past make no thump" {
   helpers.play_quickly(tab, 270, 100)
   expect helpers.route_states(tab) == "collected next later"
   expect not notes_heard().has(notes_of(:thump)[0])
+}
+
+test "Take back hushes a roll or a replay, and no more is heard of it or of the putt before" {
+  tab = helpers.open_registered()
+  helpers.play_quickly(tab, 90, 2)
+  if each(false, true) {
+    helpers.play_quickly(tab, 48, 95)
+    tab.click("Replay")
+  } else {
+    helpers.strike(tab, 48, 95)
+  }
+
+  wait(1s)
+  heard = notes_heard()
+  expect tab.is_visible("Skip ahead") and Speaker.hush.calls.size == 0
+  tab.click("Take back")
+  expect Speaker.hush.calls.size == 1
+  wait(5s)
+  expect notes_heard() == heard
+}
+
+test "a winning putt that's taken back as it rolls doesn't chime, and the next putt is heard" {
+  tab = helpers.open_game()
+  helpers.strike(tab, 90, 35)
+  tab.press("u")
+  wait(4s)
+  helpers.play(tab, 90, 16)
+  expect notes_heard() == [Noise.strike, :strike, :edge].flat_map(notes_of)
 }
