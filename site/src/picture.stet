@@ -4,7 +4,7 @@ import ./game
 import ./hand
 import ./layout { Layout }
 import ./paint/marks { draw_guide, draw_pull, draw_trail }
-import ./paint/parcel { draw_ball, draw_ghosts, draw_parcel, draw_shadow }
+import ./paint/parcel { ball_center, draw_ball, draw_ghosts, draw_parcel, draw_shadow }
 import ./paint/ring { draw_ring }
 import ./paint/stamp { draw_cancellation }
 import ./paint/strip { Spread }
@@ -89,12 +89,14 @@ fn draw_stage(pen: Pen, lens: Lens) {
     }
   })
 
-  draw_ghosts(pen, game.parcel, game.next_ring.map(_ => game.inked), lens)
+  height = playback.height_at(course, game.ball_spot)
+  center = ball_center(course.solid, game.ball_spot, height, lens)
+  draw_ghosts(pen, game.parcel, game.next_ring.map(_ => game.inked), center, lens)
   if (hand.hold, hand.grip) is (some(held), some(ball)) and held.is_taut {
     draw_pull(pen, ball, held.at, game.aim.power)
   }
 
-  draw_ball(pen, course.solid, game.ball_spot, playback.height_at(course, game.ball_spot), lens)
+  draw_ball(pen, course.solid, game.ball_spot, center, lens)
 }
 
 fn draw_strip(pen: Pen, lens: Lens, page: Layout) {

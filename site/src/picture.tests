@@ -206,3 +206,21 @@ fn rings_along(tab: BrowserTab, length: F64, places: [F64]) -> List<Text> {
     if is_inked_ring(color) { "inked" } else if color.b > 140 { "plain" } else { "none" }
   })
 }
+
+// The caption's left half is over the table, where the canvas is otherwise clear.
+test "a caption that hangs off the parcel is dark on a pale ground, on both sides of the edge" {
+  set_time_limit(120s)
+  tab = open_registered()
+  tab.resize(1280, 800)
+  play(tab, 270, 100)
+  wait(3s)
+  tab.click("Find the postmark")
+  wait(3s)
+  middle = middle_of(tab, "#stage") + point(-116.0, -31.0)
+  expect color_at(tab, middle + point(-14.0, -20.0)).a == 0
+  for start in [point(-22.0, -5.0), point(0.0, -5.0), point(-22.0, 7.0), point(0.0, 7.0)] {
+    row = List.filled_by(22, x => color_at(tab, middle + start + point(F64(x), 0.0)))
+    expect row.count(color => color.a == 255 and color.r < 90) >= 2
+    expect row.count(color => color.a == 255 and color.b > 190) >= 2
+  }
+}

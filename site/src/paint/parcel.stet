@@ -16,8 +16,12 @@ import ./stamp { stamp_corners }
 const stamp_tint = "rgb(217 47 54 / 0.14)"
 const ring_tint = "rgb(255 225 77 / 0.6)"
 
-// The pixels that "stamp, behind" takes up, on its two lines.
-const name_extent = point(48.0, 24.0)
+// A ghost's name may fall on any paper or on the table, so it brings its own background.
+const name_ink = "#2b2118"
+const name_halo = "#fbf3e0"
+
+// The pixels that "stamp, behind" takes up, on its two lines and with its halo.
+const name_extent = point(50.0, 26.0)
 
 // `markings` is given the number of each face in turn, to draw on it.
 pub fn draw_parcel(pen: Pen, parcel: Parcel, lens: Lens, markings: fn(Size)) {
@@ -40,12 +44,13 @@ pub fn draw_shadow(pen: Pen, solid: Solid, lens: Lens) {
   pen.restore()
 }
 
-// Something that's out of sight, and shows through the parcel.
-data Ghost { spot: Spot, outline: List<Point>, name: Text, tint: Str, is_named: Bool = true }
+// Something that's out of sight, and shows through the parcel. Its name is centered on the pixel
+// `named_at`, unless it's left out.
+data Ghost { spot: Spot, outline: List<Point>, name: Text, tint: Str, named_at: Point? = none }
 
 // Those of the stamp and the next postmark that are hidden. Where their names would run together,
 // the stamp's is left out.
-fn ghosts_of(parcel: Parcel, next_postmark: Size?, lens: Lens) -> List<Ghost> {
+fn ghosts_of(parcel: Parcel, next_postmark: Size?, ball: Point, lens: Lens) -> List<Ghost> {
   (solid, stamp) = (parcel.course.solid, parcel.course.stamp)
   var ghosts: List<Ghost> = [
     Ghost { spot: stamp, outline: stamp_corners(stamp.at), name: "stamp", tint: stamp_tint },
@@ -57,17 +62,38 @@ fn ghosts_of(parcel: Parcel, next_postmark: Size?, lens: Lens) -> List<Ghost> {
   }
 
   ghosts.retain(ghost => is_out_of_sight(solid, ghost.spot, lens))
-  pixels = ghosts.map(it => lens.project(solid.faces[it.spot.face].frame).pixel_of(it.spot.at))
-  if pixels is [first, second] {
-    apart = (first - second).abs()
-    ghosts[0].is_named = apart.x >= name_extent.x or apart.y >= name_extent.y
+  for edit ghost in ghosts { ghost.named_at = place_name(solid, ghost.spot, ball, lens) }
+  if ghosts.filter_map(ghost => ghost.named_at) is [first, second] {
+    if is_within(first - second, name_extent) { ghosts[0].named_at = none }
   }
 
   ghosts
 }
 
-pub fn draw_ghosts(pen: Pen, parcel: Parcel, next_postmark: Size?, lens: Lens) {
-  for ghost in ghosts_of(parcel, next_postmark, lens) { draw_ghost(pen, parcel, ghost, lens) }
+fn is_within(step: Point, reach: Point) -> Bool {
+  step.x.abs() < reach.x and step.y.abs() < reach.y
+}
+
+// A name goes on its spot, unless the ball would cover it there. Then it goes just above or below
+// the ball, whichever is nearer, so long as that's on the stage.
+fn place_name(solid: Solid, spot: Spot, ball: Point, lens: Lens) -> Point {
+  at = lens.project(solid.faces[spot.face].frame).pixel_of(spot.at)
+  clearance = name_extent / 2.0 + point(1.0, 1.0) * ball_size(lens)
+  if not is_within(at - ball, clearance) { return at }
+  step = clearance.y.copysign(at.y - ball.y)
+  reach = (ball.y + step - lens.center.y).abs() + name_extent.y / 2.0
+  point(at.x, if reach <= radius_of(solid) * lens.scale { ball.y + step } else { ball.y - step })
+}
+
+// `ball` is the pixel at the ball's center. The names come last, so that no ghost tints another's.
+pub fn draw_ghosts(pen: Pen, parcel: Parcel, next_postmark: Size?, ball: Point, lens: Lens) {
+  ghosts = ghosts_of(parcel, next_postmark, ball, lens)
+  for ghost in ghosts { draw_ghost(pen, parcel, ghost, lens) }
+  for ghost in ghosts {
+    at = ghost.named_at else continue
+    caption(pen, "behind", at + point(0.0, 6.0), name_ink, halo: name_halo)
+    caption(pen, "{ghost.name},", at - point(0.0, 6.0), name_ink, halo: name_halo)
+  }
 }
 
 // The outline of its face goes with it, or it would seem to lie on the near side.
@@ -82,20 +108,20 @@ fn draw_ghost(pen: Pen, parcel: Parcel, ghost: Ghost, lens: Lens) {
   trace_outline(pen, ghost.outline.map(corner => seen.pixel_of(corner)))
   fill(pen, ghost.tint)
   stroke(pen, ink, 1.2, dashes: [3.0, 4.0])
-  pen.global_alpha = 0.8
-  if ghost.is_named {
-    caption(pen, "{ghost.name},", seen.pixel_of(ghost.spot.at) - point(0.0, 6.0), ink)
-    caption(pen, "behind", seen.pixel_of(ghost.spot.at) + point(0.0, 6.0), ink)
-  }
-
   pen.restore()
 }
 
-// `height` is how far the ball is off the paper, as it hops.
-pub fn draw_ball(pen: Pen, solid: Solid, spot: Spot, height: F64, lens: Lens) {
+// The pixel at the ball's center. `height` is how far the ball is off the paper, as it hops.
+pub fn ball_center(solid: Solid, spot: Spot, height: F64, lens: Lens) -> Point {
   frame = solid.faces[spot.face].frame
-  center = lens.pixel_of(frame.in_space(spot.at) + frame.normal * (ball_radius + height))
-  radius = ball_radius * lens.scale * 1.1
+  lens.pixel_of(frame.in_space(spot.at) + frame.normal * (ball_radius + height))
+}
+
+// The ball's radius in pixels.
+fn ball_size(lens: Lens) -> F64 { ball_radius * lens.scale * 1.1 }
+
+pub fn draw_ball(pen: Pen, solid: Solid, spot: Spot, center: Point, lens: Lens) {
+  (frame, radius) = (solid.faces[spot.face].frame, ball_size(lens))
   if is_out_of_sight(solid, spot, lens) {
     trace_circle(pen, center, radius)
     fill(pen, "rgb(255 255 255 / 0.3)")
