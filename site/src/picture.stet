@@ -3,7 +3,7 @@ import browser
 import ./game
 import ./hand
 import ./layout { Layout }
-import ./paint/marks { draw_guide, draw_pull, draw_trail }
+import ./paint/marks { draw_grip, draw_guide, draw_pull, draw_trail }
 import ./paint/parcel { ball_center, draw_ball, draw_ghosts, draw_parcel, draw_shadow }
 import ./paint/ring { draw_ring }
 import ./paint/stamp { draw_cancellation }
@@ -27,6 +27,9 @@ live guide: List<Leg> = if game.phase == :aiming {
 } else {
   []
 }
+
+// For a moment, the strip is in front of the ball. The grip fades in once it has passed.
+live grip_opacity = game.unfolded.map(share => ((share - 0.6) / 0.15).clamp(0.0, 1.0)) else 1.0
 
 pub view Picture() {
   task repaint {
@@ -89,6 +92,7 @@ fn draw_stage(pen: Pen, lens: Lens) {
     }
   })
 
+  if hand.grip is some(ball) { draw_grip(pen, ball, @grip_opacity) }
   height = playback.height_at(course, game.ball_spot)
   center = ball_center(course.solid, game.ball_spot, height, lens)
   draw_ghosts(pen, game.parcel, game.next_ring.map(_ => game.inked), center, lens)

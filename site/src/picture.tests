@@ -207,6 +207,15 @@ fn rings_along(tab: BrowserTab, length: F64, places: [F64]) -> List<Text> {
   })
 }
 
+test "the grip's circle is on the canvas, under the captions, once the strip has peeled off" {
+  tab = open_game()
+  play(tab, 90, 2)
+  for is_drawn in [false, true] {
+    expect (color_at(tab, middle_of(tab, ".grip") + point(0.0, 33.0)).b > 160) == is_drawn
+    wait(3s)
+  }
+}
+
 // The caption's left half is over the table, where the canvas is otherwise clear.
 test "a caption that hangs off the parcel is dark on a pale ground, on both sides of the edge" {
   set_time_limit(120s)

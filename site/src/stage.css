@@ -16,22 +16,14 @@
   cursor: crosshair;
 }
 
-/* Its size matches grip_radius in scene/pull.stet. */
+/* Its size matches grip_radius in scene/pull.stet. The canvas draws its rim, under the captions. */
 .grip {
   position: absolute;
-  box-sizing: border-box;
   width: 68px;
   height: 68px;
-  border: 2px solid rgb(255 255 255 / 0.75);
   border-radius: 50%;
-  box-shadow: 0 0 0 1px rgb(0 0 0 / 0.15);
   translate: -50% -50%;
-  transition: opacity 0.3s;
   cursor: crosshair;
-}
-
-.grip.covered {
-  opacity: 0;
 }
 
 .grip:hover {
@@ -40,7 +32,7 @@
 
 .grip span {
   position: absolute;
-  bottom: calc(100% + 0.4rem);
+  bottom: calc(100% + 0.275rem);
   left: 50%;
   padding: 0.2rem 0.65rem;
   border-radius: 1rem;

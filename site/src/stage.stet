@@ -6,9 +6,6 @@ import ./viewpoint
 live face_name = game.parcel.course.solid.faces[game.ball_spot.face].name
 live stamp_face_name = game.parcel.course.solid.faces[game.parcel.course.stamp.face].name
 
-// For a moment, the strip is in front of the ball.
-live is_peeling = game.unfolded is some(share) and share < 0.6
-
 pub view Stage() {
   <div
     id="stage"
@@ -23,7 +20,7 @@ pub view Stage() {
   >
     if hand.grip is some(ball) and viewpoint.measured is some(page) {
       at = ball - page.stage.low
-      <div class="grip" class.covered={@is_peeling} style.left="{at.x}px" style.top="{at.y}px">
+      <div class="grip" style.left="{at.x}px" style.top="{at.y}px">
         if game.round.strokes == 0 and game.number == 0 and hand.hold is none {
           <span>"Pull back, and let go"</span>
         }

@@ -2,6 +2,7 @@
 import browser
 import ../rules/geometry { Point }
 import ../rules/shot { Leg }
+import ../scene/pull { grip_radius }
 import ./strokes { Pen, fill, stroke, trace_circle, trace_line }
 
 fn trace_legs(pen: Pen, legs: [Leg]) {
@@ -40,6 +41,17 @@ fn draw_dot(pen: Pen, at: Point, radius: F64) {
   trace_circle(pen, at, radius)
   fill(pen, "#fff")
   stroke(pen, "rgb(20 25 45 / 0.7)", 0.009)
+}
+
+// The circle within which the ball can be taken hold of, in pixels.
+pub fn draw_grip(pen: Pen, ball: Point, opacity: F64) {
+  pen.save()
+  pen.global_alpha = opacity
+  trace_circle(pen, ball, grip_radius + 0.5)
+  stroke(pen, "rgb(0 0 0 / 0.15)", 1.0)
+  trace_circle(pen, ball, grip_radius - 1.0)
+  stroke(pen, "rgb(255 255 255 / 0.75)", 2.0)
+  pen.restore()
 }
 
 // A rubber band from the ball to the pointer, in pixels. It thins and reddens as it's stretched.
