@@ -160,6 +160,18 @@ test "the parcel turns to show the ball that's been put back" {
   expect tab.count(css(".grip")) == 1
 }
 
+// These two putts leave the parcel turned with the stamp's caption below the tee, and above it.
+test "the hint comes back with the tee, unless it would cover a caption" {
+  (degrees, has_hint) = each((90, true), (45, false))
+  tab = open_game()
+  expect tab.is_visible("Pull back, and let go")
+  play(tab, degrees, 30)
+  wait(2s)
+  tab.press("u")
+  wait(3s)
+  expect tab.count(css(".grip")) == 1 and tab.is_visible("Pull back, and let go") == has_hint
+}
+
 test "a delivery can be taken back and played on from, but it has counted toward the best" {
   tab = open_game()
   for (degrees, power) in [(90, 20), (180, 20)] { play_quickly(tab, degrees, power) }

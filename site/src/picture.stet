@@ -95,7 +95,7 @@ fn draw_stage(pen: Pen, lens: Lens) {
   if hand.grip is some(ball) { draw_grip(pen, ball, @grip_opacity) }
   height = playback.height_at(course, game.ball_spot)
   center = ball_center(course.solid, game.ball_spot, height, lens)
-  draw_ghosts(pen, game.parcel, game.next_ring.map(_ => game.inked), center, lens)
+  draw_ghosts(pen, game.parcel, game.next_postmark, center, lens)
   if (hand.hold, hand.grip) is (some(held), some(ball)) and held.is_taut {
     draw_pull(pen, ball, held.at, game.aim.power)
   }

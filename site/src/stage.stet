@@ -1,10 +1,24 @@
 // The space where the parcel hangs. The canvas draws it, and this hears the pointer.
 import ./game
 import ./hand
+import ./paint/parcel { ball_center, covers_a_name }
+import ./rules/geometry { point }
 import ./viewpoint
+
+// The pixels that the hint takes up, and the step from the grip's middle to its own.
+const hint_extent = point(144.0, 26.0)
+const hint_step = point(0.0, -51.0)
 
 live face_name = game.parcel.course.solid.faces[game.ball_spot.face].name
 live stamp_face_name = game.parcel.course.solid.faces[game.parcel.course.stamp.face].name
+
+// The hint is for the first parcel's tee, and it gives way to a caption.
+fn has_hint() -> Bool {
+  if game.round.strokes > 0 or game.number != 0 or hand.hold is not none { return false }
+  (some(grip), some(lens)) = (hand.grip, viewpoint.stage_lens) else return false
+  ball = ball_center(game.parcel.course.solid, game.round.lie, 0.0, lens)
+  not covers_a_name(grip + hint_step, hint_extent, game.parcel, game.next_postmark, ball, lens)
+}
 
 pub view Stage() {
   <div
@@ -21,9 +35,7 @@ pub view Stage() {
     if hand.grip is some(ball) and viewpoint.measured is some(page) {
       at = ball - page.stage.low
       <div class="grip" style.left="{at.x}px" style.top="{at.y}px">
-        if game.round.strokes == 0 and game.number == 0 and hand.hold is none {
-          <span>"Pull back, and let go"</span>
-        }
+        if has_hint() { <span>"Pull back, and let go"</span> }
       </div>
     }
   </div>

@@ -85,6 +85,20 @@ fn place_name(solid: Solid, spot: Spot, ball: Point, lens: Lens) -> Point {
   point(at.x, if reach <= radius_of(solid) * lens.scale { ball.y + step } else { ball.y - step })
 }
 
+// Whether something of this extent, centered on the pixel `at`, would cover any ghost's name.
+pub fn covers_a_name(
+  at: Point,
+  extent: Point,
+  parcel: Parcel,
+  next_postmark: Size?,
+  ball: Point,
+  lens: Lens,
+) -> Bool {
+  ghosts_of(parcel, next_postmark, ball, lens)
+    .filter_map(ghost => ghost.named_at)
+    .any(name => is_within(name - at, (extent + name_extent) / 2.0))
+}
+
 // `ball` is the pixel at the ball's center. The names come last, so that no ghost tints another's.
 pub fn draw_ghosts(pen: Pen, parcel: Parcel, next_postmark: Size?, ball: Point, lens: Lens) {
   ghosts = ghosts_of(parcel, next_postmark, ball, lens)
