@@ -6,6 +6,8 @@ import ./geometry { slack }
 import ./postmarks { Route, collects_in_turn, inkings_of }
 import ./shot { Shot }
 
+part proofs/round
+
 // How far the hardest putt goes on bare paper.
 const longest_putt = 10.0
 
