@@ -85,3 +85,18 @@ test "each postmark is in sight once it's looked for" {
     expect is_seen(solid, ring, settled(solid, ring, opening(solid, parcel.tee)))
   }
 }
+
+test "however far a putt had got, the parcel settles on the lie that it's taken back to" (
+  first: Aim,
+  second: Aim,
+) {
+  for parcel in parcels {
+    var round = Round(parcel.course, parcel.tee)
+    _ = round.putt(first)
+    solid = parcel.course.solid
+    for leg in round.preview(second).legs {
+      turn = settled(solid, leg.start.spot(), opening(solid, parcel.tee))
+      expect is_seen(solid, round.lie, settled(solid, round.lie, turn))
+    }
+  }
+}
