@@ -27,7 +27,8 @@ It's written in Stet, whose pages are experimental. It has only been tried in Ch
 - **Start over** brings back your first aim, so that you can adjust a near miss. Every parcel can be
   done in one putt.
 - **A hidden stamp or postmark** is captioned, as in "stamp, behind". The caption can be read on any
-  paper and on the table, and it steps aside for the ball.
+  paper and on the table. It steps aside for the ball, and the hint "Pull back, and let go" is left
+  out where it would cover one.
 
 In a short, wide window, such as a phone on its side, the strip and the controls are beside the
 parcel, so that all are in view without scrolling. That's tested down to 568 by 320.
@@ -126,10 +127,14 @@ parcel. If you stay, nothing on the page gives the result away before the ball s
 score couldn't be saved, you're told only then. A replay records nothing. The build checks that only
 the striking of a putt can record a score, and the rest is only tested.
 
-**After Take back, the same aim and power give exactly the same putt again.**
+**After Take back, the same aim and power give exactly the same putt again.** It's proved that
+taking back a putt leaves the round exactly as it was and gives that putt's aim, and that this aim
+then plays the same shot with the same result. That the sliders get the aim is only tested.
 
 **Putts, the ball's lie and the postmarks are just what they'd be if you had played only the putts
-that you kept.**
+that you kept.** That's proved of the round for any mix of putts and take backs from the tee, as is
+that it refuses to take one back just when Putts is 0. What the page then shows, which way the
+parcel turns, and that the sounds stop, are only tested.
 
 **A registered parcel is delivered just when the ball stops on the stamp after reaching postmarks
 1, 2 and 3 in that order.** It's proved that a round starts with none, and that each putt keeps
@@ -190,15 +195,15 @@ The camera and the controls are tested too, as is that the page passes the rules
 parcel. A sharp edge or the wall of a hole can hide a rolling ball for a few frames. Page tests play
 all nine parcels in both kinds of post, interrupt gestures, and read the lists, the scores and
 pixels of the canvas back. Which noises a shot makes, and when, is tested, and so are the notes that
-the page starts, which are none with Sound off. No test listens to what the browser makes of those
-notes.
+the page starts, which are none with Sound off, and that Take back asks for them to be cut off. No
+test listens to what the browser makes of those notes.
 
 ## The code
 
 | In site/src | |
 |-|-|
 | rules/ | Solids, the ball, shots, postmarks, strips, parcels and scores, with their claims. A shot is worked out whole when it's struck, so the frame rate can't change it. |
-| rules/proofs/ | The lemmas behind those claims. |
+| rules/proofs/ | The lemmas behind those claims, and the two rules of Take back. |
 | scene/ | Plain functions for the camera, playback and the unfolding. |
 | paint/ | Drawing on the canvas. |
 | game, viewpoint, hand, commands, saved | The page's state, and what changes it. |
