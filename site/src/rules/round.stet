@@ -145,6 +145,9 @@ pub fn Round.putt(edit self, aim: Aim) -> Shot? {
   claim terminates
 
   if @is_delivered() { return none }
+
+  // A soft putt is within the speed at which a Shot is known to hop no string.
+  prove if aim.power <= 18 { aim.speed() <= 1.698 }
   shot = @preview(aim)
   @kept.push(KeptPutt { aim, lie: @lie, collected: @collected })
   @lie = shot.finish().spot()
