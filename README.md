@@ -77,36 +77,40 @@ Another tab that's open keeps its own kind of post until it's reloaded.
 
 ## The rules, and how they're checked
 
-The proofs are for calls that return, and nearly all are about the code in site/src/rules. Where
-they speak of a place, or of having no speed left, they allow for rounding, by far less than a
-pixel. All that's drawn is only tested.
+The proofs are about how a putt, a round and a strip are worked out, in site/src/rules. **Unless a
+rule below says otherwise, the page around them is only tested:** that your controls give the right
+aim, parcel and kind of post, all that's drawn, listed or heard, and that scores are saved.
 
-**Crossing an edge never changes the ball's speed or its angle to that edge.** This is proved for
-every crossing of every shot. It's exact, because headings are whole numbers, in billionths of a
-degree. It's also proved that the ball crosses only an edge that it has reached with speed to spare,
-that it comes out at the same place along that edge, that it rolls past no edge without crossing,
-and that it changes face in no other way.
+The proofs don't rule out a panic, which is an error that abandons what you just asked for. For
+places, and for having no speed left, they allow for rounding, by far less than a pixel. Lengths are
+in units of which a parcel is 2 or 3 long, and the ball's radius is 0.06.
+
+**Crossing an edge never changes the ball's speed or its angle to that edge.** This is proved
+exactly, for every crossing of every shot. It's also proved that the ball crosses only an edge that
+it has reached with speed to spare, and comes out at the same place along it. It never rolls past an
+edge without crossing, and it changes face in no other way.
 
 **The unfolded strip lists exactly the faces crossed, including repeats.** It's proved that the
 strip has one panel for each stay on a face, in order, with none missed or added. A ball that stops
-exactly on an edge hasn't crossed it. That the ball really rolls on each face after the first is
-only tested. Where a panel would cover an earlier one, as when string sends the ball back, the strip
-is cut and goes on in a new piece. Where the panels lie, that none overlap, that no cut is needless,
-and that the path is straight over each fold, are only tested.
+exactly on an edge hasn't crossed it. That the ball really moves on each face after the first is
+only tested.
 
-**No number on the strip covers another.** Where they can't all fit, some are left out, and a very
-small strip has none. It's proved that the places which are chosen for them are a number's width
-apart. That none is left out on a large mat is only tested.
+Where a panel would cover an earlier one, as when string sends the ball back, the strip is cut and
+goes on in a new piece. The strip's shape is only tested: that no panels overlap, that no cut is
+needless, and that the path is straight over each fold.
+
+**No number on the strip covers another.** It's proved that their places are at least a number's
+width apart. Where they can't all fit, some are left out, and a very small strip has none. That none
+is left out on a large mat is only tested.
 
 **A shot that runs directly into a corner stops there.** "Directly" means that the ball's center
-would pass within 0.025 of the corner, where the ball's radius is 0.06, and it stops with its rim
-touching the corner. A ball that only grazes a corner rolls on, even if it covers the tip. It's
-proved that a shot ends at the first direct touch, whatever its speed, and that the ball's center
-never rolls to within 0.025 of a corner of its face. It's also proved that a shot ends in only two
-ways: touching a corner that it's heading directly into, or with no speed left.
+would pass within 0.025 of the corner. It then stops with its rim touching the corner. A ball that
+only grazes a corner rolls on, even if it covers the tip. It's proved that a shot ends at its first
+direct touch, whatever its speed, and that the ball's center never rolls to within 0.025 of a corner
+of its face. It's also proved that a shot ends in no other way, except by running out of speed.
 
-**String bounces a slow or glancing ball, and a fast one hops it.** What counts is the ball's speed
-across the string as it first touches, which has to be 1.7, where the hardest putt sets off at 4. A
+**String bounces a slow or glancing ball, and a fast one hops it.** To hop, the ball has to be
+moving across the string at 1.7 or more as it first touches. The hardest putt sets off at 4. A
 bounce keeps three quarters of the speed. **Every string that the ball hops costs it a fifth of its
 speed,** so it keeps 64% over a knot, even at the very middle.
 
@@ -116,51 +120,50 @@ and then. One that heads away rolls off freely, and one that's already climbing 
 edge isn't judged again. So **a putt of 18% or less never gets the ball over string,** wherever it
 lies.
 
-It's proved that such a putt never hops, that neither a bounce nor a hop moves the ball or speeds it
-up, and that each hop takes exactly a fifth of its speed and doesn't turn it. The rest is only
-tested, including that hops and bounces happen just where there's string, and that the ball gets
-over no string without a hop of its own.
+Only part of that is proved: a putt of 18% or less never hops, each hop takes exactly a fifth of the
+speed and doesn't turn the ball, and neither a hop nor a bounce shifts it or speeds it up. The rest
+is only tested, including that hops and bounces happen just where there's string, and that the ball
+never gets over a string without hopping it.
 
 **A putt that delivers the parcel always counts toward your best, and no other putt does.** It
 counts from the moment that it's struck, even if you then take it back, reload, start over or change
 parcel. If you stay, nothing on the page gives the result away before the ball stops. So if the
 score couldn't be saved, you're told only then. A replay records nothing. The build checks that only
-the striking of a putt can record a score, and the rest is only tested.
+the striking of a putt can record a score. Which putts do is only tested.
 
 **After Take back, the same aim and power give exactly the same putt again.** It's proved that
-taking back a putt leaves the round exactly as it was and gives that putt's aim, and that this aim
-then plays the same shot with the same result. That the sliders get the aim is only tested.
+taking back a putt leaves the round exactly as it was and gives back that putt's aim and power, and
+that these then play the same shot with the same result.
 
 **Putts, the ball's lie and the postmarks are just what they'd be if you had played only the putts
-that you kept.** That's proved of the round for any mix of putts and take backs from the tee, as is
-that it refuses to take one back just when Putts is 0. What the page then shows, which way the
-parcel turns, and that the sounds stop, are only tested.
+that you kept.** That's proved for any mix of putts and take backs from the tee. It's also proved
+that a putt can be taken back whenever Putts is above 0.
 
 **A registered parcel is delivered just when the ball stops on the stamp after reaching postmarks
-1, 2 and 3 in that order.** It's proved that a round starts with none, and that each putt keeps
-those that were held. It adds the next just where the ball's center first reaches that ring in its
-turn, and never rolls inside the ring whose turn it is without collecting it. It's also proved that
-a round is delivered just when it has them all and the ball lies on the stamp. That a ball which is
-exactly on a ring collects it is only tested, as is when the page shows and sounds each one.
+1, 2 and 3 in that order.** It's proved that a round starts with no postmarks, and that no putt
+loses one. The next is collected just where the ball's center first reaches its ring, and the center
+never gets inside that ring without collecting it. It's also proved that the parcel is delivered
+just when it has all three and the ball lies on the stamp. That a ball which is exactly on a ring's
+rim collects it is only tested.
 
 **From the same lie and aim, the ball goes exactly the same way in both kinds of post.** That's
-proved for every putt, as is that both kinds start on the same course and tee.
+proved for every putt, as is that both kinds start from the same tee on the same parcel.
 
-**A round of one kind never changes a best of the other.** Each kind's bests are saved under a key
-of their own. That a putt's score goes to the kind that it was struck in is only tested.
+**A round of one kind never changes a best of the other.** The two kinds of best are saved
+separately. This rule is only tested.
 
-**Working out a putt and its strip always ends.** That's proved, but it rests on a limit, which is
-checked on every shot: one that needed over 1,000 straight legs would panic. That no putt comes near
-the limit, and that drawing it ends, are only tested.
+**Working out a putt and its strip always ends.** That's proved, but only because every shot is
+checked against a limit: one that needed over 1,000 straight stretches would panic. That no putt
+comes near the limit is only tested.
 
 It's also proved that:
 
-- A putt costs one stroke, is struck from where the ball lies with the aim's heading and power, is
-  played on the round's own course, and leaves the ball where the shot ends.
+- A putt costs one stroke, is struck from where the ball lies with the aim's direction and power,
+  and leaves the ball where the shot ends.
 - An ordinary parcel is delivered just when the ball's center lies on the stamp. A delivered parcel
   of either kind takes no more putts, and until then it refuses none.
-- Friction never speeds the ball up, and it rolls no further than its speed can take it. Which
-  surface is slowing it is only tested.
+- Friction never speeds the ball up, and it rolls no further than its speed can take it. That tape
+  is slick and the stamp is sticky, just where they lie, is only tested.
 - The aim that's offered after a putt keeps its power. Which way it points is only tested.
 - Recording a score keeps the lower one and leaves the other parcels' alone, and the totals cover
   just the parcels that have a score.
