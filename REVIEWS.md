@@ -42,3 +42,53 @@
   An upright phone of 375 by 667 or less has to scroll, which README.md doesn't rule out.
 
 No other browser or real phone was tried, and nobody listened to the sound.
+
+## 2027-01-09, of 7d5fd2d
+
+**No bug was found in the play or the scores.** This review looked where the one above didn't. The
+code is the same, so that one's two questions are still open.
+
+### For the owner to decide
+
+1. **Should a phone have a way to nudge the aim by one degree?** Take back gives you the aim to
+   adjust, but at 390 by 800 a pixel of the Aim slider is 2.5°. Taps on neighboring pixels gave 46°,
+   48°, 51° and 54°, and the Small Box's registered holes in one are at 49° and 50°. Dragging the
+   thumb 14 pixels did nothing, as the browser waits to be sure of a drag, and 20 pixels went from
+   56° to 106°. A pull is finer, but it starts the aim afresh.
+2. **The question above about Space is wider than Take back.** Click Start over, press Up, and press
+   Space: it starts over again, and the adjusted power is lost. After a click on the switch, Space
+   turns it back. After a click on a parcel in All parcels, Space opens that list again.
+
+### Blemishes
+
+- In a light high-contrast theme (`forced-colors: active`), the Sound button is almost invisible
+  while sound is on: a cream icon on white, with no border. It still works, and it's clear with
+  sound off or in a dark theme.
+- At 568 by 320 on a touch screen, pulling straight down from the Picture Frame's tee gives 63% at
+  10 pixels from the screen's edge, and 85% at the very edge. The slider still goes to 100%.
+- With a Russian keyboard layout, the U key doesn't take back. The button does.
+
+### What was tried
+
+- **The strips** of 215,000 putts, in rounds of up to eight on the nine parcels, many of them soft
+  or at round angles. No panels overlapped, the path was straight over every fold, and each strip
+  landed on the mat. The ball moved on every listed face after the first. The longest had 30 faces.
+- **Find the stamp and Find the postmark,** 9,000 times from random turns. The parcel always came to
+  rest with it in sight.
+- **The order of painting** on the two parcels with holes, copied into a script and checked by depth
+  from 6,000 directions. No face was painted over a nearer one.
+- **Captions,** 18,000 of them, as each parcel was turned at random in three windows with a small
+  stage. None went off the canvas, under a card or onto the strip.
+- **Sound,** by measuring what Chromium puts out. A first pull by mouse or by touch is heard when
+  autoplay is blocked. Take back silences the chime at once, and the next putt is heard.
+- **Scores:** going Back to a page that was left in mid-roll while another tab scored, a tab that's
+  frozen in mid-roll, and storage that's cleared during play. No best was lost or made worse. Saved
+  scores that are cut short or have one bad entry all vanish from the page with no warning, but
+  their text is kept under another key, and nothing in the game writes them that way.
+- **Input:** a double click on each parcel in the list, keys behind the help, Caps Lock, Enter held
+  on Putt, a slider that's dragged back, interrupted or held through a putt, and turning the phone
+  during a pull and during a roll.
+- **Settings:** dark mode, reduced motion, a 24-pixel font, an Arabic locale, and a processor slowed
+  four times. A page that's at rest asks for no frames.
+
+This too was only in Chromium, with touch emulated. No screen reader was tried.
