@@ -1,13 +1,11 @@
 // Taking putts back.
 import test_tabs { BrowserTab, becomes_true, css, wait }
 import ./helpers {
-  flip_switch, let_ball_stop, open_game, open_registered, play, play_quickly, route_states, strike,
-  text_of,
+  flip_switch, let_ball_stop, open_game, open_registered, play, play_quickly, route_states, sliders,
+  strike, text_of,
 }
 
 with test_tabs
-
-fn sliders(tab: BrowserTab) -> Text { "{tab.value("Aim")}° at {tab.value("Power")}%" }
 
 // The face that the ball is on, and then Putts.
 fn standing(tab: BrowserTab) -> Text {

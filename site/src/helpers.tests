@@ -10,6 +10,8 @@ pub fn open_game() -> BrowserTab {
 
 pub fn text_of(tab: BrowserTab, selector: Str) -> Text { tab.texts(css(selector)).join("|") }
 
+pub fn sliders(tab: BrowserTab) -> Text { "{tab.value("Aim")}° at {tab.value("Power")}%" }
+
 pub fn strike(tab: BrowserTab, degrees: Int, power: Int) {
   tab.type("Aim", "{degrees}")
   tab.type("Power", "{power}")
