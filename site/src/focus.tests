@@ -1,5 +1,5 @@
 // Whether Space goes to the game, or to the control that has the focus.
-import test_tabs { BrowserTab, css, role }
+import test_tabs { BrowserTab, css, role, wait }
 import ./helpers {
   flip_switch, let_ball_stop, open_game, open_registered, play_quickly, route_states, sliders,
   text_of,
@@ -65,4 +65,107 @@ test "a button or the switch that's reached with Tab takes Space" {
   tab_to(tab, switch())
   tab.press("space")
   expect tab.is_checked(switch()) and text_of(tab, "#putts") == "0"
+}
+
+// What Space would change if it went to a control.
+fn settings(tab: BrowserTab) -> (Bool, Text?, Int) {
+  (tab.is_checked(switch()), tab.attribute("Sound", "aria-pressed"), tab.count(css("dialog")))
+}
+
+fn expect_space_to_putt(tab: BrowserTab) {
+  (before, putts) = (settings(tab), text_of(tab, "#putts").to_int() else panic("Putts is a number"))
+  tab.press("space")
+  expect text_of(tab, "#putts") == "{putts + 1}" and settings(tab) == before
+  let_ball_stop(tab)
+}
+
+// The controls are found on the page, so one that's added later is tried too. A label's middle is
+// on its words.
+test "whichever control was last used by mouse or finger, Space putts and does nothing else" {
+  set_time_limit(120s)
+  is_finger = each(false, true)
+  tab = open_game()
+  controls = css("button, label, [role=switch]")
+  play_quickly(tab, 90, 1)
+  for i in 0..tab.count(controls) {
+    // With two putts played, Take back is still enabled after it's been used.
+    tab.press("r")
+    for _ in 0..2 { play_quickly(tab, 90, 1) }
+    box = tab.bounding_boxes(controls)[i]
+    (x, y) = (box.x + box.width / 2.0, box.y + box.height / 2.0)
+    if is_finger {
+      tab.finger_down(css("main"), x, y)
+      tab.finger_up()
+    } else {
+      tab.point_at(css("main"), x, y)
+      tab.pointer_down()
+      tab.pointer_up()
+    }
+
+    if tab.count(css("dialog")) == 1 { tab.press("escape") }
+    let_ball_stop(tab)
+    expect_space_to_putt(tab)
+  }
+}
+
+type Way = mouse | keys
+
+// The focus goes back to the button that opened it. Close is the dialog's first control.
+test "after a dialog, Space putts unless it was both opened and closed by keyboard" {
+  opener = role(:button, each("How to play", "All parcels"))
+  (opened_by, closed_by) = (each(Way.mouse, Way.keys), each(Way.mouse, Way.keys))
+  tab = open_game()
+  tab_to(tab, opener)
+  if opened_by == :mouse { tab.click(opener) } else { tab.press("space") }
+  if closed_by == :mouse {
+    tab.click("Close")
+  } else {
+    tab_to(tab, "Close")
+    tab.press("space")
+  }
+
+  expect tab.count(css("dialog")) == 0 and text_of(tab, "#putts") == "0"
+  if (opened_by, closed_by) != (:keys, :keys) { return expect_space_to_putt(tab) }
+  tab.press("space")
+  expect tab.count(css("dialog")) == 1 and text_of(tab, "#putts") == "0"
+}
+
+test "a button that was clicked takes Space again once Tab has come back to it" {
+  tab = open_game()
+  tab.click("Sound")
+  tab_to(tab, "Sound")
+  tab.press("space")
+  expect tab.attribute("Sound", "aria-pressed") == "true" and text_of(tab, "#putts") == "0"
+}
+
+// A finger that drags leaves the focus where it was, and Shift may still be down from aiming.
+test "Space doesn't repeat a tapped button after a drag, with Shift, or when it's held" {
+  tab = open_game()
+  tab.tap("Sound")
+  tab.finger_down(css("#stage"), 20.0, 20.0)
+  tab.finger_move(css("#stage"), 60.0, 20.0)
+  tab.finger_up()
+  if each(false, true) { tab.press("shift+space") }
+  tab.key_down("space")
+  tab.key_repeat("space")
+  tab.key_up("space")
+  expect tab.attribute("Sound", "aria-pressed") == "false" and text_of(tab, "#putts") == "1"
+}
+
+test "after a click on Replay or another button, Space skips ahead" {
+  tab = open_game()
+  play_quickly(tab, 0, 100)
+  tab.click("Replay")
+  if each(false, true) { tab.click("Sound") }
+  wait(600ms)
+  expect text_of(tab, "#outcome") == ""
+  tab.press("space")
+  expect text_of(tab, "#outcome") == "The ball stopped on Bottom." and text_of(tab, "#putts") == "1"
+}
+
+test "the Putt button keeps Space after a click, and so goes on to the next parcel" {
+  tab = open_game()
+  play_quickly(tab, 90, 35)
+  tab.press("space")
+  expect text_of(tab, ".label h2") == "The Shoebox" and text_of(tab, "#putts") == "0"
 }
