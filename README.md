@@ -16,6 +16,9 @@ It's written in Stet, whose pages are experimental. It has only been tried in Ch
 
 - **Putt** by pulling back from the ball and letting go. Or use the sliders, or the arrows and
   Space.
+- **Space** putts or skips ahead, whatever you last clicked or tapped. It presses a button or the
+  switch only if you came to that by keyboard, and haven't since clicked it or in its dialog. The
+  Putt button always takes Space, so it can go on to the next parcel.
 - **Look around** by dragging anywhere else, or press Find the stamp.
 - **Tape** is slick. **String** bounces a slow or glancing ball, and a fast one hops it. **The
   stamp** is sticky, but a fast ball skids across it, and that doesn't count.

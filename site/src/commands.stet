@@ -1,6 +1,7 @@
 // What the buttons and the keys can ask for.
 import browser
 import widgets/shortcuts { Command }
+import ./focus
 import ./game
 import ./hand
 import ./rules/geometry { point }
@@ -80,6 +81,7 @@ fn open(number: Size) {
 }
 
 pub fn press_key(event: KeyEvent) {
+  focus.prepare_for(event)
   if belongs_to_control(event) { return }
   request = @listener.press(event, keys) else return
   if not event.repeat or request is :swing(_) | :add_power(_) | :push(_, _) { run(request) }

@@ -21,7 +21,7 @@ pub view Controls(on.finish) {
     if game.phase == :delivered { <Receipt/> } else { <Dials/> }
 
     // One button does every job, so that it keeps the focus from one putt to the next.
-    <button class.primary={game.phase is :aiming | :delivered} on.click={press_main_button(event)}>
+    <button id="putt-button" class.primary={game.phase is :aiming | :delivered} on.click={press_main_button(event)}>
       match game.phase {
         :aiming => "Putt"
         :rolling | :stopping => "Skip ahead"

@@ -1,7 +1,7 @@
 // Whether Space goes to the game, or to the control that has the focus.
 import test_tabs { BrowserTab, css, role, wait }
 import ./helpers {
-  flip_switch, let_ball_stop, open_game, open_registered, play_quickly, route_states, sliders,
+  flip_switch, let_ball_stop, open_game, open_registered, play, play_quickly, route_states, sliders,
   text_of,
 }
 
@@ -86,11 +86,11 @@ test "whichever control was last used by mouse or finger, Space putts and does n
   is_finger = each(false, true)
   tab = open_game()
   controls = css("button, label, [role=switch]")
-  play_quickly(tab, 90, 1)
+  tab.set_frame_rate(2)
+  play(tab, 90, 1)
   for i in 0..tab.count(controls) {
     // With two putts played, Take back is still enabled after it's been used.
-    tab.press("r")
-    for _ in 0..2 { play_quickly(tab, 90, 1) }
+    while text_of(tab, "#putts") is "0" | "1" { play(tab, 90, 1) }
     box = tab.bounding_boxes(controls)[i]
     (x, y) = (box.x + box.width / 2.0, box.y + box.height / 2.0)
     if is_finger {
@@ -115,6 +115,7 @@ test "after a dialog, Space putts unless it was both opened and closed by keyboa
   opener = role(:button, each("How to play", "All parcels"))
   (opened_by, closed_by) = (each(Way.mouse, Way.keys), each(Way.mouse, Way.keys))
   tab = open_game()
+  tab.set_frame_rate(2)
   tab_to(tab, opener)
   if opened_by == :mouse { tab.click(opener) } else { tab.press("space") }
   if closed_by == :mouse {
