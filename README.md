@@ -16,6 +16,9 @@ It's written in Stet, whose pages are experimental. It has only been tried in Ch
 
 - **Putt** by pulling back from the ball and letting go. Or use the sliders, or the arrows and
   Space.
+- **The − and + beside each figure** change the aim by exactly one degree, or the power by one
+  percent, for each tap or click. Aim wraps between 359° and 0°, and power stops at 1% and 100%.
+  They work just when the sliders do, and never putt.
 - **Space** putts or skips ahead, whatever you last clicked or tapped. It presses a button or the
   switch only if you came to that by keyboard, and haven't since clicked it or in its dialog. The
   Putt button always takes Space, so it can go on to the next parcel.
