@@ -171,6 +171,9 @@ It's also proved that:
 - Friction never speeds the ball up, and it rolls no further than its speed can take it. That tape
   is slick and the stamp is sticky, just where they lie, is only tested.
 - The aim that's offered after a putt keeps its power. Which way it points is only tested.
+- A step of the aim or the power changes it by exactly one, wrapping or stopping at the ends, and
+  leaves the other alone. So steps lead from any aim and power to any other. That each − and + takes
+  the right step is only tested.
 - Recording a score keeps the lower one and leaves the other parcels' alone, and the totals cover
   just the parcels that have a score.
 

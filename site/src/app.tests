@@ -1,6 +1,7 @@
-import test_tabs { BoundingBox, css, open_blank_tab, role, wait }
+import test_tabs { css, open_blank_tab, role, wait }
 import ./helpers {
-  flip_switch, let_ball_stop, open_game, open_registered, play, play_quickly, strike, text_of,
+  flip_switch, is_on_screen, let_ball_stop, open_game, open_registered, play, play_quickly, strike,
+  text_of,
 }
 
 with test_tabs
@@ -99,13 +100,6 @@ test "the whole game fits on a phone's screen" {
   play(tab, 90, 100)
   controls = tab.bounding_box(css(".controls"))
   expect controls.y + controls.height <= 760.0 and not tab.overflows_horizontally(css("html"))
-}
-
-fn is_on_screen(box: BoundingBox, width: Int, height: Int) -> Bool {
-  box.x >= 0.0
-    and box.y >= 0.0
-    and box.x + box.width <= F64(width)
-    and box.y + box.height <= F64(height)
 }
 
 test "on a phone that's on its side, the strip, the ball and Putt are all on the screen" {

@@ -4,8 +4,8 @@
 
 .dial {
   display: grid;
-  grid-template: "name figure" "slider slider" / 1fr auto;
-  align-items: baseline;
+  grid-template: "name figure" "slider slider" / auto 1fr;
+  align-items: center;
 }
 
 .dial input {
@@ -13,9 +13,27 @@
   width: 100%;
 }
 
-.dial span {
+/* The figure keeps its width, so that neither button moves from under a finger. */
+.stepper {
   grid-area: figure;
+  display: grid;
+  grid-template-columns: minmax(24px, 2.25rem) 4ch minmax(24px, 2.25rem);
+  justify-content: end;
+  align-items: center;
+  column-gap: 2px;
   font: 700 1.05rem var(--typewriter);
+  text-align: center;
+
+  /* Otherwise two quick taps could zoom the page, or select the figure. */
+  touch-action: manipulation;
+  user-select: none;
+}
+
+.stepper button {
+  min-width: 0;
+  min-height: 0;
+  height: 1.75rem;
+  padding: 0;
 }
 
 .controls > button {
@@ -68,7 +86,19 @@
 
   .dial {
     grid-column: span 3;
-    padding-inline: 0.25rem;
+    gap: 0 0.2rem;
+    padding-inline: 0.1rem;
+  }
+
+  .dial label {
+    font-size: 0.7rem;
+    letter-spacing: 0;
+  }
+
+  /* The buttons reach up into the card's padding, so that the card is no taller with them. */
+  .stepper {
+    margin-top: -0.35rem;
+    font-size: 0.9rem;
   }
 
   .controls > button {

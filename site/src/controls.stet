@@ -1,4 +1,5 @@
 // The sliders and buttons beside the parcel.
+import icons { Icon }
 import ./commands { run }
 import ./game
 import ./rules/parcels { parcels }
@@ -7,6 +8,7 @@ import ./viewpoint
 import ./words
 
 live is_last_parcel = game.number == parcels.size - 1
+live is_locked = game.phase != :aiming
 
 // `on.finish` asks for the scores, after the last parcel.
 pub view Controls(on.finish) {
@@ -21,7 +23,11 @@ pub view Controls(on.finish) {
     if game.phase == :delivered { <Receipt/> } else { <Dials/> }
 
     // One button does every job, so that it keeps the focus from one putt to the next.
-    <button id="putt-button" class.primary={game.phase is :aiming | :delivered} on.click={press_main_button(event)}>
+    <button
+      id="putt-button"
+      class.primary={game.phase is :aiming | :delivered}
+      on.click={press_main_button(event)}
+    >
       match game.phase {
         :aiming => "Putt"
         :rolling | :stopping => "Skip ahead"
@@ -47,8 +53,6 @@ pub view Controls(on.finish) {
 }
 
 view Dials() {
-  live is_locked = game.phase != :aiming
-
   <div class="dial">
     <label for="aim">"Aim"</label>
     <input
@@ -60,7 +64,12 @@ view Dials() {
       value={game.aim.degrees}
       on.input={game.set_aim(Aim { ..game.aim, degrees: value })}
     />
-    <span aria-hidden="true">"{game.aim.degrees}°"</span>
+    <Stepper
+      figure="{game.aim.degrees}°"
+      less="Aim one degree left"
+      more="Aim one degree right"
+      on.step={run(:swing(value))}
+    />
   </div>
   <div class="dial">
     <label for="power">"Power"</label>
@@ -73,7 +82,26 @@ view Dials() {
       value={game.aim.power}
       on.input={game.set_aim(Aim { ..game.aim, power: value })}
     />
-    <span aria-hidden="true">"{game.aim.power}%"</span>
+    <Stepper
+      figure="{game.aim.power}%"
+      less="One percent less power"
+      more="One percent more power"
+      on.step={run(:add_power(value))}
+    />
+  </div>
+}
+
+// A slider's figure, between two buttons that change it by one. On a phone, a slider has fewer
+// pixels than values.
+view Stepper(figure: Str, less: Str, more: Str, on.step: Int) {
+  <div class="stepper">
+    <button aria-label={less} disabled={@is_locked} on.click={on.step(-1)}>
+      <Icon name={icons.minus}/>
+    </button>
+    <span aria-hidden="true">{figure}</span>
+    <button aria-label={more} disabled={@is_locked} on.click={on.step(1)}>
+      <Icon name={icons.plus}/>
+    </button>
   </div>
 }
 

@@ -14,6 +14,8 @@ pub view Help(on.close) {
       "or use the sliders. Drag anywhere else to turn the parcel and look around."
     </p>
     <dl class="things">
+      <dt>"− and +"</dt>
+      <dd>"above each slider change the aim by one degree, or the power by one percent."</dd>
       <dt>"Edges"</dt>
       <dd>
         "change neither the ball's speed nor its angle to them. Unfolded, its path is straight."

@@ -42,6 +42,16 @@ pub fn Aim.strengthened(self, amount: Int) -> Aim {
   Aim { ..self, power: (@power + amount).clamp(1, 100) }
 }
 
+// Steps of one degree and one percent skip no value, and leave the other one alone. So they lead
+// from any aim and power to any other.
+pub proof fn steps_are_exact(aim: Aim) {
+  (degrees, power) = (aim.degrees, aim.power)
+  claim aim.swung(1) == Aim { degrees: if degrees == 359 { 0 } else { degrees + 1 }, power }
+  claim aim.swung(-1) == Aim { degrees: if degrees == 0 { 359 } else { degrees - 1 }, power }
+  claim aim.strengthened(1) == Aim { degrees, power: if power == 100 { 100 } else { power + 1 } }
+  claim aim.strengthened(-1) == Aim { degrees, power: if power == 1 { 1 } else { power - 1 } }
+}
+
 // The aim to offer once a shot is over. It points the way that the ball was going, or straight back
 // from a corner that stopped it.
 pub fn Aim.following(self, shot: Shot) -> Aim {

@@ -1,0 +1,109 @@
+// The − and + buttons.
+import test_tabs { BrowserTab, css, role, wait }
+import ./helpers {
+  flip_switch, is_on_screen, let_ball_stop, open_phone, play_quickly, sliders, strike, text_of,
+}
+
+with test_tabs
+
+const left = "Aim one degree left"
+const right = "Aim one degree right"
+const less = "One percent less power"
+const more = "One percent more power"
+
+test "on a phone, a near miss can be taken back and adjusted by one degree" {
+  set_time_limit(120s)
+  tab = open_phone(390, 800)
+  flip_switch(tab)
+  play_quickly(tab, 48, 95)
+  expect text_of(tab, "#outcome") == "The ball ran into a corner, and stopped on Front."
+  tab.tap("Take back")
+  tab.tap(right)
+  expect sliders(tab) == "49° at 95%"
+  tab.tap("Putt")
+  let_ball_stop(tab)
+  expect tab.is_visible("Delivered") and text_of(tab, "#best") == "1"
+  tab.tap("Start over")
+  for _ in 0..3 { tab.tap(left) }
+  tab.tap(more)
+  expect sliders(tab) == "46° at 96%" and text_of(tab, "#putts") == "0"
+}
+
+test "both halves of a double click count, and neither putts" {
+  tab = open_phone(390, 800)
+  for (button, expected) in [
+    (left, "103° at 25%"),
+    (less, "103° at 23%"),
+    (right, "105° at 23%"),
+    (more, "105° at 25%"),
+  ] {
+    tab.double_click(button)
+    expect sliders(tab) == expected and text_of(tab, "#putts") == "0"
+    expect text_of(tab, ".stepper span") == expected.replace(" at ", "|")
+  }
+}
+
+test "the aim wraps round, and the power stops at its ends" {
+  tab = open_phone(390, 800)
+  for (degrees, power, buttons, expected) in [
+    (359, 100, [right, more], "0° at 100%"),
+    (0, 1, [left, less], "359° at 1%"),
+  ] {
+    tab.type("Aim", "{degrees}")
+    tab.type("Power", "{power}")
+    for button in buttons { tab.tap(button) }
+    expect sliders(tab) == expected
+  }
+}
+
+// A step refuses a target that's disabled, so this goes by where the button is.
+fn touch(tab: BrowserTab, button: Str) {
+  box = tab.bounding_box(button)
+  tab.finger_down(css("main"), box.x + box.width / 2.0, box.y + box.height / 2.0)
+  tab.finger_up()
+}
+
+test "the buttons work just when the sliders do" {
+  tab = open_phone(390, 800)
+  strike(tab, 90, 10)
+  for is_replay in [false, true] {
+    if is_replay { tab.tap("Replay") }
+    for button in [left, right, less, more] {
+      touch(tab, button)
+      expect tab.is_disabled(button) and tab.is_disabled("Aim") and sliders(tab) == "90° at 10%"
+    }
+
+    let_ball_stop(tab)
+  }
+
+  touch(tab, more)
+  expect sliders(tab) == "90° at 11%" and text_of(tab, "#putts") == "1"
+}
+
+test "the buttons are big enough to tap, and are in view with all else that a round needs" {
+  set_time_limit(120s)
+  tab = open_phone(390, 800)
+  flip_switch(tab)
+  play_quickly(tab, 90, 17)
+  wait(3s)
+  tab.type("Power", "100")
+  for (width, height) in [(320, 788), (390, 800), (800, 380), (544, 320), (568, 320), (1280, 800)] {
+    tab.resize(width, height)
+    controls = tab.bounding_boxes(css(".controls :is(button, input, label, .stepper span)"))
+    for i, box in controls { expect not controls[..i].any(other => other.overlaps(box)) }
+    for box in controls + tab.bounding_boxes(css(".grip, #strip, #route")) {
+      expect is_on_screen(box, width, height)
+    }
+
+    for button in [left, right, less, more] {
+      box = tab.bounding_box(role(:button, button))
+      expect box.width >= 24.0 and box.height >= 24.0
+    }
+  }
+}
+
+test "the help explains the buttons" {
+  tab = open_phone(390, 800)
+  tab.tap("How to play")
+  expect tab.has_text(css("dialog"), "change the aim by one degree, or the power by one percent")
+}
