@@ -2,9 +2,14 @@ import test_tabs { BrowserTab, TestColor, css, wait }
 import ./helpers {
   flip_switch, let_ball_stop, open_game, open_registered, play, play_quickly, strike,
 }
+import ./rules/ball { Spot }
 import ./rules/geometry { Point, point }
-import ./rules/parcels { parcels }
+import ./rules/parcels { Parcel, parcels }
+import ./rules/round { Aim }
+import ./rules/shot { Shot }
+import ./rules/solid { Solid }
 import ./scene/camera
+import ./scene/lens { Turn }
 import ./scene/sight { radius_of }
 
 with test_tabs
@@ -153,20 +158,25 @@ test "Find the postmark turns to the next one, and is Find the stamp once all ar
   expect tab.is_visible("Find the stamp")
 }
 
+fn lens_of(tab: BrowserTab, solid: Solid, turn: Turn) -> Lens {
+  stage = tab.bounding_box(css("#stage"))
+  scale = min(stage.width, stage.height) / 2.0 / radius_of(solid)
+  Lens { turn, center: middle_of(tab, "#stage"), scale }
+}
+
+fn color_on(tab: BrowserTab, solid: Solid, lens: Lens, spot: Spot) -> TestColor {
+  color_at(tab, lens.pixel_of(solid.faces[spot.face].frame.in_space(spot.at)))
+}
+
 // The color near the side of each of a parcel's rings, as the parcel is first seen.
 fn opening_ring_colors(tab: BrowserTab, number: Size) -> List<TestColor> {
   wait(200ms)
-  (parcel, stage) = (parcels[number], tab.bounding_box(css("#stage")))
-  solid = parcel.course.solid
-  lens = Lens {
-    turn: camera.opening(solid, parcel.tee),
-    center: middle_of(tab, "#stage"),
-    scale: min(stage.width, stage.height) / 2.0 / radius_of(solid),
-  }
-
-  parcel.route.map(ring => {
-    color_at(tab, lens.pixel_of(solid.faces[ring.face].frame.in_space(ring.at + point(0.0, 0.17))))
-  })
+  (parcel, solid) = (parcels[number], parcels[number].course.solid)
+  lens = lens_of(tab, solid, camera.opening(solid, parcel.tee))
+  parcel.route.map(ring => color_on(tab, solid, lens, Spot {
+    ..ring,
+    at: ring.at + point(0.0, 0.17),
+  }))
 }
 
 // The Wreath's first and third rings start out hidden, and its second is in sight.
@@ -231,5 +241,57 @@ test "a caption that hangs off the parcel is dark on a pale ground, on both side
     row = List.filled_by(22, x => color_at(tab, middle + start + point(F64(x), 0.0)))
     expect row.count(color => color.a == 255 and color.r < 90) >= 2
     expect row.count(color => color.a == 255 and color.b > 190) >= 2
+  }
+}
+
+// A caption is dark ink on a cream halo, and each blend of those two has much the same warmth.
+fn is_caption(color: TestColor) -> Bool {
+  color.a == 255 and 17 <= color.r - color.b <= 29 and 6 <= color.r - color.g <= 12
+}
+
+// How the parcel is turned once it has settled after a first putt, at ten frames a second.
+fn turn_after(parcel: Parcel, shot: Shot) -> Turn {
+  solid = parcel.course.solid
+  var turn = camera.opening(solid, parcel.tee)
+  for frame in 1..60 {
+    time = F64(frame) / 10.0
+    goal = if time < playback.duration(shot) {
+      camera.following(solid, shot, time, turn)
+    } else {
+      camera.showing(solid, shot.finish().spot(), turn)
+    }
+
+    if not goal.is_reached(turn) { turn = goal.approach(turn, 0.1) }
+  }
+
+  turn
+}
+
+test "a caption leaves the aim's dots in view, and most of the ring or stamp that it names" {
+  set_time_limit(120s)
+  (width, height) = each((568, 320), (390, 800), (800, 380), (1280, 800))
+  (parcel, solid) = (parcels[0], parcels[0].course.solid)
+  var round = parcel.round_by(:registered)
+  shot = round.putt(Aim { degrees: 90, power: 17 }) else panic("the round has only just begun")
+  tab = open_registered()
+  tab.resize(width, height)
+  play(tab, 90, 17)
+  wait(4s)
+  lens = lens_of(tab, solid, turn_after(parcel, shot))
+  for degrees in [180, 160, 200, 240, 270, 300] {
+    tab.type("Aim", "{degrees}")
+
+    // These are the dots on the ball's own face.
+    leg = round.preview(Aim { degrees, power: 17 }).legs[0]
+    for distance in List.filled_by(12, i => 0.15 + F64(i) * 0.11).filter(it => it < leg.length) {
+      color = color_on(tab, solid, lens, Spot { ..round.lie, at: leg.start.ahead(distance) })
+      expect color.b > 140 and not is_caption(color)
+    }
+
+    for spot in [parcel.route[1], parcel.course.stamp] {
+      patch = List.filled_by(16, i => point(F64(i % 4) - 1.5, F64(i / 4) - 1.5) * 0.11)
+      colors = patch.map(step => color_on(tab, solid, lens, Spot { ..spot, at: spot.at + step }))
+      expect colors.count(color => is_caption(color)) < 8
+    }
   }
 }
