@@ -192,3 +192,11 @@ test "Start over brings back the last aim from the tee, even if that putt was ta
     expect sliders(tab) == "{degrees}° at {power}%"
   }
 }
+
+test "the hint is left out where it would cover the aim's dots" {
+  tab = open_game()
+  for (degrees, has_hint) in [(330, false), (150, true)] {
+    tab.type("Aim", "{degrees}")
+    expect tab.is_visible("Pull back, and let go") == has_hint
+  }
+}
