@@ -33,8 +33,12 @@ It's written in Stet, whose pages are experimental. It has only been tried in Ch
 - **Start over** brings back your first aim, so that you can adjust a near miss. Every parcel can be
   done in one putt.
 - **A hidden stamp or postmark** is captioned, as in "stamp, behind". The caption can be read on any
-  paper and on the table. It steps aside for the ball, and the hint "Pull back, and let go" is left
-  out where it would cover one.
+  paper and on the table. It's on its thing if it would hide under a third of it, and otherwise
+  right beside it, with a line to it unless that would cross the ball or a dot. It never covers the
+  ball, the aim's dots, another caption or another ring or stamp, so it may change sides as you aim.
+  **Where no side has room, it's left out,** and the outline still shows. That's mostly on a phone
+  that's on its side.
+- **The hint** "Pull back, and let go" is left out where it would cover a caption or the aim's dots.
 
 In a short, wide window, such as a phone on its side, the strip and the controls are beside the
 parcel, so that all are in view without scrolling. That's tested down to 568 by 320.
@@ -76,8 +80,8 @@ Another tab that's open keeps its own kind of post until it's reloaded.
   ink off the rings and the label, and puts it on again.
 - **The strip** has a ring on every panel of its face. It and the list of faces mark only the stay
   on which that putt collected it. A face's number is left out sooner than cover a ring.
-- **The next ring** is yellow, and shows through the parcel when it's hidden. If its name would run
-  into the hidden stamp's, the stamp's is left out.
+- **The next ring** is yellow, and shows through the parcel when it's hidden. Its caption has the first
+  choice of place, before the stamp's.
 - **Bests are kept apart** for the two kinds of post. Those from before there was a switch are
   ordinary bests.
 

@@ -1,5 +1,10 @@
-// Steps that the page tests share.
+// Steps that the tests share.
 import test_tabs { BoundingBox, BrowserTab, becomes_true, css, open_blank_tab, open_tab, role, wait }
+import ./rules/parcels { Parcel }
+import ./rules/shot { Shot }
+import ./scene/camera
+import ./scene/lens { Turn }
+import ./scene/playback
 
 pub fn open_game() -> BrowserTab {
   tab = open_tab("/")
@@ -63,4 +68,22 @@ pub fn play_quickly(tab: BrowserTab, degrees: Int, power: Int) {
 // How each of the route's postmarks stands, as a screen reader is told.
 pub fn route_states(tab: BrowserTab) -> Text {
   tab.texts(css("#route .sr-only")).map(line => "{line.cut_text(": ").1 else ""}").join(" ")
+}
+
+// How the parcel is turned once it has settled after a first putt, at ten frames a second.
+pub fn turn_after(parcel: Parcel, shot: Shot) -> Turn {
+  solid = parcel.course.solid
+  var turn = camera.opening(solid, parcel.tee)
+  for frame in 1..60 {
+    time = F64(frame) / 10.0
+    goal = if time < playback.duration(shot) {
+      camera.following(solid, shot, time, turn)
+    } else {
+      camera.showing(solid, shot.finish().spot(), turn)
+    }
+
+    if not goal.is_reached(turn) { turn = goal.approach(turn, 0.1) }
+  }
+
+  turn
 }

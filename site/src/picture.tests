@@ -1,12 +1,11 @@
 import test_tabs { BrowserTab, TestColor, css, wait }
 import ./helpers {
-  flip_switch, let_ball_stop, open_game, open_registered, play, play_quickly, strike,
+  flip_switch, let_ball_stop, open_game, open_registered, play, play_quickly, strike, turn_after,
 }
 import ./rules/ball { Spot }
 import ./rules/geometry { Point, point }
-import ./rules/parcels { Parcel, parcels }
+import ./rules/parcels { parcels }
 import ./rules/round { Aim }
-import ./rules/shot { Shot }
 import ./rules/solid { Solid }
 import ./scene/camera
 import ./scene/lens { Turn }
@@ -226,45 +225,30 @@ test "the grip's circle is on the canvas, under the captions, once the strip has
   }
 }
 
-// The caption's left half is over the table, where the canvas is otherwise clear.
-test "a caption that hangs off the parcel is dark on a pale ground, on both sides of the edge" {
+// The right half of the stamp's caption is over the table, where the canvas is otherwise clear.
+test "both captions are dark on a pale ground, even where one hangs off the parcel" {
   set_time_limit(120s)
   tab = open_registered()
   tab.resize(1280, 800)
-  play(tab, 270, 100)
-  wait(3s)
-  tab.click("Find the postmark")
-  wait(3s)
-  middle = middle_of(tab, "#stage") + point(-116.0, -31.0)
-  expect color_at(tab, middle + point(-14.0, -20.0)).a == 0
-  for start in [point(-22.0, -5.0), point(0.0, -5.0), point(-22.0, 7.0), point(0.0, 7.0)] {
-    row = List.filled_by(22, x => color_at(tab, middle + start + point(F64(x), 0.0)))
-    expect row.count(color => color.a == 255 and color.r < 90) >= 2
-    expect row.count(color => color.a == 255 and color.b > 190) >= 2
+  play(tab, 90, 17)
+  wait(4s)
+  stage = middle_of(tab, "#stage")
+  (ring, stamp) = (stage + point(-60.0, 143.0), stage + point(107.0, 123.0))
+  expect color_at(tab, stamp + point(14.0, 20.0)).a == 0
+
+  // These lines are "stamp," and each "behind". "P2," is too short to fill one.
+  for line in [stamp + point(0.0, -5.0), stamp + point(0.0, 7.0), ring + point(0.0, 7.0)] {
+    for start in [-22.0, 0.0] {
+      row = List.filled_by(22, x => color_at(tab, line + point(start + F64(x), 0.0)))
+      expect row.count(color => color.a == 255 and color.r < 90) >= 2
+      expect row.count(color => color.a == 255 and color.b > 190) >= 2
+    }
   }
 }
 
 // A caption is dark ink on a cream halo, and each blend of those two has much the same warmth.
 fn is_caption(color: TestColor) -> Bool {
   color.a == 255 and 17 <= color.r - color.b <= 29 and 6 <= color.r - color.g <= 12
-}
-
-// How the parcel is turned once it has settled after a first putt, at ten frames a second.
-fn turn_after(parcel: Parcel, shot: Shot) -> Turn {
-  solid = parcel.course.solid
-  var turn = camera.opening(solid, parcel.tee)
-  for frame in 1..60 {
-    time = F64(frame) / 10.0
-    goal = if time < playback.duration(shot) {
-      camera.following(solid, shot, time, turn)
-    } else {
-      camera.showing(solid, shot.finish().spot(), turn)
-    }
-
-    if not goal.is_reached(turn) { turn = goal.approach(turn, 0.1) }
-  }
-
-  turn
 }
 
 test "a caption leaves the aim's dots in view, and most of the ring or stamp that it names" {

@@ -1,8 +1,9 @@
 // The space where the parcel hangs. The canvas draws it, and this hears the pointer.
 import ./game
 import ./hand
-import ./paint/parcel { ball_center, covers_a_name }
+import ./picture
 import ./rules/geometry { point }
+import ./rules/placement { Bounds }
 import ./viewpoint
 
 // The pixels that the hint takes up, and the step from the grip's middle to its own.
@@ -12,12 +13,11 @@ const hint_step = point(0.0, -51.0)
 live face_name = game.parcel.course.solid.faces[game.ball_spot.face].name
 live stamp_face_name = game.parcel.course.solid.faces[game.parcel.course.stamp.face].name
 
-// The hint is for the first parcel's tee, and it gives way to a caption.
+// The hint is for the first parcel's tee, and it gives way to a caption or the aim's dots.
 fn has_hint() -> Bool {
   if game.round.strokes > 0 or game.number != 0 or hand.hold is not none { return false }
-  (some(grip), some(lens)) = (hand.grip, viewpoint.stage_lens) else return false
-  ball = ball_center(game.parcel.course.solid, game.round.lie, 0.0, lens)
-  not covers_a_name(grip + hint_step, hint_extent, game.parcel, game.next_postmark, ball, lens)
+  grip = hand.grip else return false
+  not picture.is_taken(Bounds.centered(grip + hint_step, hint_extent))
 }
 
 pub view Stage() {

@@ -1,5 +1,6 @@
 // The lines that show where the ball has been, and where it's aimed.
 import browser
+import ../rules/ball { Spot }
 import ../rules/geometry { Point }
 import ../rules/shot { Leg }
 import ../scene/pull { grip_radius }
@@ -20,27 +21,34 @@ pub fn draw_trail(pen: Pen, legs: [Leg], width: F64) {
   stroke(pen, "#1d2b6b", width)
 }
 
-// The part of the guide that lies on one face. Its dots are evenly spaced along the whole guide,
-// and they shrink toward its end.
-pub fn draw_guide(pen: Pen, guide: [Leg], face: Size) {
+pub data Dot { spot: Spot, radius: F64 }
+
+const dot_radius = 0.032
+const dot_rim = 0.009
+pub const widest_dot = dot_radius * 2.0 + dot_rim
+
+// The aim's dots are evenly spaced along the whole guide, and they shrink toward its end.
+pub fn dots_along(guide: [Leg]) -> List<Dot> {
   var total = 0.0
   for leg in guide { total += leg.length }
-  var travelled = 0.0, next_dot = 0.15
+  var dots = List<Dot>(), travelled = 0.0, next_dot = 0.15
   for leg in guide {
     while next_dot <= travelled + leg.length {
-      radius = 0.032 - 0.014 * next_dot / total
-      if leg.start.face == face { draw_dot(pen, leg.start.ahead(next_dot - travelled), radius) }
+      spot = Spot { face: leg.start.face, at: leg.start.ahead(next_dot - travelled) }
+      dots.push(Dot { spot, radius: dot_radius - 0.014 * next_dot / total })
       next_dot += 0.11
     }
 
     travelled += leg.length
   }
+
+  dots
 }
 
-fn draw_dot(pen: Pen, at: Point, radius: F64) {
-  trace_circle(pen, at, radius)
+pub fn draw_dot(pen: Pen, dot: Dot) {
+  trace_circle(pen, dot.spot.at, dot.radius)
   fill(pen, "#fff")
-  stroke(pen, "rgb(20 25 45 / 0.7)", 0.009)
+  stroke(pen, "rgb(20 25 45 / 0.7)", dot_rim)
 }
 
 // The circle within which the ball can be taken hold of, in pixels.

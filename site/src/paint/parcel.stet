@@ -3,14 +3,18 @@ import browser
 import ../rules/ball { Spot, ball_radius }
 import ../rules/geometry { Point, point }
 import ../rules/parcels { Parcel }
+import ../rules/placement { Bounds }
+import ../rules/round { Round }
 import ../rules/solid { Solid }
+import ../scene/captions
 import ../scene/lens { Lens }
 import ../scene/sight { is_out_of_sight, painting_order, radius_of }
 import ../words { ring_name }
 import ./face { draw_face }
+import ./marks { Dot, widest_dot }
 import ./paper { look_of }
 import ./ring { ring_outline }
-import ./strokes { Pen, caption, fill, move_onto, stroke, trace_circle, trace_outline }
+import ./strokes { Pen, caption, fill, move_onto, stroke, trace_circle, trace_line, trace_outline }
 import ./stamp { stamp_corners }
 
 const stamp_tint = "rgb(217 47 54 / 0.14)"
@@ -19,9 +23,7 @@ const ring_tint = "rgb(255 225 77 / 0.6)"
 // A ghost's name may fall on any paper or on the table, so it brings its own background.
 const name_ink = "#2b2118"
 const name_halo = "#fbf3e0"
-
-// The pixels that "stamp, behind" takes up, on its two lines and with its halo.
-const name_extent = point(50.0, 26.0)
+const pin_width = 3.0
 
 // `markings` is given the number of each face in turn, to draw on it.
 pub fn draw_parcel(pen: Pen, parcel: Parcel, lens: Lens, markings: fn(Size)) {
@@ -44,70 +46,83 @@ pub fn draw_shadow(pen: Pen, solid: Solid, lens: Lens) {
   pen.restore()
 }
 
-// Something that's out of sight, and shows through the parcel. Its name is centered on the pixel
-// `named_at`, unless it's left out.
-data Ghost { spot: Spot, outline: List<Point>, name: Text, tint: Str, named_at: Point? = none }
+// Something that's out of sight, and shows through the parcel. Its outline is in pixels, and so is
+// the place of its name, unless that's left out.
+pub data Ghost {
+  spot: Spot,
+  outline: List<Point>,
+  name: Text,
+  tint: Text,
+  named_at: Bounds? = none,
+}
 
-// Those of the stamp and the next postmark that are hidden. Where their names would run together,
-// the stamp's is left out.
-fn ghosts_of(parcel: Parcel, next_postmark: Size?, ball: Point, lens: Lens) -> List<Ghost> {
-  (solid, stamp) = (parcel.course.solid, parcel.course.stamp)
-  var ghosts: List<Ghost> = [
-    Ghost { spot: stamp, outline: stamp_corners(stamp.at), name: "stamp", tint: stamp_tint },
-  ]
-
-  if next_postmark is some(postmark) {
-    (spot, name) = (parcel.route[postmark], ring_name(postmark))
-    ghosts.push(Ghost { spot, outline: ring_outline(spot.at), name, tint: ring_tint })
+// Those of the next postmark and the stamp that are hidden. No name covers what's `in_play`, or any
+// other ring or stamp that shows. The postmark's name has the first choice of place.
+pub fn ghosts_of(
+  round: Round,
+  next_postmark: Size?,
+  in_play: [Bounds],
+  lens: Lens,
+  stage: Bounds,
+) -> List<Ghost> {
+  (solid, stamp) = (round.course.solid, round.course.stamp)
+  var shown = List<Ghost>()
+  for i, spot in round.route {
+    if next_postmark != i and is_out_of_sight(solid, spot, lens) { continue }
+    outline = seen_on(solid, spot.face, ring_outline(spot.at), lens)
+    shown.push(Ghost { spot, outline, name: ring_name(i), tint: ring_tint })
   }
 
-  ghosts.retain(ghost => is_out_of_sight(solid, ghost.spot, lens))
-  for edit ghost in ghosts { ghost.named_at = place_name(solid, ghost.spot, ball, lens) }
-  if ghosts.filter_map(ghost => ghost.named_at) is [first, second] {
-    if is_within(first - second, name_extent) { ghosts[0].named_at = none }
+  corners = seen_on(solid, stamp.face, stamp_corners(stamp.at), lens)
+  shown.push(Ghost { spot: stamp, outline: corners, name: "stamp", tint: stamp_tint })
+  var ghosts = List<Ghost>()
+  for hidden in shown.filter(it => is_out_of_sight(solid, it.spot, lens)) {
+    others = shown.filter(it => it.name != hidden.name).map(it => it.outline)
+    taken = in_play + ghosts.filter_map(ghost => ghost.named_at)
+    ghosts.push(Ghost { ..hidden, named_at: captions.place(hidden.outline, others, taken, stage) })
   }
 
   ghosts
 }
 
-fn is_within(step: Point, reach: Point) -> Bool {
-  step.x.abs() < reach.x and step.y.abs() < reach.y
+fn seen_on(solid: Solid, face: Size, points: [Point], lens: Lens) -> List<Point> {
+  seen = lens.project(solid.faces[face].frame)
+  points.map(at => seen.pixel_of(at))
 }
 
-// A name goes on its spot, unless the ball would cover it there. Then it goes just above or below
-// the ball, whichever is nearer, so long as that's on the stage.
-fn place_name(solid: Solid, spot: Spot, ball: Point, lens: Lens) -> Point {
-  at = lens.project(solid.faces[spot.face].frame).pixel_of(spot.at)
-  clearance = name_extent / 2.0 + point(1.0, 1.0) * ball_size(lens)
-  if not is_within(at - ball, clearance) { return at }
-  step = clearance.y.copysign(at.y - ball.y)
-  reach = (ball.y + step - lens.center.y).abs() + name_extent.y / 2.0
-  point(at.x, if reach <= radius_of(solid) * lens.scale { ball.y + step } else { ball.y - step })
+// The pixels that the ball takes up, centered on `ball`, and those of each dot that's painted.
+pub fn ball_and_dots(solid: Solid, ball: Point, dots: [Dot], lens: Lens) -> List<Bounds> {
+  var areas: List<Bounds> = [Bounds.centered(ball, point(2.0, 2.0) * ball_size(lens))]
+  extent = point(widest_dot, widest_dot) * lens.scale
+  for dot in dots {
+    seen = lens.project(solid.faces[dot.spot.face].frame)
+    if seen.faces_viewer() {
+      areas.push(Bounds.centered(seen.pixel_of(dot.spot.at), extent))
+    }
+  }
+
+  areas
 }
 
-// Whether something of this extent, centered on the pixel `at`, would cover any ghost's name.
-pub fn covers_a_name(
-  at: Point,
-  extent: Point,
-  parcel: Parcel,
-  next_postmark: Size?,
-  ball: Point,
-  lens: Lens,
-) -> Bool {
-  ghosts_of(parcel, next_postmark, ball, lens)
-    .filter_map(ghost => ghost.named_at)
-    .any(name => is_within(name - at, (extent + name_extent) / 2.0))
-}
-
-// `ball` is the pixel at the ball's center. The names come last, so that no ghost tints another's.
-pub fn draw_ghosts(pen: Pen, parcel: Parcel, next_postmark: Size?, ball: Point, lens: Lens) {
-  ghosts = ghosts_of(parcel, next_postmark, ball, lens)
-  for ghost in ghosts { draw_ghost(pen, parcel, ghost, lens) }
+// The names come last, so that no ghost tints another's.
+pub fn draw_ghosts(pen: Pen, parcel: Parcel, ghosts: [Ghost], in_play: [Bounds], lens: Lens) {
+  for ghost in reverse ghosts { draw_ghost(pen, parcel, ghost, lens) }
   for ghost in ghosts {
-    at = ghost.named_at else continue
+    at = (ghost.named_at else continue).middle()
+    draw_pin(pen, at, Bounds.around(ghost.outline).middle(), in_play)
     caption(pen, "behind", at + point(0.0, 6.0), name_ink, halo: name_halo)
     caption(pen, "{ghost.name},", at - point(0.0, 6.0), name_ink, halo: name_halo)
   }
+}
+
+// A line from a name to the middle of its ghost, which may be edge on and hard to see. It's left
+// out sooner than cover what's `in_play`.
+fn draw_pin(pen: Pen, name: Point, middle: Point, in_play: [Bounds]) {
+  area = Bounds.centered(name.mix(middle, 0.5), (name - middle).abs() + pin_width)
+  if in_play.any(other => other.overlaps(area)) { return }
+  trace_line(pen, [name, middle])
+  stroke(pen, name_halo, pin_width)
+  stroke(pen, name_ink, 1.0)
 }
 
 // The outline of its face goes with it, or it would seem to lie on the near side.
@@ -119,7 +134,7 @@ fn draw_ghost(pen: Pen, parcel: Parcel, ghost: Ghost, lens: Lens) {
   trace_outline(pen, face.corners().map(corner => seen.pixel_of(corner)))
   stroke(pen, ink, 1.0, dashes: [3.0, 6.0])
   pen.global_alpha = 0.55
-  trace_outline(pen, ghost.outline.map(corner => seen.pixel_of(corner)))
+  trace_outline(pen, ghost.outline)
   fill(pen, ghost.tint)
   stroke(pen, ink, 1.2, dashes: [3.0, 4.0])
   pen.restore()

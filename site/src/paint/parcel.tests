@@ -1,27 +1,44 @@
+import ../helpers { turn_after }
+import ../rules/course { Course }
 import ../rules/parcels { parcels }
-import ../rules/round { Aim, Round }
+import ../rules/round { Aim }
 import ../rules/shot { Leg }
 import ../scene/camera
 import ../scene/lens { square_on }
 import ../scene/playback
+import ./marks { dots_along }
+
+// The stage is a square that just holds the parcel.
+fn ghosts_around(parcel: Parcel, next_postmark: Size?, ball: Point, lens: Lens) -> List<Ghost> {
+  solid = parcel.course.solid
+  stage = Bounds.centered(lens.center, point(2.0, 2.0) * radius_of(solid) * lens.scale)
+  round = parcel.round_by(if next_postmark is none { :ordinary } else { :registered })
+  ghosts_of(round, next_postmark, ball_and_dots(solid, ball, [], lens), lens, stage)
+}
 
 // What shows through the Wreath as it's first seen, and whether that's named.
 fn showing_through(next_postmark: Size?, scale: F64) -> List<(Text, Bool)> {
   wreath = parcels[8]
   turn = camera.opening(wreath.course.solid, wreath.tee)
   lens = Lens { turn, center: point(0.0, 0.0), scale }
-  ghosts_of(wreath, next_postmark, ball_center(wreath.course.solid, wreath.tee, 0.0, lens), lens)
-    .map(ghost => (ghost.name, ghost.named_at is not none))
+  ghosts_around(
+    wreath,
+    next_postmark,
+    ball_center(wreath.course.solid, wreath.tee, 0.0, lens),
+    lens,
+  ).map(ghost => (ghost.name, ghost.named_at is not none))
 }
 
 test "the stamp and the next postmark show through the parcel, if they're hidden" {
   expect showing_through(none, 110.0) == [("stamp", true)]
-  expect showing_through(0, 110.0) == [("stamp", true), ("P1", true)]
+  expect showing_through(0, 110.0) == [("P1", true), ("stamp", true)]
   expect showing_through(1, 110.0) == [("stamp", true)]
 }
 
-test "on a small stage, the stamp's name gives way to the postmark's" {
-  expect showing_through(0, 55.0) == [("stamp", false), ("P1", true)]
+test "as the stage shrinks, the stamp's name is left out before the postmark's" {
+  expect showing_through(0, 55.0) == [("P1", true), ("stamp", true)]
+  expect showing_through(0, 30.0) == [("P1", true), ("stamp", false)]
+  expect showing_through(0, 20.0) == [("P1", false), ("stamp", false)]
 }
 
 // The stages go from a small phone's, on its side, to a large screen's.
@@ -33,7 +50,8 @@ test "however a parcel is turned, no name is under the ball, another name, the l
     turn = camera.pushed(turn, point(0.37, (F64(step) * 0.1).sin() * 0.5))
     lens = Lens { turn, center: point(0.0, 0.0), scale: half_stage / radius_of(solid) }
     ball = ball_center(solid, ([parcel.tee] + parcel.route)[step % 4], 0.0, lens)
-    names = ghosts_of(parcel, step % 3, ball, lens).filter_map(ghost => ghost.named_at)
+    names =
+      ghosts_around(parcel, step % 3, ball, lens).filter_map(ghost => ghost.named_at?.middle())
     for i, at in names {
       gap = ((at - ball).abs() - point(24.0, 12.0)).map(side => max(side, 0.0))
       expect gap.length() >= 0.066 * lens.scale
@@ -45,29 +63,12 @@ test "however a parcel is turned, no name is under the ball, another name, the l
   }
 }
 
-test "a name is on its spot, and steps just clear of a ball that would cover it" {
-  (parcel, solid) = (parcels[0], parcels[0].course.solid)
-  lens = Lens { turn: camera.opening(solid, parcel.tee), center: point(0.0, 0.0), scale: 150.0 }
-  stamp = parcel.course.stamp
-  spot = lens.pixel_of(solid.faces[stamp.face].frame.in_space(stamp.at))
-
-  // The ball's radius is 9.9 pixels, and half of a name's height is 13.
-  for (ball, moved) in [
-    (point(40.0, 0.0), 0.0),
-    (point(0.0, 25.0), 0.0),
-    (point(10.0, 5.0), -17.9),
-    (point(-10.0, -5.0), 17.9),
-  ] {
-    expect (place_name(solid, stamp, spot + ball, lens) - spot - point(0.0, moved)).length() < 1e-6
-  }
-}
-
 // How far a pixel is from the letters and halo of a name that's centered on `name`.
 fn gap_to(name: Point, at: Point) -> F64 {
   ((at - name).abs() - point(24.0, 12.0)).map(side => max(side, 0.0)).length()
 }
 
-// The dots that are in sight, and the ball.
+// The dots on each face that's painted, and the ball.
 fn expect_clear_of_aim(name: Point, round: Round, guide: [Leg], lens: Lens) {
   solid = round.course.solid
   expect gap_to(name, ball_center(solid, round.lie, 0.0, lens)) >= 0.066 * lens.scale
@@ -75,7 +76,7 @@ fn expect_clear_of_aim(name: Point, round: Round, guide: [Leg], lens: Lens) {
   for leg in guide {
     while next_dot <= leg.length {
       dot = Spot { face: leg.start.face, at: leg.start.ahead(next_dot) }
-      if not is_out_of_sight(solid, dot, lens) {
+      if painting_order(solid, lens).has(dot.face) {
         pixel = lens.pixel_of(solid.faces[dot.face].frame.in_space(dot.at))
         expect gap_to(name, pixel) >= 0.036 * lens.scale
       }
@@ -87,17 +88,13 @@ fn expect_clear_of_aim(name: Point, round: Round, guide: [Leg], lens: Lens) {
   }
 }
 
-// Pixels that are spread evenly over a ghost, out to its rim.
-fn pixels_of(ghost: Ghost, solid: Solid, lens: Lens) -> List<Point> {
-  frame = solid.faces[ghost.spot.face].frame
+// Pixels that are spread evenly over a ring or the stamp, out to its rim.
+fn pixels_of(spot: Spot, course: Course, lens: Lens) -> List<Point> {
+  frame = course.solid.faces[spot.face].frame
   List
     .filled_by(41 * 41, i => point(F64(i % 41 - 20), F64(i / 41 - 20)) / 80.0)
-    .filter(step => if ghost.name == "stamp" {
-      step.x.abs() <= 0.21
-    } else {
-      step.length() <= 0.25
-    })
-    .map(step => lens.pixel_of(frame.in_space(ghost.spot.at + step)))
+    .filter(step => if spot == course.stamp { step.x.abs() <= 0.21 } else { step.length() <= 0.25 })
+    .map(step => lens.pixel_of(frame.in_space(spot.at + step)))
 }
 
 // The stages go from a small phone's, on its side, to a large screen's.
@@ -121,16 +118,39 @@ test "at any lie, aim and turn, a name hides nothing, and is next to just what i
 
     scale = min(stage.x, stage.y) / 2.0 / radius_of(solid)
     lens = Lens { turn, center: stage / 2.0, scale }
-    ghosts = ghosts_of(parcel, aim.power % 3, ball_center(solid, round.lie, 0.0, lens), lens)
+    in_play =
+      ball_and_dots(solid, ball_center(solid, round.lie, 0.0, lens), dots_along(guide), lens)
+    ghosts = ghosts_of(round, aim.power % 3, in_play, lens, Bounds.centered(lens.center, stage))
     for ghost in ghosts {
-      name = ghost.named_at else continue
+      name = (ghost.named_at else continue).middle()
       expect_clear_of_aim(name, round, guide, lens)
-      gaps = pixels_of(ghost, solid, lens).map(at => gap_to(name, at))
+      gaps = pixels_of(ghost.spot, round.course, lens).map(at => gap_to(name, at))
       expect gaps.count(gap => gap == 0.0) * 3 <= gaps.size
       expect gaps.any(gap => gap <= 4.0 + 0.02 * scale)
-      for other in ghosts.filter(it => it.name != ghost.name) {
-        expect pixels_of(other, solid, lens).all(at => gap_to(name, at) > 0.0)
+      in_sight =
+        (parcel.route + [parcel.course.stamp]).filter(it => not is_out_of_sight(solid, it, lens))
+      for other in (in_sight + ghosts.map(it => it.spot)).filter(it => it != ghost.spot) {
+        expect pixels_of(other, round.course, lens).all(at => gap_to(name, at) > 0.0)
       }
     }
+  }
+}
+
+// This is the stage at 1280 by 800.
+test "on a large stage, both names find a place at every aim" {
+  (parcel, solid) = (parcels[0], parcels[0].course.solid)
+  var round = parcel.round_by(:registered)
+  shot = round.putt(Aim { degrees: 90, power: 17 }) else panic("the round has only just begun")
+  stage = Bounds.centered(point(0.0, 0.0), point(670.0, 451.0))
+  lens = Lens {
+    turn: turn_after(parcel, shot),
+    center: stage.middle(),
+    scale: 225.5 / radius_of(solid),
+  }
+
+  for degrees in 0..360 {
+    guide = dots_along(playback.legs_within(round.preview(Aim { degrees, power: 100 }), 2.8))
+    in_play = ball_and_dots(solid, ball_center(solid, round.lie, 0.0, lens), guide, lens)
+    expect ghosts_of(round, 1, in_play, lens, stage).count(it => it.named_at is not none) == 2
   }
 }
