@@ -1,5 +1,7 @@
 import test_tabs { BrowserTab, css, open_blank_tab, role, wait }
-import ./helpers { let_ball_stop, open_game, strike, text_of }
+import ./helpers {
+  flip_switch, let_ball_stop, open_game, open_phone, play, sliders, strike, text_of,
+}
 
 with test_tabs
 
@@ -137,4 +139,40 @@ test "changing the switch during a pull calls that off, and the switch still sho
   tab.pointer_up()
   expect text_of(tab, "#putts") == "0" and tab.value("Aim") == "105"
   expect not tab.is_checked(switch) and text_of(tab, "#par") == "2"
+}
+
+// Puts a finger on the ball, and slides it straight down to 10 pixels from the screen's edge.
+fn pull_down(tab: BrowserTab, height: Int) {
+  (ball, area) = (ball_pixel(tab), tab.bounding_box(css(stage)))
+  tab.finger_down(css(stage), ball.x, ball.y)
+  tab.finger_move(css(stage), ball.x, F64(height) - 10.0 - area.y)
+}
+
+fn open_parcel(number: Int, width: Int, height: Int) -> BrowserTab {
+  tab = open_phone(width, height)
+  flip_switch(tab)
+  for _ in 0..number { tab.press("n") }
+  wait(200ms)
+  tab
+}
+
+test "a pull down from the Picture Frame's tee reaches full power, and can be called off" {
+  (width, height) = each((568, 320), (844, 340))
+  tab = open_parcel(7, width, height)
+  pull_down(tab, height)
+  expect tab.value("Power") == "100"
+  ball = ball_pixel(tab)
+  tab.finger_move(css(stage), ball.x, ball.y + 15.0)
+  tab.finger_up()
+  expect text_of(tab, "#putts") == "0" and sliders(tab) == "105° at 25%"
+}
+
+// The last of these leaves the ball at the frame's lowest corner.
+test "a pull down reaches full power after a putt too" {
+  (number, degrees, power) = each((3, 200, 30), (7, 100, 17))
+  tab = open_parcel(number, 568, 320)
+  play(tab, degrees, power)
+  wait(3s)
+  pull_down(tab, 320)
+  expect tab.value("Power") == "100"
 }
