@@ -176,3 +176,24 @@ test "a pull down reaches full power after a putt too" {
   pull_down(tab, 320)
   expect tab.value("Power") == "100"
 }
+
+// The ball is kept clear of the page's edges, so those have to be the window's.
+test "in a low window, the page is no taller than the window, even with the longest labels" {
+  set_time_limit(120s)
+  tab = open_parcel(each(3, 7), 568, 320)
+  for width in [568, 703, 704, 740, 767, 768, 800] {
+    tab.resize(width, 320)
+    expect tab.bounding_box(css("main")).height <= 320.0
+  }
+}
+
+test "a finger that wobbles anywhere in the ball's circle doesn't putt, even near the edge" {
+  tab = open_parcel(7, 568, 320)
+  ball = ball_pixel(tab)
+  for below in [0.0, 20.0, 28.0] {
+    tab.finger_down(css(stage), ball.x, ball.y + below)
+    tab.finger_move(css(stage), ball.x + 2.0, ball.y + below + 5.0)
+    tab.finger_up()
+    expect text_of(tab, "#putts") == "0" and sliders(tab) == "105° at 25%"
+  }
+}
