@@ -16,6 +16,12 @@ It's written in Stet, whose pages are experimental. It has only been tried in Ch
 
 - **Putt** by pulling back from the ball and letting go. Or use the sliders, or the arrows and
   Space.
+- **A pull reaches 100%** by 10 pixels from the window's edge, in any direction, in windows down to
+  568 by 320. Letting go inside the ball's circle calls it off. Toward an edge that's under 84
+  pixels away, the pull starts inside the circle, so let go within 18 pixels of the ball, or where
+  you pressed. To leave that much room, the parcel shrinks when the ball would come within
+  50 pixels of the page's edge, even if it's you who turned it. So turning can't spoil a pull.
+  Scrolling can, in a window that the page doesn't fit, by bringing the ball nearer than that.
 - **The − and + beside each figure** change the aim by exactly one degree, or the power by one
   percent, for each tap or click. Aim wraps between 359° and 0°, and power stops at 1% and 100%.
   They work just when the sliders do, and never putt.

@@ -5,12 +5,18 @@ import ./game
 import ./rules/geometry { Point, point }
 import ./rules/round { Aim }
 import ./scene/lens { Projection }
-import ./scene/pull { aim_of, grip_radius, stretch_within }
+import ./scene/pull { Reach, aim_of, grip_radius, reach_within }
 import ./scene/sight { is_out_of_sight }
 import ./viewpoint
 
 // A pull that's under way. If it's called off, the aim goes back to `earlier_aim`.
-pub data Hold { pointer: Int, at: Point, earlier_aim: Aim, is_taut: Bool = false }
+pub data Hold {
+  pointer: Int,
+  pressed_at: Point,
+  at: Point,
+  earlier_aim: Aim,
+  is_taut: Bool = false,
+}
 
 pub var hold: Hold? = none
 var turning = gestures.Pointers.new()
@@ -37,7 +43,7 @@ pub fn press(event: PointerEvent) {
   if event.button != 0 { return }
   at = pixel_of(event) else return
   if @turning.count() == 0 and @grip is some(ball) and (at - ball).length() <= grip_radius {
-    @hold = Hold { pointer: event.id, at, earlier_aim: game.aim }
+    @hold = Hold { pointer: event.id, pressed_at: at, at, earlier_aim: game.aim }
     viewpoint.hold_still()
   } else {
     @turning.press(event)
@@ -54,15 +60,16 @@ pub fn move(event: PointerEvent) {
 
 fn pull_to(held: Hold, event: PointerEvent) {
   (some(at), some(face), some(ball)) = (pixel_of(event), @green, @grip) else return
-  aim = aim_of(at - ball, face, stretch_for(at - ball, event))
+  aim = aim_of(at - ball, face, reach_for(held.pressed_at - ball, at - ball, event))
   @hold = Hold { ..held, at, is_taut: aim is not none }
   game.set_aim(aim else held.earlier_aim)
 }
 
-fn stretch_for(pull: Point, event: PointerEvent) -> F64 {
+fn reach_for(grasp: Point, pull: Point, event: PointerEvent) -> Reach {
   (width, height) = Window.size()
   usual = min(event.width, event.height) * 0.4
-  stretch_within(point(F64(width), F64(height)), point(event.client_x, event.client_y), pull, usual)
+  ball = point(event.client_x, event.client_y) - pull
+  reach_within(point(F64(width), F64(height)), ball, grasp, pull, usual)
 }
 
 pub fn lift(event: PointerEvent) {

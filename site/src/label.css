@@ -125,8 +125,10 @@ li {
   }
 }
 
-/* On a small phone that's on its side, the label has less than half of the width. */
-@media (height < 38rem) and (34rem <= width < 44rem) and (aspect-ratio >= 1) {
+/* On a small phone that's on its side, the label has less than half of the width. In a very low
+   window, it would otherwise push the stage off the screen. */
+@media (height < 38rem) and (34rem <= width < 44rem) and (aspect-ratio >= 1),
+  (height < 21rem) and (44rem <= width < 50rem) {
   .label {
     padding: 0.25rem 0.55rem;
   }

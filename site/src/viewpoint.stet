@@ -6,6 +6,7 @@ import ./rules/geometry { Point }
 import ./scene/camera { Goal }
 import ./scene/lens { Lens }
 import ./scene/playback
+import ./scene/pull { framing }
 import ./scene/sight { is_out_of_sight, radius_of }
 
 pub type Subject = ball | postmark | stamp | nothing
@@ -45,8 +46,8 @@ pub live sought: Subject = match (@subject, @stage_lens) {
 live is_turning = game.phase == :rolling or (@goal is some(it) and not it.is_reached(@turn))
 
 fn lens_for(page: Layout) -> Lens {
-  room = page.stage.extent()
-  Lens { turn: @turn, center: page.stage.middle(), scale: min(room.x, room.y) * 0.5 / @radius }
+  ball = game.parcel.course.solid.faces[game.ball_spot.face].frame.in_space(game.ball_spot.at)
+  framing(@turn, @radius, ball, page.stage, page.extent)
 }
 
 pub fn remeasure() { @measured = measure() }

@@ -1,35 +1,69 @@
 // Aiming by pulling back from the ball, as with a catapult.
 import ../rules/angle
-import ../rules/geometry { Point }
+import ../rules/geometry { Point, Vector, point }
+import ../rules/placement { Bounds }
 import ../rules/round { Aim, degrees_of }
-import ./lens { Projection }
+import ./lens { Lens, Projection, Turn }
 
-// A press this many pixels from the ball takes hold of it, and letting go this near does nothing.
+// A press this many pixels from the ball takes hold of it.
 pub const grip_radius = 34.0
 
-const least_stretch = 40.0
+// With less room than this past the grip, a pull has to begin inside it.
+const short_stretch = 40.0
 
 // A finger can't get much nearer than this to the edge of the screen.
 const margin = 10.0
 
-// `pull` goes from the ball to the pointer, and `stretch` is how many pixels past the grip give
-// full power. The ball sets off straight away from the pointer as that's seen, however the face
-// slants.
-pub fn aim_of(pull: Point, face: Projection, stretch: F64) -> Aim? {
-  if pull.length() <= grip_radius { return none }
-  power = ((pull.length() - grip_radius) / stretch * 100.0).ceil().to_int_clamped(1, 100)
+// A finger may move this far without meaning to.
+const wobble = 8.0
+
+// The ball is kept this far from the page's edges, which leaves room for a pull with soft putts in
+// it.
+const elbow_room = 50.0
+
+// A pull does nothing for its first `slack` pixels, and `stretch` more give full power.
+pub data Reach { slack: F64, stretch: F64 }
+
+// `pull` goes from the ball to the pointer. The ball sets off straight away from the pointer as
+// that's seen, however the face slants.
+pub fn aim_of(pull: Point, face: Projection, reach: Reach) -> Aim? {
+  if pull.length() <= reach.slack { return none }
+  power = ((pull.length() - reach.slack) / reach.stretch * 100.0).ceil().to_int_clamped(1, 100)
   Aim { degrees: degrees_of(angle.of(face.step_for(-pull))), power }
 }
 
-// The stretch for a pull that has reached `pointer`, in a window of this extent. It's the usual one
-// unless the window's edge is in the way, since full power has to be within reach.
-pub fn stretch_within(window: Point, pointer: Point, pull: Point, usual: F64) -> F64 {
-  (ball, direction) = (pointer - pull, pull.normalize_or_zero())
+// The reach of a pull from `ball`, in a window of this extent. It's the grip and then the `usual`
+// stretch, unless the window's edge is in the way, since full power has to be within reach. `grasp`
+// goes from the ball to where it was pressed, and letting go there never putts.
+pub fn reach_within(window: Point, ball: Point, grasp: Point, pull: Point, usual: F64) -> Reach {
+  direction = pull.normalize_or_zero()
   room = min(room_along(ball.x, direction.x, window.x), room_along(ball.y, direction.y, window.y))
-  (room - grip_radius).clamp(least_stretch, max(usual, least_stretch))
+  share = room * grip_radius / (grip_radius + short_stretch)
+  slack = min(max(share, max(grasp.dot(direction), 0.0) + wobble), grip_radius)
+
+  // A page that's been scrolled may leave no room at all.
+  Reach { slack, stretch: (room - slack).clamp(1.0, max(usual, short_stretch)) }
 }
 
 fn room_along(from: F64, rate: F64, extent: F64) -> F64 {
   if rate == 0.0 { return F64.infinity() }
   if rate > 0.0 { (extent - margin - from) / rate } else { (margin - from) / rate }
+}
+
+// Shows a solid of this radius as large as the stage allows. But if that would leave the ball too
+// near the bottom or a side of the page, it shrinks toward the far side of the stage, by just
+// enough. At the top, the masthead leaves room.
+pub fn framing(turn: Turn, radius: F64, ball: Vector, stage: Bounds, page: Point) -> Lens {
+  half = min(stage.extent().x, stage.extent().y) / 2.0
+  full = Lens { turn, center: stage.middle(), scale: half / radius }
+  at = full.pixel_of(ball)
+  wanted = point(max(at.x, elbow_room), at.y).min(page - elbow_room)
+
+  // The ball moves with the center, and also comes nearer to it.
+  shift = (wanted - at) / ((at - full.center).abs() / half + 1.0)
+  Lens {
+    turn,
+    center: full.center + shift,
+    scale: (half - max(shift.x.abs(), shift.y.abs())) / radius,
+  }
 }

@@ -1,9 +1,7 @@
-import ../rules/geometry { point, vector }
+import ../rules/geometry { vector }
 import ../rules/parcels { parcels }
-import ../rules/placement { Bounds }
 import ../rules/round { Degrees }
 import ./camera
-import ./lens { Lens, Turn }
 import ./sight { radius_of }
 
 // This face is upright, and leans back so far that it looks half as tall.
@@ -15,17 +13,21 @@ const leaning = Projection {
   nearness: 0.0,
 }
 
-expect aim_of(point(0.0, 30.0), leaning, 200.0) is none
-expect aim_of(point(0.0, 84.0), leaning, 200.0) == Aim { degrees: 0, power: 25 }
-expect aim_of(point(35.0, 0.0), leaning, 200.0) == Aim { degrees: 270, power: 1 }
-expect aim_of(point(-400.0, 200.0), leaning, 200.0) == Aim { degrees: 45, power: 100 }
+const roomy = Reach { slack: 34.0, stretch: 200.0 }
+const dead_center = point(0.0, 0.0)
+
+expect aim_of(point(0.0, 30.0), leaning, roomy) is none
+expect aim_of(point(0.0, 84.0), leaning, roomy) == Aim { degrees: 0, power: 25 }
+expect aim_of(point(35.0, 0.0), leaning, roomy) == Aim { degrees: 270, power: 1 }
+expect aim_of(point(-400.0, 200.0), leaning, roomy) == Aim { degrees: 45, power: 100 }
 
 test "a pull toward a near edge of the window reaches full power sooner" {
   (window, ball) = (point(800.0, 600.0), point(700.0, 144.0))
-  stretches = [point(0.0, -50.0), point(50.0, 0.0), point(0.0, 50.0), point(-30.0, 40.0)].map(
-    pull => stretch_within(window, ball + pull, pull, 170.0)
+  reaches = [point(0.0, -50.0), point(50.0, 0.0), point(0.0, 50.0), point(-30.0, 40.0)].map(
+    pull => reach_within(window, ball, dead_center, pull, 170.0)
   )
-  expect stretches == [100.0, 56.0, 170.0, 170.0]
+  expect reaches.map(it => it.stretch) == [100.0, 56.0, 170.0, 170.0]
+  expect reaches.all(it => it.slack == 34.0)
 }
 
 // A window, and its stage. These are the tightest below the ball, to each side and above it.
@@ -44,7 +46,7 @@ fn room_from(ball: Point, way: Point, window: Point) -> F64 {
 }
 
 fn power_at(pull: Point, ball: Point, window: Point) -> Int {
-  aim_of(pull, leaning, stretch_within(window, ball + pull, pull, 49.0))?.power else 0
+  aim_of(pull, leaning, reach_within(window, ball, dead_center, pull, 49.0))?.power else 0
 }
 
 test "wherever the ball is and however it's turned, a pull any way goes from nothing to 100%" (
@@ -61,8 +63,11 @@ test "wherever the ball is and however it's turned, a pull any way goes from not
     at = solid.faces[lie.face].frame.in_space(lie.at)
     turn = camera.pushed(Turn.identity(), point(F64(yaw), F64(pitch)) * 0.025)
     for (window, stage) in windows {
-      scale = min(stage.extent().x, stage.extent().y) / 2.0 / radius_of(solid)
-      ball = Lens { turn, center: stage.middle(), scale }.pixel_of(at)
+      lens = framing(turn, radius_of(solid), at, stage, window)
+      expect stage.holds(
+        Bounds.centered(lens.center, point(1.999, 1.999) * radius_of(solid) * lens.scale)
+      )
+      ball = lens.pixel_of(at)
       room = room_from(ball, direction, window)
       expect power_at(direction * room, ball, window) == 100
 
@@ -72,4 +77,30 @@ test "wherever the ball is and however it's turned, a pull any way goes from not
       expect every i in 1..90 { 0 <= powers[i] - powers[i - 1] <= 5 }
     }
   }
+}
+
+test "wherever the ball is grasped, a wobble does nothing, and the edge gives full power" (
+  way: Degrees,
+  grasped: Degrees,
+  distance: u8,
+) {
+  (window, ball) = (point(568.0, 320.0), point(50.0, 270.0))
+  direction = angle.direction(way * angle.degree)
+  grasp = angle.direction(grasped * angle.degree) * F64(distance % 35)
+  (wobbled, longest) = (grasp + direction * 7.9, direction * room_from(ball, direction, window))
+  powers = [wobbled, longest].map(
+    pull => aim_of(pull, leaning, reach_within(window, ball, grasp, pull, 49.0))?.power
+  )
+  expect powers[0] is none or wobbled.length() > 34.0
+  expect powers[1] == 100
+}
+
+test "the parcel fills the stage unless the ball needs room, and then shrinks by just enough" {
+  (window, stage) = windows[0]
+  roomy_lens = framing(Turn.identity(), 2.0, vector(1.0, -0.5, 0.0), stage, window)
+  expect roomy_lens.center == stage.middle() and roomy_lens.scale == 35.0
+
+  // The stage's top is 96 pixels above where the ball has to be.
+  lens = framing(Turn.identity(), 2.0, vector(0.0, -2.0, 0.0), stage, window)
+  expect lens.center == point(126.5, 222.0) and lens.scale == 24.0
 }
