@@ -114,10 +114,34 @@ async function checkSound(theme) {
   assert.equal(icons.size, 2, "Sound looks the same on and off");
 }
 
+// These are WCAG's least contrasts for text, and for the edge of a control.
+async function checkButtons(theme, selector) {
+  await waitFor(selector);
+  const faint = (await inPage(measureButtons, selector))
+    .filter((button) => button.ink < 4.5 || button.outline < 3)
+    .map((button) => button.name);
+  assert.deepEqual(faint, [], `${theme}: these buttons are faint: ${faint.join(", ")}`);
+}
+
+async function checkEveryButton(theme) {
+  await checkButtons(theme, "button");
+  for (const opener of ['button[aria-label="All parcels"]', help]) {
+    await click(opener);
+    await checkButtons(theme, "dialog button");
+    await click("dialog header button");
+    await waitFor("main:not(:has(dialog))");
+  }
+}
+
 try {
   const { targetId } = await send("Target.createTarget", { url: "about:blank" });
   ({ sessionId } = await send("Target.attachToTarget", { targetId, flatten: true }));
   await send("Page.navigate", { url: `http://127.0.0.1:${process.env.PORT}/` });
+
+  // After a putt, Take back is enabled and there's a Replay.
+  await click("#putt-button");
+  await waitFor('[aria-label="Replay"]');
+  await waitFor("#aim:enabled");
   for (const theme of ["light", "dark"]) {
     await send("Emulation.setEmulatedMedia", {
       features: [
@@ -125,6 +149,7 @@ try {
         { name: "prefers-color-scheme", value: theme },
       ],
     });
+    await checkEveryButton(theme);
     await checkSound(theme);
   }
 } finally {
