@@ -8,7 +8,7 @@ there. There are nine parcels: boxes, pyramids, prisms and boxes with a hole thr
 It's written in Stet, whose pages are experimental. It has only been tried in Chromium.
 
     stet run --watch    # serves it at http://127.0.0.1:8080
-    stet test           # needs Node 22.15 or later, and Chromium
+    stet test --scripts # needs Node 22.15 or later, and Chromium
     stet prove
     stet release        # writes the site to site/dist
 
@@ -48,6 +48,9 @@ It's written in Stet, whose pages are experimental. It has only been tried in Ch
 
 In a short, wide window, such as a phone on its side, the strip and the controls are beside the
 parcel, so that all are in view without scrolling. That's tested down to 568 by 320.
+
+In a high-contrast theme, every button takes the theme's colors. Sound's icon shows whether it's on,
+and the current parcel in All parcels has a thick border.
 
 Parcels can be played in any order. The browser keeps your best scores, which parcel you're on, and
 whether sound and Registered post are on. It doesn't keep a round that's half played, since that's

@@ -236,3 +236,11 @@ dialog header p {
     padding-block: 0.1rem 0.4rem;
   }
 }
+
+/* The look keeps a high-contrast theme off a button that's pressed or current, which would leave
+   this page's own colors on the theme's ground. So those show their state by an icon or a border. */
+@media (forced-colors: active) {
+  button {
+    forced-color-adjust: auto;
+  }
+}

@@ -34,6 +34,13 @@ ul {
   box-shadow: inset 0 0 0 3px var(--gold);
 }
 
+/* A high-contrast theme has no shadows. */
+@media (forced-colors: active) {
+  .choice[aria-current="true"] {
+    border: 4px solid Highlight;
+  }
+}
+
 canvas {
   width: min(7rem, 22vw, 14dvh);
   height: auto;
