@@ -7,10 +7,10 @@ there. There are nine parcels: boxes, pyramids, prisms and boxes with a hole thr
 
 It's written in Stet, whose pages are experimental. It has only been tried in Chromium.
 
-    stet run --watch    # serves it at http://127.0.0.1:8080
-    stet test --scripts # needs Node 22.15 or later, and Chromium
+    stet run --watch     # serves it at http://127.0.0.1:8080
+    stet test --scripts  # needs Node 22.15 or later, and Chromium
     stet prove
-    stet release        # writes the site to site/dist
+    stet release         # writes the site to site/dist
 
 ## Playing
 
@@ -223,15 +223,19 @@ pixels of the canvas back. Which noises a shot makes, and when, is tested, and s
 the page starts, which are none with Sound off, and that Take back asks for them to be cut off. No
 test listens to what the browser makes of those notes.
 
+Space is tested after every control on the page, by mouse and by finger. Captions and pulls are
+tested at random lies, aims and turns on every parcel, and on the page in a few windows. The script
+test/high_contrast.mjs measures every button's colors in Chromium's two high-contrast themes.
+
 ## The code
 
 | In site/src | |
 |-|-|
 | rules/ | Solids, the ball, shots, postmarks, strips, parcels and scores, with their claims. A shot is worked out whole when it's struck, so the frame rate can't change it. |
 | rules/proofs/ | The lemmas behind those claims, and the two rules of Take back. |
-| scene/ | Plain functions for the camera, playback and the unfolding. |
+| scene/ | Plain functions for the camera, pulls, captions, playback and the unfolding. |
 | paint/ | Drawing on the canvas. |
-| game, viewpoint, hand, commands, saved | The page's state, and what changes it. |
+| game, viewpoint, hand, commands, focus, saved | The page's state, and what changes it. |
 | The rest | Views, each beside its styles, and their helpers. |
 
 It uses Stet's look, icons, dialog, shortcuts, toasts, tooltips, gestures and space. It leaves out
