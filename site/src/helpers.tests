@@ -1,5 +1,7 @@
 // Steps that the tests share.
-import test_tabs { BoundingBox, BrowserTab, becomes_true, css, open_blank_tab, open_tab, role, wait }
+import test_tabs {
+  BoundingBox, BrowserTab, becomes_true, css, open_blank_tab, open_tab, role, wait,
+}
 import ./rules/parcels { Parcel }
 import ./rules/shot { Shot }
 import ./scene/camera

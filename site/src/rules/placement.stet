@@ -38,11 +38,17 @@ pub fn Bounds.extent(self) -> Point { @high - @low }
 pub fn Bounds.middle(self) -> Point { (@low + @high) / 2.0 }
 
 pub fn Bounds.holds(self, other: Bounds) -> Bool {
-  @low.x <= other.low.x and @low.y <= other.low.y and other.high.x <= @high.x and other.high.y <= @high.y
+  @low.x <= other.low.x
+    and @low.y <= other.low.y
+    and other.high.x <= @high.x
+    and other.high.y <= @high.y
 }
 
 pub fn Bounds.overlaps(self, other: Bounds) -> Bool {
-  @low.x < other.high.x and @low.y < other.high.y and other.low.x < @high.x and other.low.y < @high.y
+  @low.x < other.high.x
+    and @low.y < other.high.y
+    and other.low.x < @high.x
+    and other.low.y < @high.y
 }
 
 // Whether two convex outlines, which go counterclockwise, do more than touch.
