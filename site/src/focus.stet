@@ -1,6 +1,9 @@
 // A click leaves the focus on a button or the switch, where Space would press it again.
 import browser
 
+// Putt keeps Space, which is how that goes on to the next parcel.
+const gives_up_space = "button:not(#putt-button), [role=switch]"
+
 // The dialog, button or label that a mouse or a finger last pressed, until Tab is used.
 var clicked: Element? = none
 
@@ -22,5 +25,5 @@ pub fn prepare_for(event: KeyEvent) {
 
   // A dialog hands the focus back to the button that opened it.
   was_clicked = pressed.contains(control) or pressed.tag_name == "DIALOG"
-  if event.key == " " and was_clicked and control.id != "putt-button" { control.blur() }
+  if event.key == " " and was_clicked and control.matches(gives_up_space) { control.blur() }
 }

@@ -170,3 +170,10 @@ test "the Putt button keeps Space after a click, and so goes on to the next parc
   tab.press("space")
   expect text_of(tab, ".label h2") == "The Shoebox" and text_of(tab, "#putts") == "0"
 }
+
+test "a slider that's clicked after a dialog keeps the focus when Space is pressed" {
+  tab = open_game()
+  for target in ["How to play", "Close", "Power"] { tab.click(target) }
+  tab.press("shift+space")
+  expect tab.is_focused("Power")
+}
