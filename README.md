@@ -19,9 +19,9 @@ It's written in Stet, whose pages are experimental. It has only been tried in Ch
 - **A pull reaches 100%** by 10 pixels from the window's edge, in any direction, in windows down to
   568 by 320. Letting go inside the ball's circle calls it off. Toward an edge that's under 84
   pixels away, the pull starts inside the circle, so let go within 18 pixels of the ball, or where
-  you pressed. To leave that much room, the parcel shrinks when the ball would come within
-  50 pixels of the page's edge, even if it's you who turned it. So turning can't spoil a pull.
-  Scrolling can, in a window that the page doesn't fit, by bringing the ball nearer than that.
+  you pressed. To leave that much room, the parcel shrinks when the ball would come within 50 pixels
+  of the page's edge, even if it's you who turned it. So turning can't spoil a pull. Scrolling can,
+  in a window that the page doesn't fit, if it brings the ball nearer than that to an edge.
 - **The − and + beside each figure** change the aim by exactly one degree, or the power by one
   percent, for each tap or click. Aim wraps between 359° and 0°, and power stops at 1% and 100%.
   They work just when the sliders do, and never putt.
@@ -89,8 +89,8 @@ Another tab that's open keeps its own kind of post until it's reloaded.
   ink off the rings and the label, and puts it on again.
 - **The strip** has a ring on every panel of its face. It and the list of faces mark only the stay
   on which that putt collected it. A face's number is left out sooner than cover a ring.
-- **The next ring** is yellow, and shows through the parcel when it's hidden. Its caption has the first
-  choice of place, before the stamp's.
+- **The next ring** is yellow, and shows through the parcel when it's hidden. Its caption has the
+  first choice of place, before the stamp's.
 - **Bests are kept apart** for the two kinds of post. Those from before there was a switch are
   ordinary bests.
 
@@ -185,8 +185,8 @@ It's also proved that:
   is slick and the stamp is sticky, just where they lie, is only tested.
 - The aim that's offered after a putt keeps its power. Which way it points is only tested.
 - A step of the aim or the power changes it by exactly one, wrapping or stopping at the ends, and
-  leaves the other alone. So steps lead from any aim and power to any other. That each − and + takes
-  the right step is only tested.
+  leaves the other alone. So steps lead from any aim and power to any other. That each − and +
+  takes the right step is only tested.
 - Recording a score keeps the lower one and leaves the other parcels' alone, and the totals cover
   just the parcels that have a score.
 

@@ -238,7 +238,7 @@ dialog header p {
 }
 
 /* The look keeps a high-contrast theme off a button that's pressed or current, which would leave
-   this page's own colors on the theme's ground. So those show their state by an icon or a border. */
+   this page's own colors on the theme's ground. An icon or a border shows the state. */
 @media (forced-colors: active) {
   button {
     forced-color-adjust: auto;
