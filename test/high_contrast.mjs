@@ -15,7 +15,8 @@ const server = createServer(async (request, response) => {
   const body = await readFile(file).catch(() => null);
   response.writeHead(body ? 200 : 404, { "content-type": types[extname(file)] ?? "text/plain" });
   response.end(body);
-}).listen(process.env.PORT, "127.0.0.1");
+}).listen(0, "127.0.0.1");
+await once(server, "listening");
 
 // It loads only the site that was just built, and Chromium's sandbox won't start for root.
 const profile = await mkdtemp(join(tmpdir(), "high-contrast-"));
@@ -136,7 +137,7 @@ async function checkEveryButton(theme) {
 try {
   const { targetId } = await send("Target.createTarget", { url: "about:blank" });
   ({ sessionId } = await send("Target.attachToTarget", { targetId, flatten: true }));
-  await send("Page.navigate", { url: `http://127.0.0.1:${process.env.PORT}/` });
+  await send("Page.navigate", { url: `http://127.0.0.1:${server.address().port}/` });
 
   // After a putt, Take back is enabled and there's a Replay.
   await click("#putt-button");
