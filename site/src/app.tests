@@ -1,7 +1,7 @@
 import test_tabs { css, open_blank_tab, role, wait }
 import ./helpers {
-  flip_switch, is_on_screen, let_ball_stop, open_game, open_registered, play, play_quickly, strike,
-  text_of,
+  faces, flip_switch, go_to, is_on_screen, let_ball_stop, open_game, open_phone, open_registered,
+  play, play_quickly, post_switch, set_sliders, sliders, strike, text_of,
 }
 
 with test_tabs
@@ -59,9 +59,9 @@ test "a putt at a corner stops there, however hard it is" {
 test "after a corner stops the ball, the aim is turned right round" {
   tab = open_game()
   play(tab, 315, 100)
-  expect (tab.value("Aim"), tab.value("Power")) == ("135", "100")
+  expect sliders(tab) == "135° at 100%"
   tab.click("Start over")
-  expect (tab.value("Aim"), tab.value("Power")) == ("315", "100")
+  expect sliders(tab) == "315° at 100%"
 }
 
 test "a ball that's touching a corner can't be putted into it, but can be putted away" {
@@ -69,15 +69,14 @@ test "a ball that's touching a corner can't be putted into it, but can be putted
   play(tab, 315, 100)
   play(tab, 315, 100)
   expect text_of(tab, "#outcome") == "The ball ran into a corner, and stopped on Top."
-  expect text_of(tab, "li") == "Top" and text_of(tab, "#putts") == "2"
+  expect faces(tab) == "Top" and text_of(tab, "#putts") == "2"
   play(tab, 90, 20)
-  expect text_of(tab, "li") == "Top|Right" and text_of(tab, "#putts") == "3"
+  expect faces(tab) == "Top|Right" and text_of(tab, "#putts") == "3"
 }
 
 test "a double click neither putts twice nor skips, and a second skip doesn't putt" {
   tab = open_game()
-  tab.type("Aim", "0")
-  tab.type("Power", "100")
+  set_sliders(tab, 0, 100)
   tab.double_click("Putt")
   wait(1s)
   expect text_of(tab, "#outcome") == ""
@@ -120,9 +119,9 @@ const wide_windows = [
 // The Paperweight has the longest note, and the Picture Frame the longest name.
 test "in any wide window, the parcel, the controls and the strip have room, and are all in view" {
   set_time_limit(120s)
-  (parcel, degrees, power) = each((3, 180, 50), (7, 328, 60))
+  (parcel, degrees, power) = each(("The Paperweight", 180, 50), ("The Picture Frame", 328, 60))
   tab = open_game()
-  for _ in 0..parcel { tab.press("n") }
+  go_to(tab, parcel)
   play(tab, degrees, power)
   for (width, height) in wide_windows {
     tab.resize(width, height)
@@ -147,7 +146,7 @@ test "on a phone, a registered hole in one has all that it needs on the screen" 
 
   // The ball is drawn on the stage.
   for target in [
-    role(:switch, "Registered post"),
+    post_switch,
     css("#route"),
     css("#stage"),
     css("#strip"),
@@ -165,31 +164,26 @@ const tight_windows = [
 // The Wreath has the longest route. A touch screen has larger buttons.
 test "the switch and the route take no room that a phone doesn't have" {
   set_time_limit(120s)
-  tab = open_blank_tab()
-  tab.add_touch_screen()
-  tab.visit("/")
+  tab = open_phone(1280, 800)
   tab.set_frame_rate(2)
   if each(false, true) { flip_switch(tab) }
-  for number in 0..9 {
-    if number is 3 | 7 | 8 {
-      for (width, height) in tight_windows {
-        tab.resize(width, height)
-        parts = tab.bounding_boxes(css(".masthead > *, .label, #stage, .mat, .controls"))
-        for i, part in parts {
-          expect is_on_screen(part, width, height) and not parts[..i].any(it => it.overlaps(part))
-        }
-
-        expect tab.bounding_box(css("main")).height <= F64(height)
-        expect tab.bounding_box(css("#stage")).height >= min(F64(height) * 0.35, 220.0)
-        for part in ["html", ".label", ".controls", ".extras", ".extras button:first-child"] {
-          expect not tab.overflows_horizontally(css(part))
-        }
-
-        for name in ["Take back", "Start over"] { expect not tab.overflows_horizontally(name) }
+  for parcel in ["The Paperweight", "The Picture Frame", "The Wreath"] {
+    go_to(tab, parcel)
+    for (width, height) in tight_windows {
+      tab.resize(width, height)
+      parts = tab.bounding_boxes(css(".masthead > *, .label, #stage, .mat, .controls"))
+      for i, part in parts {
+        expect is_on_screen(part, width, height) and not parts[..i].any(it => it.overlaps(part))
       }
-    }
 
-    tab.press("n")
+      expect tab.bounding_box(css("main")).height <= F64(height)
+      expect tab.bounding_box(css("#stage")).height >= min(F64(height) * 0.35, 220.0)
+      for part in ["html", ".label", ".controls", ".extras", ".extras button:first-child"] {
+        expect not tab.overflows_horizontally(css(part))
+      }
+
+      for name in ["Take back", "Start over"] { expect not tab.overflows_horizontally(name) }
+    }
   }
 }
 

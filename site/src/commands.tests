@@ -1,5 +1,5 @@
 import test_tabs { css, wait }
-import ./helpers { let_ball_stop, open_game, play, strike, text_of }
+import ./helpers { faces, let_ball_stop, open_game, play, set_sliders, sliders, strike, text_of }
 
 with test_tabs
 
@@ -12,7 +12,7 @@ test "a parcel can be delivered with the keyboard alone" {
   for _ in 0..6 { tab.press("shift+right") }
   for _ in 0..11 { tab.press("up") }
   tab.press("down")
-  expect (tab.value("Aim"), tab.value("Power")) == ("90", "35")
+  expect sliders(tab) == "90° at 35%"
   tab.press("space")
   let_ball_stop(tab)
   expect tab.is_visible("Hole in one!")
@@ -32,8 +32,7 @@ test "holding Space down putts only once, and the arrows stop at the ends of the
 
 test "a hasty second Space neither skips a putt nor starts another" {
   tab = open_game()
-  tab.type("Aim", "90")
-  tab.type("Power", "20")
+  set_sliders(tab, 90, 20)
   tab.press("space")
   tab.press("space")
   wait(1s)
@@ -46,7 +45,7 @@ test "a hasty second Space neither skips a putt nor starts another" {
 test "a control that has the focus keeps its own keys" {
   tab = open_game()
   tab.press_in("Power", "right")
-  expect (tab.value("Aim"), tab.value("Power")) == ("105", "26")
+  expect sliders(tab) == "105° at 26%"
   tab.press_in("Find the stamp", "space")
   expect text_of(tab, "#putts") == "0" and tab.is_visible("Find the ball")
 }
@@ -81,11 +80,11 @@ test "starting over, even while the ball rolls, brings back the tee and the firs
   wait(500ms)
   tab.click("Start over")
   wait(5s)
-  expect text_of(tab, "#putts") == "0" and text_of(tab, "li") == ""
-  expect (tab.value("Aim"), tab.value("Power")) == ("90", "20")
+  expect text_of(tab, "#putts") == "0" and faces(tab) == ""
+  expect sliders(tab) == "90° at 20%"
   tab.click("Putt")
   let_ball_stop(tab)
-  expect text_of(tab, "li") == "Top|Right"
+  expect faces(tab) == "Top|Right"
 }
 
 test "the help lists the keys, and they do nothing while it's open" {

@@ -1,7 +1,8 @@
 // The − and + buttons.
 import test_tabs { BrowserTab, css, role, wait }
 import ./helpers {
-  flip_switch, is_on_screen, let_ball_stop, open_phone, play_quickly, sliders, strike, text_of,
+  flip_switch, is_on_screen, let_ball_stop, open_phone, play_quickly, set_sliders, sliders, strike,
+  tap_on, text_of,
 }
 
 with test_tabs
@@ -49,34 +50,27 @@ test "the aim wraps round, and the power stops at its ends" {
     (359, 100, [right, more], "0° at 100%"),
     (0, 1, [left, less], "359° at 1%"),
   ] {
-    tab.type("Aim", "{degrees}")
-    tab.type("Power", "{power}")
+    set_sliders(tab, degrees, power)
     for button in buttons { tab.tap(button) }
     expect sliders(tab) == expected
   }
 }
 
-// A step refuses a target that's disabled, so this goes by where the button is.
-fn touch(tab: BrowserTab, button: Str) {
-  box = tab.bounding_box(button)
-  tab.finger_down(css("main"), box.x + box.width / 2.0, box.y + box.height / 2.0)
-  tab.finger_up()
-}
-
+// `tap` refuses a target that's disabled, so this goes by where the button is.
 test "the buttons work just when the sliders do" {
   tab = open_phone(390, 800)
   strike(tab, 90, 10)
   for is_replay in [false, true] {
     if is_replay { tab.tap("Replay") }
     for button in [left, right, less, more] {
-      touch(tab, button)
+      tap_on(tab, tab.bounding_box(button))
       expect tab.is_disabled(button) and tab.is_disabled("Aim") and sliders(tab) == "90° at 10%"
     }
 
     let_ball_stop(tab)
   }
 
-  touch(tab, more)
+  tap_on(tab, tab.bounding_box(more))
   expect sliders(tab) == "90° at 11%" and text_of(tab, "#putts") == "1"
 }
 

@@ -1,13 +1,11 @@
 // Whether Space goes to the game, or to the control that has the focus.
 import test_tabs { BrowserTab, css, role, wait }
 import ./helpers {
-  flip_switch, let_ball_stop, open_game, open_registered, play, play_quickly, route_states, sliders,
-  text_of,
+  choose_from_shelf, faces, flip_switch, let_ball_stop, open_game, open_registered, parcel_name,
+  play, play_quickly, post_switch, route_states, sliders, tap_on, text_of,
 }
 
 with test_tabs
-
-fn switch() -> Text { role(:switch, "Registered post") }
 
 fn tab_to(tab: BrowserTab, target: Str) {
   for _ in 0..40 {
@@ -26,7 +24,7 @@ test "after a click on Take back, Space putts with the adjusted aim" {
   tab.press("up")
   tab.press("space")
   let_ball_stop(tab)
-  expect text_of(tab, "#putts") == "3" and text_of(tab, "#faces li") == "Front|LeftP3"
+  expect text_of(tab, "#putts") == "3" and faces(tab) == "Front|LeftP3"
   expect route_states(tab) == "collected collected collected"
   tab.press("u")
   expect sliders(tab) == "270° at 18%"
@@ -39,7 +37,7 @@ test "after a click on Start over, Space putts with the adjusted aim" {
   tab.press("up")
   tab.press("space")
   let_ball_stop(tab)
-  expect text_of(tab, "#putts") == "1" and text_of(tab, "#faces li") == "Top|Right"
+  expect text_of(tab, "#putts") == "1" and faces(tab) == "Top|Right"
   tab.press("u")
   expect sliders(tab) == "90° at 17%"
 }
@@ -48,12 +46,11 @@ test "after a click on the switch, or on a parcel in the list, Space putts" {
   tab = open_game()
   flip_switch(tab)
   tab.press("space")
-  expect tab.is_checked(switch()) and text_of(tab, "#putts") == "1"
-  tab.click("All parcels")
-  tab.click(css("button", showing: "The Shoebox"))
+  expect tab.is_checked(post_switch) and text_of(tab, "#putts") == "1"
+  choose_from_shelf(tab, "The Shoebox")
   tab.press("space")
   expect tab.count(css("dialog")) == 0
-  expect text_of(tab, ".label h2") == "The Shoebox" and text_of(tab, "#putts") == "1"
+  expect parcel_name(tab) == "The Shoebox" and text_of(tab, "#putts") == "1"
 }
 
 test "a button or the switch that's reached with Tab takes Space" {
@@ -62,14 +59,14 @@ test "a button or the switch that's reached with Tab takes Space" {
   tab_to(tab, "Take back")
   tab.press("space")
   expect text_of(tab, "#putts") == "0" and tab.is_visible(role(:button, "Putt"))
-  tab_to(tab, switch())
+  tab_to(tab, post_switch)
   tab.press("space")
-  expect tab.is_checked(switch()) and text_of(tab, "#putts") == "0"
+  expect tab.is_checked(post_switch) and text_of(tab, "#putts") == "0"
 }
 
 // What Space would change if it went to a control.
 fn settings(tab: BrowserTab) -> (Bool, Text?, Int) {
-  (tab.is_checked(switch()), tab.attribute("Sound", "aria-pressed"), tab.count(css("dialog")))
+  (tab.is_checked(post_switch), tab.attribute("Sound", "aria-pressed"), tab.count(css("dialog")))
 }
 
 fn expect_space_to_putt(tab: BrowserTab) {
@@ -92,12 +89,10 @@ test "whichever control was last used by mouse or finger, Space putts and does n
     // With two putts played, Take back is still enabled after it's been used.
     while text_of(tab, "#putts") is "0" | "1" { play(tab, 90, 1) }
     box = tab.bounding_boxes(controls)[i]
-    (x, y) = (box.x + box.width / 2.0, box.y + box.height / 2.0)
     if is_finger {
-      tab.finger_down(css("main"), x, y)
-      tab.finger_up()
+      tap_on(tab, box)
     } else {
-      tab.point_at(css("main"), x, y)
+      tab.point_at(css("main"), box.x + box.width / 2.0, box.y + box.height / 2.0)
       tab.pointer_down()
       tab.pointer_up()
     }
@@ -168,7 +163,7 @@ test "the Putt button keeps Space after a click, and so goes on to the next parc
   tab = open_game()
   play_quickly(tab, 90, 35)
   tab.press("space")
-  expect text_of(tab, ".label h2") == "The Shoebox" and text_of(tab, "#putts") == "0"
+  expect parcel_name(tab) == "The Shoebox" and text_of(tab, "#putts") == "0"
 }
 
 test "a slider that's clicked after a dialog keeps the focus when Space is pressed" {

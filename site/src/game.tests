@@ -1,8 +1,8 @@
 // Taking putts back.
 import test_tabs { BrowserTab, becomes_true, css, wait }
 import ./helpers {
-  flip_switch, let_ball_stop, open_game, open_registered, play, play_quickly, route_states, sliders,
-  strike, text_of,
+  faces, flip_switch, let_ball_stop, open_game, open_registered, play, play_quickly, route_states,
+  sliders, strike, text_of,
 }
 
 with test_tabs
@@ -13,8 +13,6 @@ fn standing(tab: BrowserTab) -> Text {
   face = (description.cut_text("The ball is on ").1 else "").cut(',').0
   "{face}, {text_of(tab, "#putts")}"
 }
-
-fn faces(tab: BrowserTab) -> Text { text_of(tab, "#faces li") }
 
 fn is_mat_empty(tab: BrowserTab) -> Bool {
   tab.is_visible("After each putt, the faces that it crossed unfold here.")

@@ -1,6 +1,6 @@
 import test_tabs { BrowserTab, css, open_blank_tab, role, wait }
 import ./helpers {
-  flip_switch, let_ball_stop, open_game, open_phone, play, sliders, strike, text_of,
+  flip_switch, go_to, let_ball_stop, open_game, open_phone, play, post_switch, sliders, text_of,
 }
 
 with test_tabs
@@ -69,7 +69,7 @@ test "a click on the ball, or a pull that's brought back to it, costs nothing" {
   move_to(tab, ball_pixel(tab))
   tab.pointer_up()
   expect text_of(tab, "#putts") == "0"
-  expect (tab.value("Aim"), tab.value("Power")) == ("105", "25")
+  expect sliders(tab) == "105° at 25%"
 }
 
 test "a key that's pressed during a pull calls it off, and does nothing else" {
@@ -78,18 +78,17 @@ test "a key that's pressed during a pull calls it off, and does nothing else" {
   tab.press(each("escape", "space", "n"))
   tab.pointer_up()
   expect text_of(tab, "#putts") == "0" and tab.is_visible("The Small Box")
-  expect (tab.value("Aim"), tab.value("Power")) == ("105", "25")
+  expect sliders(tab) == "105° at 25%"
 }
 
 test "U during a pull only calls it off, so that it can't go on to putt from an earlier lie" {
   tab = open_game()
-  strike(tab, 90, 5)
-  let_ball_stop(tab)
+  play(tab, 90, 5)
   wait(2s)
   pull_back(tab, point(150.0, 0.0))
   tab.press("u")
   tab.pointer_up()
-  expect text_of(tab, "#putts") == "1" and (tab.value("Aim"), tab.value("Power")) == ("90", "5")
+  expect text_of(tab, "#putts") == "1" and sliders(tab) == "90° at 5%"
 }
 
 test "leaving the window during a pull calls it off" {
@@ -102,10 +101,7 @@ test "leaving the window during a pull calls it off" {
 }
 
 test "a touch that's interrupted, or joined by a second finger, doesn't putt" {
-  tab = open_blank_tab()
-  tab.add_touch_screen()
-  tab.visit("/")
-  wait(200ms)
+  tab = open_phone(1280, 800)
   ball = ball_pixel(tab)
   tab.finger_down(css(stage), ball.x, ball.y)
   tab.finger_move(css(stage), ball.x + 120.0, ball.y)
@@ -126,19 +122,17 @@ test "dragging elsewhere turns the parcel, and the next putt brings the ball bac
   drag_background(tab, point(500.0, 0.0))
   wait(2s)
   expect tab.count(css(".grip")) == 0 and text_of(tab, "#putts") == "0"
-  strike(tab, 0, 1)
-  let_ball_stop(tab)
+  play(tab, 0, 1)
   expect tab.count(css(".grip")) == 1
 }
 
 test "changing the switch during a pull calls that off, and the switch still shows what's played" {
   tab = open_game()
-  switch = role(:switch, "Registered post")
   pull_back(tab, point(150.0, 0.0))
-  tab.press_in(switch, "space")
+  tab.press_in(post_switch, "space")
   tab.pointer_up()
   expect text_of(tab, "#putts") == "0" and tab.value("Aim") == "105"
-  expect not tab.is_checked(switch) and text_of(tab, "#par") == "2"
+  expect not tab.is_checked(post_switch) and text_of(tab, "#par") == "2"
 }
 
 // Puts a finger on the ball, and slides it straight down to 10 pixels from the screen's edge.
@@ -148,17 +142,17 @@ fn pull_down(tab: BrowserTab, height: Int) {
   tab.finger_move(css(stage), ball.x, F64(height) - 10.0 - area.y)
 }
 
-fn open_parcel(number: Int, width: Int, height: Int) -> BrowserTab {
+fn open_registered_phone(parcel: Str, width: Int, height: Int) -> BrowserTab {
   tab = open_phone(width, height)
   flip_switch(tab)
-  for _ in 0..number { tab.press("n") }
+  go_to(tab, parcel)
   wait(200ms)
   tab
 }
 
 test "a pull down from the Picture Frame's tee reaches full power, and can be called off" {
   (width, height) = each((568, 320), (844, 340))
-  tab = open_parcel(7, width, height)
+  tab = open_registered_phone("The Picture Frame", width, height)
   pull_down(tab, height)
   expect tab.value("Power") == "100"
   ball = ball_pixel(tab)
@@ -169,8 +163,8 @@ test "a pull down from the Picture Frame's tee reaches full power, and can be ca
 
 // The last of these leaves the ball at the frame's lowest corner.
 test "a pull down reaches full power after a putt too" {
-  (number, degrees, power) = each((3, 200, 30), (7, 100, 17))
-  tab = open_parcel(number, 568, 320)
+  (parcel, degrees, power) = each(("The Paperweight", 200, 30), ("The Picture Frame", 100, 17))
+  tab = open_registered_phone(parcel, 568, 320)
   play(tab, degrees, power)
   wait(3s)
   pull_down(tab, 320)
@@ -180,7 +174,7 @@ test "a pull down reaches full power after a putt too" {
 // The ball is kept clear of the page's edges, so those have to be the window's.
 test "in a low window, the page is no taller than the window, even with the longest labels" {
   set_time_limit(120s)
-  tab = open_parcel(each(3, 7), 568, 320)
+  tab = open_registered_phone(each("The Paperweight", "The Picture Frame"), 568, 320)
   for width in [568, 703, 704, 740, 767, 768, 800] {
     tab.resize(width, 320)
     expect tab.bounding_box(css("main")).height <= 320.0
@@ -188,7 +182,7 @@ test "in a low window, the page is no taller than the window, even with the long
 }
 
 test "a finger that wobbles anywhere in the ball's circle doesn't putt, even near the edge" {
-  tab = open_parcel(7, 568, 320)
+  tab = open_registered_phone("The Picture Frame", 568, 320)
   ball = ball_pixel(tab)
   for below in [0.0, 20.0, 28.0] {
     tab.finger_down(css(stage), ball.x, ball.y + below)

@@ -1,17 +1,23 @@
-// Steps that the tests share.
-import test_tabs {
-  BoundingBox, BrowserTab, becomes_true, css, open_blank_tab, open_tab, role, wait,
-}
-import ./rules/parcels { Parcel }
+// Steps that the page's tests share.
+import test_tabs { BoundingBox, BrowserTab, becomes_true, css, open_blank_tab, role, wait }
+import ./rules/parcels { Parcel, parcels }
 import ./rules/shot { Shot }
 import ./scene/camera
 import ./scene/lens { Turn }
 import ./scene/playback
 
-pub fn open_game() -> BrowserTab {
-  tab = open_tab("/")
-  tab.set_frame_rate(10)
-  wait(200ms)
+pub const post_switch = role(:switch, "Registered post")
+
+// `stored` has the keys and texts that are in local storage already.
+pub fn open_game(stored: [(Str, Str)] = []) -> BrowserTab {
+  tab = open_blank_tab()
+  for (key, text) in stored { tab.store(:local, key, text) }
+  load(tab)
+}
+
+pub fn open_registered() -> BrowserTab {
+  tab = open_game()
+  flip_switch(tab)
   tab
 }
 
@@ -19,26 +25,46 @@ pub fn open_phone(width: Int, height: Int) -> BrowserTab {
   tab = open_blank_tab()
   tab.add_touch_screen()
   tab.resize(width, height)
+  load(tab)
+}
+
+fn load(tab: BrowserTab) -> BrowserTab {
   tab.visit("/")
   tab.set_frame_rate(10)
   wait(200ms)
   tab
 }
 
-pub fn is_on_screen(box: BoundingBox, width: Int, height: Int) -> Bool {
-  box.x >= 0.0
-    and box.y >= 0.0
-    and box.x + box.width <= F64(width)
-    and box.y + box.height <= F64(height)
+pub fn flip_switch(tab: BrowserTab) { tab.click(post_switch) }
+
+// Presses N until this parcel is open.
+pub fn go_to(tab: BrowserTab, name: Str) {
+  for _ in parcels {
+    if parcel_name(tab) == name { return }
+    tab.press("n")
+  }
+
+  panic("N never reached {name}")
 }
 
-pub fn text_of(tab: BrowserTab, selector: Str) -> Text { tab.texts(css(selector)).join("|") }
+pub fn choose_from_shelf(tab: BrowserTab, name: Str) {
+  tab.click("All parcels")
+  tab.click(css("strong", text: name))
+}
 
-pub fn sliders(tab: BrowserTab) -> Text { "{tab.value("Aim")}° at {tab.value("Power")}%" }
+// Taps the middle of a box, whatever is there.
+pub fn tap_on(tab: BrowserTab, box: BoundingBox) {
+  tab.finger_down(css("main"), box.x + box.width / 2.0, box.y + box.height / 2.0)
+  tab.finger_up()
+}
 
-pub fn strike(tab: BrowserTab, degrees: Int, power: Int) {
+pub fn set_sliders(tab: BrowserTab, degrees: Int, power: Int) {
   tab.type("Aim", "{degrees}")
   tab.type("Power", "{power}")
+}
+
+pub fn strike(tab: BrowserTab, degrees: Int, power: Int) {
+  set_sliders(tab, degrees, power)
   tab.click("Putt")
 }
 
@@ -51,14 +77,6 @@ pub fn play(tab: BrowserTab, degrees: Int, power: Int) {
   let_ball_stop(tab)
 }
 
-pub fn flip_switch(tab: BrowserTab) { tab.click(role(:switch, "Registered post")) }
-
-pub fn open_registered() -> BrowserTab {
-  tab = open_game()
-  flip_switch(tab)
-  tab
-}
-
 // Plays a putt, and skips most of its roll.
 pub fn play_quickly(tab: BrowserTab, degrees: Int, power: Int) {
   strike(tab, degrees, power)
@@ -66,6 +84,22 @@ pub fn play_quickly(tab: BrowserTab, degrees: Int, power: Int) {
   if tab.is_visible("Skip ahead") { tab.click("Skip ahead") }
   let_ball_stop(tab)
 }
+
+pub fn is_on_screen(box: BoundingBox, width: Int, height: Int) -> Bool {
+  box.x >= 0.0
+    and box.y >= 0.0
+    and box.x + box.width <= F64(width)
+    and box.y + box.height <= F64(height)
+}
+
+pub fn text_of(tab: BrowserTab, selector: Str) -> Text { tab.texts(css(selector)).join("|") }
+
+pub fn parcel_name(tab: BrowserTab) -> Text { text_of(tab, ".label h2") }
+
+pub fn sliders(tab: BrowserTab) -> Text { "{tab.value("Aim")}° at {tab.value("Power")}%" }
+
+// The list of the faces that the latest putt crossed.
+pub fn faces(tab: BrowserTab) -> Text { text_of(tab, "#faces li") }
 
 // How each of the route's postmarks stands, as a screen reader is told.
 pub fn route_states(tab: BrowserTab) -> Text {

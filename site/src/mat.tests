@@ -1,5 +1,7 @@
 import test_tabs { BrowserTab, css, wait }
-import ./helpers { let_ball_stop, open_game, open_registered, play, play_quickly, strike, text_of }
+import ./helpers {
+  faces, go_to, let_ball_stop, open_game, open_registered, play, play_quickly, strike, text_of,
+}
 
 with test_tabs
 
@@ -26,16 +28,16 @@ fn colors_along(tab: BrowserTab, rise: F64) -> List<Text> {
 
 test "the list has each face crossed, in order and with repeats, once the ball has stopped" {
   tab = open_game()
-  expect text_of(tab, "li") == ""
+  expect faces(tab) == ""
 
   // A lap is 6.4, and this passes beside the stamp.
   play(tab, 270, 4)
-  expect text_of(tab, "li") == "Top"
+  expect faces(tab) == "Top"
   strike(tab, 0, 100)
   wait(1s)
-  expect text_of(tab, "li") == ""
+  expect faces(tab) == ""
   let_ball_stop(tab)
-  expect text_of(tab, "li") == "Top|Back|Bottom|Front|Top|Back|Bottom"
+  expect faces(tab) == "Top|Back|Bottom|Front|Top|Back|Bottom"
 }
 
 test "the strip is drawn on the mat, with the stamp only if its face was crossed" {
@@ -43,11 +45,11 @@ test "the strip is drawn on the mat, with the stamp only if its face was crossed
   expect colors_along(tab, 0.05) == ["mat"]
   play(tab, 90, 20)
   wait(3s)
-  expect text_of(tab, "li") == "Top|Right"
+  expect faces(tab) == "Top|Right"
   expect colors_along(tab, 0.05) == ["mat", "paper", "mat"]
   play(tab, 180, 50)
   wait(3s)
-  expect text_of(tab, "li") == "Right|Bottom|Left"
+  expect faces(tab) == "Right|Bottom|Left"
   expect colors_along(tab, -0.07) == ["mat", "paper", "stamp", "paper", "mat"]
 }
 
@@ -64,20 +66,20 @@ test "a replay shows the putt again, and changes neither the score nor the aim" 
   play(tab, 90, 20)
   tab.type("Aim", "200")
   tab.click("Replay")
-  expect text_of(tab, "li") == "" and tab.is_visible("Skip ahead")
+  expect faces(tab) == "" and tab.is_visible("Skip ahead")
   let_ball_stop(tab)
-  expect text_of(tab, "li") == "Top|Right" and text_of(tab, "#putts") == "1"
+  expect faces(tab) == "Top|Right" and text_of(tab, "#putts") == "1"
   expect tab.value("Aim") == "200"
 }
 
 test "when string sends the ball back, the strip is cut and the face is drawn again" {
   tab = open_game()
-  for _ in 0..6 { tab.press("n") }
+  go_to(tab, "The Tea Packet")
 
   // The tea packet's string is a little way up each side, and this is too soft to hop it.
   play(tab, 180, 30)
   wait(3s)
-  expect text_of(tab, "li") == "Base|Side B|Base"
+  expect faces(tab) == "Base|Side B|Base"
   expect text_of(tab, "#outcome") == "The ball bounced off string, and stopped on Base."
   expect colors_along(tab, 0.2) == ["mat", "paper", "mat", "paper", "mat"]
 }
@@ -102,7 +104,8 @@ test "in any window, the keyboard alone can read a list of faces from end to end
   set_time_limit(120s)
   tab = open_game()
   tab.resize(each(360, 800, 1280), 700)
-  skip_through(tab, 7, 20, 100)
+  go_to(tab, "The Picture Frame")
+  play_quickly(tab, 20, 100)
   aim = tab.value("Aim")
   expect tab.count(css("li")) == 12
   expect press_until(tab, "tab", () => tab.is_focused(css("ol")))
@@ -111,22 +114,15 @@ test "in any window, the keyboard alone can read a list of faces from end to end
   expect tab.value("Aim") == aim
 }
 
-// Plays a putt from a parcel's tee, and skips most of its roll.
-fn skip_through(tab: BrowserTab, parcel: Int, degrees: Int, power: Int) {
-  for _ in 0..parcel { tab.press("n") }
-  strike(tab, degrees, power)
-  wait(600ms)
-  tab.click("Skip ahead")
-  let_ball_stop(tab)
-}
-
 test "on a phone, a list that's cut short says how many faces it has, and where the rest are" {
-  (parcel, degrees, power, faces) = each((0, 60, 85, 8), (7, 3, 99, 18))
+  (parcel, degrees, power, count) =
+    each(("The Small Box", 60, 85, 8), ("The Picture Frame", 3, 99, 18))
   tab = open_game()
   tab.resize(390, 800)
-  skip_through(tab, parcel, degrees, power)
-  expect tab.count(css("li")) == faces and not is_in_view(tab, "li:last-child")
-  expect tab.is_visible("{faces} faces →")
+  go_to(tab, parcel)
+  play_quickly(tab, degrees, power)
+  expect tab.count(css("li")) == count and not is_in_view(tab, "li:last-child")
+  expect tab.is_visible("{count} faces →")
 }
 
 // Some of the list is hidden only if it's longer than a line of the footer. Then the count is in
@@ -154,9 +150,11 @@ fn judge_list(tab: BrowserTab) {
 
 test "in any window and however it's scrolled, the list is whole or says what's hidden" {
   set_time_limit(120s)
-  (parcel, degrees, power) = each((0, 90, 70), (0, 60, 85), (7, 3, 99))
+  (parcel, degrees, power) =
+    each(("The Small Box", 90, 70), ("The Small Box", 60, 85), ("The Picture Frame", 3, 99))
   tab = open_game()
-  skip_through(tab, parcel, degrees, power)
+  go_to(tab, parcel)
+  play_quickly(tab, degrees, power)
   for width in [1280, 320, 390, 520, 560, 720, 800] {
     tab.resize(width, 700)
     judge_list(tab)
@@ -170,23 +168,23 @@ test "in any window and however it's scrolled, the list is whole or says what's 
 test "the count of faces isn't given away during a roll, and is of the latest putt" {
   tab = open_game()
   tab.resize(390, 800)
-  skip_through(tab, 0, 60, 85)
+  play_quickly(tab, 60, 85)
   tab.scroll_by(css("ol"), 3000.0, 0.0)
   tab.click("Replay")
   expect tab.count(css("#more")) == 0
   tab.press("r")
-  skip_through(tab, 0, 0, 100)
+  play_quickly(tab, 0, 100)
   expect text_of(tab, "#more") == "7 faces →"
   tab.press("r")
-  skip_through(tab, 0, 90, 20)
+  play_quickly(tab, 90, 20)
   expect tab.count(css("#more")) == 0
 }
 
 test "the list that Take back brings back starts at its first face" {
   tab = open_game()
   tab.resize(390, 800)
-  skip_through(tab, 0, 0, 100)
-  skip_through(tab, 0, 60, 100)
+  play_quickly(tab, 0, 100)
+  play_quickly(tab, 60, 100)
   tab.scroll_by(css("ol"), 3000.0, 0.0)
   expect text_of(tab, "#more").starts_with("←")
   tab.click("Take back")
@@ -202,18 +200,22 @@ test "a list that fits on the mat leaves the arrows to the aim" {
   expect tab.value("Aim") == "181"
 }
 
+fn judge_footer(tab: BrowserTab) {
+  footer = tab.bounding_box(css("footer"))
+  for box in tab.bounding_boxes(css("footer > *")) {
+    expect footer.y <= box.y and box.y + box.height <= footer.y + footer.height
+  }
+}
+
 test "in any window, the list and the longest of messages fit in the mat's footer" {
   set_time_limit(120s)
   tab = open_game()
-  for _ in 0..7 { tab.press("n") }
+  go_to(tab, "The Picture Frame")
   play(tab, 328, 60)
   expect text_of(tab, "#outcome") == "The ball slid off the stamp, and stopped on Under right."
   for width in [320, 360, 390, 704, 1280] {
     tab.resize(width, 700)
-    footer = tab.bounding_box(css("footer"))
-    for box in tab.bounding_boxes(css("footer > *")) {
-      expect footer.y <= box.y and box.y + box.height <= footer.y + footer.height
-    }
+    judge_footer(tab)
   }
 }
 
@@ -224,34 +226,31 @@ test "the list marks just the stays on which the latest putt collected a postmar
   wait(3s)
   expect tab.count(css("#faces .postmark")) == 0
   let_ball_stop(tab)
-  expect text_of(tab, "#faces li") == "Top|Back|RightP1|Bottom|FrontP2|Top|LeftP3|Back|Bottom"
+  expect faces(tab) == "Top|Back|RightP1|Bottom|FrontP2|Top|LeftP3|Back|Bottom"
   expect tab.attribute(css("#faces li:nth-child(5) span"), "aria-label") == "collected postmark 2"
   tab.click("Start over")
   play_quickly(tab, 270, 100)
-  expect text_of(tab, "#faces li") == "Top|Left|Bottom|RightP1|Top|Left"
+  expect faces(tab) == "Top|Left|Bottom|RightP1|Top|Left"
   tab.click("Start over")
-  for (degrees, power, faces) in [
+  for (degrees, power, listed) in [
     (90, 35, "Top|RightP1|Bottom"),
     (0, 5, "Bottom"),
     (40, 55, "Bottom|Right|FrontP2|Top|LeftP3"),
     (0, 60, "Left|Top|Right|Bottom"),
   ] {
     play_quickly(tab, degrees, power)
-    expect text_of(tab, "#faces li") == faces
+    expect faces(tab) == listed
   }
 }
 
 test "on a phone, a marked list and the message about the next postmark fit in the mat's footer" {
   tab = open_registered()
-  for _ in 0..7 { tab.press("n") }
+  go_to(tab, "The Picture Frame")
   play_quickly(tab, 69, 70)
   expect text_of(tab, "#outcome") == "It's on the stamp, but postmark 2, on Inner right, is next."
   for (width, height) in [(320, 700), (390, 800), (568, 320), (704, 700)] {
     tab.resize(width, height)
     judge_list(tab)
-    footer = tab.bounding_box(css("footer"))
-    for box in tab.bounding_boxes(css("footer > *")) {
-      expect footer.y <= box.y and box.y + box.height <= footer.y + footer.height
-    }
+    judge_footer(tab)
   }
 }

@@ -1,10 +1,11 @@
 import test_tabs { BrowserTab, TestColor, css, wait }
 import ./helpers {
-  flip_switch, let_ball_stop, open_game, open_registered, play, play_quickly, strike, turn_after,
+  flip_switch, go_to, let_ball_stop, open_game, open_registered, parcel_name, play, play_quickly,
+  strike, turn_after,
 }
 import ./rules/ball { Spot }
 import ./rules/geometry { Point, point }
-import ./rules/parcels { parcels }
+import ./rules/parcels { parcel_named }
 import ./rules/round { Aim }
 import ./rules/solid { Solid }
 import ./scene/camera
@@ -67,7 +68,7 @@ test "Take back brings back the strip of the putt before at once, and at the tee
 
 test "tape and string are drawn where the ball meets them" {
   tab = open_game()
-  for _ in 0..4 { tab.press("n") }
+  go_to(tab, "The Chocolate")
   play(tab, 0, 2)
   wait(3s)
 
@@ -167,10 +168,11 @@ fn color_on(tab: BrowserTab, solid: Solid, lens: Lens, spot: Spot) -> TestColor 
   color_at(tab, lens.pixel_of(solid.faces[spot.face].frame.in_space(spot.at)))
 }
 
-// The color near the side of each of a parcel's rings, as the parcel is first seen.
-fn opening_ring_colors(tab: BrowserTab, number: Size) -> List<TestColor> {
+// The color near the side of each of the open parcel's rings, as that is first seen.
+fn opening_ring_colors(tab: BrowserTab) -> List<TestColor> {
   wait(200ms)
-  (parcel, solid) = (parcels[number], parcels[number].course.solid)
+  parcel = parcel_named(parcel_name(tab))
+  solid = parcel.course.solid
   lens = lens_of(tab, solid, camera.opening(solid, parcel.tee))
   parcel.route.map(ring => color_on(tab, solid, lens, Spot {
     ..ring,
@@ -181,10 +183,10 @@ fn opening_ring_colors(tab: BrowserTab, number: Size) -> List<TestColor> {
 // The Wreath's first and third rings start out hidden, and its second is in sight.
 test "a hidden ring shows through the parcel only if it's next" {
   tab = open_game()
-  for _ in 0..8 { tab.press("n") }
-  plain = opening_ring_colors(tab, 8)
+  go_to(tab, "The Wreath")
+  plain = opening_ring_colors(tab)
   flip_switch(tab)
-  registered = opening_ring_colors(tab, 8)
+  registered = opening_ring_colors(tab)
   expect registered[0].g > plain[0].g + 25 and not is_next_ring(registered[0])
   expect registered[1] != plain[1] and not is_next_ring(registered[1])
   expect registered[2] == plain[2]
@@ -254,7 +256,8 @@ fn is_caption(color: TestColor) -> Bool {
 test "a caption leaves the aim's dots in view, and most of the ring or stamp that it names" {
   set_time_limit(120s)
   (width, height) = each((568, 320), (390, 800), (800, 380), (1280, 800))
-  (parcel, solid) = (parcels[0], parcels[0].course.solid)
+  parcel = parcel_named("The Small Box")
+  solid = parcel.course.solid
   var round = parcel.round_by(:registered)
   shot = round.putt(Aim { degrees: 90, power: 17 }) else panic("the round has only just begun")
   tab = open_registered()

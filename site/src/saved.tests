@@ -1,11 +1,12 @@
 import test_tabs { BrowserTab, css, open_blank_tab, role, wait }
 import ./helpers {
-  flip_switch, let_ball_stop, open_game, open_registered, play_quickly, strike, text_of,
+  faces, flip_switch, go_to, let_ball_stop, open_game, open_registered, play_quickly, post_switch,
+  sliders, strike, text_of,
 }
 
 with test_tabs
 
-fn is_on(tab: BrowserTab) -> Bool { tab.is_checked(role(:switch, "Registered post")) }
+fn is_on(tab: BrowserTab) -> Bool { tab.is_checked(post_switch) }
 
 // The kind of post, and then Putts, Par and Best.
 fn figures(tab: BrowserTab) -> Text { text_of(tab, ".label .kind, .label dd") }
@@ -16,8 +17,7 @@ test "Registered post is off at first, and the browser keeps it either way" {
   flip_switch(tab)
   tab.reload()
   expect is_on(tab) and figures(tab) == "Registered post|0|4|–"
-  tab.press("n")
-  tab.press("n")
+  go_to(tab, "The Books")
   expect is_on(tab) and figures(tab) == "Registered post|0|5|–"
   flip_switch(tab)
   tab.reload()
@@ -29,8 +29,8 @@ test "changing the switch starts the parcel afresh, with the first aim forgotten
   play_quickly(tab, 90, 20)
   tab.click("Find the stamp")
   flip_switch(tab)
-  expect text_of(tab, "#putts") == "0" and text_of(tab, "#faces li") == ""
-  expect (tab.value("Aim"), tab.value("Power")) == ("105", "25")
+  expect text_of(tab, "#putts") == "0" and faces(tab) == ""
+  expect sliders(tab) == "105° at 25%"
   expect not tab.is_visible("Find the ball")
 }
 
@@ -46,10 +46,7 @@ test "a registered hole in one is a registered best, through a replay, and no or
 }
 
 test "old scores are ordinary bests, and a winning putt counts for the kind it was struck in" {
-  tab = open_blank_tab()
-  tab.store(:local, "scores", `{"best":{"The Small Box":1}}`)
-  tab.visit("/")
-  tab.set_frame_rate(10)
+  tab = open_game(stored: [("scores", `{"best":{"The Small Box":1}}`)])
   flip_switch(tab)
   expect figures(tab) == "Registered post|0|4|–"
   play_quickly(tab, 49, 90)
@@ -106,7 +103,7 @@ test "a registered score that can't be saved is reported only once the ball stop
 
 test "the switch keeps Space while it has the focus, and leaves the arrows to the aim" {
   tab = open_game()
-  tab.press_in(role(:switch, "Registered post"), "space")
+  tab.press_in(post_switch, "space")
   tab.press("right")
   expect is_on(tab) and text_of(tab, "#putts") == "0" and tab.value("Aim") == "106"
 }
@@ -114,14 +111,12 @@ test "the switch keeps Space while it has the focus, and leaves the arrows to th
 test "a round of one kind lowers its own best, and leaves the other kind's as it was saved" {
   (own, other, degrees, power) =
     each(("scores", "registered_scores", 90, 35), ("registered_scores", "scores", 49, 95))
-  tab = open_blank_tab()
-  for key in [own, other] { tab.store(:local, key, `{"best":{"The Small Box":5}}`) }
-  tab.visit("/")
-  tab.set_frame_rate(10)
+  five = `{"best":{"The Small Box":5}}`
+  tab = open_game(stored: [(own, five), (other, five)])
   if own == "registered_scores" { flip_switch(tab) }
   play_quickly(tab, degrees, power)
   expect tab.stored(:local, own) == `{"best":{"The Small Box":1}}`
-  expect tab.stored(:local, other) == `{"best":{"The Small Box":5}}`
+  expect tab.stored(:local, other) == five
   flip_switch(tab)
   expect text_of(tab, "#best") == "5"
 }

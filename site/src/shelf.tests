@@ -1,5 +1,7 @@
 import test_tabs { BrowserTab, css, open_blank_tab, wait }
-import ./helpers { let_ball_stop, open_game, open_registered, play, strike, text_of }
+import ./helpers {
+  choose_from_shelf, go_to, let_ball_stop, open_game, open_registered, play, strike, text_of,
+}
 import ./rules/parcels { aces, registered_aces }
 
 with test_tabs
@@ -22,8 +24,7 @@ test "the best score is kept through a worse round and a reload" {
 test "a winning putt counts for its own parcel, if that's left while the ball is rolling" {
   tab = open_game()
   strike(tab, 90, 40)
-  tab.click("All parcels")
-  tab.click(css("strong", text: "The Hatbox"))
+  choose_from_shelf(tab, "The Hatbox")
   wait(6s)
   expect text_of(tab, ".eyebrow") == "Parcel 6 of 9" and text_of(tab, "#par") == "3"
   expect text_of(tab, "#best") == "–"
@@ -55,7 +56,7 @@ fn end_roll(tab: BrowserTab, ending: Ending) {
     :reload => tab.reload()
     :take_back => tab.press("u")
     :start_over => tab.press("r")
-    :go_round => for _ in 0..9 { tab.press("n") }
+    :go_round => for name in ["The Wreath", "The Small Box"] { go_to(tab, name) }
   }
 }
 
@@ -106,14 +107,13 @@ test "while it rolls, a winning putt reads just like a losing one" {
 test "choosing the parcel that's being played doesn't start it over" {
   tab = open_game()
   play(tab, 90, 5)
-  tab.click("All parcels")
-  tab.click(css("strong", text: "The Small Box"))
+  choose_from_shelf(tab, "The Small Box")
   expect text_of(tab, "#putts") == "1" and tab.count(css("dialog")) == 0
 }
 
 test "two tabs that play at once both keep their scores" {
   (first, second) = (open_game(), open_game())
-  second.press("n")
+  go_to(second, "The Shoebox")
   strike(first, aces[0].degrees, aces[0].power)
   strike(second, aces[1].degrees, aces[1].power)
   let_ball_stop(first)
@@ -123,10 +123,7 @@ test "two tabs that play at once both keep their scores" {
 }
 
 test "saved text that makes no sense is ignored" {
-  tab = open_blank_tab()
-  tab.store(:local, "scores", `{"best":{"The Small Box":-4}}`)
-  tab.store(:local, "parcel", `"The Piano"`)
-  tab.visit("/")
+  tab = open_game(stored: [("scores", `{"best":{"The Small Box":-4}}`), ("parcel", `"The Piano"`)])
   expect tab.is_visible("The Small Box") and text_of(tab, "#best") == "–"
 }
 

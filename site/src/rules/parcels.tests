@@ -1,5 +1,9 @@
 import ./round { Aim }
 
+pub fn parcel_named(name: Str) -> Parcel {
+  parcels.first_where(parcel => parcel.name == name) else panic("no parcel is named {name}")
+}
+
 // For each parcel, a putt from the tee that stops on the stamp.
 pub const aces: List<Aim> = [
   Aim { degrees: 90, power: 40 },
