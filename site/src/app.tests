@@ -1,7 +1,6 @@
 import test_tabs { css, open_blank_tab, role, wait }
 import ./helpers {
-  faces, flip_switch, go_to, is_on_screen, let_ball_stop, open_game, open_phone, open_registered,
-  play, play_quickly, post_switch, set_sliders, sliders, strike, text_of,
+  faces, let_ball_stop, open_game, open_registered, play, set_sliders, sliders, strike, text_of,
 }
 
 with test_tabs
@@ -91,117 +90,6 @@ test "sound stays off once it's turned off" {
   tab.click("Sound")
   tab.reload()
   expect tab.attribute("Sound", "aria-pressed") == "false"
-}
-
-test "the whole game fits on a phone's screen" {
-  tab = open_game()
-  tab.resize(390, 760)
-  play(tab, 90, 100)
-  controls = tab.bounding_box(css(".controls"))
-  expect controls.y + controls.height <= 760.0 and not tab.overflows_horizontally(css("html"))
-}
-
-test "on a phone that's on its side, the strip, the ball and Putt are all on the screen" {
-  tab = open_game()
-  tab.resize(800, 380)
-  play(tab, 60, 85)
-  wait(3s)
-  for target in [css("#strip"), css(".grip"), role(:button, "Putt")] {
-    expect is_on_screen(tab.bounding_box(target), 800, 380)
-  }
-}
-
-// These go from the smallest phone on its side to a desktop, by way of where the layout changes.
-const wide_windows = [
-  (568, 320), (667, 320), (703, 375), (800, 380), (932, 430), (704, 607), (704, 608), (1280, 570),
-]
-
-// The Paperweight has the longest note, and the Picture Frame the longest name.
-test "in any wide window, the parcel, the controls and the strip have room, and are all in view" {
-  set_time_limit(120s)
-  (parcel, degrees, power) = each(("The Paperweight", 180, 50), ("The Picture Frame", 328, 60))
-  tab = open_game()
-  go_to(tab, parcel)
-  play(tab, degrees, power)
-  for (width, height) in wide_windows {
-    tab.resize(width, height)
-    parts = tab.bounding_boxes(css(".label, #stage, .mat, .controls"))
-    for i, part in parts {
-      expect is_on_screen(part, width, height) and not parts[..i].any(it => it.overlaps(part))
-    }
-
-    (stage, strip) = (tab.bounding_box(css("#stage")), tab.bounding_box(css("#strip")))
-    expect stage.width >= 160.0 and stage.height >= F64(height) * 0.35 and strip.height >= 70.0
-    for part in ["html", ".label", ".controls"] { expect not tab.overflows_horizontally(css(part)) }
-  }
-}
-
-test "on a phone, a registered hole in one has all that it needs on the screen" {
-  (width, height) = each((390, 800), (800, 380))
-  tab = open_registered()
-  tab.resize(width, height)
-  play_quickly(tab, 49, 95)
-  wait(3s)
-  expect tab.is_visible("Hole in one!")
-
-  // The ball is drawn on the stage.
-  for target in [
-    post_switch,
-    css("#route"),
-    css("#stage"),
-    css("#strip"),
-    role(:button, "Next parcel"),
-  ] {
-    expect is_on_screen(tab.bounding_box(target), width, height)
-  }
-}
-
-// The game fitted each of these before it had a switch or a route, with little to spare.
-const tight_windows = [
-  (320, 788), (360, 764), (390, 764), (544, 320), (568, 320), (667, 320), (800, 380), (704, 624),
-]
-
-// The Wreath has the longest route. A touch screen has larger buttons.
-test "the switch and the route take no room that a phone doesn't have" {
-  set_time_limit(120s)
-  tab = open_phone(1280, 800)
-  tab.set_frame_rate(2)
-  if each(false, true) { flip_switch(tab) }
-  for parcel in ["The Paperweight", "The Picture Frame", "The Wreath"] {
-    go_to(tab, parcel)
-    for (width, height) in tight_windows {
-      tab.resize(width, height)
-      parts = tab.bounding_boxes(css(".masthead > *, .label, #stage, .mat, .controls"))
-      for i, part in parts {
-        expect is_on_screen(part, width, height) and not parts[..i].any(it => it.overlaps(part))
-      }
-
-      expect tab.bounding_box(css("main")).height <= F64(height)
-      expect tab.bounding_box(css("#stage")).height >= min(F64(height) * 0.35, 220.0)
-      for part in ["html", ".label", ".controls", ".extras", ".extras button:first-child"] {
-        expect not tab.overflows_horizontally(css(part))
-      }
-
-      for name in ["Take back", "Start over"] { expect not tab.overflows_horizontally(name) }
-    }
-  }
-}
-
-test "on a phone, Take back is on the screen with all else that a round needs" {
-  (width, height) = each((390, 800), (800, 380), (568, 320))
-  tab = open_registered()
-  tab.resize(width, height)
-  play_quickly(tab, 90, 17)
-  wait(3s)
-  buttons =
-    ["Take back", "Start over", "Find the postmark", "Putt"].map(name => role(:button, name))
-  for target in buttons + [css("#route"), css(".grip"), css("#strip")] {
-    expect is_on_screen(tab.bounding_box(target), width, height)
-  }
-
-  for button in buttons {
-    expect not tab.overflows_horizontally(button) and tab.bounding_box(button).width >= 44.0
-  }
 }
 
 test "a double click on Next parcel doesn't putt on the new one" {

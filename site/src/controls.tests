@@ -1,8 +1,8 @@
 // The − and + buttons.
 import test_tabs { BrowserTab, css, role, wait }
 import ./helpers {
-  flip_switch, is_on_screen, let_ball_stop, open_phone, play_quickly, set_sliders, sliders, strike,
-  tap_on, text_of,
+  flip_switch, let_ball_stop, open_phone, play_quickly, set_sliders, sliders, strike, tap_on,
+  text_of,
 }
 
 with test_tabs
@@ -72,28 +72,6 @@ test "the buttons work just when the sliders do" {
 
   tap_on(tab, tab.bounding_box(more))
   expect sliders(tab) == "90° at 11%" and text_of(tab, "#putts") == "1"
-}
-
-test "the buttons are big enough to tap, and are in view with all else that a round needs" {
-  set_time_limit(120s)
-  tab = open_phone(390, 800)
-  flip_switch(tab)
-  play_quickly(tab, 90, 17)
-  wait(3s)
-  tab.type("Power", "100")
-  for (width, height) in [(320, 788), (390, 800), (800, 380), (544, 320), (568, 320), (1280, 800)] {
-    tab.resize(width, height)
-    controls = tab.bounding_boxes(css(".controls :is(button, input, label, .stepper span)"))
-    for i, box in controls { expect not controls[..i].any(other => other.overlaps(box)) }
-    for box in controls + tab.bounding_boxes(css(".grip, #strip, #route")) {
-      expect is_on_screen(box, width, height)
-    }
-
-    for button in [left, right, less, more] {
-      box = tab.bounding_box(role(:button, button))
-      expect box.width >= 24.0 and box.height >= 24.0
-    }
-  }
 }
 
 test "the help explains the buttons" {

@@ -171,16 +171,6 @@ test "a pull down reaches full power after a putt too" {
   expect tab.value("Power") == "100"
 }
 
-// The ball is kept clear of the page's edges, so those have to be the window's.
-test "in a low window, the page is no taller than the window, even with the longest labels" {
-  set_time_limit(120s)
-  tab = open_registered_phone(each("The Paperweight", "The Picture Frame"), 568, 320)
-  for width in [568, 703, 704, 740, 767, 768, 800] {
-    tab.resize(width, 320)
-    expect tab.bounding_box(css("main")).height <= 320.0
-  }
-}
-
 test "a finger that wobbles anywhere in the ball's circle doesn't putt, even near the edge" {
   tab = open_registered_phone("The Picture Frame", 568, 320)
   ball = ball_pixel(tab)

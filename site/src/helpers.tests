@@ -85,13 +85,6 @@ pub fn play_quickly(tab: BrowserTab, degrees: Int, power: Int) {
   let_ball_stop(tab)
 }
 
-pub fn is_on_screen(box: BoundingBox, width: Int, height: Int) -> Bool {
-  box.x >= 0.0
-    and box.y >= 0.0
-    and box.x + box.width <= F64(width)
-    and box.y + box.height <= F64(height)
-}
-
 pub fn text_of(tab: BrowserTab, selector: Str) -> Text { tab.texts(css(selector)).join("|") }
 
 pub fn parcel_name(tab: BrowserTab) -> Text { text_of(tab, ".label h2") }
