@@ -1,8 +1,8 @@
-// The − and + buttons.
-import test_tabs { BrowserTab, css, role, wait }
+// The − and + buttons, and the main button.
+import test_tabs { wait }
 import ./helpers {
-  flip_switch, let_ball_stop, open_phone, play_quickly, set_sliders, sliders, strike, tap_on,
-  text_of,
+  flip_switch, let_ball_stop, open_game, open_phone, play, play_quickly, set_sliders, sliders,
+  strike, tap_on, text_of,
 }
 
 with test_tabs
@@ -74,8 +74,20 @@ test "the buttons work just when the sliders do" {
   expect sliders(tab) == "90° at 11%" and text_of(tab, "#putts") == "1"
 }
 
-test "the help explains the buttons" {
-  tab = open_phone(390, 800)
-  tab.tap("How to play")
-  expect tab.has_text(css("dialog"), "change the aim by one degree, or the power by one percent")
+test "a double click neither putts twice nor skips, and a second skip doesn't putt" {
+  tab = open_game()
+  set_sliders(tab, 0, 100)
+  tab.double_click("Putt")
+  wait(1s)
+  expect text_of(tab, "#outcome") == ""
+  tab.double_click("Skip ahead")
+  expect text_of(tab, "#outcome") == "The ball stopped on Bottom."
+  expect text_of(tab, "#putts") == "1"
+}
+
+test "a double click on Next parcel doesn't putt on the new one" {
+  tab = open_game()
+  play(tab, 90, 40)
+  tab.double_click("Next parcel")
+  expect tab.is_visible("The Shoebox") and text_of(tab, "#putts") == "0"
 }

@@ -1,4 +1,4 @@
-// Whether Space goes to the game, or to the control that has the focus.
+// Whether a key goes to the game, or to the control that has the focus.
 import test_tabs { BrowserTab, css, role, wait }
 import ./helpers {
   choose_from_shelf, faces, flip_switch, let_ball_stop, open_game, open_registered, parcel_name,
@@ -171,4 +171,27 @@ test "a slider that's clicked after a dialog keeps the focus when Space is press
   for target in ["How to play", "Close", "Power"] { tab.click(target) }
   tab.press("shift+space")
   expect tab.is_focused("Power")
+}
+
+test "a control that has the focus keeps its own keys" {
+  tab = open_game()
+  tab.press_in("Power", "right")
+  expect sliders(tab) == "105° at 26%"
+  tab.press_in("Find the stamp", "space")
+  expect text_of(tab, "#putts") == "0" and tab.is_visible("Find the ball")
+}
+
+test "the switch keeps Space while it has the focus, and leaves the arrows to the aim" {
+  tab = open_game()
+  tab.press_in(post_switch, "space")
+  tab.press("right")
+  expect tab.is_checked(post_switch) and text_of(tab, "#putts") == "0" and tab.value("Aim") == "106"
+}
+
+test "a list that fits on the mat leaves the arrows to the aim" {
+  tab = open_game()
+  play(tab, 90, 20)
+  tab.click(css("ol"))
+  tab.press("right")
+  expect tab.value("Aim") == "181"
 }

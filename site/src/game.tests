@@ -1,200 +1,102 @@
-// Taking putts back.
-import test_tabs { BrowserTab, becomes_true, css, wait }
+// Playing a round.
+import test_tabs { role, wait }
 import ./helpers {
-  faces, flip_switch, let_ball_stop, open_game, open_registered, play, play_quickly, route_states,
-  sliders, strike, text_of,
+  faces, flip_switch, let_ball_stop, open_game, play, play_quickly, sliders, strike, text_of,
 }
 
 with test_tabs
 
-// The face that the ball is on, and then Putts.
-fn standing(tab: BrowserTab) -> Text {
-  description = tab.attribute(css("#stage"), "aria-label") else ""
-  face = (description.cut_text("The ball is on ").1 else "").cut(',').0
-  "{face}, {text_of(tab, "#putts")}"
-}
-
-fn is_mat_empty(tab: BrowserTab) -> Bool {
-  tab.is_visible("After each putt, the faces that it crossed unfold here.")
-    and faces(tab) == ""
-    and text_of(tab, "#outcome") == ""
-    and not tab.is_visible("Replay")
-}
-
-test "a putt that's taken back costs nothing, and leaves its aim to be adjusted" {
+// On the first parcel, the ball starts 1.05 from the top's right edge, and the right face is 1.5
+// tall. Each point of power is worth 0.1.
+test "each putt costs a stroke, and is played from where the last one stopped" {
   tab = open_game()
-  expect tab.is_disabled("Take back")
-  play(tab, 90, 16)
-  expect faces(tab) == "Top|Right"
-  tab.click("Take back")
-  expect standing(tab) == "Top, 0" and sliders(tab) == "90° at 16%"
-  expect is_mat_empty(tab) and tab.is_disabled("Take back")
-  play(tab, 90, 35)
-  expect tab.is_visible("Hole in one!") and text_of(tab, "#best") == "1"
+  play(tab, 90, 10)
+  expect text_of(tab, "#outcome") == "The ball stopped on Top."
+  play(tab, 90, 1)
+  expect text_of(tab, "#outcome") == "The ball stopped on Right."
+
+  // The aim is left pointing the way that the ball was going, which is down this face.
+  expect tab.value("Aim") == "180"
+  play(tab, 180, 20)
+  expect text_of(tab, "#putts") == "3" and text_of(tab, "#par") == "2"
+  expect tab.is_visible("Delivered") and tab.is_visible("3 putts, 1 over par.")
 }
 
-test "each press of U takes back one putt and its postmark, however long it's held" {
-  set_time_limit(120s)
-  tab = open_registered()
-  for (degrees, power) in [(90, 17), (270, 22), (270, 17)] { play_quickly(tab, degrees, power) }
-  expect standing(tab) == "Left, 3" and route_states(tab) == "collected collected collected"
-  tab.press("u")
-  expect standing(tab) == "Front, 2" and route_states(tab) == "collected collected next"
-  expect sliders(tab) == "270° at 17%" and faces(tab) == "Right|FrontP2"
-  tab.key_down("u")
-  for _ in 0..20 {
-    wait(100ms)
-    tab.key_repeat("u")
-  }
-
-  tab.key_up("u")
-  expect standing(tab) == "Right, 1" and route_states(tab) == "collected next later"
-  expect sliders(tab) == "270° at 22%"
-  tab.press("u")
-  expect standing(tab) == "Top, 0" and route_states(tab) == "next later later"
-  expect sliders(tab) == "90° at 17%"
-}
-
-test "holding Enter on Take back takes back one putt, and the keys work once it's disabled" {
+test "the result isn't given away while the ball is rolling" {
   tab = open_game()
-  for _ in 0..2 { play_quickly(tab, 90, 2) }
-  tab.focus("Take back")
-  tab.key_down("enter")
-  tab.key_repeat("enter")
-  tab.key_up("enter")
-  expect standing(tab) == "Top, 1"
-  tab.press("enter")
-  wait(200ms)
-  expect tab.is_disabled("Take back")
-  tab.press("up")
-  tab.press("space")
-  expect standing(tab) == "Top, 1" and sliders(tab) == "90° at 3%"
-}
-
-test "a putt that's taken back as it rolls ends at once, and can be played again" {
-  set_time_limit(120s)
-  tab = open_registered()
-  strike(tab, 48, 95)
-  expect becomes_true(2s, () => route_states(tab) == "collected next later")
-  tab.click("Take back")
-  for delay in [0s, 6s] {
-    wait(delay)
-    expect standing(tab) == "Top, 0" and route_states(tab) == "next later later"
-    expect is_mat_empty(tab) and sliders(tab) == "48° at 95%"
-  }
-
-  tab.click("Putt")
+  strike(tab, 90, 40)
+  wait(1s)
+  expect text_of(tab, "#outcome") == "" and not tab.is_visible("Delivered")
+  expect tab.is_disabled("Aim") and tab.is_disabled("Power")
   let_ball_stop(tab)
-  expect faces(tab) == "Top|Back|RightP1|Bottom|FrontP2" and standing(tab) == "Front, 1"
-  expect text_of(tab, "#outcome") == "The ball ran into a corner, and stopped on Front."
-  tab.click("Take back")
-  expect sliders(tab) == "48° at 95%"
+  expect text_of(tab, "#outcome") == "The ball stopped on the stamp."
+  expect tab.is_visible("Hole in one!") and not tab.is_visible(role(:button, "Putt"))
 }
 
-test "the putt before comes back to the mat, and its replay leaves the sliders alone" {
-  set_time_limit(120s)
-  tab = open_registered()
-  for (degrees, power) in [(90, 35), (0, 5), (40, 55)] { play_quickly(tab, degrees, power) }
-  tab.click("Take back")
-  for is_replay in [false, true] {
-    if is_replay {
-      tab.click("Replay")
-      expect tab.is_visible("Skip ahead")
-      let_ball_stop(tab)
-    }
-
-    expect standing(tab) == "Bottom, 2" and faces(tab) == "Bottom" and sliders(tab) == "40° at 55%"
-    expect text_of(tab, "#outcome") == "It's on the stamp, but postmark 2, on Front, is next."
-  }
-
-  tab.click("Putt")
-  let_ball_stop(tab)
-  play_quickly(tab, 0, 60)
-  expect tab.is_visible("4 putts, right on par.") and text_of(tab, "#best") == "4"
+test "a ball that's too fast slides off the stamp" {
+  tab = open_game()
+  play(tab, 90, 58)
+  expect text_of(tab, "#outcome") == "The ball slid off the stamp, and stopped on Bottom."
+  expect not tab.is_visible("Delivered")
 }
 
-test "Take back during a replay ends it, and takes back the putt that was being shown" {
-  tab = open_registered()
-  for (degrees, power) in [(90, 17), (270, 22)] { play_quickly(tab, degrees, power) }
+test "a putt at a corner stops there, however hard it is" {
+  tab = open_game()
+
+  // The far left corner is 0.65 to the left of the tee, and 0.65 ahead.
+  play(tab, 315, 100)
+  expect text_of(tab, "#outcome") == "The ball ran into a corner, and stopped on Top."
+}
+
+test "after a corner stops the ball, the aim is turned right round" {
+  tab = open_game()
+  play(tab, 315, 100)
+  expect sliders(tab) == "135° at 100%"
+  tab.click("Start over")
+  expect sliders(tab) == "315° at 100%"
+}
+
+test "a ball that's touching a corner can't be putted into it, but can be putted away" {
+  tab = open_game()
+  play(tab, 315, 100)
+  play(tab, 315, 100)
+  expect text_of(tab, "#outcome") == "The ball ran into a corner, and stopped on Top."
+  expect faces(tab) == "Top" and text_of(tab, "#putts") == "2"
+  play(tab, 90, 20)
+  expect faces(tab) == "Top|Right" and text_of(tab, "#putts") == "3"
+}
+
+test "a replay shows the putt again, and changes neither the score nor the aim" {
+  tab = open_game()
+  play(tab, 90, 20)
+  tab.type("Aim", "200")
   tab.click("Replay")
+  expect faces(tab) == "" and tab.is_visible("Skip ahead")
+  let_ball_stop(tab)
+  expect faces(tab) == "Top|Right" and text_of(tab, "#putts") == "1"
+  expect tab.value("Aim") == "200"
+}
+
+test "starting over, even while the ball rolls, brings back the tee and the first aim" {
+  tab = open_game()
+  play(tab, 90, 20)
+  strike(tab, 180, 30)
   wait(500ms)
-  tab.click("Take back")
-  for delay in [0s, 3s] {
-    wait(delay)
-    expect standing(tab) == "Right, 1" and route_states(tab) == "collected next later"
-    expect faces(tab) == "Top|RightP1" and sliders(tab) == "270° at 22%" and tab.is_enabled("Aim")
-  }
+  tab.click("Start over")
+  wait(5s)
+  expect text_of(tab, "#putts") == "0" and faces(tab) == ""
+  expect sliders(tab) == "90° at 20%"
+  tab.click("Putt")
+  let_ball_stop(tab)
+  expect faces(tab) == "Top|Right"
 }
 
-type FreshStart = start_over | next_parcel | switch | reload
-
-test "a fresh start leaves nothing to take back, and U then doesn't even turn the parcel" {
+test "changing the switch starts the parcel afresh, with the first aim forgotten" {
   tab = open_game()
-  play_quickly(tab, 90, 16)
-  match FreshStart.all[each(0..FreshStart.all.size)] {
-    :start_over => tab.click("Start over")
-    :next_parcel => tab.press("n")
-    :switch => flip_switch(tab)
-    :reload => tab.reload()
-  }
-
-  tab.press("f")
-  before = (tab.screen(), sliders(tab))
-  tab.press("u")
-  expect tab.is_disabled("Take back") and tab.is_visible("Find the ball")
-  expect (tab.screen(), sliders(tab)) == before
-}
-
-test "the parcel turns to show the ball that's been put back" {
-  tab = open_registered()
-  play_quickly(tab, 90, 35)
-  if each(false, true) { tab.press("d") }
-  wait(2s)
-  tab.press("u")
-  expect tab.count(css(".grip")) == 0
-  wait(2s)
-  expect tab.count(css(".grip")) == 1
-}
-
-// These two putts leave the parcel turned with the stamp's caption below the tee, and above it.
-test "the hint comes back with the tee, unless it would cover a caption" {
-  (degrees, has_hint) = each((90, true), (45, false))
-  tab = open_game()
-  expect tab.is_visible("Pull back, and let go")
-  play(tab, degrees, 30)
-  wait(2s)
-  tab.press("u")
-  wait(3s)
-  expect tab.count(css(".grip")) == 1 and tab.is_visible("Pull back, and let go") == has_hint
-}
-
-test "a delivery can be taken back and played on from, but it has counted toward the best" {
-  tab = open_game()
-  for (degrees, power) in [(90, 20), (180, 20)] { play_quickly(tab, degrees, power) }
-  expect tab.is_visible("Delivered")
-  tab.click("Take back")
-  expect standing(tab) == "Right, 1" and sliders(tab) == "180° at 20%"
-  expect not tab.is_visible("Delivered") and text_of(tab, "#best") == "2"
-  tab.click("Take back")
-  play_quickly(tab, 90, 35)
-  expect text_of(tab, "#best") == "1"
-}
-
-test "Start over brings back the last aim from the tee, even if that putt was taken back" {
-  tab = open_game()
-  for (degrees, power) in [(90, 16), (80, 12)] {
-    play_quickly(tab, degrees, power)
-    tab.press("u")
-    tab.press("up")
-    tab.press("r")
-    expect sliders(tab) == "{degrees}° at {power}%"
-  }
-}
-
-test "the hint is left out where it would cover the aim's dots" {
-  tab = open_game()
-  for (degrees, has_hint) in [(330, false), (150, true)] {
-    tab.type("Aim", "{degrees}")
-    expect tab.is_visible("Pull back, and let go") == has_hint
-  }
+  play_quickly(tab, 90, 20)
+  tab.click("Find the stamp")
+  flip_switch(tab)
+  expect text_of(tab, "#putts") == "0" and faces(tab) == ""
+  expect sliders(tab) == "105° at 25%"
+  expect not tab.is_visible("Find the ball")
 }

@@ -1,4 +1,4 @@
-import test_tabs { BrowserTab, css, open_blank_tab, role, wait }
+import test_tabs { BrowserTab, css, wait }
 import ./helpers {
   flip_switch, go_to, let_ball_stop, open_game, open_phone, play, post_switch, sliders, text_of,
 }

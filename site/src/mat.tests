@@ -61,17 +61,6 @@ test "with reduced motion, the strip is laid out without flying there" {
   expect colors_along(tab, 0.05) == ["mat", "paper", "mat"]
 }
 
-test "a replay shows the putt again, and changes neither the score nor the aim" {
-  tab = open_game()
-  play(tab, 90, 20)
-  tab.type("Aim", "200")
-  tab.click("Replay")
-  expect faces(tab) == "" and tab.is_visible("Skip ahead")
-  let_ball_stop(tab)
-  expect faces(tab) == "Top|Right" and text_of(tab, "#putts") == "1"
-  expect tab.value("Aim") == "200"
-}
-
 test "when string sends the ball back, the strip is cut and the face is drawn again" {
   tab = open_game()
   go_to(tab, "The Tea Packet")
@@ -190,14 +179,6 @@ test "the list that Take back brings back starts at its first face" {
   tab.click("Take back")
   wait(200ms)
   expect text_of(tab, "#more") == "7 faces →"
-}
-
-test "a list that fits on the mat leaves the arrows to the aim" {
-  tab = open_game()
-  play(tab, 90, 20)
-  tab.click(css("ol"))
-  tab.press("right")
-  expect tab.value("Aim") == "181"
 }
 
 fn judge_footer(tab: BrowserTab) {

@@ -1,7 +1,7 @@
-import test_tabs { BrowserTab, css, open_blank_tab, role, wait }
+import test_tabs { BrowserTab, css, wait }
 import ./helpers {
-  faces, flip_switch, go_to, let_ball_stop, open_game, open_registered, play_quickly, post_switch,
-  sliders, strike, text_of,
+  flip_switch, go_to, let_ball_stop, open_game, open_registered, play_quickly, post_switch, strike,
+  text_of,
 }
 
 with test_tabs
@@ -22,16 +22,6 @@ test "Registered post is off at first, and the browser keeps it either way" {
   flip_switch(tab)
   tab.reload()
   expect not is_on(tab) and figures(tab) == "Ordinary post|0|3|–"
-}
-
-test "changing the switch starts the parcel afresh, with the first aim forgotten" {
-  tab = open_game()
-  play_quickly(tab, 90, 20)
-  tab.click("Find the stamp")
-  flip_switch(tab)
-  expect text_of(tab, "#putts") == "0" and faces(tab) == ""
-  expect sliders(tab) == "105° at 25%"
-  expect not tab.is_visible("Find the ball")
 }
 
 test "a registered hole in one is a registered best, through a replay, and no ordinary one" {
@@ -99,13 +89,6 @@ test "a registered score that can't be saved is reported only once the ball stop
   expect not tab.screen().contains("couldn't be saved")
   tab.click("Skip ahead")
   expect tab.screen().contains("couldn't be saved") and text_of(tab, "#best") == "1"
-}
-
-test "the switch keeps Space while it has the focus, and leaves the arrows to the aim" {
-  tab = open_game()
-  tab.press_in(post_switch, "space")
-  tab.press("right")
-  expect is_on(tab) and text_of(tab, "#putts") == "0" and tab.value("Aim") == "106"
 }
 
 test "a round of one kind lowers its own best, and leaves the other kind's as it was saved" {

@@ -1,4 +1,4 @@
-import test_tabs { BrowserTab, css, open_blank_tab, wait }
+import test_tabs { BrowserTab, css, wait }
 import ./helpers {
   choose_from_shelf, go_to, let_ball_stop, open_game, open_registered, play, strike, text_of,
 }
