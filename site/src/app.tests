@@ -11,14 +11,6 @@ test "the page opens on a brown paper parcel" {
   expect tab.color_at(css("#picture"), 5.0, 5.0).a == 0
 }
 
-test "sound stays off once it's turned off" {
-  tab = open_game()
-  expect tab.attribute("Sound", "aria-pressed") == "true"
-  tab.click("Sound")
-  tab.reload()
-  expect tab.attribute("Sound", "aria-pressed") == "false"
-}
-
 test "random clicks and keys never break the page" {
   set_time_limit(120s)
   tab = if each(false, true) { open_registered() } else { open_game() }

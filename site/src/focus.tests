@@ -1,8 +1,8 @@
 // Whether a key goes to the game, or to the control that has the focus.
 import test_tabs { BrowserTab, css, role, wait }
 import ./helpers {
-  choose_from_shelf, faces, flip_switch, let_ball_stop, open_game, open_registered, parcel_name,
-  play, play_quickly, post_switch, route_states, sliders, tap_on, text_of,
+  choose_from_shelf, faces, flip_switch, is_registered, let_ball_stop, open_game, open_registered,
+  parcel_name, play, play_quickly, post_switch, route_states, sliders, tap_on, text_of,
 }
 
 with test_tabs
@@ -46,7 +46,7 @@ test "after a click on the switch, or on a parcel in the list, Space putts" {
   tab = open_game()
   flip_switch(tab)
   tab.press("space")
-  expect tab.is_checked(post_switch) and text_of(tab, "#putts") == "1"
+  expect is_registered(tab) and text_of(tab, "#putts") == "1"
   choose_from_shelf(tab, "The Shoebox")
   tab.press("space")
   expect tab.count(css("dialog")) == 0
@@ -61,12 +61,12 @@ test "a button or the switch that's reached with Tab takes Space" {
   expect text_of(tab, "#putts") == "0" and tab.is_visible(role(:button, "Putt"))
   tab_to(tab, post_switch)
   tab.press("space")
-  expect tab.is_checked(post_switch) and text_of(tab, "#putts") == "0"
+  expect is_registered(tab) and text_of(tab, "#putts") == "0"
 }
 
 // What Space would change if it went to a control.
 fn settings(tab: BrowserTab) -> (Bool, Text?, Int) {
-  (tab.is_checked(post_switch), tab.attribute("Sound", "aria-pressed"), tab.count(css("dialog")))
+  (is_registered(tab), tab.attribute("Sound", "aria-pressed"), tab.count(css("dialog")))
 }
 
 fn expect_space_to_putt(tab: BrowserTab) {
@@ -185,7 +185,7 @@ test "the switch keeps Space while it has the focus, and leaves the arrows to th
   tab = open_game()
   tab.press_in(post_switch, "space")
   tab.press("right")
-  expect tab.is_checked(post_switch) and text_of(tab, "#putts") == "0" and tab.value("Aim") == "106"
+  expect is_registered(tab) and text_of(tab, "#putts") == "0" and tab.value("Aim") == "106"
 }
 
 test "a list that fits on the mat leaves the arrows to the aim" {

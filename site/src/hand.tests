@@ -1,6 +1,7 @@
 import test_tabs { BrowserTab, css, wait }
 import ./helpers {
-  flip_switch, go_to, let_ball_stop, open_game, open_phone, play, post_switch, sliders, text_of,
+  flip_switch, go_to, is_registered, let_ball_stop, open_game, open_phone, play, post_switch,
+  sliders, text_of,
 }
 
 with test_tabs
@@ -132,7 +133,7 @@ test "changing the switch during a pull calls that off, and the switch still sho
   tab.press_in(post_switch, "space")
   tab.pointer_up()
   expect text_of(tab, "#putts") == "0" and tab.value("Aim") == "105"
-  expect not tab.is_checked(post_switch) and text_of(tab, "#par") == "2"
+  expect not is_registered(tab) and text_of(tab, "#par") == "2"
 }
 
 // Puts a finger on the ball, and slides it straight down to 10 pixels from the screen's edge.

@@ -37,6 +37,8 @@ fn load(tab: BrowserTab) -> BrowserTab {
 
 pub fn flip_switch(tab: BrowserTab) { tab.click(post_switch) }
 
+pub fn is_registered(tab: BrowserTab) -> Bool { tab.is_checked(post_switch) }
+
 // Presses N until this parcel is open.
 pub fn go_to(tab: BrowserTab, name: Str) {
   for _ in parcels {
@@ -90,6 +92,16 @@ pub fn text_of(tab: BrowserTab, selector: Str) -> Text { tab.texts(css(selector)
 pub fn parcel_name(tab: BrowserTab) -> Text { text_of(tab, ".label h2") }
 
 pub fn sliders(tab: BrowserTab) -> Text { "{tab.value("Aim")}° at {tab.value("Power")}%" }
+
+// The face that the ball is on, and then Putts.
+pub fn standing(tab: BrowserTab) -> Text {
+  description = tab.attribute(css("#stage"), "aria-label") else ""
+  face = (description.cut_text("The ball is on ").1 else "").cut(',').0
+  "{face}, {text_of(tab, "#putts")}"
+}
+
+// The kind of post, and then Putts, Par and Best.
+pub fn figures(tab: BrowserTab) -> Text { text_of(tab, ".label .kind, .label dd") }
 
 // The list of the faces that the latest putt crossed.
 pub fn faces(tab: BrowserTab) -> Text { text_of(tab, "#faces li") }

@@ -3,6 +3,7 @@ import test_tabs { BoundingBox, BrowserTab, css, role, wait }
 import ./helpers {
   flip_switch, go_to, open_game, open_phone, open_registered, play_quickly, post_switch,
 }
+import ./rules/parcels { Post }
 
 with test_tabs
 
@@ -121,14 +122,14 @@ test "the page fits partway through a registered round, with all that the next p
 
 test "the page fits after a hole in one, in either kind of post" {
   set_time_limit(120s)
-  (is_registered, parcel, degrees, power, size) = each(
-    (false, "The Paperweight", 180, 50, (1280, 800)),
-    (true, "The Small Box", 49, 95, (390, 800)),
+  (post, parcel, degrees, power, size) = each(
+    (Post.ordinary, "The Paperweight", 180, 50, (1280, 800)),
+    (Post.registered, "The Small Box", 49, 95, (390, 800)),
   )
-  tab = if is_registered { open_registered() } else { open_game() }
+  tab = if post == :registered { open_registered() } else { open_game() }
   go_to(tab, parcel)
   play_in(tab, size, degrees, power)
   var needs: List<Text> = [css(".receipt p", text: "Hole in one!"), role(:button, "Next parcel")]
-  if is_registered { needs.push(css("#route")) }
+  if post == :registered { needs.push(css("#route")) }
   expect_to_fit(tab, mouse_windows, needs)
 }

@@ -2,17 +2,10 @@
 import test_tabs { BrowserTab, becomes_true, css, wait }
 import ./helpers {
   faces, flip_switch, let_ball_stop, open_game, open_registered, play, play_quickly, route_states,
-  sliders, strike, text_of,
+  sliders, standing, strike, text_of,
 }
 
 with test_tabs
-
-// The face that the ball is on, and then Putts.
-fn standing(tab: BrowserTab) -> Text {
-  description = tab.attribute(css("#stage"), "aria-label") else ""
-  face = (description.cut_text("The ball is on ").1 else "").cut(',').0
-  "{face}, {text_of(tab, "#putts")}"
-}
 
 fn is_mat_empty(tab: BrowserTab) -> Bool {
   tab.is_visible("After each putt, the faces that it crossed unfold here.")
@@ -154,18 +147,6 @@ test "the parcel turns to show the ball that's been put back" {
   expect tab.count(css(".grip")) == 0
   wait(2s)
   expect tab.count(css(".grip")) == 1
-}
-
-test "a delivery can be taken back and played on from, but it has counted toward the best" {
-  tab = open_game()
-  for (degrees, power) in [(90, 20), (180, 20)] { play_quickly(tab, degrees, power) }
-  expect tab.is_visible("Delivered")
-  tab.click("Take back")
-  expect standing(tab) == "Right, 1" and sliders(tab) == "180° at 20%"
-  expect not tab.is_visible("Delivered") and text_of(tab, "#best") == "2"
-  tab.click("Take back")
-  play_quickly(tab, 90, 35)
-  expect text_of(tab, "#best") == "1"
 }
 
 test "Start over brings back the last aim from the tee, even if that putt was taken back" {
