@@ -2,7 +2,7 @@
 import test_tabs { BrowserTab, css, wait }
 import ./helpers {
   choose_from_shelf, figures, flip_switch, go_to, is_registered, let_ball_stop, open_game,
-  open_registered, play, play_quickly, sliders, standing, strike, text_of,
+  open_registered, parcel_name, play, play_quickly, sliders, standing, strike, text_of,
 }
 import ./rules/parcels { aces }
 
@@ -116,6 +116,21 @@ test "while it rolls, a winning putt reads just like a losing one" {
   end_roll(tab, each(Ending.stay, Ending.start_over, Ending.take_back))
   expect text_of(tab, "#best") == "1"
   expect tab.screen().contains("couldn't be saved") == is_full
+}
+
+test "a score that can't be saved is reported once, if its parcel is left while the ball rolls" {
+  tab = open_game()
+  tab.set_storage_full(true)
+  strike(tab, 90, 35)
+  wait(600ms)
+  expect tab.is_visible("Skip ahead") and not tab.screen().contains("saved")
+  tab.press("n")
+  for delay in [0s, 3s] {
+    wait(delay)
+    expect tab.count(css(".toast"), showing: "Your score couldn't be saved on this device.") == 1
+    expect tab.count(css(".toast")) == 1
+    expect parcel_name(tab) == "The Shoebox" and text_of(tab, "#best") == "–"
+  }
 }
 
 test "a registered score that can't be saved is reported only once the ball stops" {

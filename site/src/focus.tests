@@ -53,6 +53,18 @@ test "after a click on the switch, or on a parcel in the list, Space putts" {
   expect parcel_name(tab) == "The Shoebox" and text_of(tab, "#putts") == "1"
 }
 
+test "a button that was clicked still takes Enter, and leaves the arrows and Space to the game" {
+  tab = open_game()
+  tab.click("Aim one degree right")
+  tab.press("enter")
+  tab.press("right")
+  expect sliders(tab) == "108° at 25%" and text_of(tab, "#putts") == "0"
+  tab.press("space")
+  expect text_of(tab, "#putts") == "1"
+  tab.press("u")
+  expect sliders(tab) == "108° at 25%"
+}
+
 test "a button or the switch that's reached with Tab takes Space" {
   tab = open_game()
   play_quickly(tab, 90, 16)

@@ -1,7 +1,8 @@
 // Playing a round.
 import test_tabs { role, wait }
 import ./helpers {
-  faces, flip_switch, let_ball_stop, open_game, play, play_quickly, sliders, strike, text_of,
+  faces, flip_switch, let_ball_stop, open_game, parcel_name, play, play_quickly, shows_hint,
+  sliders, strike, text_of,
 }
 
 with test_tabs
@@ -89,6 +90,17 @@ test "starting over, even while the ball rolls, brings back the tee and the firs
   tab.click("Putt")
   let_ball_stop(tab)
   expect faces(tab) == "Top|Right"
+}
+
+test "the next parcel starts afresh, with the first aim forgotten and no hint" {
+  tab = open_game()
+  play(tab, 90, 16)
+  tab.press("n")
+  expect parcel_name(tab) == "The Shoebox" and sliders(tab) == "105° at 25%" and not shows_hint(tab)
+  tab.press("up")
+  expect sliders(tab) == "105° at 26%"
+  tab.press("r")
+  expect sliders(tab) == "105° at 25%"
 }
 
 test "changing the switch starts the parcel afresh, with the first aim forgotten" {

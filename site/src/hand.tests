@@ -1,28 +1,10 @@
 import test_tabs { BrowserTab, css, wait }
 import ./helpers {
-  flip_switch, go_to, is_registered, let_ball_stop, open_game, open_phone, play, post_switch,
-  sliders, text_of,
+  ball_pixel, flip_switch, go_to, is_registered, let_ball_stop, move_to, open_game, open_phone,
+  play, post_switch, pull_back, sliders, text_of,
 }
 
 with test_tabs
-
-const stage = "#stage"
-
-// Where the ball is, from the stage's top left corner.
-fn ball_pixel(tab: BrowserTab) -> Point {
-  (ring, area) = (tab.bounding_box(css(".grip")), tab.bounding_box(css(stage)))
-  point(ring.x + ring.width / 2.0 - area.x, ring.y + ring.height / 2.0 - area.y)
-}
-
-fn move_to(tab: BrowserTab, at: Point) { tab.point_at(css(stage), at.x, at.y) }
-
-// Presses on the ball and pulls back, without letting go.
-fn pull_back(tab: BrowserTab, by: Point) {
-  ball = ball_pixel(tab)
-  move_to(tab, ball)
-  tab.pointer_down()
-  move_to(tab, ball + by)
-}
 
 fn drag_background(tab: BrowserTab, by: Point) {
   move_to(tab, point(20.0, 20.0))
@@ -33,7 +15,7 @@ fn drag_background(tab: BrowserTab, by: Point) {
 
 // Whether any of the guide's white dots lie on the level line from `start`, within 80 pixels.
 fn has_dots(tab: BrowserTab, start: Point) -> Bool {
-  (area, canvas) = (tab.bounding_box(css(stage)), tab.bounding_box(css("#picture")))
+  (area, canvas) = (tab.bounding_box(css("#stage")), tab.bounding_box(css("#picture")))
   from = start + point(area.x - canvas.x, area.y - canvas.y)
   any step in 0..20 {
     tab.color_at(css("#picture"), from.x + F64(step) * 4.0, from.y).b > 240
@@ -104,13 +86,13 @@ test "leaving the window during a pull calls it off" {
 test "a touch that's interrupted, or joined by a second finger, doesn't putt" {
   tab = open_phone(1280, 800)
   ball = ball_pixel(tab)
-  tab.finger_down(css(stage), ball.x, ball.y)
-  tab.finger_move(css(stage), ball.x + 120.0, ball.y)
+  tab.finger_down(css("#stage"), ball.x, ball.y)
+  tab.finger_move(css("#stage"), ball.x + 120.0, ball.y)
   expect tab.value("Aim") != "105"
   if each(true, false) {
     tab.cancel_touch()
   } else {
-    tab.finger_down(css(stage), 20.0, 20.0, finger: 2)
+    tab.finger_down(css("#stage"), 20.0, 20.0, finger: 2)
     tab.finger_up()
     tab.finger_up(finger: 2)
   }
@@ -138,9 +120,9 @@ test "changing the switch during a pull calls that off, and the switch still sho
 
 // Puts a finger on the ball, and slides it straight down to 10 pixels from the screen's edge.
 fn pull_down(tab: BrowserTab, height: Int) {
-  (ball, area) = (ball_pixel(tab), tab.bounding_box(css(stage)))
-  tab.finger_down(css(stage), ball.x, ball.y)
-  tab.finger_move(css(stage), ball.x, F64(height) - 10.0 - area.y)
+  (ball, area) = (ball_pixel(tab), tab.bounding_box(css("#stage")))
+  tab.finger_down(css("#stage"), ball.x, ball.y)
+  tab.finger_move(css("#stage"), ball.x, F64(height) - 10.0 - area.y)
 }
 
 fn open_registered_phone(parcel: Str, width: Int, height: Int) -> BrowserTab {
@@ -157,7 +139,7 @@ test "a pull down from the Picture Frame's tee reaches full power, and can be ca
   pull_down(tab, height)
   expect tab.value("Power") == "100"
   ball = ball_pixel(tab)
-  tab.finger_move(css(stage), ball.x, ball.y + 15.0)
+  tab.finger_move(css("#stage"), ball.x, ball.y + 15.0)
   tab.finger_up()
   expect text_of(tab, "#putts") == "0" and sliders(tab) == "105° at 25%"
 }
@@ -176,8 +158,8 @@ test "a finger that wobbles anywhere in the ball's circle doesn't putt, even nea
   tab = open_registered_phone("The Picture Frame", 568, 320)
   ball = ball_pixel(tab)
   for below in [0.0, 20.0, 28.0] {
-    tab.finger_down(css(stage), ball.x, ball.y + below)
-    tab.finger_move(css(stage), ball.x + 2.0, ball.y + below + 5.0)
+    tab.finger_down(css("#stage"), ball.x, ball.y + below)
+    tab.finger_move(css("#stage"), ball.x + 2.0, ball.y + below + 5.0)
     tab.finger_up()
     expect text_of(tab, "#putts") == "0" and sliders(tab) == "105° at 25%"
   }

@@ -1,5 +1,6 @@
 // Steps that the page's tests share.
 import test_tabs { BoundingBox, BrowserTab, becomes_true, css, open_blank_tab, role, wait }
+import ./rules/geometry { Point, point }
 import ./rules/parcels { Parcel, parcels }
 import ./rules/shot { Shot }
 import ./scene/camera
@@ -60,6 +61,22 @@ pub fn tap_on(tab: BrowserTab, box: BoundingBox) {
   tab.finger_up()
 }
 
+// Where the ball is, from the stage's top left corner.
+pub fn ball_pixel(tab: BrowserTab) -> Point {
+  (ring, area) = (tab.bounding_box(css(".grip")), tab.bounding_box(css("#stage")))
+  point(ring.x + ring.width / 2.0 - area.x, ring.y + ring.height / 2.0 - area.y)
+}
+
+pub fn move_to(tab: BrowserTab, at: Point) { tab.point_at(css("#stage"), at.x, at.y) }
+
+// Presses on the ball and pulls back, without letting go.
+pub fn pull_back(tab: BrowserTab, by: Point) {
+  ball = ball_pixel(tab)
+  move_to(tab, ball)
+  tab.pointer_down()
+  move_to(tab, ball + by)
+}
+
 pub fn set_sliders(tab: BrowserTab, degrees: Int, power: Int) {
   tab.type("Aim", "{degrees}")
   tab.type("Power", "{power}")
@@ -92,6 +109,8 @@ pub fn text_of(tab: BrowserTab, selector: Str) -> Text { tab.texts(css(selector)
 pub fn parcel_name(tab: BrowserTab) -> Text { text_of(tab, ".label h2") }
 
 pub fn sliders(tab: BrowserTab) -> Text { "{tab.value("Aim")}° at {tab.value("Power")}%" }
+
+pub fn shows_hint(tab: BrowserTab) -> Bool { tab.is_visible("Pull back, and let go") }
 
 // The face that the ball is on, and then Putts.
 pub fn standing(tab: BrowserTab) -> Text {

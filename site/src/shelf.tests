@@ -6,6 +6,14 @@ import ./rules/parcels { Post, aces, registered_aces }
 
 with test_tabs
 
+test "with nothing saved, the list gives each par, and marks only the parcel that's open" {
+  tab = open_game()
+  tab.click("All parcels")
+  expect text_of(tab, "#tally") == "None delivered yet. Play them in any order."
+  expect text_of(tab, ".choice[aria-current=true] strong") == "The Small Box"
+  expect tab.texts(css(".choice small")) == [2, 2, 3, 2, 3, 3, 3, 3, 4].map(par => "Par {par}")
+}
+
 test "choosing the parcel that's being played doesn't start it over" {
   tab = open_game()
   play(tab, 90, 5)

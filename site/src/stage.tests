@@ -1,25 +1,35 @@
 // The hint.
 import test_tabs { css, wait }
-import ./helpers { open_game, play }
+import ./helpers { open_game, play, pull_back, shows_hint, text_of }
 
 with test_tabs
 
 test "the hint is left out where it would cover the aim's dots" {
   tab = open_game()
-  for (degrees, has_hint) in [(330, false), (150, true)] {
+  for (degrees, is_hinted) in [(330, false), (150, true)] {
     tab.type("Aim", "{degrees}")
-    expect tab.is_visible("Pull back, and let go") == has_hint
+    expect shows_hint(tab) == is_hinted
   }
 }
 
 // These two putts leave the parcel turned with the stamp's caption below the tee, and above it.
 test "the hint comes back with the tee, unless it would cover a caption" {
-  (degrees, has_hint) = each((90, true), (45, false))
+  (degrees, is_hinted) = each((90, true), (45, false))
   tab = open_game()
-  expect tab.is_visible("Pull back, and let go")
+  expect shows_hint(tab)
   play(tab, degrees, 30)
   wait(2s)
   tab.press("u")
   wait(3s)
-  expect tab.count(css(".grip")) == 1 and tab.is_visible("Pull back, and let go") == has_hint
+  expect tab.count(css(".grip")) == 1 and shows_hint(tab) == is_hinted
+}
+
+test "the hint goes during a pull, and comes back if that's called off" {
+  tab = open_game()
+  tab.resize(1280, 800)
+  pull_back(tab, point(-80.0, 0.0))
+  expect not shows_hint(tab)
+  tab.press("escape")
+  tab.pointer_up()
+  expect shows_hint(tab) and text_of(tab, "#putts") == "0"
 }

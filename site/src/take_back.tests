@@ -1,8 +1,8 @@
 // Taking putts back.
 import test_tabs { BrowserTab, becomes_true, css, wait }
 import ./helpers {
-  faces, flip_switch, let_ball_stop, open_game, open_registered, play, play_quickly, route_states,
-  sliders, standing, strike, text_of,
+  faces, flip_switch, go_to, let_ball_stop, open_game, open_registered, play, play_quickly,
+  route_states, sliders, standing, strike, text_of,
 }
 
 with test_tabs
@@ -104,6 +104,17 @@ test "the putt before comes back to the mat, and its replay leaves the sliders a
   let_ball_stop(tab)
   play_quickly(tab, 0, 60)
   expect tab.is_visible("4 putts, right on par.") and text_of(tab, "#best") == "4"
+}
+
+test "a putt that bounced off string comes back with its own faces and message" {
+  tab = open_game()
+  go_to(tab, "The Tea Packet")
+  for (degrees, power) in [(180, 30), (90, 2)] { play_quickly(tab, degrees, power) }
+  expect faces(tab) == "Base"
+  tab.press("u")
+  expect standing(tab) == "Base, 1" and faces(tab) == "Base|Side B|Base"
+  expect text_of(tab, "#outcome") == "The ball bounced off string, and stopped on Base."
+  expect sliders(tab) == "90° at 2%"
 }
 
 test "Take back during a replay ends it, and takes back the putt that was being shown" {

@@ -1,6 +1,7 @@
 // Turning the parcel.
 import test_tabs { css, wait }
-import ./helpers { open_game, play, text_of }
+import ./helpers { ball_pixel, open_game, play, sliders, text_of }
+import ./rules/geometry { point }
 
 with test_tabs
 
@@ -25,4 +26,22 @@ test "a putt that a corner stops at once still brings the ball back into view" {
   play(tab, 315, 100)
   wait(2s)
   expect text_of(tab, "#putts") == "2" and tab.count(css(".grip")) == 1
+}
+
+test "A, D, W and S turn the parcel and leave the aim alone, and F finds the stamp and the ball" {
+  tab = open_game()
+  tab.resize(1280, 800)
+  start = ball_pixel(tab)
+  for (there, back, way) in [("a", "d", point(-1.0, 0.0)), ("w", "s", point(0.0, -1.0))] {
+    tab.press(there)
+    expect (ball_pixel(tab) - start).dot(way) > 10.0
+    tab.press(back)
+    expect ball_pixel(tab) == start and sliders(tab) == "105° at 25%"
+  }
+
+  for (grips, button) in [(0, "Find the ball"), (1, "Find the stamp")] {
+    tab.press("f")
+    wait(2s)
+    expect tab.count(css(".grip")) == grips and tab.is_visible(button)
+  }
 }
