@@ -1,7 +1,7 @@
 // Where things are on the canvas. The style sheet lays out the page, and this measures it.
 import browser
+import ./rules/bounds { Bounds }
 import ./rules/geometry { Point, point }
-import ./rules/placement { Bounds }
 
 // All of these are in CSS pixels, from the canvas's top left corner.
 pub data Layout { extent: Point, pixel_ratio: F64, stage: Bounds, strip: Bounds }

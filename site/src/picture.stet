@@ -11,8 +11,8 @@ import ./paint/ring { draw_ring }
 import ./paint/stamp { draw_cancellation }
 import ./paint/strip { Spread }
 import ./paint/strokes { Pen }
+import ./rules/bounds { Bounds }
 import ./rules/geometry { Point }
-import ./rules/placement { Bounds }
 import ./rules/postmarks { standing_of }
 import ./rules/shot { Leg }
 import ./scene/lens { Lens }

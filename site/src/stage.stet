@@ -2,8 +2,8 @@
 import ./game
 import ./hand
 import ./picture
+import ./rules/bounds { Bounds }
 import ./rules/geometry { point }
-import ./rules/placement { Bounds }
 import ./viewpoint
 
 // The pixels that the hint takes up, and the step from the grip's middle to its own.

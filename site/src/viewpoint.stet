@@ -4,9 +4,9 @@ import ./layout { Layout, measure }
 import ./rules/ball { Spot }
 import ./rules/geometry { Point }
 import ./scene/camera { Goal }
+import ./scene/framing { framing }
 import ./scene/lens { Lens }
 import ./scene/playback
-import ./scene/pull { framing }
 import ./scene/sight { is_out_of_sight, radius_of }
 
 pub type Subject = ball | postmark | stamp | nothing

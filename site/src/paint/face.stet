@@ -1,15 +1,15 @@
 // One face of a parcel, with all that's stuck to it. The parcel and the strip both use this.
 import browser
 import ../rules/ball { ball_radius }
+import ../rules/bounds { Bounds }
 import ../rules/course { Band, string_width }
 import ../rules/geometry { Point, Vector, point, vector }
 import ../rules/parcels { Parcel }
-import ../rules/placement { Bounds }
 import ../rules/solid { Face }
 import ../scene/lens { Projection }
 import ./paper { cover, look_of }
-import ./strokes { Pen, fill, move_onto, print, stroke, trace_circle, trace_line, trace_outline }
 import ./stamp { draw_stamp }
+import ./strokes { Pen, fill, move_onto, print, stroke, trace_circle, trace_line, trace_outline }
 
 const light = vector(-0.3, 0.5, 0.81)
 const name_height = 0.16

@@ -1,8 +1,8 @@
 // The wrapping papers.
 import browser
+import ../rules/bounds { Bounds }
 import ../rules/geometry { point }
 import ../rules/parcels { Paper }
-import ../rules/placement { Bounds }
 import ./strokes { Pen, add_circle, fill, stroke }
 
 type Pattern = ribs | dots | stripes | checks | sparkles

@@ -1,9 +1,9 @@
 // The parcel as it hangs over the table, and the ball on it.
 import browser
 import ../rules/ball { Spot, ball_radius }
+import ../rules/bounds { Bounds }
 import ../rules/geometry { Point, point }
 import ../rules/parcels { Parcel }
-import ../rules/placement { Bounds }
 import ../rules/round { Round }
 import ../rules/solid { Solid }
 import ../scene/captions
@@ -14,8 +14,8 @@ import ./face { draw_face }
 import ./marks { Dot, widest_dot }
 import ./paper { look_of }
 import ./ring { ring_outline }
-import ./strokes { Pen, caption, fill, move_onto, stroke, trace_circle, trace_line, trace_outline }
 import ./stamp { stamp_corners }
+import ./strokes { Pen, caption, fill, move_onto, stroke, trace_circle, trace_line, trace_outline }
 
 const stamp_tint = "rgb(217 47 54 / 0.14)"
 const ring_tint = "rgb(255 225 77 / 0.6)"

@@ -1,5 +1,5 @@
+import ../rules/bounds { Bounds }
 import ../rules/parcels { parcels }
-import ../rules/placement { Bounds }
 import ../rules/round { Aim, Round }
 import ../rules/strip { unfold }
 import ../scene/lens { Lens, spin }

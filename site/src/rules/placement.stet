@@ -16,43 +16,8 @@ pub fn Placement.pinning(from: Point, to: Point, turn: Angle) -> Placement {
   Placement { turn, shift: to - Placement { turn }.apply(from) }
 }
 
-// An upright rectangle.
-pub data Bounds { low: Point, high: Point }
-
-pub fn Bounds.around(points: [Point]) -> Bounds {
-  var low = points[0], high = points[0]
-  for at in points {
-    low = low.min(at)
-    high = high.max(at)
-  }
-
-  Bounds { low, high }
-}
-
-pub fn Bounds.centered(middle: Point, extent: Point) -> Bounds {
-  Bounds { low: middle - extent / 2.0, high: middle + extent / 2.0 }
-}
-
-pub fn Bounds.extent(self) -> Point { @high - @low }
-
-pub fn Bounds.middle(self) -> Point { (@low + @high) / 2.0 }
-
-pub fn Bounds.holds(self, other: Bounds) -> Bool {
-  @low.x <= other.low.x
-    and @low.y <= other.low.y
-    and other.high.x <= @high.x
-    and other.high.y <= @high.y
-}
-
-pub fn Bounds.overlaps(self, other: Bounds) -> Bool {
-  @low.x < other.high.x
-    and @low.y < other.high.y
-    and other.low.x < @high.x
-    and other.low.y < @high.y
-}
-
 // Whether two convex outlines, which go counterclockwise, do more than touch.
-pub fn overlap(first: [Point], second: [Point]) -> Bool {
+pub fn outlines_overlap(first: [Point], second: [Point]) -> Bool {
   not has_side_clear_of(first, second) and not has_side_clear_of(second, first)
 }
 
@@ -68,6 +33,6 @@ fn has_side_clear_of(outline: [Point], other: [Point]) -> Bool {
 test "triangles that share a side don't overlap, but a triangle overlaps itself" {
   lower = [point(0.0, 0.0), point(1.0, 0.0), point(0.0, 1.0)]
   upper = [point(1.0, 0.0), point(1.0, 1.0), point(0.0, 1.0)]
-  expect not overlap(lower, upper) and overlap(lower, lower)
-  expect overlap(lower, upper.map(at => at - 0.1))
+  expect not outlines_overlap(lower, upper) and outlines_overlap(lower, lower)
+  expect outlines_overlap(lower, upper.map(at => at - 0.1))
 }

@@ -1,8 +1,9 @@
 // The faces that a shot crossed, unfolded flat.
 import ./angle
 import ./ball { turn_over }
+import ./bounds { Bounds }
 import ./geometry { Point, point }
-import ./placement { Bounds, Placement, overlap }
+import ./placement { Placement, outlines_overlap }
 import ./shot { Leg, Shot }
 import ./solid { Side, Solid }
 
@@ -80,7 +81,10 @@ fn join_piece(edit panels: List<Panel>, start: Size, solid: Solid, shot: Shot) -
 
   for i in start + 1..panels.size {
     next = panels[i].joined_to(panels[i - 1], solid, shot)
-    if panels[start..i].any(laid => overlap(laid.outline(solid), next.outline(solid))) { return i }
+    if panels[start..i].any(laid => outlines_overlap(laid.outline(solid), next.outline(solid))) {
+      return i
+    }
+
     panels[i] = next
   }
 

@@ -1,7 +1,7 @@
 // Where the name of a hidden stamp or ring can go. All of this is in pixels, and each outline is
 // convex, and the same when it's turned half round.
+import ../rules/bounds { Bounds }
 import ../rules/geometry { Point, point }
-import ../rules/placement { Bounds }
 
 // What "stamp, behind" takes up, on its two lines and with its halo.
 const extent = point(50.0, 26.0)

@@ -1,9 +1,8 @@
 // Aiming by pulling back from the ball, as with a catapult.
 import ../rules/angle
-import ../rules/geometry { Point, Vector, point }
-import ../rules/placement { Bounds }
+import ../rules/geometry { Point }
 import ../rules/round { Aim, degrees_of }
-import ./lens { Lens, Projection, Turn }
+import ./lens { Projection }
 
 // A press this many pixels from the ball takes hold of it.
 pub const grip_radius = 34.0
@@ -16,10 +15,6 @@ const margin = 10.0
 
 // A finger may move this far without meaning to.
 const wobble = 8.0
-
-// The ball is kept this far from the page's edges, which leaves room for a pull with soft putts in
-// it.
-const elbow_room = 50.0
 
 // A pull does nothing for its first `slack` pixels, and `stretch` more give full power.
 pub data Reach { slack: F64, stretch: F64 }
@@ -48,22 +43,4 @@ pub fn reach_within(window: Point, ball: Point, grasp: Point, pull: Point, usual
 fn room_along(from: F64, rate: F64, extent: F64) -> F64 {
   if rate == 0.0 { return F64.infinity() }
   if rate > 0.0 { (extent - margin - from) / rate } else { (margin - from) / rate }
-}
-
-// Shows a solid of this radius as large as the stage allows. But if that would leave the ball too
-// near the bottom or a side of the page, it shrinks toward the far side of the stage, by just
-// enough. At the top, the masthead leaves room.
-pub fn framing(turn: Turn, radius: F64, ball: Vector, stage: Bounds, page: Point) -> Lens {
-  half = min(stage.extent().x, stage.extent().y) / 2.0
-  full = Lens { turn, center: stage.middle(), scale: half / radius }
-  at = full.pixel_of(ball)
-  wanted = point(max(at.x, elbow_room), at.y).min(page - elbow_room)
-
-  // The ball moves with the center, and also comes nearer to it.
-  shift = (wanted - at) / ((at - full.center).abs() / half + 1.0)
-  Lens {
-    turn,
-    center: full.center + shift,
-    scale: (half - max(shift.x.abs(), shift.y.abs())) / radius,
-  }
 }

@@ -1,7 +1,10 @@
-import ../rules/geometry { vector }
+import ../rules/bounds { Bounds }
+import ../rules/geometry { point, vector }
 import ../rules/parcels { parcels }
 import ../rules/round { Degrees }
 import ./camera
+import ./framing { framing, windows }
+import ./lens { Turn }
 import ./sight { radius_of }
 
 // This face is upright, and leans back so far that it looks half as tall.
@@ -29,15 +32,6 @@ test "a pull toward a near edge of the window reaches full power sooner" {
   expect reaches.map(it => it.stretch) == [100.0, 56.0, 170.0, 170.0]
   expect reaches.all(it => it.slack == 34.0)
 }
-
-// A window, and its stage. These are the tightest below the ball, to each side and above it.
-const windows = [
-  (point(568.0, 320.0), Bounds { low: point(12.0, 174.0), high: point(241.0, 314.0) }),
-  (point(704.0, 320.0), Bounds { low: point(12.0, 192.0), high: point(299.0, 314.0) }),
-  (point(568.0, 500.0), Bounds { low: point(12.0, 174.0), high: point(241.0, 494.0) }),
-  (point(320.0, 900.0), Bounds { low: point(12.0, 200.0), high: point(308.0, 560.0) }),
-  (point(1280.0, 800.0), Bounds { low: point(305.0, 51.0), high: point(975.0, 502.0) }),
-]
 
 // How far the ball is from 10 pixels short of the window's edge, this way.
 fn room_from(ball: Point, way: Point, window: Point) -> F64 {
@@ -93,14 +87,4 @@ test "wherever the ball is grasped, a wobble does nothing, and the edge gives fu
   )
   expect powers[0] is none or wobbled.length() > 34.0
   expect powers[1] == 100
-}
-
-test "the parcel fills the stage unless the ball needs room, and then shrinks by just enough" {
-  (window, stage) = windows[0]
-  roomy_lens = framing(Turn.identity(), 2.0, vector(1.0, -0.5, 0.0), stage, window)
-  expect roomy_lens.center == stage.middle() and roomy_lens.scale == 35.0
-
-  // The stage's top is 96 pixels above where the ball has to be.
-  lens = framing(Turn.identity(), 2.0, vector(0.0, -2.0, 0.0), stage, window)
-  expect lens.center == point(126.5, 222.0) and lens.scale == 24.0
 }

@@ -1,8 +1,8 @@
 // How the faces of a strip peel off the parcel, open out and settle on the mat.
 import extra/space { Pose }
 import ../rules/angle
+import ../rules/bounds { Bounds }
 import ../rules/geometry { Point, point }
-import ../rules/placement { Bounds }
 import ../rules/solid { Frame, Solid }
 import ../rules/strip { Panel, bounds_of }
 import ./lens { Lens, Projection, spin, square_on, swing }
