@@ -3,10 +3,9 @@ import browser
 import ./game
 import ./hand
 import ./layout { Layout }
-import ./paint/marks { Dot, dots_along, draw_dot, draw_grip, draw_pull, draw_trail }
-import ./paint/parcel {
-  Ghost, ball_and_dots, ball_center, draw_ball, draw_ghosts, draw_parcel, draw_shadow, ghosts_of,
-}
+import ./paint/golf_ball { draw_ball }
+import ./paint/marks { draw_dot, draw_grip, draw_pull, draw_trail }
+import ./paint/parcel { Ghost, draw_ghosts, draw_parcel, draw_shadow, ghosts_of }
 import ./paint/ring { draw_ring }
 import ./paint/stamp { draw_cancellation }
 import ./paint/strip { Spread }
@@ -15,6 +14,7 @@ import ./rules/bounds { Bounds }
 import ./rules/geometry { Point }
 import ./rules/postmarks { standing_of }
 import ./rules/shot { Leg }
+import ./scene/in_play { Dot, ball_and_dots, ball_center, dots_along }
 import ./scene/lens { Lens }
 import ./scene/playback
 import ./scene/unfolding { Fit, projections }

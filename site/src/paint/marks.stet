@@ -1,8 +1,8 @@
 // The lines that show where the ball has been, and where it's aimed.
 import browser
-import ../rules/ball { Spot }
 import ../rules/geometry { Point }
 import ../rules/shot { Leg }
+import ../scene/in_play { Dot, dot_rim }
 import ../scene/pull { grip_radius }
 import ./strokes { Pen, fill, stroke, trace_circle, trace_line }
 
@@ -19,30 +19,6 @@ pub fn draw_trail(pen: Pen, legs: [Leg], width: F64) {
   trace_legs(pen, legs)
   stroke(pen, "rgb(255 255 255 / 0.85)", width * 2.1)
   stroke(pen, "#1d2b6b", width)
-}
-
-pub data Dot { spot: Spot, radius: F64 }
-
-const dot_radius = 0.032
-const dot_rim = 0.009
-pub const widest_dot = dot_radius * 2.0 + dot_rim
-
-// The aim's dots are evenly spaced along the whole guide, and they shrink toward its end.
-pub fn dots_along(guide: [Leg]) -> List<Dot> {
-  var total = 0.0
-  for leg in guide { total += leg.length }
-  var dots = List<Dot>(), travelled = 0.0, next_dot = 0.15
-  for leg in guide {
-    while next_dot <= travelled + leg.length {
-      spot = Spot { face: leg.start.face, at: leg.start.ahead(next_dot - travelled) }
-      dots.push(Dot { spot, radius: dot_radius - 0.014 * next_dot / total })
-      next_dot += 0.11
-    }
-
-    travelled += leg.length
-  }
-
-  dots
 }
 
 pub fn draw_dot(pen: Pen, dot: Dot) {

@@ -1,6 +1,6 @@
-// The parcel as it hangs over the table, and the ball on it.
+// The parcel as it hangs over the table.
 import browser
-import ../rules/ball { Spot, ball_radius }
+import ../rules/ball { Spot }
 import ../rules/bounds { Bounds }
 import ../rules/geometry { Point, point }
 import ../rules/parcels { Parcel }
@@ -11,11 +11,10 @@ import ../scene/lens { Lens }
 import ../scene/sight { is_out_of_sight, painting_order, radius_of }
 import ../words { ring_name }
 import ./face { draw_face }
-import ./marks { Dot, widest_dot }
 import ./paper { look_of }
 import ./ring { ring_outline }
 import ./stamp { stamp_corners }
-import ./strokes { Pen, caption, fill, move_onto, stroke, trace_circle, trace_line, trace_outline }
+import ./strokes { Pen, caption, fill, stroke, trace_line, trace_outline }
 
 const stamp_tint = "rgb(217 47 54 / 0.14)"
 const ring_tint = "rgb(255 225 77 / 0.6)"
@@ -90,20 +89,6 @@ fn seen_on(solid: Solid, face: Size, points: [Point], lens: Lens) -> List<Point>
   points.map(at => seen.pixel_of(at))
 }
 
-// The pixels that the ball takes up, centered on `ball`, and those of each dot that's painted.
-pub fn ball_and_dots(solid: Solid, ball: Point, dots: [Dot], lens: Lens) -> List<Bounds> {
-  var areas: List<Bounds> = [Bounds.centered(ball, point(2.0, 2.0) * ball_size(lens))]
-  extent = point(widest_dot, widest_dot) * lens.scale
-  for dot in dots {
-    seen = lens.project(solid.faces[dot.spot.face].frame)
-    if seen.faces_viewer() {
-      areas.push(Bounds.centered(seen.pixel_of(dot.spot.at), extent))
-    }
-  }
-
-  areas
-}
-
 // The names come last, so that no ghost tints another's.
 pub fn draw_ghosts(pen: Pen, parcel: Parcel, ghosts: [Ghost], in_play: [Bounds], lens: Lens) {
   for ghost in reverse ghosts { draw_ghost(pen, parcel, ghost, lens) }
@@ -138,41 +123,4 @@ fn draw_ghost(pen: Pen, parcel: Parcel, ghost: Ghost, lens: Lens) {
   fill(pen, ghost.tint)
   stroke(pen, ink, 1.2, dashes: [3.0, 4.0])
   pen.restore()
-}
-
-// The pixel at the ball's center. `height` is how far the ball is off the paper, as it hops.
-pub fn ball_center(solid: Solid, spot: Spot, height: F64, lens: Lens) -> Point {
-  frame = solid.faces[spot.face].frame
-  lens.pixel_of(frame.in_space(spot.at) + frame.normal * (ball_radius + height))
-}
-
-// The ball's radius in pixels.
-fn ball_size(lens: Lens) -> F64 { ball_radius * lens.scale * 1.1 }
-
-pub fn draw_ball(pen: Pen, solid: Solid, spot: Spot, center: Point, lens: Lens) {
-  (frame, radius) = (solid.faces[spot.face].frame, ball_size(lens))
-  if is_out_of_sight(solid, spot, lens) {
-    trace_circle(pen, center, radius)
-    fill(pen, "rgb(255 255 255 / 0.3)")
-    stroke(pen, "#fff", 1.5, dashes: [2.0, 4.0])
-    return
-  }
-
-  pen.save()
-  move_onto(pen, lens.project(frame))
-  trace_circle(pen, spot.at, ball_radius * 1.15)
-  fill(pen, "rgb(20 10 0 / 0.35)")
-  pen.restore()
-  draw_sphere(pen, center, radius)
-}
-
-pub fn draw_sphere(pen: Pen, center: Point, radius: F64) {
-  glint = center - point(0.3, 0.4) * radius
-  gloss = pen.create_radial_gradient(glint.x, glint.y, radius * 0.3, center.x, center.y, radius)
-  gloss.add_color_stop(0, "#fff")
-  gloss.add_color_stop(1, "#c5cfdc")
-  trace_circle(pen, center, radius)
-  pen.fill_style = gloss
-  pen.fill()
-  stroke(pen, "rgb(20 25 45 / 0.7)", 1.0)
 }

@@ -4,9 +4,9 @@ import ../rules/parcels { parcels }
 import ../rules/round { Aim }
 import ../rules/shot { Leg }
 import ../scene/camera
+import ../scene/in_play { ball_and_dots, ball_center, dots_along }
 import ../scene/lens { square_on }
 import ../scene/playback
-import ./marks { dots_along }
 
 // The stage is a square that just holds the parcel.
 fn ghosts_around(parcel: Parcel, next_postmark: Size?, ball: Point, lens: Lens) -> List<Ghost> {

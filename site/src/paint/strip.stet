@@ -9,8 +9,8 @@ import ../rules/solid { Face }
 import ../rules/strip { Panel }
 import ../scene/lens { Projection }
 import ./face { draw_face }
+import ./golf_ball { draw_sphere }
 import ./marks { draw_trail }
-import ./parcel { draw_sphere }
 import ./ring { draw_ring }
 import ./strokes { Pen, caption, fill, stroke, trace_circle, trace_line, trace_outline }
 
