@@ -90,7 +90,6 @@ pub live inked: Size = match @latest {
 }
 
 pub live next_ring: Spot? = @round.route.get(@inked)
-pub live next_postmark: Size? = @next_ring.map(_ => @inked)
 
 pub fn open(new_number: Size) {
   @number = new_number

@@ -3,18 +3,18 @@ import browser
 import ./game
 import ./hand
 import ./layout { Layout }
+import ./overlay
+import ./paint/captions { draw_caption }
+import ./paint/ghosts { draw_ghosts }
 import ./paint/golf_ball { draw_ball }
 import ./paint/marks { draw_dot, draw_grip, draw_pull, draw_trail }
-import ./paint/parcel { Ghost, draw_ghosts, draw_parcel, draw_shadow, ghosts_of }
+import ./paint/parcel { draw_parcel, draw_shadow }
 import ./paint/ring { draw_ring }
 import ./paint/stamp { draw_cancellation }
 import ./paint/strip { Spread }
 import ./paint/strokes { Pen }
-import ./rules/bounds { Bounds }
-import ./rules/geometry { Point }
 import ./rules/postmarks { standing_of }
 import ./rules/shot { Leg }
-import ./scene/in_play { Dot, ball_and_dots, ball_center, dots_along }
 import ./scene/lens { Lens }
 import ./scene/playback
 import ./scene/unfolding { Fit, projections }
@@ -25,40 +25,17 @@ live trail: List<Leg> = match game.latest {
   none => []
 }
 
-// The guide grows with the power, but it never gives away the end of a long putt.
-live guide: List<Dot> = if game.phase == :aiming {
-  dots_along(playback.legs_within(game.round.preview(game.aim), 1.2 + F64(game.aim.power) * 0.016))
-} else {
-  []
-}
-
-// The pixels that no words may cover.
-live in_play: List<Bounds> = match viewpoint.stage_lens {
-  some(lens) => ball_and_dots(game.parcel.course.solid, ball_pixel(lens), @guide, lens)
-  none => []
-}
-
-live ghosts: List<Ghost> = match (viewpoint.measured, viewpoint.stage_lens) {
-  (some(page), some(lens)) => ghosts_of(game.round, game.next_postmark, @in_play, lens, page.stage)
-  else => []
-}
-
-fn ball_pixel(lens: Lens) -> Point {
-  course = game.parcel.course
-  ball_center(course.solid, game.ball_spot, playback.height_at(course, game.ball_spot), lens)
-}
-
-// Whether words in this part of the canvas would cover the ball, the aim's dots or a caption.
-pub fn is_taken(area: Bounds) -> Bool {
-  (@in_play + @ghosts.filter_map(ghost => ghost.named_at)).any(other => other.overlaps(area))
-}
-
 // For a moment, the strip is in front of the ball. The grip fades in once it has passed.
 live grip_opacity = game.unfolded.map(share => ((share - 0.6) / 0.15).clamp(0.0, 1.0)) else 1.0
 
 pub view Picture() {
   task repaint {
-    restart on game.round, game.clock, @guide, hand.hold, viewpoint.stage_lens, viewpoint.measured
+    restart on game.round,
+      game.clock,
+      overlay.guide,
+      hand.hold,
+      viewpoint.stage_lens,
+      viewpoint.measured
 
     (some(page), some(lens)) = (viewpoint.measured, viewpoint.stage_lens) else return
     pen = blank_canvas(page) else return
@@ -111,19 +88,22 @@ fn draw_stage(pen: Pen, lens: Lens) {
     }
 
     draw_trail(pen, @trail.filter(leg => leg.start.face == face), 0.016)
-    for dot in @guide.filter(it => it.spot.face == face) { draw_dot(pen, dot) }
+    for dot in overlay.guide.filter(it => it.spot.face == face) { draw_dot(pen, dot) }
     if game.phase == :delivered and face == course.stamp.face {
       draw_cancellation(pen, course.stamp.at)
     }
   })
 
   if hand.grip is some(ball) { draw_grip(pen, ball, @grip_opacity) }
-  draw_ghosts(pen, game.parcel, @ghosts, @in_play, lens)
+
+  // The captions come after both ghosts, so that neither tints one.
+  draw_ghosts(pen, game.parcel, overlay.targets, lens)
+  for caption in overlay.captions { draw_caption(pen, caption) }
   if (hand.hold, hand.grip) is (some(held), some(ball)) and held.is_taut {
     draw_pull(pen, ball, held.at, game.aim.power)
   }
 
-  draw_ball(pen, course.solid, game.ball_spot, ball_pixel(lens), lens)
+  draw_ball(pen, course.solid, game.ball_spot, overlay.ball_pixel(lens), lens)
 }
 
 fn draw_strip(pen: Pen, lens: Lens, page: Layout) {

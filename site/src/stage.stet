@@ -1,7 +1,7 @@
 // The space where the parcel hangs. The canvas draws it, and this hears the pointer.
 import ./game
 import ./hand
-import ./picture
+import ./overlay
 import ./rules/bounds { Bounds }
 import ./rules/geometry { point }
 import ./viewpoint
@@ -17,7 +17,7 @@ live stamp_face_name = game.parcel.course.solid.faces[game.parcel.course.stamp.f
 fn has_hint() -> Bool {
   if game.round.strokes > 0 or game.number != 0 or hand.hold is not none { return false }
   grip = hand.grip else return false
-  not picture.is_taken(Bounds.centered(grip + hint_step, hint_extent))
+  not overlay.is_taken(Bounds.centered(grip + hint_step, hint_extent))
 }
 
 pub view Stage() {

@@ -1,6 +1,5 @@
 // A postmark's ring, drawn in its face's coordinates.
 import browser
-import math { tau }
 import ../rules/geometry { Point, point }
 import ../rules/postmarks { Standing, postmark_radius }
 import ../words { ring_name }
@@ -29,11 +28,4 @@ pub fn draw_ring(pen: Pen, postmark: Int, center: Point, standing: Standing) {
   }
 
   print(pen, ring_name(postmark), center - point(0.138, 0.07), 0.23, look.lettering)
-}
-
-pub fn ring_outline(center: Point) -> List<Point> {
-  List.filled_by(32, i => {
-    around = F64(i) / 32.0 * tau
-    center + point(around.cos(), around.sin()) * postmark_radius
-  })
 }

@@ -1,17 +1,11 @@
 // The stamp, drawn in its face's coordinates.
 import browser
-import ../rules/course { stamp_size }
+import ../rules/course { stamp_corners }
 import ../rules/geometry { Point, point }
 import ./strokes { Pen, fill, print, stroke, trace_circle, trace_line, trace_outline }
 
 pub const stamp_red = "#d92f36"
 const stamp_white = "#fffaf0"
-
-pub fn stamp_corners(center: Point) -> List<Point> {
-  [point(-0.5, -0.5), point(0.5, -0.5), point(0.5, 0.5), point(-0.5, 0.5)].map(
-    corner => center + corner * stamp_size
-  )
-}
 
 pub fn draw_stamp(pen: Pen, center: Point) {
   pen.save()

@@ -12,7 +12,7 @@ import ./face { draw_face }
 import ./golf_ball { draw_sphere }
 import ./marks { draw_trail }
 import ./ring { draw_ring }
-import ./strokes { Pen, caption, fill, stroke, trace_circle, trace_line, trace_outline }
+import ./strokes { Pen, fill, stroke, trace_circle, trace_line, trace_outline }
 
 const number_radius = 8.5
 
@@ -140,7 +140,12 @@ fn Spread.busy_places(self, i: Int) -> List<Point> {
 fn draw_number(pen: Pen, number: Number) {
   trace_circle(pen, number.at, number_radius)
   fill(pen, "#fbf3e0")
-  caption(pen, "{number.value}", number.at, "#2b2118")
+  pen.save()
+  pen.font = "bold 11px system-ui, sans-serif"
+  pen.text_align = :center
+  pen.fill_style = "#2b2118"
+  pen.fill_text("{number.value}", number.at.x, number.at.y + 4.0)
+  pen.restore()
 }
 
 // A dotted arc carries the path over a cut in the strip.

@@ -55,20 +55,3 @@ pub fn print(pen: Pen, words: Str, at: Point, height: F64, color: Str) {
   pen.fill_text(words, 0, 0)
   pen.restore()
 }
-
-// Writes a few small words, centered on a pixel. A `halo` goes round each letter, to set it off
-// from whatever is under it.
-pub fn caption(pen: Pen, words: Str, at: Point, color: Str, halo: Str? = none) {
-  pen.save()
-  pen.font = "bold 11px system-ui, sans-serif"
-  pen.text_align = :center
-  if halo is some(halo_color) {
-    pen.stroke_style = halo_color
-    pen.line_width = 4.0
-    pen.stroke_text(words, at.x, at.y + 4.0)
-  }
-
-  pen.fill_style = color
-  pen.fill_text(words, at.x, at.y + 4.0)
-  pen.restore()
-}

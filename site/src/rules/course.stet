@@ -8,6 +8,12 @@ pub const tape_width = 0.42
 pub const string_width = 0.045
 pub const stamp_size = point(0.42, 0.5)
 
+pub fn stamp_corners(center: Point) -> List<Point> {
+  [point(-0.5, -0.5), point(0.5, -0.5), point(0.5, 0.5), point(-0.5, 0.5)].map(
+    corner => center + corner * stamp_size
+  )
+}
+
 pub table Surface | drag: Drag {
   paper           | 0.8
   tape            | 0.3
