@@ -30,6 +30,7 @@
   background: rgb(255 255 255 / 0.15);
 }
 
+/* The hint. Its size and place are copied into stage.stet, so change them there too. */
 .grip span {
   position: absolute;
   bottom: calc(100% + 0.275rem);

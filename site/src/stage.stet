@@ -6,7 +6,8 @@ import ./rules/bounds { Bounds }
 import ./rules/geometry { point }
 import ./viewpoint
 
-// The pixels that the hint takes up, and the step from the grip's middle to its own.
+// The pixels that the hint takes up, and the step from the grip's middle to its own. They follow
+// from `.grip span` in stage.css, and a test holds them to it.
 const hint_extent = point(144.0, 26.0)
 const hint_step = point(0.0, -51.0)
 

@@ -33,3 +33,11 @@ test "the hint goes during a pull, and comes back if that's called off" {
   tab.pointer_up()
   expect shows_hint(tab) and text_of(tab, "#putts") == "0"
 }
+
+test "the hint has the size and place that are kept clear for it" {
+  tab = open_game()
+  (hint, grip) = (tab.bounding_box(css(".grip span")), tab.bounding_box(css(".grip")))
+  extent = point(hint.width, hint.height)
+  step = point(hint.x - grip.x, hint.y - grip.y) + (extent - point(grip.width, grip.height)) / 2.0
+  expect (extent - hint_extent).length() < 1.0 and (step - hint_step).length() < 1.0
+}
