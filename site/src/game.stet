@@ -1,10 +1,11 @@
 // The state of play.
 import ./rules/ball { Spot }
 import ./rules/parcels { Post, parcels }
-import ./rules/postmarks { Inking, inkings_of }
-import ./rules/round { Aim, Round }
+import ./rules/postmarks { Inking }
+import ./rules/round { Aim, Putt }
 import ./rules/scores { Putts }
 import ./rules/shot { Shot }
+import ./rules/solid { Solid }
 import ./rules/strip { Panel, unfold }
 import ./saved
 import ./scene/noises { noises_between }
@@ -21,31 +22,19 @@ const shortest_roll = 0.1
 
 pub type Phase = aiming | rolling | stopping | delivered
 
-// A putt, with its strip, the postmarks that it collects, and how many seconds its ball rolls for.
-// The camera and the score that's shown both wait for a roll, so every putt has to have one.
-pub data Putt {
-  shot: Shot,
-  panels: List<Panel>,
-  inkings: List<Inking>,
-  seconds: F64,
-  is_replay: Bool = false,
-} where seconds > 0.0
+// A putt as it's shown, with its strip and how many seconds its ball rolls for. The camera and the
+// score that's shown both wait for a roll, so every putt has to have one.
+pub data ShownPutt { shot: Shot, inkings: List<Inking>, panels: List<Panel>, seconds: F64 }
+  where seconds > 0.0
 
-// A putt is shown in the same way when it's struck, and when the one after it is taken back.
-fn last_putt_of(played: Round) -> Putt? {
-  var before = copy played
-  struck_with = try before.take_back()
-  shot = before.preview(struck_with)
-  Putt {
-    panels: unfold(before.course.solid, shot),
-    inkings: inkings_of(shot.legs, before.route, before.collected),
-    seconds: max(playback.duration(shot), shortest_roll),
-    shot,
-  }
+fn ShownPutt.new(take struck: Putt, solid: Solid) -> ShownPutt {
+  Putt { shot, inkings } = take struck
+  (panels, seconds) = (unfold(solid, shot), max(playback.duration(shot), shortest_roll))
+  ShownPutt { shot, inkings, panels, seconds }
 }
 
 // How many of its postmarks the ball has yet to reach at this time.
-fn Putt.postmarks_ahead(self, time: F64) -> Size {
+fn ShownPutt.postmarks_ahead(self, time: F64) -> Size {
   @inkings.count(inking => playback.time_of(@shot, inking) >= time)
 }
 
@@ -53,14 +42,18 @@ pub var number = saved.parcel_number
 pub var post = saved.post
 pub var round = parcels[@number].round_by(@post)
 pub var aim = Aim {}
-pub var latest: Putt? = none
+
+// The round's putts so far, so that the one before can be shown again after Take back.
+var putts = List<ShownPutt>()
 
 // Starting over brings back the aim of the first putt, so that a near miss can be adjusted.
 var opening_aim = Aim {}
 
 // The seconds since the latest putt was struck. All that moves is worked out from this.
 pub var clock = 0.0
+var is_replay = false
 
+pub live latest: ShownPutt? = @putts.last()
 pub live parcel = parcels[@number]
 pub live par = @parcel.par_by(@post)
 pub live can_take_back = @round.strokes > 0
@@ -108,7 +101,7 @@ pub fn send_by(new_post: Post) {
 pub fn start_over() {
   @round = @parcel.round_by(@post)
   @aim = @opening_aim
-  @latest = none
+  @putts.clear()
   saved.show_delivery()
 }
 
@@ -118,22 +111,23 @@ pub fn set_aim(new_aim: Aim) {
 
 pub fn putt() {
   if @phase != :aiming { return }
-  _ = @round.putt(@aim) else return
+  struck = @round.putt(@aim) else return
   if @round.strokes == 1 { @opening_aim = @aim }
-  if @round.is_delivered() and Putts.of(@round.strokes) is some(putts) {
-    saved.record_delivery(@post, @parcel.name, putts)
+  if @round.is_delivered() and Putts.of(@round.strokes) is some(score) {
+    saved.record_delivery(@post, @parcel.name, score)
   }
 
   sound.play(:strike)
+  @putts.push(ShownPutt(struck, @round.course.solid))
+  @is_replay = false
   @clock = 0.0
-  @latest = last_putt_of(@round)
 }
 
 // The putt before comes back with its ball at rest and its strip unfolded. A putt that delivered
 // the parcel has already counted, so its score stays.
 pub fn take_back() {
   @aim = @round.take_back() else return
-  @latest = last_putt_of(@round)
+  _ = @putts.pop()
   if @latest is some(putt) { @clock = putt.seconds + pause + unfolding_seconds }
   sound.hush()
   saved.show_delivery()
@@ -142,7 +136,7 @@ pub fn take_back() {
 // Shows the latest putt again. That changes nothing in the round, or in the aim.
 pub fn replay() {
   if @phase == :rolling { return }
-  if edit @latest is some(putt) { putt.is_replay = true }
+  @is_replay = true
   @clock = 0.0
 }
 
@@ -171,7 +165,7 @@ fn advance(seconds: F64) {
 
 fn move_clock_to(time: F64) {
   putt = @latest else return
-  if @clock < putt.seconds <= time and not putt.is_replay { come_to_rest(putt.shot) }
+  if @clock < putt.seconds <= time and not @is_replay { come_to_rest(putt.shot) }
   @clock = time
 }
 

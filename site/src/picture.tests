@@ -259,7 +259,8 @@ test "a caption leaves the aim's dots in view, and most of the ring or stamp tha
   parcel = parcel_named("The Small Box")
   solid = parcel.course.solid
   var round = parcel.round_by(:registered)
-  shot = round.putt(Aim { degrees: 90, power: 17 }) else panic("the round has only just begun")
+  shot =
+    round.putt(Aim { degrees: 90, power: 17 })?.shot else panic("the round has only just begun")
   tab = open_registered()
   tab.resize(width, height)
   play(tab, 90, 17)

@@ -28,7 +28,7 @@ test "every parcel can be delivered in one putt, and then takes no more" {
 
 test "a ball that skids over the stamp isn't delivered" {
   var round = Round(parcels[0].course, parcels[0].tee)
-  shot = round.putt(Aim { degrees: 90, power: 70 }) else panic("there was no shot")
+  shot = round.putt(Aim { degrees: 90, power: 70 })?.shot else panic("there was no shot")
   expect shot.legs.any(leg => leg.drag == 5.0) and not round.is_delivered()
 }
 

@@ -3,7 +3,7 @@ import ./angle { Angle, degree, full_turn }
 import ./ball { Ball, Spot }
 import ./course { Course, Surface, stamp_size }
 import ./geometry { slack }
-import ./postmarks { Route, collects_in_turn, inkings_of }
+import ./postmarks { Inking, Route, collects_in_turn, inkings_of }
 import ./shot { Shot }
 
 part proofs/round
@@ -65,6 +65,9 @@ pub fn Aim.following(self, shot: Shot) -> Aim {
 pub fn degrees_of(heading: Angle) -> Degrees {
   (90 - (heading + degree / 2) / degree).floor_mod(360)
 }
+
+// What comes of striking the ball: the way that it goes, and the postmarks that it collects.
+pub data Putt { shot: Shot, inkings: List<Inking> }
 
 // A putt that hasn't been taken back, with the lie and the postmarks from just before it.
 data KeptPutt { aim: Aim, lie: Spot, collected: Size }
@@ -128,27 +131,27 @@ pub proof fn postmarks_never_move_the_ball(first: Round, second: Round, aim: Aim
 
 // Each putt costs one stroke, and leaves the ball where the shot ends. There are none after
 // delivery.
-pub fn Round.putt(edit self, aim: Aim) -> Shot? {
+pub fn Round.putt(edit self, aim: Aim) -> Putt? {
   claim (result is none) == (old self).is_delivered()
   claim if result is none { identical(self, old self) }
-  claim if result is some(shot) {
-    last = shot.legs[shot.legs.size - 1]
-    is_shot_of(old self, aim, shot)
+  claim if result is some(putt) {
+    last = putt.shot.legs[putt.shot.legs.size - 1]
+    is_shot_of(old self, aim, putt.shot)
       and @strokes == old @strokes + 1
       and @lie.face == last.start.face
       and identical(@lie.at, last.start.ahead(last.length))
   }
 
   // It keeps the postmarks that were held, and adds just those that it reaches in turn.
-  claim if result is some(shot) {
-    inkings = inkings_of(shot.legs, @route, old @collected)
-    collects_in_turn(shot.legs, @route, old @collected, inkings)
-      and @collected == old @collected + inkings.size
+  claim if result is some(putt) {
+    identical(putt.inkings, inkings_of(putt.shot.legs, @route, old @collected))
+      and collects_in_turn(putt.shot.legs, @route, old @collected, putt.inkings)
+      and @collected == old @collected + putt.inkings.size
   }
 
   // A soft putt hops no string, wherever the ball lies.
-  claim if result is some(shot) and aim.power <= 18 {
-    every leg in shot.legs { leg.event is not :hop(_) }
+  claim if result is some(putt) and aim.power <= 18 {
+    every leg in putt.shot.legs { leg.event is not :hop(_) }
   }
 
   claim identical(@course, old @course) and identical(@route, old @route)
@@ -159,11 +162,12 @@ pub fn Round.putt(edit self, aim: Aim) -> Shot? {
   // A soft putt is within the speed at which a Shot is known to hop no string.
   prove if aim.power <= 18 { aim.speed() <= 1.698 }
   shot = @preview(aim)
+  inkings = inkings_of(shot.legs, @route, @collected)
   @kept.push(KeptPutt { aim, lie: @lie, collected: @collected })
   @lie = shot.finish().spot()
   @strokes += 1
-  @collected += inkings_of(shot.legs, @route, @collected).size
-  shot
+  @collected += inkings.size
+  Putt { shot, inkings }
 }
 
 // Undoes the last putt, even one that delivered the parcel, and returns the aim that it was struck

@@ -45,7 +45,7 @@ fn aim_for(round: Round, stroke: Stroke) -> Aim {
 
 fn judged_putt(number: Size, edit round: Round, aim: Aim) {
   before = copy round
-  shot = round.putt(aim) else return
+  shot = round.putt(aim)?.shot else return
   expect shot.legs[0].start.spot() == before.lie
   judge(parcels[number].course, shot)
   judge_wrapping(parcels[number].course, loops[number], shot)
@@ -65,7 +65,7 @@ test "the aim that's offered after a corner always moves the ball" (strokes: Lis
     var round = tee_off(number)
     for stroke in strokes {
       aim = aim_for(round, stroke)
-      shot = round.putt(aim) else break
+      shot = round.putt(aim)?.shot else break
       if shot.last_leg().event != :corner { continue }
       offered = aim.following(shot)
       turn = angle.between(shot.finish().heading, offered.heading())
@@ -83,7 +83,7 @@ test "a ball that's exactly 0.025 wide of a corner stops against it, and can be 
 
   aim = Aim { degrees: 180, power: 13 }
   expect faces_crossed(round, aim) == ["Side C"]
-  shot = round.putt(aim) else panic("it was already delivered")
+  shot = round.putt(aim)?.shot else panic("it was already delivered")
   expect shot.last_leg().event == :corner
   expect round.preview(aim.following(shot)).legs[0].length > 0.1
 }
@@ -425,7 +425,7 @@ test "every putt of a registered round keeps the rules, and goes as an ordinary 
   var round = parcel.round_by(:registered), held = 0
   for errand in errands {
     (aim, ordinary) = (aim_for_errand(round, errand), Round(parcel.course, round.lie))
-    shot = round.putt(aim) else break
+    shot = round.putt(aim)?.shot else break
     expect shot == ordinary.preview(aim)
     judge(parcel.course, shot)
     judge_wrapping(parcel.course, loops[number % parcels.size], shot)
@@ -474,7 +474,7 @@ test "a round is what its kept putts alone would make it, and a putt that's take
     match turn {
       :play(errand) => {
         aim = aim_for_errand(round, errand)
-        if round.putt(aim) is some(shot) { kept.push((aim, shot)) }
+        if round.putt(aim) is some(putt) { kept.push((aim, putt.shot)) }
       }
       :think_again => {
         last = kept.pop()

@@ -27,7 +27,7 @@ test "a shot that laps the cube lists the faces that it crosses twice" {
 fn names_after(number: Size, aims: [(Int, Int)]) -> List<Text> {
   var round = Round(parcels[number].course, parcels[number].tee), listed = List<Text>()
   for (degrees, power) in aims {
-    shot = round.putt(Aim { degrees, power }) else panic("it was already delivered")
+    shot = round.putt(Aim { degrees, power })?.shot else panic("it was already delivered")
     listed = names(round.course, shot)
   }
 

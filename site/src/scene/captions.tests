@@ -191,7 +191,8 @@ test "on a large stage, both captions find a place at every aim" {
   parcel = parcel_named("The Small Box")
   solid = parcel.course.solid
   var round = parcel.round_by(:registered)
-  shot = round.putt(Aim { degrees: 90, power: 17 }) else panic("the round has only just begun")
+  shot =
+    round.putt(Aim { degrees: 90, power: 17 })?.shot else panic("the round has only just begun")
   stage = Bounds.centered(point(0.0, 0.0), point(670.0, 451.0))
   lens = Lens {
     turn: turn_after(parcel, shot),

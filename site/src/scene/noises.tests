@@ -27,7 +27,7 @@ test "each edge, hop, bounce and corner is heard once, at any frame rate" (
   for parcel in parcels {
     var round = Round(parcel.course, parcel.tee)
     for aim in aims.flat_map(it => [it, it]) {
-      shot = round.putt(aim) else break
+      shot = round.putt(aim)?.shot else break
       var heard = 0, time = 0.0
       while time <= playback.duration(shot) {
         heard += noises_between(shot, time, time + frame).size

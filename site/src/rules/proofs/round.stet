@@ -7,15 +7,15 @@ pub fn repeats_after_taking_back(round: Round, aim: Aim) -> ProofOnly<Bool> {
   claim result
 
   var played = copy round
-  first_shot = played.putt(aim) else return proof_only(true)
+  first_putt = played.putt(aim) else return proof_only(true)
   after_first = copy played
   struck_with = played.take_back()
   undone = copy played
-  second_shot = played.putt(aim)
+  second_putt = played.putt(aim)
   proof_only(
     struck_with == some(aim)
       and identical(undone, round)
-      and identical(second_shot, some(first_shot))
+      and identical(second_putt, some(first_putt))
       and identical(played, after_first)
   )
 }
