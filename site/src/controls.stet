@@ -108,6 +108,6 @@ view Stepper(figure: Str, less: Str, more: Str, on.step: Int) {
 view Receipt() {
   <div class="receipt" role="alert">
     <strong>"Delivered"</strong>
-    <p>{words.verdict(game.round.strokes, game.par)}</p>
+    <p>{words.verdict(game.round.strokes(), game.par)}</p>
   </div>
 }

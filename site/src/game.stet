@@ -56,7 +56,7 @@ var is_replay = false
 pub live latest: ShownPutt? = @putts.last()
 pub live parcel = parcels[@number]
 pub live par = @parcel.par_by(@post)
-pub live can_take_back = @round.strokes > 0
+pub live can_take_back = @round.strokes() > 0
 pub live scores = saved.scores(@post)
 pub live seconds_at_rest = @latest.map(putt => @clock - putt.seconds)
 
@@ -112,8 +112,8 @@ pub fn set_aim(new_aim: Aim) {
 pub fn putt() {
   if @phase != :aiming { return }
   struck = @round.putt(@aim) else return
-  if @round.strokes == 1 { @opening_aim = @aim }
-  if @round.is_delivered() and Putts.of(@round.strokes) is some(score) {
+  if @round.strokes() == 1 { @opening_aim = @aim }
+  if @round.is_delivered() and Putts.of(@round.strokes()) is some(score) {
     saved.record_delivery(@post, @parcel.name, score)
   }
 

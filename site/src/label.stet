@@ -16,7 +16,7 @@ pub view Label() {
       if game.post == :registered { <Route/> }
     </div>
     <dl class="score">
-      <div><dt>"Putts"</dt><dd id="putts">"{game.round.strokes}"</dd></div>
+      <div><dt>"Putts"</dt><dd id="putts">"{game.round.strokes()}"</dd></div>
       <div><dt>"Par"</dt><dd id="par">"{game.par}"</dd></div>
       <div><dt>"Best"</dt><dd id="best">{@best}</dd></div>
     </dl>

@@ -16,7 +16,7 @@ live stamp_face_name = game.parcel.course.solid.faces[game.parcel.course.stamp.f
 
 // The hint is for the first parcel's tee, and it gives way to a caption or the aim's dots.
 fn has_hint() -> Bool {
-  if game.round.strokes > 0 or game.number != 0 or hand.hold is not none { return false }
+  if game.round.strokes() > 0 or game.number != 0 or hand.hold is not none { return false }
   grip = hand.grip else return false
   not overlay.is_taken(Bounds.centered(grip + hint_step, hint_extent))
 }

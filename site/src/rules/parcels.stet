@@ -32,7 +32,7 @@ pub fn Parcel.par_by(self, post: Post) -> Int {
 
 pub fn Parcel.round_by(self, post: Post) -> Round {
   claim identical(result.course, @course) and identical(result.lie, @tee)
-  claim result.strokes == 0 and result.collected == 0
+  claim result.strokes() == 0 and result.collected == 0
   claim if post == :registered { identical(result.route, @route) } else { result.route.is_empty() }
 
   Round(@course, @tee, route: if post == :registered { @route } else { [] })

@@ -23,7 +23,7 @@ test "every parcel can be delivered in one putt, and then takes no more" {
   expect not round.is_delivered()
   expect round.putt(aces[number]) is not none
   expect round.is_delivered()
-  expect round.putt(aces[number]) is none and round.strokes == 1
+  expect round.putt(aces[number]) is none and round.strokes() == 1
 }
 
 test "a ball that skids over the stamp isn't delivered" {

@@ -20,9 +20,9 @@ pub data Inking { postmark: Size, leg: Size, distance: F64 }
 
 pub type Standing = collected | next | later
 
-// How a postmark stands, when the route's first `held` have been collected.
-pub fn standing_of(postmark: Int, held: Size) -> Standing {
-  if postmark < held { :collected } else if postmark == held { :next } else { :later }
+// How a postmark stands, once the route's first `collected` have been.
+pub fn standing_of(postmark: Int, collected: Size) -> Standing {
+  if postmark < collected { :collected } else if postmark == collected { :next } else { :later }
 }
 
 // After going this far, the ball's center is on or inside the ring with this middle.
@@ -86,22 +86,27 @@ fn distance_along(leg: Leg, ring: Spot) -> F64? {
   if distance <= leg.length { distance } else { none }
 }
 
-// The rule of the postmarks. Those after the first `held` are collected in order, each on a later
-// leg than the one before, and just where the ball reaches its ring. Every other leg misses the
-// ring whose turn it is.
-pub spec fn collects_in_turn(legs: [Leg], route: [Spot], held: Size, inkings: [Inking]) -> Bool {
-  held + inkings.size <= route.size
+// The rule of the postmarks. Of those that aren't `collected` yet, each is inked in order, on a
+// later leg than the one before, and just where the ball reaches its ring. Every other leg misses
+// the ring whose turn it is.
+pub spec fn collects_in_turn(
+  legs: [Leg],
+  route: [Spot],
+  collected: Size,
+  inkings: [Inking],
+) -> Bool {
+  collected + inkings.size <= route.size
     and (every i, inking in inkings {
-      inking.postmark == held + i
+      inking.postmark == collected + i
         and start_of_turn(inkings, i) <= inking.leg < legs.size
-        and reaches_ring(legs[inking.leg], route[held + i], inking.distance)
+        and reaches_ring(legs[inking.leg], route[collected + i], inking.distance)
         and (every n in start_of_turn(inkings, i)..inking.leg {
-          misses_ring(legs[n], route[held + i])
+          misses_ring(legs[n], route[collected + i])
         })
     })
-    and (held + inkings.size == route.size
+    and (collected + inkings.size == route.size
       or (every n in start_of_turn(inkings, inkings.size)..legs.size {
-        misses_ring(legs[n], route[held + inkings.size])
+        misses_ring(legs[n], route[collected + inkings.size])
       }))
 }
 
@@ -110,10 +115,10 @@ pub spec fn start_of_turn(inkings: [Inking], count: Int) -> Int {
   if 0 < count <= inkings.size { inkings[count - 1].leg + 1 } else { 0 }
 }
 
-// The postmarks that a shot's legs collect, when the route's first `held` have been already.
-pub fn inkings_of(legs: [Leg], route: Route, held: Size) -> List<Inking> {
-  require held <= route.size
-  claim collects_in_turn(legs, route, held, result)
+// The postmarks that a shot's legs collect, when the route's first `collected` have been already.
+pub fn inkings_of(legs: [Leg], route: Route, collected: Size) -> List<Inking> {
+  require collected <= route.size
+  claim collects_in_turn(legs, route, collected, result)
 
   // A player who gets the ball into three rings in order is never left without one of them.
   claim if route.size == 3 {
@@ -123,7 +128,7 @@ pub fn inkings_of(legs: [Leg], route: Route, held: Size) -> List<Inking> {
           misses_ring(legs[first], route[0])
             or misses_ring(legs[second], route[1])
             or misses_ring(legs[third], route[2])
-            or held + result.size == 3
+            or collected + result.size == 3
         }
       }
     }
@@ -131,9 +136,9 @@ pub fn inkings_of(legs: [Leg], route: Route, held: Size) -> List<Inking> {
 
   var inkings = List<Inking>()
   for number, leg in legs {
-    invariant collects_in_turn(legs[..number], route, held, inkings)
+    invariant collects_in_turn(legs[..number], route, collected, inkings)
 
-    postmark = held + inkings.size
+    postmark = collected + inkings.size
     if postmark < route.size and distance_along(leg, route[postmark]) is some(distance) {
       inkings.push(Inking { postmark, leg: number, distance })
     }

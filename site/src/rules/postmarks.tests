@@ -11,8 +11,8 @@ fn ring_at(face: Size, x: F64, y: F64) -> Spot { Spot { face, at: point(x, y) } 
 fn in_middles(faces: [Size]) -> Route { faces.map(face => ring_at(face, 0.0, 0.0)) }
 
 // Each postmark that a putt along that line collects, with the leg that it's on.
-fn collected(range: F64, route: Route, held: Size = 0) -> List<(Size, Size)> {
-  inkings_of(putt(bare_cube, 0, range).legs, route, held).map(it => (it.postmark, it.leg))
+fn inked_by(range: F64, route: Route, collected: Size = 0) -> List<(Size, Size)> {
+  inkings_of(putt(bare_cube, 0, range).legs, route, collected).map(it => (it.postmark, it.leg))
 }
 
 test "one putt can collect several postmarks, each as the ball's center gets to its ring" {
@@ -22,33 +22,33 @@ test "one putt can collect several postmarks, each as the ball's center gets to 
 }
 
 test "a ring that's reached out of turn has to be reached again" {
-  expect collected(7.0, in_middles([2, 1, 3])) == [(0, 2)]
-  expect collected(10.0, in_middles([2, 1, 3])) == [(0, 2), (1, 5)]
+  expect inked_by(7.0, in_middles([2, 1, 3])) == [(0, 2)]
+  expect inked_by(10.0, in_middles([2, 1, 3])) == [(0, 2), (1, 5)]
 }
 
-test "a postmark that's held already isn't collected again" {
-  expect collected(10.0, in_middles([1, 2, 3]), held: 2) == [(2, 3)]
-  expect collected(10.0, in_middles([1, 2, 3]), held: 3) == []
-  expect collected(10.0, []) == []
+test "a postmark that's been collected isn't collected again" {
+  expect inked_by(10.0, in_middles([1, 2, 3]), collected: 2) == [(2, 3)]
+  expect inked_by(10.0, in_middles([1, 2, 3]), collected: 3) == []
+  expect inked_by(10.0, []) == []
 }
 
 test "a ball that stops exactly on a ring collects it, and one that's just short doesn't" {
   for tenths in 3..=10 {
     route: Route = [ring_at(1, F64(tenths) / 10.0 - 0.75, 0.0)]
-    expect collected(1.0 + F64(tenths) / 10.0, route) == [(0, 1)]
-    expect collected(0.9999 + F64(tenths) / 10.0, route) == []
+    expect inked_by(1.0 + F64(tenths) / 10.0, route) == [(0, 1)]
+    expect inked_by(0.9999 + F64(tenths) / 10.0, route) == []
   }
 }
 
 test "a ball that only touches a ring's side collects it, and one that's just wide doesn't" {
   side = each(-1.0, 1.0)
-  expect collected(7.0, [ring_at(3, 0.1, side * 0.25)]) == [(0, 3)]
-  expect collected(7.0, [ring_at(3, 0.1, side * 0.2501)]) == []
+  expect inked_by(7.0, [ring_at(3, 0.1, side * 0.25)]) == [(0, 3)]
+  expect inked_by(7.0, [ring_at(3, 0.1, side * 0.2501)]) == []
 }
 
 test "a ring behind the ball is collected only if the ball starts in it" {
-  expect collected(0.5, [ring_at(0, -0.24, 0.0)]) == [(0, 0)]
-  expect collected(0.5, [ring_at(0, -0.26, 0.0)]) == []
+  expect inked_by(0.5, [ring_at(0, -0.24, 0.0)]) == [(0, 0)]
+  expect inked_by(0.5, [ring_at(0, -0.26, 0.0)]) == []
 }
 
 // A slow model, which follows the ball through space in tiny steps. It returns how far the ball has
@@ -100,8 +100,8 @@ test "on any shape, the postmarks are collected where a slow model finds them" (
       rings.insert(0, Spot { face: leg.start.face, at })
     }
 
-    for held in 0..=rings.size {
-      judge_inkings(course.solid, shot, rings[held..], inkings_of(shot.legs, rings, held))
+    for collected in 0..=rings.size {
+      judge_inkings(course.solid, shot, rings[collected..], inkings_of(shot.legs, rings, collected))
     }
   }
 }

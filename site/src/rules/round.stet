@@ -77,19 +77,22 @@ pub type Round {
   pub readonly course: Course,
   pub readonly route: Route,
   pub readonly lie: Spot,
-  pub readonly strokes: Int,
   pub readonly collected: Size,
   kept: List<KeptPutt> = [],
 }
-  claim @strokes == @kept.size and @collected <= @route.size
+  claim @collected <= @route.size
   claim every putt in @kept { putt.collected <= @route.size }
 
 pub fn Round.new(take course: Course, tee: Spot, take route: Route = []) -> Round {
-  claim identical(result.course, old course) and identical(result.lie, tee) and result.strokes == 0
+  claim identical(result.course, old course)
+    and identical(result.lie, tee)
+    and result.strokes() == 0
   claim identical(result.route, old route) and result.collected == 0
 
-  Round { course, route, lie: tee, strokes: 0, collected: 0 }
+  Round { course, route, lie: tee, collected: 0 }
 }
+
+pub fn Round.strokes(self) -> Int { @kept.size }
 
 // A ball that's too fast skids across the stamp. It has to stop there, with every postmark.
 pub fn Round.is_delivered(self) -> Bool {
@@ -137,12 +140,12 @@ pub fn Round.putt(edit self, aim: Aim) -> Putt? {
   claim if result is some(putt) {
     last = putt.shot.legs[putt.shot.legs.size - 1]
     is_shot_of(old self, aim, putt.shot)
-      and @strokes == old @strokes + 1
+      and @strokes() == (old self).strokes() + 1
       and @lie.face == last.start.face
       and identical(@lie.at, last.start.ahead(last.length))
   }
 
-  // It keeps the postmarks that were held, and adds just those that it reaches in turn.
+  // It keeps the postmarks that it had, and adds just those that it reaches in turn.
   claim if result is some(putt) {
     identical(putt.inkings, inkings_of(putt.shot.legs, @route, old @collected))
       and collects_in_turn(putt.shot.legs, @route, old @collected, putt.inkings)
@@ -165,7 +168,6 @@ pub fn Round.putt(edit self, aim: Aim) -> Putt? {
   inkings = inkings_of(shot.legs, @route, @collected)
   @kept.push(KeptPutt { aim, lie: @lie, collected: @collected })
   @lie = shot.finish().spot()
-  @strokes += 1
   @collected += inkings.size
   Putt { shot, inkings }
 }
@@ -173,12 +175,15 @@ pub fn Round.putt(edit self, aim: Aim) -> Putt? {
 // Undoes the last putt, even one that delivered the parcel, and returns the aim that it was struck
 // with.
 pub fn Round.take_back(edit self) -> Aim? {
-  claim (result is none) == (old @strokes == 0)
-  claim if result is none { identical(self, old self) } else { @strokes == old @strokes - 1 }
+  claim (result is none) == ((old self).strokes() == 0)
+  claim if result is none {
+    identical(self, old self)
+  } else {
+    @strokes() == (old self).strokes() - 1
+  }
 
   putt = try @kept.pop()
   @lie = putt.lie
-  @strokes -= 1
   @collected = putt.collected
   putt.aim
 }

@@ -329,7 +329,7 @@ test "the very middle of a knot costs two hops, as a near miss does" {
   aim = Aim { degrees: each(44, 45, 46), power: 60 }
   expect string_events(round, aim) == ["hop on Bottom", "hop on Bottom"]
   judged_putt(2, edit round, aim)
-  expect round.is_delivered() and round.strokes == 3
+  expect round.is_delivered() and round.strokes() == 3
 }
 
 // Plays a putt, and returns the faces that it crossed, with the postmark that each collected.
@@ -353,7 +353,7 @@ test "a putt that collects all three postmarks and stops on the stamp is a hole 
   var round = small_box
   expect registered_putt(edit round, 49, 95)
     == "Top, Back, Right 1, Bottom, Front 2, Top, Left 3, Back, Bottom"
-  expect round.is_delivered() and round.putt(Aim {}) is none and round.strokes == 1
+  expect round.is_delivered() and round.putt(Aim {}) is none and round.strokes() == 1
 }
 
 test "a ball that stops on the stamp too soon is putted on from there" {
@@ -366,7 +366,7 @@ test "a ball that stops on the stamp too soon is putted on from there" {
   expect registered_putt(edit round, 40, 55) == "Bottom, Right, Front 2, Top, Left 3"
   expect not round.is_delivered()
   expect registered_putt(edit round, 0, 60) == "Left, Top, Right, Bottom"
-  expect round.is_delivered() and round.strokes == 4
+  expect round.is_delivered() and round.strokes() == 4
 }
 
 test "rolling through a ring out of turn, or stopping in it, collects nothing" {
@@ -422,18 +422,19 @@ test "every putt of a registered round keeps the rules, and goes as an ordinary 
 ) {
   set_time_limit(120s)
   parcel = parcels[number % parcels.size]
-  var round = parcel.round_by(:registered), held = 0
+  var round = parcel.round_by(:registered), collected = 0
   for errand in errands {
     (aim, ordinary) = (aim_for_errand(round, errand), Round(parcel.course, round.lie))
     shot = round.putt(aim)?.shot else break
     expect shot == ordinary.preview(aim)
     judge(parcel.course, shot)
     judge_wrapping(parcel.course, loops[number % parcels.size], shot)
-    inkings = inkings_of(shot.legs, parcel.route, held)
-    judge_inkings(parcel.course.solid, shot, parcel.route[held..], inkings)
-    held += inkings.size
-    expect round.collected == held
-    expect round.is_delivered() == (held == 3 and Round(parcel.course, round.lie).is_delivered())
+    inkings = inkings_of(shot.legs, parcel.route, collected)
+    judge_inkings(parcel.course.solid, shot, parcel.route[collected..], inkings)
+    collected += inkings.size
+    expect round.collected == collected
+    expect round.is_delivered()
+      == (collected == 3 and Round(parcel.course, round.lie).is_delivered())
   }
 }
 
@@ -485,6 +486,6 @@ test "a round is what its kept putts alone would make it, and a putt that's take
 
     var model = copy start
     for (aim, _) in kept { _ = model.putt(aim) }
-    expect round == model and round.strokes == kept.size
+    expect round == model and round.strokes() == kept.size
   }
 }

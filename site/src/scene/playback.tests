@@ -29,8 +29,8 @@ test "a shot can be cut off at a distance" {
 test "at the time of an inking, the ball is on the rim of its ring" (aim: Aim) {
   for parcel in parcels {
     shot = parcel.round_by(:registered).preview(aim)
-    for held in 0..3 {
-      for inking in inkings_of(shot.legs, parcel.route, held) {
+    for collected in 0..3 {
+      for inking in inkings_of(shot.legs, parcel.route, collected) {
         (ring, ball) = (parcel.route[inking.postmark], ball_at(shot, time_of(shot, inking)))
         expect ball.face == ring.face and (ball.at - ring.at).length().is_near(0.25, 1e-6)
         expect time_of(shot, inking) <= duration(shot)

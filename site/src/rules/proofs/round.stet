@@ -62,11 +62,11 @@ pub spec fn kept_aims(start: Round, moves: [Move]) -> [Aim] {
 // However putts are struck and taken back, the round is just what the kept ones alone would make
 // it.
 pub proof fn only_kept_putts_count(start: Round, moves: [Move]) {
-  require start.strokes == 0
+  require start.strokes() == 0
 
   spec aims = kept_aims(start, moves)
   claim if after_moves(start, moves) is some(round) {
-    identical(after_putts(start, aims), some(round)) and round.strokes == aims.size
+    identical(after_putts(start, aims), some(round)) and round.strokes() == aims.size
   }
 
   if moves.size > 0 { only_kept_putts_count(start, moves[..moves.size - 1]) }
