@@ -86,15 +86,19 @@ pub live next_ring: Spot? = @round.route.get(@inked)
 
 pub fn open(new_number: Size) {
   @number = new_number
-  @opening_aim = Aim {}
   saved.remember_parcel(@parcel.name)
-  start_over()
+  start_afresh()
 }
 
 pub fn send_by(new_post: Post) {
   @post = new_post
-  @opening_aim = Aim {}
   saved.remember_post(new_post)
+  start_afresh()
+}
+
+// Another parcel or kind of post has no near miss to adjust.
+fn start_afresh() {
+  @opening_aim = Aim {}
   start_over()
 }
 
@@ -102,7 +106,7 @@ pub fn start_over() {
   @round = @parcel.round_by(@post)
   @aim = @opening_aim
   @putts.clear()
-  saved.show_delivery()
+  saved.announce_score()
 }
 
 pub fn set_aim(new_aim: Aim) {
@@ -130,7 +134,7 @@ pub fn take_back() {
   _ = @putts.pop()
   if @latest is some(putt) { @clock = putt.seconds + pause + unfolding_seconds }
   sound.hush()
-  saved.show_delivery()
+  saved.announce_score()
 }
 
 // Shows the latest putt again. That changes nothing in the round, or in the aim.
@@ -172,5 +176,5 @@ fn move_clock_to(time: F64) {
 fn come_to_rest(shot: Shot) {
   @aim = @aim.following(shot)
   if @round.is_delivered() { sound.play(:delivery) }
-  saved.show_delivery()
+  saved.announce_score()
 }
