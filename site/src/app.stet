@@ -3,9 +3,9 @@ import widgets/toasts { ToastList }
 import widgets/tooltips { Tooltips }
 import ./commands
 import ./controls { Controls }
-import ./focus
 import ./game
 import ./help { Help }
+import ./keyboard
 import ./label { Label }
 import ./mat { Mat }
 import ./picture { Picture }
@@ -24,7 +24,7 @@ var is_shelf_open = false
 var is_help_open = false
 
 view Page() {
-  <main class="light" on.mount={focus.watch_clicks()} on.keydown={commands.press_key(event)}>
+  <main class="light" on.mount={keyboard.watch_clicks()} on.keydown={keyboard.press(event)}>
     <header class="masthead">
       <h1>"Putting Around the Parcel"</h1>
       <label>

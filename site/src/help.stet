@@ -1,7 +1,7 @@
 // How to play.
 import widgets/dialog { Dialog }
 import widgets/shortcuts
-import ./commands
+import ./keyboard
 
 pub view Help(on.close) {
   <Dialog class="help" aria-label="How to play" on.close={on.close()}>
@@ -64,6 +64,6 @@ pub view Help(on.close) {
         "putt collected one."
       </dd>
     </dl>
-    <shortcuts.Sheet class="keys" commands={commands.keys}/>
+    <shortcuts.Sheet class="keys" commands={keyboard.keys}/>
   </Dialog>
 }
