@@ -1,13 +1,13 @@
 import ../rules/bounds { Bounds }
-import ../rules/parcels { parcels }
-import ../rules/round { Aim, Round }
+import ../rules/parcels { parcel_named, parcels }
+import ../rules/round { Aim }
 import ../rules/strip { unfold }
 import ../scene/lens { Lens, spin }
 import ../scene/unfolding { Fit, projections }
 
 // The numbers on the strip of a putt from the tee, once it's lying on a mat of this extent.
 fn numbers_on(parcel: Parcel, aim: Aim, extent: Point, route: [Spot] = []) -> List<Number> {
-  (solid, shot) = (parcel.course.solid, Round(parcel.course, parcel.tee).preview(aim))
+  (solid, shot) = (parcel.course.solid, parcel.round_by(:ordinary).preview(aim))
   panels = unfold(solid, shot)
   fit = Fit(panels, solid, Bounds { low: point(0.0, 0.0), high: extent })
   stage = Lens { turn: spin(0.0), center: point(0.0, 0.0), scale: 100.0 }
@@ -26,7 +26,9 @@ fn any_overlap(numbers: [Number]) -> Bool {
 const phone = point(350.0, 120.0)
 
 test "on a phone, the numbers of a strip with 18 faces don't cover each other" {
-  expect not any_overlap(numbers_on(parcels[7], Aim { degrees: 3, power: 99 }, phone))
+  expect not any_overlap(
+    numbers_on(parcel_named("The Picture Frame"), Aim { degrees: 3, power: 99 }, phone)
+  )
 }
 
 test "on a mat of any size, no number covers another" (aim: Aim, width: u8, height: u8) {
@@ -36,7 +38,7 @@ test "on a mat of any size, no number covers another" (aim: Aim, width: u8, heig
 
 test "on a large mat, every face has its number" (aim: Aim) {
   for parcel in parcels {
-    count = unfold(parcel.course.solid, Round(parcel.course, parcel.tee).preview(aim)).size
+    count = unfold(parcel.course.solid, parcel.round_by(:ordinary).preview(aim)).size
     numbers = numbers_on(parcel, aim, point(1500.0, 600.0))
     expect numbers.map(number => number.value) == List.filled_by(count, i => i + 1)
   }

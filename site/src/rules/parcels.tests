@@ -19,7 +19,7 @@ pub const aces: List<Aim> = [
 
 test "every parcel can be delivered in one putt, and then takes no more" {
   number = each(0..parcels.size)
-  var round = Round(parcels[number].course, parcels[number].tee)
+  var round = parcels[number].round_by(:ordinary)
   expect not round.is_delivered()
   expect round.putt(aces[number]) is not none
   expect round.is_delivered()
@@ -27,7 +27,7 @@ test "every parcel can be delivered in one putt, and then takes no more" {
 }
 
 test "a ball that skids over the stamp isn't delivered" {
-  var round = Round(parcels[0].course, parcels[0].tee)
+  var round = parcel_named("The Small Box").round_by(:ordinary)
   shot = round.putt(Aim { degrees: 90, power: 70 })?.shot else panic("there was no shot")
   expect shot.legs.any(leg => leg.drag == 5.0) and not round.is_delivered()
 }
@@ -45,7 +45,7 @@ test "every stamp lies wholly on its face, clear of tape and string" {
 
 test "whatever is played, the ball stays on the parcel" (aims: List<Aim>) {
   for parcel in parcels {
-    var round = Round(parcel.course, parcel.tee)
+    var round = parcel.round_by(:ordinary)
     for aim in aims {
       _ = round.putt(aim)
       expect parcel.course.solid.faces[round.lie.face].depth_of(round.lie.at) > -1e-9
@@ -55,7 +55,7 @@ test "whatever is played, the ball stays on the parcel" (aims: List<Aim>) {
 
 test "no parcel is delivered by putting without aiming" {
   for parcel in parcels {
-    var round = Round(parcel.course, parcel.tee)
+    var round = parcel.round_by(:ordinary)
     _ = round.putt(Aim {})
     expect not round.is_delivered()
   }

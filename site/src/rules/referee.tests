@@ -5,7 +5,7 @@ import ./course { Course }
 import ./geometry { Point, Vector }
 import ./shot { Leg, Shot }
 import ./solid { Face, Solid }
-import ./strip { unfold }
+import ./strip { Panel, unfold }
 
 // Rounding stays well under this, and nothing this small can be seen.
 pub const slack = 1e-6
@@ -59,7 +59,13 @@ pub fn judge(course: Course, shot: Shot) {
     }
   }
 
-  judge_strip(course.solid, shot, runs)
+  panels = unfold(course.solid, shot)
+  judge_strip(course.solid, shot, panels)
+
+  // The ball really rolls on each face that it's said to have crossed onto.
+  for panel in panels[1..] {
+    expect runs[panel.visit.first..panel.visit.end].any(run => run.leg.length > least_roll)
+  }
 }
 
 fn judge_run(solid: Solid, run: Run, corners: [Vector]) {
@@ -137,23 +143,18 @@ fn part_left_of(outline: [Point], from: Point, to: Point) -> List<Point> {
   kept
 }
 
-fn judge_strip(solid: Solid, shot: Shot, runs: [Run]) {
-  var faces: List<Size> = [runs[0].leg.start.face]
-  for run in runs {
-    if run.leg.event is :edge(side) {
-      faces.push(solid.faces[run.leg.start.face].sides[side].neighbor)
-    }
+// There's a panel for the first face and one for each edge, and none hides another.
+pub fn judge_strip(solid: Solid, shot: Shot, panels: [Panel]) {
+  var faces: List<Size> = [shot.legs[0].start.face]
+  for leg in shot.legs {
+    if leg.event is :edge(side) { faces.push(solid.faces[leg.start.face].sides[side].neighbor) }
   }
 
-  panels = unfold(solid, shot)
   outlines = panels.map(panel => panel.outline(solid))
   expect panels.map(panel => panel.visit.face) == faces
   for i in 1..panels.size {
     expect not outlines[..i].any(other => shared_area(outlines[i], other) > slack)
     (before, after) = (panels[i - 1], panels[i])
-
-    // The ball really rolls on each face that it's said to have crossed onto.
-    expect runs[after.visit.first..after.visit.end].any(run => run.leg.length > least_roll)
     if after.hinge is none { continue }
 
     // The path runs on straight over the fold.

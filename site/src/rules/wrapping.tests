@@ -21,17 +21,18 @@ fn y_is(offset: F64) -> Loop { Loop { axis: vector(0.0, 1.0, 0.0), offset } }
 fn z_is(offset: F64) -> Loop { Loop { axis: vector(0.0, 0.0, 1.0), offset } }
 
 // What goes round each of the nine parcels.
-pub const loops: List<Loops> = [
-  Loops {},
-  Loops { tapes: [z_is(0.0)] },
-  Loops { strings: [x_is(0.0), z_is(0.0)] },
-  Loops { tapes: [y_is(-0.2)] },
-  Loops { tapes: [y_is(0.0)], strings: [y_is(0.55)] },
-  Loops { tapes: [y_is(0.35)], strings: [x_is(0.0)] },
-  Loops { strings: [y_is(-0.2)] },
-  Loops { tapes: [x_is(0.0)] },
-  Loops { tapes: [x_is(0.0)], strings: [z_is(0.0)] },
-]
+pub table loops_on(parcel_name: Str) -> Loops {
+  "The Small Box"     => Loops {}
+  "The Shoebox"       => Loops { tapes: [z_is(0.0)] }
+  "The Books"         => Loops { strings: [x_is(0.0), z_is(0.0)] }
+  "The Paperweight"   => Loops { tapes: [y_is(-0.2)] }
+  "The Chocolate"     => Loops { tapes: [y_is(0.0)], strings: [y_is(0.55)] }
+  "The Hatbox"        => Loops { tapes: [y_is(0.35)], strings: [x_is(0.0)] }
+  "The Tea Packet"    => Loops { strings: [y_is(-0.2)] }
+  "The Picture Frame" => Loops { tapes: [x_is(0.0)] }
+  "The Wreath"        => Loops { tapes: [x_is(0.0)], strings: [z_is(0.0)] }
+  else                => panic("the referee doesn't know {parcel_name}")
+}
 
 pub fn height(plane: Loop, at: Vector) -> F64 { plane.axis.dot(at) - plane.offset }
 

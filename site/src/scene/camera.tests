@@ -1,6 +1,6 @@
 import ../rules/geometry { point }
-import ../rules/parcels { parcels }
-import ../rules/round { Aim, Round }
+import ../rules/parcels { parcel_named, parcels }
+import ../rules/round { Aim }
 import ./sight { is_hidden }
 
 fn is_seen(solid: Solid, spot: Spot, turn: Turn) -> Bool {
@@ -25,7 +25,7 @@ test "each parcel opens with its ball in sight and its stamp hidden, until that'
 
 test "wherever the ball stops, the parcel settles with it in sight" (aim: Aim) {
   for parcel in parcels {
-    var round = Round(parcel.course, parcel.tee)
+    var round = parcel.round_by(:ordinary)
     _ = round.putt(aim)
     solid = parcel.course.solid
     expect is_seen(solid, round.lie, settled(solid, round.lie, opening(solid, parcel.tee)))
@@ -33,8 +33,8 @@ test "wherever the ball stops, the parcel settles with it in sight" (aim: Aim) {
 }
 
 test "the ball stays in sight as it rolls round a box" (aim: Aim) {
-  parcel = parcels[0]
-  (solid, shot) = (parcel.course.solid, Round(parcel.course, parcel.tee).preview(aim))
+  parcel = parcel_named("The Small Box")
+  (solid, shot) = (parcel.course.solid, parcel.round_by(:ordinary).preview(aim))
   var turn = opening(solid, parcel.tee)
   for frame in 0..150 {
     time = F64(frame) / 30.0
@@ -49,7 +49,7 @@ test "on every parcel, a rolling ball is never out of sight for over a fifth of 
   parcel = parcels[each(0..parcels.size)]
   solid = parcel.course.solid
   for degrees in 0..360 by 14 {
-    shot = Round(parcel.course, parcel.tee).preview(Aim { degrees, power: 100 })
+    shot = parcel.round_by(:ordinary).preview(Aim { degrees, power: 100 })
     var turn = opening(solid, parcel.tee), last_seen = 0
     for frame in 0..150 {
       time = F64(frame) / 30.0
@@ -91,7 +91,7 @@ test "however far a putt had got, the parcel settles on the lie that it's taken 
   second: Aim,
 ) {
   for parcel in parcels {
-    var round = Round(parcel.course, parcel.tee)
+    var round = parcel.round_by(:ordinary)
     _ = round.putt(first)
     solid = parcel.course.solid
     for leg in round.preview(second).legs {
