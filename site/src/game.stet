@@ -58,7 +58,7 @@ pub live parcel = parcels[@number]
 pub live par = @parcel.par_by(@post)
 pub live can_take_back = @round.strokes() > 0
 pub live scores = saved.scores(@post)
-pub live seconds_at_rest = @latest.map(putt => @clock - putt.seconds)
+live seconds_at_rest = @latest.map(putt => @clock - putt.seconds)
 
 pub live phase: Phase = match @seconds_at_rest {
   some(seconds) if seconds < 0.0 => :rolling

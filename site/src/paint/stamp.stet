@@ -4,7 +4,7 @@ import ../rules/course { stamp_corners }
 import ../rules/geometry { Point, point }
 import ./strokes { Pen, fill, print, stroke, trace_circle, trace_line, trace_outline }
 
-pub const stamp_red = "#d92f36"
+const stamp_red = "#d92f36"
 const stamp_white = "#fffaf0"
 
 pub fn draw_stamp(pen: Pen, center: Point) {

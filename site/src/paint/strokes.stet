@@ -6,7 +6,7 @@ import ../scene/lens { Projection }
 
 pub type Pen = CanvasRenderingContext2D
 
-pub const typewriter = `"Courier New", "Liberation Mono", monospace`
+const typewriter = `"Courier New", "Liberation Mono", monospace`
 
 // Makes the pen draw in a face's own coordinates.
 pub fn move_onto(pen: Pen, face: Projection) {

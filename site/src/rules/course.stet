@@ -4,7 +4,7 @@ import ./ball { Ball, Drag, Spot, ball_radius, farthest }
 import ./geometry { Point, Vector, Way, hair, point }
 import ./solid { Face, Solid }
 
-pub const tape_width = 0.42
+const tape_width = 0.42
 pub const string_width = 0.045
 pub const stamp_size = point(0.42, 0.5)
 

@@ -1,6 +1,6 @@
 // The rings that a registered parcel's ball has to reach, in order. They're only ink, so a shot is
 // worked out without them, and is then read for the ones that it collects.
-import ./ball { Ball, Spot, farthest, hypotenuse_squared, measure_corner }
+import ./ball { Ball, Spot, farthest, hypotenuse_squared, measure_place }
 import ./geometry { Place, hair, slack }
 import ./shot { Leg }
 import ./strip { Visit }

@@ -4,7 +4,7 @@ import ./ball { Ball, Spot }
 import ./course { Course, Surface, stamp_size }
 import ./geometry { slack }
 import ./postmarks { Inking, Route, collects_in_turn, inkings_of }
-import ./shot { Shot }
+import ./shot { Shot, soft_speed }
 
 part proofs/round
 
@@ -162,8 +162,8 @@ pub fn Round.putt(edit self, aim: Aim) -> Putt? {
 
   if @is_delivered() { return none }
 
-  // A soft putt is within the speed at which a Shot is known to hop no string.
-  prove if aim.power <= 18 { aim.speed() <= 1.698 }
+  // A putt of 18% sets off at 1.697, and a Shot that's no faster than soft_speed hops no string.
+  prove if aim.power <= 18 { aim.speed() <= soft_speed }
   shot = @preview(aim)
   inkings = inkings_of(shot.legs, @route, @collected)
   @kept.push(KeptPutt { aim, lie: @lie, collected: @collected })

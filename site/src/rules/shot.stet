@@ -13,9 +13,6 @@ part proofs/shot
 // A ball hops a string if it's moving across it at least this fast, and otherwise it bounces.
 const hopping_speed = 1.7
 
-// A ball that's struck no faster than this never gets to the hopping speed, even by rounding.
-const soft_speed = 1.698
-
 // These are the shares of its speed that the ball keeps.
 const kept_in_hop = 0.8
 const kept_in_bounce = 0.75

@@ -120,7 +120,7 @@ pub fn Panel.path(self, shot: Shot) -> List<Point> {
 }
 
 // The points that a run of legs on one face passes through.
-pub fn track(legs: [Leg]) -> List<Point> {
+fn track(legs: [Leg]) -> List<Point> {
   legs.map(leg => leg.start.at) + [legs[legs.size - 1].end().at]
 }
 

@@ -33,7 +33,7 @@ pub fn Lens.project(self, frame: Frame) -> Projection {
 
 pub fn Projection.faces_viewer(self) -> Bool { @normal.z > 1e-4 }
 
-pub fn Projection.step_of(self, step: Point) -> Point { @right * step.x + @up * step.y }
+fn Projection.step_of(self, step: Point) -> Point { @right * step.x + @up * step.y }
 
 pub fn Projection.pixel_of(self, at: Point) -> Point { @origin + @step_of(at) }
 

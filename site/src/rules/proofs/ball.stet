@@ -4,21 +4,21 @@ part of ball
 
 pub spec fn hypotenuse_squared(a: F64, b: F64) -> F64 { a * a + b * b }
 
-// A corner is so far ahead of the ball, and so far wide of its line. Rolling changes only the
-// first.
-pub proof fn measure_corner(at: Place, way: Way, corner: Place, gone: F64) {
+// A place, such as a corner or a ring's middle, is so far ahead of the ball, and so far wide of its
+// line. Rolling changes only the first.
+pub proof fn measure_place(at: Place, way: Way, place: Place, gone: F64) {
   require 0.0 <= gone <= farthest
 
-  spec ahead = way.dot(corner - at)
-  spec wide = way.cross(corner - at)
-  spec toward = corner - (at + way * gone)
+  spec ahead = way.dot(place - at)
+  spec wide = way.cross(place - at)
+  spec toward = place - (at + way * gone)
   claim ahead.abs() <= 80.1 and wide.abs() <= 80.1
   claim (way.dot(toward) - (ahead - gone)).abs() <= 1e-11
   claim (way.cross(toward) - wide).abs() <= 1e-11
   claim 0.0 <= toward.length_squared() <= 1e6
   claim (toward.length_squared() - hypotenuse_squared(ahead - gone, wide)).abs() <= 1e-8
-  claim 0.0 <= (corner - at).length_squared() <= 1e6
-  claim ((corner - at).length_squared() - hypotenuse_squared(ahead, wide)).abs() <= 1e-8
+  claim 0.0 <= (place - at).length_squared() <= 1e6
+  claim ((place - at).length_squared() - hypotenuse_squared(ahead, wide)).abs() <= 1e-8
 }
 
 // The ball is going away from the corner, or passes wide of it, or stops short of it.
@@ -51,7 +51,7 @@ proof fn missing_at(at: Place, way: Way, corner: Place, distance: F64, gone: F64
 
   claim now >= min(corner_margin * corner_margin, first) - slack
 
-  measure_corner(at, way, corner, gone)
+  measure_place(at, way, corner, gone)
   missing_by_numbers(ahead, wide, distance, gone, first, now)
 }
 
@@ -86,7 +86,7 @@ proof fn touching(ball: Ball, corner: Place, distance: F64) {
   claim 0.0 <= distance <= farthest and runs_into_about(corner, ball, distance)
   claim stays_clear_of(corner, ball, distance)
 
-  measure_corner(ball.at, way, corner, 0.0)
+  measure_place(ball.at, way, corner, 0.0)
   stopping_by_numbers(ahead, wide, distance)
   missing(ball, corner, distance)
   prove every gone: F64 {
@@ -106,10 +106,10 @@ proof fn touching_at(ball: Ball, corner: Place, distance: F64, gone: F64) {
 
   claim runs_into(corner, ball, gone)
 
-  measure_corner(ball.at, way, corner, 0.0)
+  measure_place(ball.at, way, corner, 0.0)
   stopping_by_numbers(ahead, wide, distance)
   touching_by_numbers(ahead, wide, distance, gone)
-  measure_corner(ball.at, way, corner, gone)
+  measure_place(ball.at, way, corner, gone)
   root_by_numbers(hypotenuse_squared(ahead - gone, wide), toward.length_squared())
   heading_by_numbers(ahead - gone, wide, way.dot(toward), way.cross(toward))
 }

@@ -22,16 +22,16 @@ proof fn meeting(ball: Ball, middle: Place) {
   claim never_meets(ahead, wide) or (entry >= 0.0 and is_in_ring(middle, ball, entry))
   claim stays_out_of(middle, ball, entry)
 
-  measure_corner(ball.at, way, middle, 0.0)
+  measure_place(ball.at, way, middle, 0.0)
   if not never_meets(ahead, wide) {
     entering_by_numbers(ahead, wide)
-    measure_corner(ball.at, way, middle, entry)
+    measure_place(ball.at, way, middle, entry)
   }
 
   prove every gone: F64 {
     if 0.0 <= gone < entry and gone <= farthest { is_out_of_ring(middle, ball, gone) }
   } by {
-    measure_corner(ball.at, way, middle, gone)
+    measure_place(ball.at, way, middle, gone)
     outside_by_numbers(ahead, wide, gone)
   }
 }

@@ -22,9 +22,22 @@ spec fn is_short_of(corner: Place, leg: Leg) -> Bool {
   leg.length < distance or (leg.length == distance and leg.event == :corner)
 }
 
+// No leg that starts this slowly can hop. It's under the hopping speed by more than rounding can
+// add on the way to a string, and then again in measuring across it.
+const too_slow_to_hop = 1.6999
+expect too_slow_to_hop + 2.0 * slack < hopping_speed
+
+// Rounding may leave a leg faster than the last by the slack, and adding that up rounds too.
+const gain_per_leg = 1.5e-6
+expect gain_per_leg > slack
+
+// A ball that's struck no faster than this is still too slow to hop after the most legs there are.
+pub const soft_speed = 1.698
+expect soft_speed + F64(most_legs) * gain_per_leg < too_slow_to_hop
+
 // The ball is on its way up no string, and hasn't the speed to start on one.
 spec fn is_too_slow(ball: Ball, climbing: [Size]) -> Bool {
-  climbing.is_empty() and ball.speed <= 1.6999
+  climbing.is_empty() and ball.speed <= too_slow_to_hop
 }
 
 // Any string that cuts a leg short does so with a bounce, or with a hop that isn't too slow.
@@ -62,12 +75,14 @@ proof fn losing_less(drag: Drag, shorter: F64, longer: F64) {
 spec fn soft_limit(legs: Int) -> F64 {
   opaque
 
-  soft_speed + F64(legs) * 1.5e-6
+  soft_speed + F64(legs) * gain_per_leg
 }
 
 proof fn creeping(legs: Int, speed: Speed, next_speed: Speed) {
   require 1 <= legs < most_legs, speed <= soft_limit(legs), next_speed <= speed + slack
-  claim next_speed <= soft_limit(legs + 1) and speed <= 1.6999 and next_speed <= 1.6999
+  claim next_speed <= soft_limit(legs + 1)
+    and speed <= too_slow_to_hop
+    and next_speed <= too_slow_to_hop
 }
 
 spec fn are_soft(legs: [Leg]) -> Bool {
