@@ -7,6 +7,13 @@ import ./helpers {
 
 with test_tabs
 
+test "the first hole goes as README.md shows it" {
+  tab = open_game()
+  play(tab, 90, 35)
+  expect parcel_name(tab) == "The Small Box" and faces(tab) == "Top|Right|Bottom"
+  expect tab.is_visible("Hole in one!")
+}
+
 // On the first parcel, the ball starts 1.05 from the top's right edge, and the right face is 1.5
 // tall. Each point of power is worth 0.1.
 test "each putt costs a stroke, and is played from where the last one stopped" {
