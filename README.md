@@ -55,7 +55,8 @@ The rest is fine print.
 ### Corners, string and the strip
 
 - "Directly" means that the ball's center would pass within 0.025 units of the corner. The ball,
-  whose radius is 0.06, stops with its rim touching. One that only grazes a corner rolls on.
+  whose radius is 0.06, stops with its rim touching. One that only grazes a corner rolls on, even if
+  it covers the tip.
 - To hop, the ball has to be moving across the string at 1.7 units a second or more as it first
   touches. The hardest putt sets off at 4, and one of 18% or less never gets over string.
 - A bounce keeps three quarters of the speed. Each string that's hopped costs a fifth, even at the
@@ -72,7 +73,8 @@ The rest is fine print.
 ### Taking back and starting over
 
 - Take back restores the ball, the rings, the mat and all of the label but Best. It ends any roll,
-  replay or sound, and turns the parcel to the ball. The putt before can be replayed.
+  replay or sound, and turns the parcel to the ball. The putt before is already unfolded, and can be
+  replayed.
 - The sliders then show the aim and power that you took back, which give exactly the same putt
   again.
 - Holding a key down takes back only one putt. None is left to take back after you start over, open
@@ -98,7 +100,8 @@ The rest is fine print.
 ### Bests
 
 - A winning putt counts as it's struck, even if you then take it back, reload, start over or change
-  parcel. Nothing gives it away until the roll ends, not even a failure to save it.
+  parcel. Nothing gives it away until the roll ends, not even a failure to save it. A replay records
+  nothing.
 - Each kind of post has its own bests. Those from before there was a switch are ordinary ones.
 - The browser keeps your bests, your parcel and your two settings, sound and Registered post. It
   doesn't keep a round that's half played.
@@ -143,15 +146,15 @@ including what the controls pass on, all that's drawn, listed or heard, and that
 
 | Rule | Proved | Only tested |
 |-|-|-|
-| 1. Putts | A putt costs one stroke, starts from the lie with the aim's direction and power, and leaves the ball where it ends. Delivery is just as rules 1 and 8 say, and only delivery refuses a putt. | Each parcel can be done in one. |
+| 1. Putts | A putt costs one stroke, starts from the lie with the aim's direction and power, and leaves the ball where it ends. Delivery is just as rules 1 and 8 say, and a putt is refused just when the parcel has been delivered. | Each parcel can be done in one. |
 | 2. Edges | The speed, angle and place along the edge are kept. The ball changes face only at an edge that it reaches with speed to spare, and never rolls past one. | The ball stays on the parcel. |
 | 3. Corners | A shot ends at its first direct touch, or else by running out of speed. The ball's center never rolls to within 0.025 of its face's corners. | It keeps clear of other faces' corners. |
 | 4. Surfaces | Friction never speeds the ball up, and it rolls no further than its speed can take it. | Tape and the stamp act just where they lie. |
 | 5. String | A putt of 18% or less never hops. A hop takes exactly a fifth of the speed, and doesn't turn the ball. No hop or bounce shifts it or speeds it up. | Hops and bounces happen just where and how they should, and no ball gets over without a hop. |
-| 6. The strip | It has one panel for each stay on a face, in order. No number covers another. | The ball moves on each face after the first. No panels overlap, no cut is needless, and the path is straight over each fold. |
+| 6. The strip | It has one panel for each stay on a face, in order. Its numbers are placed at least a number's width apart. | The ball moves on each face after the first. No panels overlap, no cut is needless, and the path is straight over each fold. |
 | 7. Take back | It works whenever Putts is above 0, restores the round exactly, and gives an aim that repeats the shot. A round is always what its kept putts alone would make it. | The mat, sliders and sound follow. |
 | 8. Postmarks | A round starts with none, and no putt loses one. The next is collected just where the ball's center first reaches its ring. Both kinds of post have the same tee and the same shots. | Exactly touching the rim counts. Each ring lies clear on its face, and each route can be done in par. |
-| 9. Bests | A record keeps the lower score, and leaves other parcels' alone. Totals cover just the parcels with a score. The build checks that only striking a putt can record one. | Just the winning putts are recorded, each under its own kind of post. |
+| 9. Bests | Recording a score keeps the lower score, and leaves other parcels' alone. Totals cover just the parcels with a score. The build checks that only striking a putt can record one. | Just the winning putts are recorded, each under its own kind of post. |
 | The aim | A step of the aim or power is exactly one, and leaves the other alone. The aim after a putt keeps its power. | Each − and + takes the right step, and that aim points the right way. |
 
 The proofs allow for rounding in places and in having no speed left, by far less than a pixel. They
